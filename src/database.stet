@@ -14,5 +14,16 @@ pub Migrations is db.Schema {
       "create_town",
       "create table town (id bigserial primary key, name_eu text not null, name_es text not null)",
     ),
+    db.step(
+      "create_clerk",
+      """
+        create table clerk (
+          id bigserial primary key,
+          town_id bigint not null references town,
+          name text not null,
+          token_hash bytea unique);
+        create index clerk_by_town on clerk (town_id, id)
+        """,
+    ),
   ]
 }

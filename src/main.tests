@@ -33,3 +33,45 @@ test "the office adds a town, which needs a name in both languages" {
     expect anonymous().post("/towns", named("Bilbo", "Bilbao")).status() == 401
   })
 }
+
+fn add_town(name: Str) -> Int { office().post("/towns", named(name, name)).int_at("id") }
+
+data TestClerk { id: Int, town: Int, client: TestClient }
+
+fn add_clerk(town: Int, name: Str) -> TestClerk {
+  id = office().post("/towns/{town}/clerks", json.object().put("name", name).finish()).int_at("id")
+  token = office().post("/clerks/{id}/token", "").text_at("token")
+  TestClerk { id, town, client: with_token(name, token) }
+}
+
+test "anyone lists the towns, and only the office changes them" {
+  with_server(() => {
+    town = add_town("Gasteis")
+    ane = add_clerk(town, "ane").client
+    expect ane.post("/towns", named("Bilbo", "Bilbao")).status() == 403
+    expect ane.put("/towns/{town}", named("Gasteiz", "Vitoria")).status() == 403
+    expect office().put("/towns/{town}", named("Gasteiz", "Vitoria")).status() == 200
+    expect office().put("/towns/99", named("Gasteiz", "Vitoria")).status() == 404
+    expect anonymous().get("/towns").json_at("items.0.name") == name_json("Gasteiz", "Vitoria")
+  })
+}
+
+// A clerk who is signed in gets 403 from the office's routes, and one who isn't gets 401.
+test "only the office appoints clerks, and a new token or a removal ends the last token" {
+  with_server(() => {
+    town = add_town("Eibar")
+    (ane, jon) = (add_clerk(town, "ane"), add_clerk(town, "jon"))
+    _ = add_clerk(add_town("Irun"), "miren")
+    clerks = "/towns/{town}/clerks"
+    expect office().get(clerks).int_at("items.size") == 2
+    expect office().post("/towns/99/clerks", `{"name":"eneko"}`).status() == 404
+    expect ane.client.get(clerks).status() == 403
+    expect ane.client.post(clerks, `{"name":"eneko"}`).status() == 403
+    expect ane.client.post("/clerks/{jon.id}/token", "").status() == 403
+    expect ane.client.delete("/clerks/{jon.id}").status() == 403
+
+    expect office().post("/clerks/{ane.id}/token", "").status() == 201
+    expect office().delete("/clerks/{jon.id}").status() == 204
+    expect ane.client.get(clerks).status() == 401 and jon.client.get(clerks).status() == 401
+  })
+}
