@@ -14,3 +14,69 @@ pub Name is Row {
   eu as "name_eu"
   es as "name_es"
 }
+
+// What a name says that a street is, in either language.
+type Kind = street | avenue | square | promenade | lane | road | passage | slope | quarter
+
+table kind_named(word: Str) -> Kind? {
+  "kalea" or "kale" or "calle" or "cl"     => :street
+  "etorbidea" or "hiribidea" or "avenida" or "avda" or "av" => :avenue
+  "enparantza" or "plaza" or "pza" or "pl" => :square
+  "pasealekua" or "ibilbidea" or "paseo" or "pº" => :promenade
+  "bidea" or "camino"                      => :lane
+  "errepidea" or "carretera" or "ctra"     => :road
+  "zeharkalea" or "travesia"               => :passage
+  "aldapa" or "cuesta"                     => :slope
+  "auzoa" or "barrio" or "bº"              => :quarter
+  else                                     => none
+}
+
+const particles: List<Text> = ["de", "del", "el", "la", "las", "los"]
+
+// What's left of a street's name however it's spelled. "C/ de la Estación" and "calle estacion"
+// both have the core "estacion". Cores are stored, so a change to them needs a migration.
+pub type NameKey { pub readonly core: Text, kinds: Set<Kind> }
+
+pub fn key(wording: Str) -> NameKey {
+  var core = "", kinds = Set<Kind>()
+  for at, word in plain_words(wording) {
+    // Anywhere but at the start, a C is a name or an initial.
+    if kind_named(if at == 0 and word == "c" { "calle" } else { word }) is some(kind) {
+      kinds.add(kind)
+    } else if not particles.has(word) {
+      core.add(word)
+    }
+  }
+
+  NameKey { core, kinds }
+}
+
+// The words in lower case, with no accents or punctuation.
+fn plain_words(wording: Str) -> List<Text> {
+  var plain = ""
+  for c in unicode.nfd(unicode.fold_full(wording)).chars {
+    if unicode.is_letter(c) or c.is_digit() {
+      plain.push_char(c)
+    } else if unicode.category(c) is not :nonspacing_mark {
+      plain.push(' ')
+    }
+  }
+
+  plain.words().map(word => copy word)
+}
+
+// People often leave out a street's kind, so "Mayor" could mean "Calle Mayor" or "Plaza Mayor",
+// though neither of those could mean the other.
+fn NameKey.could_mean(self, other: NameKey) -> Bool {
+  @core == other.core and (@kinds.has_all(other.kinds) or other.kinds.has_all(@kinds))
+}
+
+pub fn Name.answers_to(self, asked: NameKey) -> Bool {
+  asked.could_mean(key(@eu)) or asked.could_mean(key(@es))
+}
+
+// True if no search could tell the two apart in one of the languages, or across them.
+pub fn Name.clashes_with(self, other: Name) -> Bool {
+  theirs = [key(other.eu), key(other.es)]
+  theirs.has(key(@eu)) or theirs.has(key(@es))
+}
