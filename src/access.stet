@@ -1,14 +1,20 @@
 // Who is calling, and which rows they may reach. A statement takes each table from one of these
-// functions, and the library adds the town's condition, so a handler can't forget it.
+// functions, and the library adds the town's condition, so a handler can't forget it. Anyone may
+// read the register, but a table of it can only be written through a Clerk.
 
+import error
 import json { Json }
 import keys
 import sql { Row }
 import server/auth
-import server/http { Staff }
+import server/db { Tx }
+import server/http { SignedIn, Staff }
+import server/owned
 import server/row_ids { Id }
 import server/tables
+import server/verbs
 import ./names { Name }
+import ./numbering { Length }
 
 // ## Callers
 
@@ -31,6 +37,26 @@ pub fn sign_in(request: http.SignInRequest, office_token: keys.Key) -> auth.Sign
     account = Clerks.whole().find_by_token<Account>("token_hash", hash) else return :unknown
     :found("{account.id}", Int(Role.clerk))
   })
+}
+
+// A clerk whose town is locked until the transaction ends. So a town's changes take turns, and what
+// a handler has read is still true when it commits. `now` is when this change's turn came.
+pub check Clerk { town: owned.TenantOf<Town>, pub readonly now: Moment }
+
+data Post is Row { id: Int, town_id: Int }
+
+pub Clerk is verbs.Caller<Text> {
+  checks = ["clerk"]
+
+  fn admit(take by: SignedIn<Text>, _given: (), edit tx: Tx) -> Clerk {
+    if by.role != Int(Role.clerk) {
+      fail error.forbidden("only a town's clerks change its streets")
+    }
+
+    post = Clerks.whole().any_owner_lookup_in<Post>(edit tx, "id", by.id) else fail error.new(401)
+    (town, _) = Clerks.admit_in(edit tx, by.owner(), "{post.town_id}", lock: true)
+    Clerk { town, now: Clock.now() }
+  }
 }
 
 // ## Towns
@@ -70,6 +96,8 @@ Clerks is tables.OfTenant {
   tenant_column = "town_id"
 }
 
+Clerks is tables.Admits { member_column = "id" }
+
 pub Clerks is row_ids.Table {
   Key = Int
   fn column() -> row_ids.Column { Clerks.whole().ids_in("id") }
@@ -78,3 +106,56 @@ pub Clerks is row_ids.Table {
 pub fn clerks_for_office(office: Staff<Text>) -> sql.Writable<Clerks, sql.Everyone> {
   Clerks.whole().for_staff(office)
 }
+
+// ## Streets
+
+pub type Streets {}
+
+Streets is tables.OfTenant {
+  Tenant = Town
+  name = "street"
+  tenant_column = "town_id"
+}
+
+pub Streets is row_ids.Table {
+  Key = Int
+  fn column() -> row_ids.Column { Streets.whole().ids_in("id") }
+}
+
+pub data Street is Json, Row {
+  id: Id<Streets>,
+  town_id: Int,
+  name: Name,
+  length_cm: Length,
+  ended_at: Moment?,
+}
+
+pub Street is row_ids.Searchable { skip name }
+
+pub fn streets() -> sql.Rows<Street> { Streets.whole().any_owner_read<Street>("true") }
+pub fn Clerk.streets(self) -> sql.Writable<Streets> { Streets.writable(@town) }
+
+// Every name that a street has had, including its present one.
+pub type StreetNames {}
+
+StreetNames is tables.OfTenant {
+  Tenant = Town
+  name = "street_name"
+  tenant_column = "town_id"
+}
+
+pub data StreetName is Row {
+  id: Int,
+  town_id: Int,
+  street_id: Int,
+  name: Name,
+  core_eu: Text,
+  core_es: Text,
+  since: Moment,
+}
+
+pub fn street_names() -> sql.Rows<StreetName> {
+  StreetNames.whole().any_owner_read<StreetName>("true")
+}
+
+pub fn Clerk.street_names(self) -> sql.Writable<StreetNames> { StreetNames.writable(@town) }

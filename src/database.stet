@@ -1,5 +1,6 @@
 // The tables, and the rules that the database keeps whichever route or program writes to them.
 import server/db
+import server/db_rules
 import server/idempotency_sql
 
 pub type Migrations {}
@@ -25,5 +26,41 @@ pub Migrations is db.Schema {
         create index clerk_by_town on clerk (town_id, id)
         """,
     ),
+    db.step(
+      "create_street",
+      """
+        create table street (
+          id bigserial primary key,
+          town_id bigint not null references town,
+          name_eu text not null,
+          name_es text not null,
+          length_cm bigint not null check (length_cm > 0),
+          ended_at timestamptz,
+          unique (town_id, id));
+        create table street_name (
+          id bigserial primary key,
+          town_id bigint not null,
+          street_id bigint not null,
+          name_eu text not null,
+          name_es text not null,
+          core_eu text not null,
+          core_es text not null,
+          since timestamptz not null,
+          foreign key (town_id, street_id) references street (town_id, id));
+        create index street_name_by_street on street_name (street_id);
+        create index street_name_by_eu on street_name (town_id, core_eu);
+        create index street_name_by_es on street_name (town_id, core_es)
+        """,
+    ),
+    db_rules.always(
+      "street_name_is_listed",
+      "street",
+      """
+        exists (select 1 from street_name listed where listed.street_id = street.id
+          and listed.name_eu = street.name_eu and listed.name_es = street.name_es)
+        """,
+    ),
+    db_rules.on_update("street_name_is_final", "street_name", "false"),
+    db_rules.on_delete("street_name_is_kept", "street_name", "false"),
   ]
 }

@@ -11,10 +11,12 @@ import server/db { Db }
 import server/http
 import ./access { Role }
 import ./database
+import ./streets
 import ./towns
 
 fn add_routes(edit router: http.Router<Text>) {
   towns.add_routes(edit router)
+  streets.add_routes(edit router)
   router.health("/healthz", () => true)
 }
 
@@ -33,9 +35,9 @@ fn main() {
   // Check the settings first, since a migration can't be undone.
   http_config.validate(host)
 
-  // Transactions behave as if they ran one at a time, across all copies of the server. So what a
-  // handler has checked is still true when it commits.
-  var opened = db.open_from_settings(db.all_serializable())
+  // Each change to the register first locks its town (see access.Clerk), in all copies of the
+  // server, so it doesn't need a stricter level.
+  var opened = db.open_from_settings(db.all_read_committed())
   opened.migrate<database.Migrations>()
 
   // Up to four cores serve requests. They share what's created above, and the database's

@@ -1,8 +1,9 @@
 // These tests run the real server beside an empty database, on a simulated network and clock.
 import json
 import keys { FakeKeys }
+import tasks
 import server/db { Schema }
-import server/scenarios { TestClient, anonymous, as_user }
+import server/scenarios { Reply, TestClient, anonymous, as_user }
 import server/test_db
 
 with scenarios
@@ -73,5 +74,81 @@ test "only the office appoints clerks, and a new token or a removal ends the las
     expect office().post("/clerks/{ane.id}/token", "").status() == 201
     expect office().delete("/clerks/{jon.id}").status() == 204
     expect ane.client.get(clerks).status() == 401 and jon.client.get(clerks).status() == 401
+  })
+}
+
+// ## Streets
+
+fn new_clerk(name: Str = "ane") -> TestClerk { add_clerk(add_town("Town of {name}"), name) }
+
+// The status, and the error's code if there is one, as in "409 name_taken".
+fn outcome(reply: Reply) -> Text {
+  if not reply.body.contains(`"code":`) { return "{reply.status()}" }
+  "{reply.status()} {reply.text_at("code")}"
+}
+
+fn TestClerk.try_street(self, eu: Str, es: Str, length_cm: Int = 10_000) -> Reply {
+  @client.post("/streets", "\{\"name\":{name_json(eu, es)},\"length_cm\":{length_cm}}")
+}
+
+fn TestClerk.street(self, eu: Str, es: Str, length_cm: Int = 10_000) -> Int {
+  @try_street(eu, es, length_cm).int_at("id")
+}
+
+fn TestClerk.rename(self, street: Int, eu: Str, es: Str) -> Reply {
+  @client.put("/streets/{street}/name", named(eu, es))
+}
+
+test "a renamed street keeps its id, and is found by its old name" {
+  with_server(() => {
+    ane = new_clerk()
+    street = ane.street("Kale Nagusia", "Calle Mayor")
+    _ = ane.street("Plaza Nagusia", "Plaza Mayor")
+    for _ in 0..2 {
+      expect ane.rename(street, "Askatasun kalea", "Calle Libertad").int_at("id") == street
+    }
+
+    expect anonymous().get("/streets/{street}").text_at("name.es") == "Calle Libertad"
+    history = anonymous().get("/streets/{street}/names")
+    expect history.int_at("items.size") == 2 and history.text_at("items.0.name.es") == "Calle Mayor"
+
+    list = "/towns/{ane.town}/streets"
+    expect anonymous().get(list).int_at("items.size") == 2
+    expect anonymous().get("{list}?name=mayor").int_at("items.size") == 2
+    found = anonymous().get("{list}?name=kale+nagusia")
+    expect found.int_at("items.size") == 1 and found.int_at("items.0.id") == street
+  })
+}
+
+test "two current streets of a town can't share a name" {
+  with_server(() => {
+    ane = new_clerk()
+    (first, second) = (ane.street("Kale Nagusia", "Calle Mayor"), ane.street("Goikoa", "Alta"))
+    expect outcome(ane.try_street("Handia", "C/ MAYOR")) == "409 name_taken"
+    expect outcome(ane.rename(second, "Mayor kalea", "Alta")) == "409 name_taken"
+    expect outcome(new_clerk("jon").try_street("Kale Nagusia", "Calle Mayor")) == "201"
+
+    expect outcome(ane.rename(first, "Nagusia kalea", "Calle Real")) == "200"
+    expect outcome(ane.rename(second, "Goikoa", "Calle Mayor")) == "200"
+  })
+}
+
+test "of two clerks who add the same street at once, one is refused" {
+  with_server(() => {
+    ane = new_clerk()
+    clerks = [ane, add_clerk(ane.town, "jon")]
+    outcomes = tasks.map_index(2, i => outcome(clerks[i].try_street("Goikoa", "Alta")))
+    expect outcomes.sorted() == ["201", "409 name_taken"]
+  })
+}
+
+test "only a clerk of its town renames a street" {
+  with_server(() => {
+    street = new_clerk().street("Kale Nagusia", "Calle Mayor")
+    jon = new_clerk("jon")
+    expect outcome(jon.rename(street, "Goikoa", "Alta")) == "403 other_town"
+    expect jon.rename(99, "Goikoa", "Alta").status() == 404
+    expect office().put("/streets/{street}/name", named("Goikoa", "Alta")).status() == 403
+    expect anonymous().put("/streets/{street}/name", named("Goikoa", "Alta")).status() == 401
   })
 }

@@ -80,3 +80,6 @@ pub fn Name.clashes_with(self, other: Name) -> Bool {
   theirs = [key(other.eu), key(other.es)]
   theirs.has(key(@eu)) or theirs.has(key(@es))
 }
+
+// A request that gives just a name.
+pub data Named is Json { name: Name }

@@ -10,7 +10,7 @@ import server/row
 import server/row_ids { Id }
 import server/verbs { Verbs }
 import ./access { Clerks, TownRow }
-import ./names { Name, Wording }
+import ./names { Named, Wording }
 
 pub fn add_routes(edit router: http.Router<Text>) {
   router.read("GET /towns", list_towns)
@@ -32,8 +32,6 @@ pub fn find(edit tx: Tx, id: Int) -> TownRow { error.found(tx.find<TownRow>(acce
 fn list_towns(_: Anyone, paging: Paging) -> Page<TownRow> {
   db.page<TownRow>(access.towns(), "id", paging.page())
 }
-
-data Named is Json { name: Name }
 
 fn add_town(office: Staff<Text>, edit tx: Tx, new: Named) -> Created<TownRow> {
   Created(row.required(tx.execute_one<TownRow>("""

@@ -1,0 +1,121 @@
+// Streets, and the names that they have had.
+import error
+import json { Json }
+import sql { Row }
+import server/db { Page, Tx }
+import server/http { Anyone, Created }
+import server/row
+import server/verbs { Verbs }
+import ./access { Clerk, Street, StreetName }
+import ./names { Name, NameKey, Named, Wording }
+import ./numbering { Length }
+import ./towns { Paging }
+
+pub fn add_routes(edit router: http.Router<Text>) {
+  router.query("GET /towns/:id/streets", list_streets)
+  router.query("GET /streets/:id", show_street)
+  router.query("GET /streets/:id/names", list_names)
+  router.change("POST /streets", add_street)
+  router.change("PUT /streets/:id/name", rename_street)
+}
+
+pub fn find(edit tx: Tx, id: Int) -> Street { error.found(tx.find<Street>(access.streets(), id)) }
+
+// Returns a street that this clerk may change.
+pub fn find_to_change(clerk: Clerk, edit tx: Tx, id: Int) -> Street {
+  street = tx.find<Street>(clerk.streets(), id) else {
+    _ = find(edit tx, id)
+    fail error.forbidden("that's in another town", code: "other_town")
+  }
+
+  if street.ended_at is not none { fail error.conflict("that street has ended", "street_ended") }
+  street
+}
+
+// Returns the names, past or present, that have this core in either language.
+pub fn names_like(town_id: Int, asked: NameKey) -> sql.Rows<StreetName> {
+  access.street_names()
+    .where("town_id = {town_id} and (core_eu = {asked.core} or core_es = {asked.core})")
+}
+
+pub fn create(clerk: Clerk, edit tx: Tx, name: Name, length_cm: Length) -> Street {
+  street = row.required(tx.execute_one<Street>("""
+    insert into {clerk.streets()} (name_eu, name_es, length_cm)
+    values ({name.eu}, {name.es}, {length_cm}) returning *
+    """))
+
+  record_name(clerk, edit tx, street)
+  street
+}
+
+// Adds the street's present name to its history, or fails if another current street has it.
+fn record_name(clerk: Clerk, edit tx: Tx, street: Street) {
+  (eu, es) = (names.key(street.name.eu), names.key(street.name.es))
+  for key in [eu, es] {
+    rivals = tx.all<Name>("""
+      select name_eu, name_es from {clerk.streets()} where ended_at is null and id <> {street.id}
+      and id in (select street_id from {names_like(street.town_id, key)})
+      """)
+
+    if rivals.any(rival => rival.clashes_with(street.name)) {
+      fail error.conflict("another street in the town has that name", "name_taken")
+    }
+  }
+
+  tx.execute("""
+    insert into {clerk.street_names()} (street_id, name_eu, name_es, core_eu, core_es, since)
+    values ({street.id}, {street.name.eu}, {street.name.es}, {eu.core}, {es.core}, {clerk.now})
+    """)
+}
+
+data StreetFilter is http.Query { name: Wording? = none }
+
+// Lists a town's current streets, or those that have ever had a name, even if they've ended.
+fn list_streets(
+  _: Anyone,
+  edit tx: Tx,
+  id: Int,
+  filter: StreetFilter,
+  paging: Paging,
+) -> Page<Street> {
+  _ = towns.find(edit tx, id)
+  var rows = access.streets().where("town_id = {id}")
+  if filter.name is some(wording) {
+    asked = names.key(wording)
+    ids = tx.all<StreetName>("select * from {names_like(id, asked)}")
+      .filter(listed => listed.name.answers_to(asked))
+      .map(listed => listed.street_id)
+
+    rows = rows.where("id = any({ids})")
+  } else {
+    rows = rows.where("ended_at is null")
+  }
+
+  tx.page<Street>(rows, "id", paging.page())
+}
+
+fn show_street(_: Anyone, edit tx: Tx, id: Int) -> Street { find(edit tx, id) }
+
+data PastName is Row { id: Int, name: Name, since: Moment }
+PastName is Json
+
+fn list_names(_: Anyone, edit tx: Tx, id: Int, paging: Paging) -> Page<PastName> {
+  _ = find(edit tx, id)
+  tx.page<PastName>(access.street_names().where("street_id = {id}"), "id", paging.page())
+}
+
+data NewStreet is Json { name: Name, length_cm: Length }
+
+fn add_street(clerk: Clerk, edit tx: Tx, new: NewStreet) -> Created<Street> {
+  Created(create(clerk, edit tx, new.name, new.length_cm))
+}
+
+fn rename_street(clerk: Clerk, edit tx: Tx, id: Int, new: Named) -> Street {
+  street = find_to_change(clerk, edit tx, id)
+  if new.name == street.name { return street }
+
+  renamed = Street { ..street, name: new.name }
+  tx.save(clerk.streets(), street, renamed)
+  record_name(clerk, edit tx, renamed)
+  renamed
+}
