@@ -1,6 +1,136 @@
 // Where doors are along a street, and which numbers they get.
+import json { Json }
+import sql { Row }
+import ./plates { Number, Plate, Suffix }
 
 // Lengths are in centimeters, and this is 1,000 km.
 const max_length = 100_000_000
 
 pub type Length = Int where 1 <= it <= max_length
+pub type Distance = Int where 0 <= it <= max_length
+
+// As seen walking from the street's start.
+pub table Side | first_number: Number {
+  left         | 1
+  right        | 2
+}
+
+pub Side is Json
+pub Side is Row
+
+pub fn side_of(number: Number) -> Side {
+  if number % 2 == 1 { :left } else { :right }
+}
+
+pub data Spot is Row { side: Side, distance_cm: Distance }
+
+pub data Door is Row { entrance_id: Int, spot: Spot, plate: Plate }
+  where side_of(plate.number) == spot.side
+
+// No two doors share a number and suffix, and the numbers never go down along a side.
+pub spec fn is_well_numbered(doors: [Door]) -> Bool {
+  every i in 0..doors.size {
+    every j in 0..doors.size {
+      (a, b) = (doors[i], doors[j])
+      (i == j or a.plate != b.plate)
+        and if a.spot.side == b.spot.side and a.spot.distance_cm < b.spot.distance_cm {
+          a.plate.number <= b.plate.number
+        }
+    }
+  }
+}
+
+// Why a door can't have a plate.
+pub type Misfit = wrong_side | number_taken | out_of_order
+
+// Says whether a door with this plate can join the others.
+pub fn misfit(doors: [Door], spot: Spot, plate: Plate) -> Misfit? {
+  claim if is_well_numbered(doors) {
+    (result is none)
+      == (side_of(plate.number) == spot.side
+        and is_well_numbered(doors + [Door { entrance_id: 0, spot, plate }]))
+  }
+
+  if side_of(plate.number) != spot.side { return :wrong_side }
+  if doors.any(door => door.plate == plate) { return :number_taken }
+  if doors.any(door => is_out_of_order(door, spot, plate.number)) { return :out_of_order }
+  none
+}
+
+fn is_out_of_order(door: Door, spot: Spot, number: Number) -> Bool {
+  door.spot.side == spot.side
+    and ((door.spot.distance_cm < spot.distance_cm and door.plate.number > number)
+      or (door.spot.distance_cm > spot.distance_cm and door.plate.number < number))
+}
+
+// Numbers a new door, leaving the others as they are. It gets the first whole number that's free
+// between its neighbors, or else a neighbor's number and the first free letter. It gets none of the
+// plates that the street has had in the `past`, since that would make an old address ambiguous.
+pub fn infill(doors: [Door], past: Set<Plate>, entrance_id: Int, spot: Spot) -> Door {
+  claim result.entrance_id == entrance_id and result.spot == spot
+  claim not past.has(result.plate)
+  claim if is_well_numbered(doors) { is_well_numbered(doors + [result]) }
+
+  taken = taken_plates(doors, past)
+  (before, after) = neighbors(doors, spot)
+
+  var number = if before is some(last) { last + 2 } else { spot.side.first_number }
+  while taken.has(Plate { number }) { number += 2 }
+  if after is some(next) and number >= next {
+    return Door { entrance_id, spot, plate: first_free_letter(taken, before else next) }
+  }
+
+  Door { entrance_id, spot, plate: Plate { number } }
+}
+
+fn taken_plates(doors: [Door], past: Set<Plate>) -> Set<Plate> {
+  claim every plate: Plate {
+    result.has(plate) == (past.has(plate) or doors.any(door => door.plate == plate))
+  }
+
+  var taken = copy past
+  for door in doors { taken.add(door.plate) }
+  taken
+}
+
+// Returns the highest number on that side up to the spot, and the lowest one past it.
+fn neighbors(doors: [Door], spot: Spot) -> (Number?, Number?) {
+  claim every door in doors {
+    if door.spot.side == spot.side {
+      if door.spot.distance_cm <= spot.distance_cm {
+        result.0 is some(last) and door.plate.number <= last
+      } else {
+        result.1 is some(next) and door.plate.number >= next
+      }
+    }
+  }
+
+  claim if result.0 is some(last) {
+    any door in doors {
+      door.plate.number == last
+        and door.spot.side == spot.side
+        and door.spot.distance_cm <= spot.distance_cm
+    }
+  }
+
+  claim if result.1 is some(next) {
+    any door in doors {
+      door.plate.number == next
+        and door.spot.side == spot.side
+        and door.spot.distance_cm > spot.distance_cm
+    }
+  }
+
+  same_side = doors.filter(door => door.spot.side == spot.side)
+  before = same_side.filter(door => door.spot.distance_cm <= spot.distance_cm)
+  after = same_side.filter(door => door.spot.distance_cm > spot.distance_cm)
+  (before.map(door => door.plate.number).max(), after.map(door => door.plate.number).min())
+}
+
+fn first_free_letter(taken: Set<Plate>, number: Number) -> Plate {
+  claim result.number == number and not taken.has(result)
+
+  var rank = 1
+  while taken.has(Plate { number, suffix: Suffix { rank } }) { rank += 1 }
+  Plate { number, suffix: Suffix { rank } }
+}

@@ -1,0 +1,47 @@
+fn left(distance_cm: Distance) -> Spot { Spot { side: :left, distance_cm } }
+fn right(distance_cm: Distance) -> Spot { Spot { side: :right, distance_cm } }
+
+fn door(spot: Spot, number: Number) -> Door {
+  Door { entrance_id: number, spot, plate: Plate { number } }
+}
+
+fn shown(doors: [Door]) -> Text {
+  doors.map(each_door => "{each_door.plate.number}{each_door.plate.suffix}").join(" ")
+}
+
+// The plates that new doors get, when they're added in this order.
+fn added(spots: [Spot], standing: [Door] = [], past: [Plate] = []) -> Text {
+  var doors = copy standing
+  for spot in spots { doors.push(infill(doors, Set.of(past), doors.size, spot)) }
+  shown(doors[standing.size..])
+}
+
+// Each side counts by itself.
+expect added([left(10), right(5), left(20), left(30), right(90)]) == "1 2 3 5 4"
+
+// Letters go in the order in which the doors were added, since none may be renumbered.
+expect added([left(10), left(50), left(30), left(40), left(20)]) == "1 3 1A 1B 1C"
+
+// A door before the first, or level with another.
+expect added([right(10), right(5), right(0), right(20)]) == "2 2A 2B 4"
+expect added([left(10), left(10), left(50), left(10)]) == "1 3 5 3A"
+
+// A gap is filled before any letter is used.
+expect added([left(20), left(30), left(40)], [door(left(10), 1), door(left(90), 7)]) == "3 5 5A"
+expect added([left(0)], [door(left(10), 3)]) == "1"
+
+test "a plate that the street once had isn't given out again" {
+  standing = [door(left(10), 1), door(left(90), 5)]
+  past = [Plate { number: 3 }, Plate { number: 1, suffix: Suffix { rank: 1 } }, Plate { number: 7 }]
+  expect added([left(50), left(99)], standing, past) == "1B 9"
+}
+
+test "a plate that a clerk gives has to suit its side, be free and be in order" {
+  standing = [door(left(10), 3), door(left(90), 7)]
+  expect misfit(standing, left(50), Plate { number: 5 }) is none
+  expect misfit(standing, left(50), Plate { number: 7, suffix: Suffix { rank: 1 } }) is none
+  expect misfit(standing, right(0), Plate { number: 40 }) is none
+  expect misfit(standing, left(50), Plate { number: 4 }) == :wrong_side
+  expect misfit(standing, left(50), Plate { number: 3 }) == :number_taken
+  expect misfit(standing, left(50), Plate { number: each(1, 9) }) == :out_of_order
+}
