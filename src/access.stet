@@ -14,7 +14,7 @@ import server/row_ids { Id }
 import server/tables
 import server/verbs
 import ./names { Name }
-import ./numbering { Length }
+import ./numbering { Door, Length }
 
 // ## Callers
 
@@ -159,3 +159,49 @@ pub fn street_names() -> sql.Rows<StreetName> {
 }
 
 pub fn Clerk.street_names(self) -> sql.Writable<StreetNames> { StreetNames.writable(@town) }
+
+// ## Entrances and their addresses
+
+// An entrance is just its permanent id. Where it is and how it's numbered are in its addresses.
+pub type Entrances {}
+
+Entrances is tables.OfTenant {
+  Tenant = Town
+  name = "entrance"
+  tenant_column = "town_id"
+}
+
+pub Entrances is row_ids.Table {
+  Key = Int
+  fn column() -> row_ids.Column { Entrances.whole().ids_in("id") }
+}
+
+pub fn Clerk.entrances(self) -> sql.Writable<Entrances> { Entrances.writable(@town) }
+
+pub type Addresses {}
+
+Addresses is tables.OfTenant {
+  Tenant = Town
+  name = "address"
+  tenant_column = "town_id"
+}
+
+// What gave a doorway an address.
+pub type Reason = added | renamed
+pub Reason is Json
+pub Reason is Row
+
+// An address that a doorway has, or had `until` some time.
+pub data Address is Row {
+  id: Int,
+  town_id: Int,
+  street_id: Int,
+  name: Name,
+  door: Door,
+  reason: Reason,
+  since: Moment,
+  until: Moment?,
+}
+
+pub fn addresses() -> sql.Rows<Address> { Addresses.whole().any_owner_read<Address>("true") }
+pub fn Clerk.addresses(self) -> sql.Writable<Addresses> { Addresses.writable(@town) }

@@ -62,5 +62,62 @@ pub Migrations is db.Schema {
     ),
     db_rules.on_update("street_name_is_final", "street_name", "false"),
     db_rules.on_delete("street_name_is_kept", "street_name", "false"),
+
+    // A change never overwrites an address. It sets the old row's `until`, and adds a new row.
+    db.step(
+      "create_address",
+      """
+        create table entrance (
+          id bigserial primary key,
+          town_id bigint not null references town,
+          created_at timestamptz not null,
+          unique (town_id, id));
+        create table address (
+          id bigserial primary key,
+          town_id bigint not null,
+          entrance_id bigint not null,
+          street_id bigint not null,
+          name_eu text not null,
+          name_es text not null,
+          side text not null,
+          distance_cm bigint not null check (distance_cm >= 0),
+          number bigint not null check (number > 0),
+          suffix text not null check (suffix ~ '^[A-Z]*$'),
+          reason text not null,
+          since timestamptz not null,
+          until timestamptz,
+          foreign key (town_id, entrance_id) references entrance (town_id, id),
+          foreign key (town_id, street_id) references street (town_id, id),
+          constraint odd_on_the_left
+            check (side = case when number % 2 = 1 then 'left' else 'right' end));
+        create unique index one_door_per_plate on address (street_id, number, suffix)
+          where until is null;
+        create unique index one_address_per_door on address (entrance_id) where until is null;
+        create index address_by_entrance on address (entrance_id, id);
+        create index address_by_number on address (street_id, number)
+        """,
+    ),
+    db_rules.on_delete("address_is_kept", "address", "false"),
+    db_rules.on_update(
+      "address_only_ends",
+      "address",
+      """
+        old.until is null and
+        (new.id, new.town_id, new.entrance_id, new.street_id, new.name_eu, new.name_es, new.side,
+          new.distance_cm, new.number, new.suffix, new.reason, new.since) =
+        (old.id, old.town_id, old.entrance_id, old.street_id, old.name_eu, old.name_es, old.side,
+          old.distance_cm, old.number, old.suffix, old.reason, old.since)
+        """,
+    ),
+    db_rules.always(
+      "addresses_follow_their_street",
+      "street",
+      """
+        not exists (select 1 from address where address.street_id = street.id
+          and address.until is null
+          and (street.ended_at is not null or address.distance_cm > street.length_cm
+            or address.name_eu <> street.name_eu or address.name_es <> street.name_es))
+        """,
+    ),
   ]
 }

@@ -11,12 +11,14 @@ import server/db { Db }
 import server/http
 import ./access { Role }
 import ./database
+import ./entrances
 import ./streets
 import ./towns
 
 fn add_routes(edit router: http.Router<Text>) {
   towns.add_routes(edit router)
   streets.add_routes(edit router)
+  entrances.add_routes(edit router)
   router.health("/healthz", () => true)
 }
 

@@ -152,3 +152,100 @@ test "only a clerk of its town renames a street" {
     expect anonymous().put("/streets/{street}/name", named("Goikoa", "Alta")).status() == 401
   })
 }
+
+// ## Entrances
+
+fn TestClerk.try_door(self, street: Int, side: Str, distance_cm: Int) -> Reply {
+  body = json.object().put("side", side).put("distance_cm", distance_cm).finish()
+  @client.post("/streets/{street}/entrances", body)
+}
+
+fn TestClerk.door(self, street: Int, side: Str, distance_cm: Int) -> Int {
+  @try_door(street, side, distance_cm).int_at("id")
+}
+
+fn plate_at(reply: Reply, prefix: Str) -> Text {
+  "{reply.int_at("{prefix}number")}{reply.text_at("{prefix}suffix")}"
+}
+
+// The street's plates, in the order that someone walking along it meets them.
+fn plates_on(street: Int) -> Text {
+  list = anonymous().get("/streets/{street}/entrances")
+  List.filled_by(list.int_at("items.size"), i => plate_at(list, "items.{i}.")).join(" ")
+}
+
+fn address_of(entrance: Int) -> Text {
+  reply = anonymous().get("/entrances/{entrance}")
+  "{reply.text_at("street_name.es")} {plate_at(reply, "")}"
+}
+
+fn history_of(entrance: Int) -> List<Text> {
+  list = anonymous().get("/entrances/{entrance}/addresses")
+  List.filled_by(list.int_at("items.size"), i => {
+    name = list.text_at("items.{i}.street_name.es")
+    "{list.text_at("items.{i}.reason")}: {name} {plate_at(list, "items.{i}.")}"
+  })
+}
+
+test "a new entrance is numbered by its side and distance, and its neighbors stay as they are" {
+  with_server(() => {
+    ane = new_clerk()
+    street = ane.street("Goikoa", "Alta")
+    (first, last) = (ane.door(street, "left", 100), ane.door(street, "left", 10_000))
+    _ = (
+      ane.door(street, "right", 200),
+      ane.door(street, "left", 500),
+      ane.door(street, "left", 600),
+    )
+    expect plates_on(street) == "1 2 1A 1B 3"
+    expect history_of(first) == ["added: Alta 1"] and history_of(last) == ["added: Alta 3"]
+
+    expect outcome(ane.try_door(street, "left", 10_001)) == "409 past_the_end"
+    expect ane.try_door(street, "left", -1).status() == 400
+    expect outcome(new_clerk("jon").try_door(street, "left", 5)) == "403 other_town"
+    expect anonymous().get("/entrances/99").status() == 404
+  })
+}
+
+test "a clerk records the plate that a doorway already has" {
+  with_server(() => {
+    ane = new_clerk()
+    street = ane.street("Goikoa", "Alta")
+    for (plate, expected) in [
+      (`"distance_cm":500,"number":7`, "201"),
+      (`"distance_cm":600,"number":7,"suffix":"bis"`, "201"),
+      (`"distance_cm":700,"number":7,"suffix":"BIS"`, "409 number_taken"),
+      (`"distance_cm":700,"number":5`, "409 out_of_order"),
+      (`"distance_cm":700,"number":8`, "400 wrong_side"),
+      (`"distance_cm":700,"suffix":"A"`, "400"),
+      (`"distance_cm":700,"number":9,"suffix":"1"`, "400"),
+      (`"distance_cm":700`, "201"),
+    ] {
+      body = "\{\"side\":\"left\",{plate}}"
+      expect outcome(ane.client.post("/streets/{street}/entrances", body)) == expected
+    }
+
+    expect plates_on(street) == "7 7BIS 9"
+  })
+}
+
+test "renaming a street gives its entrances new addresses, and keeps the old" {
+  with_server(() => {
+    ane = new_clerk()
+    street = ane.street("Goikoa", "Alta")
+    door = ane.door(street, "right", 100)
+    _ = ane.rename(street, "Behekoa", "Baja")
+    expect address_of(door) == "Baja 2"
+    expect history_of(door) == ["added: Alta 2", "renamed: Baja 2"]
+  })
+}
+
+test "clerks who fill the same gap at once each get a letter of their own" {
+  with_server(() => {
+    ane = new_clerk()
+    (clerks, street) = ([ane, add_clerk(ane.town, "jon")], ane.street("Goikoa", "Alta"))
+    _ = (ane.door(street, "left", 100), ane.door(street, "left", 900))
+    given = tasks.map_index(4, i => plate_at(clerks[i % 2].try_door(street, "left", 500), ""))
+    expect given.sorted() == ["1A", "1B", "1C", "1D"]
+  })
+}

@@ -9,6 +9,7 @@ import server/verbs { Verbs }
 import ./access { Clerk, Street, StreetName }
 import ./names { Name, NameKey, Named, Wording }
 import ./numbering { Length }
+import ./register
 import ./towns { Paging }
 
 pub fn add_routes(edit router: http.Router<Text>) {
@@ -117,5 +118,6 @@ fn rename_street(clerk: Clerk, edit tx: Tx, id: Int, new: Named) -> Street {
   renamed = Street { ..street, name: new.name }
   tx.save(clerk.streets(), street, renamed)
   record_name(clerk, edit tx, renamed)
+  register.give_addresses(clerk, edit tx, renamed, register.doors_on(edit tx, street), :renamed)
   renamed
 }

@@ -1,0 +1,143 @@
+// Entrances, each of which keeps its id whatever happens to its street.
+import error
+import json { Json }
+import server/db { Page, Tx }
+import server/http { Anyone, Created }
+import server/row
+import server/row_ids { Id }
+import server/verbs { Verbs }
+import ./access { Address, Clerk, Entrances, Reason, Street }
+import ./names { Name }
+import ./numbering { Distance, Door, Side, Spot }
+import ./plates { Plate, Suffix }
+import ./register
+import ./streets
+import ./towns { Paging }
+
+pub fn add_routes(edit router: http.Router<Text>) {
+  router.query("GET /streets/:id/entrances", list_entrances)
+  router.query("GET /entrances/:id", show_entrance)
+  router.query("GET /entrances/:id/addresses", list_addresses)
+  router.change("POST /streets/:id/entrances", add_entrance)
+}
+
+// A doorway with one of its addresses, as callers see it.
+pub data Entrance is Json {
+  id: Id<Entrances>,
+  town_id: Int,
+  street_id: Int,
+  street_name: Name,
+  number: Int,
+  suffix: Text,
+  side: Side,
+  distance_cm: Int,
+  reason: Reason,
+  since: Moment,
+  until: Moment?,
+}
+
+pub Entrance is row_ids.Searchable { skip street_name }
+
+pub fn Entrance.at(address: Address) -> Entrance {
+  door = address.door
+  Entrance {
+    id: Id(door.entrance_id),
+    town_id: address.town_id,
+    street_id: address.street_id,
+    street_name: address.name,
+    number: door.plate.number,
+    suffix: "{door.plate.suffix}",
+    side: door.spot.side,
+    distance_cm: door.spot.distance_cm,
+    reason: address.reason,
+    since: address.since,
+    until: address.until,
+  }
+}
+
+pub fn find(edit tx: Tx, id: Int) -> Entrance { Entrance.at(register.latest(edit tx, id)) }
+
+fn shown(page: Page<Address>) -> Page<Entrance> {
+  Page { items: page.items.map(Entrance.at), next: page.next }
+}
+
+fn list_entrances(_: Anyone, edit tx: Tx, id: Int, paging: Paging) -> Page<Entrance> {
+  rows = register.current_on(streets.find(edit tx, id))
+  shown(tx.page<Address>(rows, "distance_cm, entrance_id", paging.page()))
+}
+
+fn show_entrance(_: Anyone, edit tx: Tx, id: Int) -> Entrance { find(edit tx, id) }
+
+fn list_addresses(_: Anyone, edit tx: Tx, id: Int, paging: Paging) -> Page<Entrance> {
+  _ = register.latest(edit tx, id)
+  shown(tx.page<Address>(access.addresses().where("entrance_id = {id}"), "id", paging.page()))
+}
+
+type GivenNumber = Int where 1 <= it <= 999_999
+
+// A clerk gives the number only for a doorway that already has one on its wall.
+data Placement is Json {
+  side: Side,
+  distance_cm: Distance,
+  number: GivenNumber? = none,
+  suffix: Suffix = Suffix {},
+}
+
+fn Placement.spot_on(self, street: Street) -> Spot {
+  if @distance_cm > street.length_cm {
+    fail error.conflict("that's past the street's end", "past_the_end")
+  }
+
+  Spot { side: @side, distance_cm: @distance_cm }
+}
+
+fn Placement.given_plate(self) -> Plate? {
+  if @number is some(number) { return Plate { number, suffix: @suffix } }
+  if @suffix.rank > 0 {
+    fail error.with_field(error.bad_request("needs a number"), "suffix")
+  }
+
+  none
+}
+
+// Works out the door that a placement asks for, among the street's `others`.
+fn place(edit tx: Tx, street: Street, others: [Door], entrance_id: Int, wanted: Placement) -> Door {
+  claim if succeeds { result.entrance_id == entrance_id }
+  claim if succeeds and numbering.is_well_numbered(others) {
+    numbering.is_well_numbered(others + [result])
+  }
+
+  register.check_room(others.size + 1)
+  spot = wanted.spot_on(street)
+  plate = wanted.given_plate() else return numbering.infill(
+    others,
+    register.plates_ever_on(edit tx, street),
+    entrance_id,
+    spot,
+  )
+
+  if numbering.misfit(others, spot, plate) is some(misfit) { fail refusal(misfit) }
+  Door { entrance_id, spot, plate }
+}
+
+fn refusal(misfit: numbering.Misfit) -> error.Error {
+  match misfit {
+    :wrong_side =>
+      error.bad_request("odd numbers go on the left, and even on the right", "wrong_side")
+    :number_taken => error.conflict("another entrance has that number and suffix", "number_taken")
+    :out_of_order => error.conflict("numbers can't go down along a side", "out_of_order")
+  }
+}
+
+fn add_entrance(clerk: Clerk, edit tx: Tx, id: Int, wanted: Placement) -> Created<Entrance> {
+  street = streets.find_to_change(clerk, edit tx, id)
+  entrance_id = row.required(
+    tx.execute_one<Int>(
+      "insert into {clerk.entrances()} (created_at) values ({clerk.now}) returning id"
+    )
+  )
+
+  door = place(edit tx, street, register.doors_on(edit tx, street), entrance_id, wanted)
+  register.give_addresses(clerk, edit tx, street, [door], :added)
+  Created(find(edit tx, entrance_id))
+}

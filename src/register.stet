@@ -1,0 +1,64 @@
+// Reads and writes doorways' addresses. Every change to one goes through here, and keeps the old.
+import error
+import sql { Row }
+import server/db { Tx }
+import ./access { Address, Clerk, Reason, Street }
+import ./names { Name }
+import ./numbering { Door }
+import ./plates { Plate }
+
+// A street is changed as a whole, in one request, so its size has a limit.
+const max_doors = 5_000
+
+pub fn check_room(door_count: Int) {
+  if door_count > max_doors {
+    fail error.conflict("a street can't have more than 5,000 entrances", "street_full")
+  }
+}
+
+pub fn current_on(street: Street) -> sql.Rows<Address> {
+  access.addresses().where("street_id = {street.id} and until is null")
+}
+
+// Returns the street's open entrances, in the order of their plates.
+pub fn doors_on(edit tx: Tx, street: Street) -> List<Door> {
+  tx.all<Door>("""
+    select entrance_id, side, distance_cm, number, suffix from {current_on(street)}
+    order by number, length(suffix), suffix
+    """)
+}
+
+pub fn plates_ever_on(edit tx: Tx, street: Street) -> Set<Plate> {
+  Set.of(
+    tx.all<Plate>(
+      "select distinct number, suffix from {access.addresses()} where street_id = {street.id}"
+    )
+  )
+}
+
+// Returns an entrance's present address, or its last if it's closed.
+pub fn latest(edit tx: Tx, entrance_id: Int) -> Address {
+  error.found(
+    tx.one<Address>(
+      "select * from {access.addresses()} where entrance_id = {entrance_id} order by id desc limit 1"
+    )
+  )
+}
+
+data NewAddress is Row { street_id: Int, name: Name, door: Door, reason: Reason, since: Moment }
+
+// Ends these doors' present addresses, and gives them new ones on the street.
+pub fn give_addresses(clerk: Clerk, edit tx: Tx, street: Street, doors: [Door], reason: Reason) {
+  ids = doors.map(door => door.entrance_id)
+  tx.execute("""
+    update {clerk.addresses()} set until = {clerk.now}
+    where entrance_id = any({ids}) and until is null
+    """)
+
+  _ = tx.insert_all(
+    clerk.addresses(),
+    doors.map(door => {
+      NewAddress { street_id: street.id.value, name: street.name, door, reason, since: clerk.now }
+    }),
+  )
+}
