@@ -12,6 +12,7 @@ import server/http
 import ./access { Role }
 import ./database
 import ./entrances
+import ./search
 import ./streets
 import ./towns
 
@@ -19,6 +20,7 @@ fn add_routes(edit router: http.Router<Text>) {
   towns.add_routes(edit router)
   streets.add_routes(edit router)
   entrances.add_routes(edit router)
+  search.add_routes(edit router)
   router.health("/healthz", () => true)
 }
 

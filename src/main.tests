@@ -249,3 +249,82 @@ test "clerks who fill the same gap at once each get a letter of their own" {
     expect given.sorted() == ["1A", "1B", "1C", "1D"]
   })
 }
+
+// ## Searching
+
+fn search(town: Int, street: Str, number: Int, suffix: Str = "") -> Reply {
+  query = "street={street.percent_encode()}&number={number}&suffix={suffix}"
+  anonymous().get("/towns/{town}/search?{query}")
+}
+
+// A search's status, and the entrances that it names.
+fn look_up(town: Int, street: Str, number: Int, suffix: Str = "") -> (Text, List<Int>) {
+  reply = search(town, street, number, suffix)
+  status = reply.text_at("status")
+  if status == "found" { return (status, [reply.int_at("entrance.id")]) }
+
+  expect json.parse(reply.body).at("entrance").at("id").as_int() is none
+  count = reply.int_at("candidates.size")
+  (status, List.filled_by(count, i => reply.int_at("candidates.{i}.entrance.id")))
+}
+
+test "an old address in either language finds the present doorway" {
+  with_server(() => {
+    ane = new_clerk()
+    street = ane.street("Geltokiko kalea", "Calle de la Estación")
+    (door, infill) = (ane.door(street, "left", 100), ane.door(street, "left", 50))
+    _ = ane.rename(street, "Askatasun kalea", "Calle Libertad")
+
+    for name in ["Geltokiko kalea", "c/ estacion", "ASKATASUN", "Calle Libertad"] {
+      expect look_up(ane.town, name, 1) == ("found", [door])
+      expect look_up(ane.town, name, 1, "a") == ("found", [infill])
+    }
+
+    expect search(ane.town, "Estación", 1).text_at("entrance.street_name.eu") == "Askatasun kalea"
+    expect look_up(ane.town, "Estación", 3) == ("not_found", [])
+    expect look_up(add_town("Irun"), "Estación", 1) == ("not_found", [])
+    expect search(99, "Estación", 1).status() == 404
+    expect search(ane.town, "Estación", 0).status() == 400
+    expect search(ane.town, "Estación", 1, "2").status() == 400
+  })
+}
+
+test "a name that has passed to another street is ambiguous, though one doorway has it now" {
+  with_server(() => {
+    ane = new_clerk()
+    (upper, lower) = (ane.street("Kale Nagusia", "Calle Mayor"), ane.street("Behekoa", "Baja"))
+    (then, now) = (ane.door(upper, "left", 100), ane.door(lower, "left", 100))
+    _ = (ane.rename(upper, "Goikoa", "Alta"), ane.rename(lower, "Kale Handia", "Calle Mayor"))
+
+    expect look_up(ane.town, "Calle Mayor", 1) == ("ambiguous", [then, now])
+    expect look_up(ane.town, "Kale Nagusia", 1) == ("found", [then])
+    reply = search(ane.town, "Calle Mayor", 1)
+    expect reply.text_at("candidates.0.entrance.street_name.es") == "Alta"
+    expect reply.text_at("candidates.0.matched.0.street_name.es") == "Calle Mayor"
+    expect reply.is_time_near("candidates.0.matched.0.until", 0s)
+  })
+}
+
+test "a name without its kind is ambiguous if a street and a square share it" {
+  with_server(() => {
+    ane = new_clerk()
+    on_street = ane.door(ane.street("Kale Nagusia", "Calle Mayor"), "left", 100)
+    on_square = ane.door(ane.street("Plaza Nagusia", "Plaza Mayor"), "left", 100)
+    expect look_up(ane.town, "Nagusia", 1) == ("ambiguous", [on_street, on_square])
+    expect look_up(ane.town, "Pza. Mayor", 1) == ("found", [on_square])
+  })
+}
+
+test "an address that nobody has had gets candidates, and never an answer" {
+  with_server(() => {
+    ane = new_clerk()
+    street = ane.street("Kale Nagusia", "Calle Mayor")
+    first = ane.door(street, "left", 100)
+    _ = ane.rename(street, "Goikoa", "Alta")
+    (later, infill) = (ane.door(street, "left", 900), ane.door(street, "left", 500))
+
+    expect look_up(ane.town, "Calle Mayor", 3) == ("uncertain", [later])
+    expect look_up(ane.town, "Alta", 3, "B") == ("uncertain", [later])
+    expect look_up(ane.town, "Alta", 1, "B") == ("ambiguous", [first, infill])
+  })
+}

@@ -45,6 +45,13 @@ pub fn latest(edit tx: Tx, entrance_id: Int) -> Address {
   )
 }
 
+pub fn latest_of_each(edit tx: Tx, entrance_ids: [Int]) -> List<Address> {
+  tx.all<Address>("""
+    select distinct on (entrance_id) * from {access.addresses()}
+    where entrance_id = any({entrance_ids}) order by entrance_id, id desc
+    """)
+}
+
 data NewAddress is Row { street_id: Int, name: Name, door: Door, reason: Reason, since: Moment }
 
 // Ends these doors' present addresses, and gives them new ones on the street.
