@@ -187,7 +187,7 @@ Addresses is tables.OfTenant {
 }
 
 // What gave a doorway an address.
-pub type Reason = added | renamed
+pub type Reason = added | renamed | renumbered
 pub Reason is Json
 pub Reason is Row
 

@@ -12,6 +12,7 @@ import server/http
 import ./access { Role }
 import ./database
 import ./entrances
+import ./reshaping
 import ./search
 import ./streets
 import ./towns
@@ -20,6 +21,7 @@ fn add_routes(edit router: http.Router<Text>) {
   towns.add_routes(edit router)
   streets.add_routes(edit router)
   entrances.add_routes(edit router)
+  reshaping.add_routes(edit router)
   search.add_routes(edit router)
   router.health("/healthz", () => true)
 }

@@ -328,3 +328,53 @@ test "an address that nobody has had gets candidates, and never an answer" {
     expect look_up(ane.town, "Alta", 1, "B") == ("ambiguous", [first, infill])
   })
 }
+
+// ## Renumbering, joining and dividing
+
+fn TestClerk.renumber(self, street: Int, reversed: Bool = false) -> Reply {
+  @client.post("/streets/{street}/renumber", json.object().put("reversed", reversed).finish())
+}
+
+test "a renumbering clears the suffixes, and a number that has moved is ambiguous" {
+  with_server(() => {
+    ane = new_clerk()
+    street = ane.street("Goikoa", "Alta")
+    (first, last) = (ane.door(street, "left", 100), ane.door(street, "left", 900))
+    infill = ane.door(street, "left", 500)
+    for _ in 0..2 { expect ane.renumber(street).status() == 200 }
+
+    expect plates_on(street) == "1 3 5"
+    expect history_of(first) == ["added: Alta 1"]
+    expect history_of(last) == ["added: Alta 3", "renumbered: Alta 5"]
+    expect look_up(ane.town, "Goikoa", 1) == ("found", [first])
+    expect look_up(ane.town, "Goikoa", 1, "A") == ("found", [infill])
+    expect look_up(ane.town, "Goikoa", 3) == ("ambiguous", [last, infill])
+
+    // Infill doesn't make 1A ambiguous too.
+    expect address_of(ane.door(street, "left", 300)) == "Alta 1B"
+    expect outcome(new_clerk("jon").renumber(street)) == "403 other_town"
+  })
+}
+
+test "numbering from the other end swaps the sides" {
+  with_server(() => {
+    ane = new_clerk()
+    street = ane.street("Goikoa", "Alta", 1000)
+    doors =
+      [("left", 0), ("left", 900), ("right", 500)].map(((side, at)) => ane.door(street, side, at))
+    _ = ane.renumber(street, reversed: true)
+    expect doors.map(door => address_of(door)) == ["Alta 4", "Alta 2", "Alta 1"]
+    expect anonymous().get("/entrances/{doors[0]}").int_at("distance_cm") == 1000
+  })
+}
+
+test "an old name goes with the numbers of its own time" {
+  with_server(() => {
+    ane = new_clerk()
+    street = ane.street("Goikoa", "Alta")
+    (far, near) = (ane.door(street, "left", 900), ane.door(street, "left", 100))
+    _ = (ane.rename(street, "Behekoa", "Baja"), ane.renumber(street))
+    expect look_up(ane.town, "Alta", 1) == ("found", [far])
+    expect look_up(ane.town, "Baja", 1) == ("ambiguous", [far, near])
+  })
+}

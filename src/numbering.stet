@@ -134,3 +134,49 @@ fn first_free_letter(taken: Set<Plate>, number: Number) -> Plate {
   while taken.has(Plate { number, suffix: Suffix { rank } }) { rank += 1 }
   Plate { number, suffix: Suffix { rank } }
 }
+
+// A doorway that's waiting for a number.
+pub data Site { entrance_id: Int, spot: Spot }
+
+pub fn Door.site(self) -> Site { Site { entrance_id: @entrance_id, spot: @spot } }
+
+// Numbers a street afresh: 1, 3, 5 along the left and 2, 4, 6 along the right. Doors that are level
+// stay in the order given.
+pub fn renumber(sites: [Site]) -> List<Door> {
+  claim is_permutation(result.map(door => door.site()), sites)
+  claim is_well_numbered(result)
+
+  // No number is skipped, and none has a suffix.
+  claim every i in 0..result.size { has_next_number(result[..i], result[i]) }
+
+  in_order = sites.sorted_by(site => site.spot.distance_cm)
+  var doors = List<Door>(), next_odd = 1, next_even = 2
+  for at, site in in_order {
+    invariant doors.map(door => door.site()) == in_order[..at]
+    invariant next_odd == 1 + 2 * doors.count(door => door.spot.side == :left)
+    invariant next_even == 2 + 2 * doors.count(door => door.spot.side == :right)
+    invariant every door in doors {
+      door.plate.number < if door.spot.side == :left { next_odd } else { next_even }
+    }
+
+    invariant is_well_numbered(doors)
+    invariant every i in 0..doors.size { has_next_number(doors[..i], doors[i]) }
+
+    edit next = if site.spot.side == :left { next_odd } else { next_even }
+    doors.push(Door {
+      entrance_id: site.entrance_id,
+      spot: site.spot,
+      plate: Plate { number: next },
+    })
+
+    next += 2
+  }
+
+  doors
+}
+
+spec fn has_next_number(earlier: [Door], door: Door) -> Bool {
+  first = if door.spot.side == :left { 1 } else { 2 }
+  door.plate.suffix.rank == 0
+    and door.plate.number == first + 2 * earlier.count(other => other.spot.side == door.spot.side)
+}

@@ -45,3 +45,11 @@ test "a plate that a clerk gives has to suit its side, be free and be in order" 
   expect misfit(standing, left(50), Plate { number: 3 }) == :number_taken
   expect misfit(standing, left(50), Plate { number: each(1, 9) }) == :out_of_order
 }
+
+test "a renumbering goes by distance on each side, and leaves level doors in their order" {
+  spots = [left(90), right(50), left(10), left(90), right(0)]
+  doors = renumber(List.filled_by(spots.size, i => Site { entrance_id: i, spot: spots[i] }))
+  expect shown(doors.sorted_by(each_door => each_door.entrance_id)) == "3 4 1 5 2"
+}
+
+expect renumber([]).is_empty()
