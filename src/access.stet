@@ -128,6 +128,7 @@ pub data Street is Json, Row {
   name: Name,
   length_cm: Length,
   ended_at: Moment?,
+  successor_ids: List<Int>,  // the streets that it was joined or divided into
 }
 
 pub Street is row_ids.Searchable { skip name }
@@ -187,7 +188,7 @@ Addresses is tables.OfTenant {
 }
 
 // What gave a doorway an address.
-pub type Reason = added | renamed | renumbered
+pub type Reason = added | renamed | renumbered | joined | divided
 pub Reason is Json
 pub Reason is Row
 

@@ -119,5 +119,9 @@ pub Migrations is db.Schema {
             or address.name_eu <> street.name_eu or address.name_es <> street.name_es))
         """,
     ),
+    db.step(
+      "add_street_successors",
+      "alter table street add successor_ids bigint[] not null default array[]::bigint[]",
+    ),
   ]
 }

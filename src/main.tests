@@ -378,3 +378,103 @@ test "an old name goes with the numbers of its own time" {
     expect look_up(ane.town, "Baja", 1) == ("ambiguous", [far, near])
   })
 }
+
+fn TestClerk.join(self, parts: [(Int, Bool)], eu: Str, es: Str) -> Reply {
+  list =
+    parts.map(((id, reversed)) => json.object().put("id", id).put("reversed", reversed).finish())
+  @client.post("/streets/join", "\{\"name\":{name_json(eu, es)},\"streets\":[{list.join(",")}]}")
+}
+
+// Each half has the same name in both languages.
+fn TestClerk.divide(self, street: Int, at_cm: Int, first: Str, second: Str) -> Reply {
+  halves = "\"first\":{name_json(first, first)},\"second\":{name_json(second, second)}"
+  @client.post("/streets/{street}/divide", "\{\"at_cm\":{at_cm},{halves}}")
+}
+
+test "joined streets are numbered as one, and their old addresses still lead to the doorways" {
+  with_server(() => {
+    ane = new_clerk()
+    (upper, lower) = (ane.street("Goikoa", "Alta", 1000), ane.street("Behekoa", "Baja", 500))
+    doors = [
+      ane.door(upper, "left", 100),
+      ane.door(upper, "left", 1000),
+      ane.door(lower, "right", 100),
+      ane.door(lower, "right", 500),
+      ane.door(lower, "left", 200),
+    ]
+
+    reply = ane.join([(upper, false), (lower, true)], "Luzea", "Larga")
+    expect reply.status() == 201 and reply.int_at("length_cm") == 1500
+    expect doors.map(door => address_of(door))
+      == ["Larga 1", "Larga 3", "Larga 7", "Larga 5", "Larga 2"]
+    expect look_up(ane.town, "Baja", 2) == ("found", [doors[2]])
+    expect look_up(ane.town, "Behekoa", 1) == ("found", [doors[4]])
+    expect look_up(ane.town, "Alta", 1) == ("found", [doors[0]])
+
+    expect anonymous().get("/streets/{lower}").int_at("successor_ids.0") == reply.int_at("id")
+    expect anonymous().get("/towns/{ane.town}/streets").int_at("items.size") == 1
+    expect outcome(ane.try_door(lower, "left", 5)) == "409 street_ended"
+  })
+}
+
+test "a join that keeps a name makes its shifted numbers ambiguous" {
+  with_server(() => {
+    ane = new_clerk()
+    (upper, lower) = (ane.street("Goikoa", "Alta"), ane.street("Behekoa", "Baja"))
+    (high, low) = (ane.door(upper, "left", 100), ane.door(lower, "left", 100))
+    _ = ane.join([(upper, false), (lower, false)], "Behekoa", "Baja")
+    expect look_up(ane.town, "Baja", 1) == ("ambiguous", [high, low])
+    expect look_up(ane.town, "Baja", 3) == ("found", [low])
+  })
+}
+
+test "a divided street's halves each count from 1, and a doorway at the cut goes to the second" {
+  with_server(() => {
+    ane = new_clerk()
+    street = ane.street("Luzea", "Larga", 1000)
+    doors = [100, 400, 1000].map(at => ane.door(street, "left", at))
+    reply = ane.divide(street, 400, "Larga", "Nueva")
+    expect reply.int_at("first.length_cm") == 400 and reply.int_at("second.length_cm") == 600
+    expect doors.map(door => address_of(door)) == ["Larga 1", "Nueva 1", "Nueva 3"]
+    expect look_up(ane.town, "Larga", 1) == ("found", [doors[0]])
+    expect look_up(ane.town, "Luzea", 5) == ("found", [doors[2]])
+    expect anonymous().get("/streets/{street}").int_at("successor_ids.size") == 2
+  })
+}
+
+test "a join or a division that's refused changes nothing" {
+  with_server(() => {
+    (ane, jon) = (new_clerk(), new_clerk("jon"))
+    (upper, lower) = (ane.street("Goikoa", "Alta"), ane.street("Behekoa", "Baja"))
+    (long, abroad) = (ane.street("Luzea", "Larga", 100_000_000), jon.street("Goikoa", "Alta"))
+    door = ane.door(upper, "left", 100)
+
+    expect outcome(ane.join([(upper, false)], "Berria", "Nueva")) == "400"
+    expect outcome(ane.join([(upper, false), (upper, true)], "Berria", "Nueva")) == "400"
+    expect outcome(ane.join([(upper, false), (abroad, false)], "Berria", "Nueva"))
+      == "403 other_town"
+    expect outcome(ane.join([(upper, false), (long, false)], "Berria", "Nueva")) == "409 too_long"
+    expect outcome(ane.join([(upper, false), (lower, false)], "Luzea", "Nueva")) == "409 name_taken"
+    expect outcome(ane.divide(upper, 10_000, "Uno", "Dos")) == "409 past_the_end"
+    expect outcome(ane.divide(upper, 0, "Uno", "Dos")) == "400"
+    expect outcome(ane.divide(upper, 500, "Uno", "Uno")) == "409 name_taken"
+    expect outcome(jon.divide(upper, 500, "Uno", "Dos")) == "403 other_town"
+
+    expect history_of(door) == ["added: Alta 1"]
+    expect anonymous().get("/towns/{ane.town}/streets").int_at("items.size") == 3
+  })
+}
+
+test "an entrance that's added during a division is either carried over or refused" {
+  with_server(() => {
+    ane = new_clerk()
+    (jon, street) = (add_clerk(ane.town, "jon"), ane.street("Luzea", "Larga", 1000))
+    replies = simulate(only: [], () => tasks.map_index(2, i => {
+      if i == 0 { jon.try_door(street, "left", 700) } else { ane.divide(street, 400, "Uno", "Dos") }
+    }))
+
+    expect plates_on(street) == ""
+    expect (outcome(replies[0]), plates_on(replies[1].int_at("second.id"))) is ("201", "1")
+      | ("409 street_ended", "")
+  })
+}

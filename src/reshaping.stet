@@ -1,16 +1,20 @@
 // The changes that number a whole street afresh.
+import error
 import json { Json }
 import server/db { Tx }
-import server/http
+import server/http { Created }
 import server/verbs { Verbs }
-import ./access { Clerk, Street }
+import ./access { Clerk, Reason, Street }
 import ./layouts { Layout }
-import ./numbering { Door }
+import ./names { Name }
+import ./numbering { Door, Length }
 import ./register
 import ./streets
 
 pub fn add_routes(edit router: http.Router<Text>) {
   router.change("POST /streets/:id/renumber", renumber)
+  router.change("POST /streets/join", join)
+  router.change("POST /streets/:id/divide", divide)
 }
 
 fn layout_of(street: Street, doors: [Door], from_far_end: Bool = false) -> Layout {
@@ -28,4 +32,58 @@ fn renumber(clerk: Clerk, edit tx: Tx, id: Int, wanted: Renumbering) -> Street {
   changed = after.filter(door => not before.has(door))
   register.give_addresses(clerk, edit tx, street, changed, :renumbered)
   street
+}
+
+// Makes a new street out of doorways whose old streets have ended.
+fn lay_out(clerk: Clerk, edit tx: Tx, name: Name, layout: Layout, reason: Reason) -> Street {
+  street = streets.create(clerk, edit tx, name, layout.length_cm)
+  register.give_addresses(clerk, edit tx, street, numbering.renumber(layout.sites), reason)
+  street
+}
+
+// `reversed` is for a street that the new one enters at its far end.
+data Part { id: Int, reversed: Bool = false }
+
+type Parts = List<Part>
+  where 2 <= it.size <= 100 and Set.of(it.map(part => part.id)).size == it.size,
+    "must be 2 to 100 different streets"
+
+data Joining is Json { name: Name, streets: Parts }
+
+fn join(clerk: Clerk, edit tx: Tx, wanted: Joining) -> Created<Street> {
+  var parts = List<Street>(), whole: Layout? = none
+  for part in wanted.streets {
+    street = streets.find_to_change(clerk, edit tx, part.id)
+    next = layout_of(street, register.doors_on(edit tx, street), part.reversed)
+    whole = if whole is some(so_far) { extended(so_far, next) } else { next }
+    streets.end(clerk, edit tx, street)
+    parts.push(street)
+  }
+
+  joined = lay_out(clerk, edit tx, wanted.name, whole else panic("there are parts"), :joined)
+  for street in parts {
+    streets.set_successors(clerk, edit tx, street, [joined.id.value])
+  }
+
+  Created(joined)
+}
+
+fn extended(so_far: Layout, next: Layout) -> Layout {
+  register.check_room(so_far.sites.size + next.sites.size)
+  so_far.followed_by(next) else fail error.conflict("a street can't be over 1,000 km", "too_long")
+}
+
+data Division is Json { at_cm: Length, first: Name, second: Name }
+data Halves is Json { first: Street, second: Street }
+
+fn divide(clerk: Clerk, edit tx: Tx, id: Int, wanted: Division) -> Created<Halves> {
+  street = streets.find_to_change(clerk, edit tx, id)
+  (near, far) = layout_of(street, register.doors_on(edit tx, street)).divided(wanted.at_cm)
+    else fail error.conflict("the cut has to be before the street's end", "past_the_end")
+
+  streets.end(clerk, edit tx, street)
+  first = lay_out(clerk, edit tx, wanted.first, near, :divided)
+  second = lay_out(clerk, edit tx, wanted.second, far, :divided)
+  streets.set_successors(clerk, edit tx, street, [first.id.value, second.id.value])
+  Created(Halves { first, second })
 }

@@ -49,6 +49,17 @@ pub fn create(clerk: Clerk, edit tx: Tx, name: Name, length_cm: Length) -> Stree
   street
 }
 
+// Frees the street's name. Its entrances have to leave it in the same transaction.
+pub fn end(clerk: Clerk, edit tx: Tx, street: Street) {
+  tx.must_change("update {clerk.streets()} set ended_at = {clerk.now} where id = {street.id}")
+}
+
+pub fn set_successors(clerk: Clerk, edit tx: Tx, street: Street, ids: [Int]) {
+  tx.must_change(
+    "update {clerk.streets()} set successor_ids = {ids}::int8[] where id = {street.id}"
+  )
+}
+
 // Adds the street's present name to its history, or fails if another current street has it.
 fn record_name(clerk: Clerk, edit tx: Tx, street: Street) {
   (eu, es) = (names.key(street.name.eu), names.key(street.name.es))
