@@ -59,6 +59,11 @@ pub Clerk is verbs.Caller<Text> {
   }
 }
 
+// Only for a clear refusal. The tables below leave out other towns' rows in any case.
+pub fn Clerk.check_town(self, town_id: Int) {
+  if "{town_id}" != @town.id { fail error.forbidden("that's in another town", "other_town") }
+}
+
 // ## Towns
 
 pub type Town {}
@@ -188,7 +193,7 @@ Addresses is tables.OfTenant {
 }
 
 // What gave a doorway an address.
-pub type Reason = added | renamed | renumbered | joined | divided
+pub type Reason = added | renamed | renumbered | joined | divided | moved | reopened
 pub Reason is Json
 pub Reason is Row
 

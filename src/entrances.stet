@@ -1,5 +1,6 @@
 // Entrances, each of which keeps its id whatever happens to its street.
 import error
+import format
 import json { Json }
 import server/db { Page, Tx }
 import server/http { Anyone, Created }
@@ -19,6 +20,9 @@ pub fn add_routes(edit router: http.Router<Text>) {
   router.query("GET /entrances/:id", show_entrance)
   router.query("GET /entrances/:id/addresses", list_addresses)
   router.change("POST /streets/:id/entrances", add_entrance)
+  router.change("POST /entrances/:id/move", move_entrance)
+  router.change("POST /entrances/:id/close", close_entrance)
+  router.change("POST /entrances/:id/reopen", reopen_entrance)
 }
 
 // A doorway with one of its addresses, as callers see it.
@@ -34,6 +38,7 @@ pub data Entrance is Json {
   reason: Reason,
   since: Moment,
   until: Moment?,
+  is_current: Bool,
 }
 
 pub Entrance is row_ids.Searchable { skip street_name }
@@ -52,6 +57,7 @@ pub fn Entrance.at(address: Address) -> Entrance {
     reason: address.reason,
     since: address.since,
     until: address.until,
+    is_current: address.until is none,
   }
 }
 
@@ -100,8 +106,16 @@ fn Placement.given_plate(self) -> Plate? {
   none
 }
 
-// Works out the door that a placement asks for, among the street's `others`.
-fn place(edit tx: Tx, street: Street, others: [Door], entrance_id: Int, wanted: Placement) -> Door {
+// Works out the door that a placement asks for, among the street's `others`. `former` is the plate
+// that it last had on this street.
+fn place(
+  edit tx: Tx,
+  street: Street,
+  others: [Door],
+  entrance_id: Int,
+  wanted: Placement,
+  former: Plate? = none,
+) -> Door {
   claim if succeeds { result.entrance_id == entrance_id }
   claim if succeeds and numbering.is_well_numbered(others) {
     numbering.is_well_numbered(others + [result])
@@ -109,12 +123,13 @@ fn place(edit tx: Tx, street: Street, others: [Door], entrance_id: Int, wanted: 
 
   register.check_room(others.size + 1)
   spot = wanted.spot_on(street)
-  plate = wanted.given_plate() else return numbering.infill(
-    others,
-    register.plates_ever_on(edit tx, street),
-    entrance_id,
-    spot,
-  )
+  plate = wanted.given_plate() else {
+    if former is some(kept) and numbering.misfit(others, spot, kept) is none {
+      return Door { entrance_id, spot, plate: kept }
+    }
+
+    return numbering.infill(others, register.plates_ever_on(edit tx, street), entrance_id, spot)
+  }
 
   if numbering.misfit(others, spot, plate) is some(misfit) { fail refusal(misfit) }
   Door { entrance_id, spot, plate }
@@ -140,4 +155,54 @@ fn add_entrance(clerk: Clerk, edit tx: Tx, id: Int, wanted: Placement) -> Create
   door = place(edit tx, street, register.doors_on(edit tx, street), entrance_id, wanted)
   register.give_addresses(clerk, edit tx, street, [door], :added)
   Created(find(edit tx, entrance_id))
+}
+
+// Returns the present address of an open entrance that this clerk may change.
+pub fn find_to_change(clerk: Clerk, edit tx: Tx, id: Int) -> Address {
+  address = register.latest(edit tx, id)
+  clerk.check_town(address.town_id)
+  if address.until is not none {
+    fail error.conflict("that entrance is closed", "entrance_closed")
+  }
+
+  address
+}
+
+fn close_entrance(clerk: Clerk, edit tx: Tx, id: Int) -> Entrance {
+  _ = find_to_change(clerk, edit tx, id)
+  register.end_addresses(clerk, edit tx, [id])
+  find(edit tx, id)
+}
+
+data Destination is Json { street_id: Int, placement: format.Flat<Placement> }
+
+fn move_entrance(clerk: Clerk, edit tx: Tx, id: Int, to: Destination) -> Entrance {
+  relocate(clerk, edit tx, find_to_change(clerk, edit tx, id), to, :moved)
+}
+
+fn reopen_entrance(clerk: Clerk, edit tx: Tx, id: Int, to: Destination) -> Entrance {
+  last = register.latest(edit tx, id)
+  clerk.check_town(last.town_id)
+  if last.until is none {
+    fail error.conflict("that entrance is open", "entrance_open")
+  }
+
+  relocate(clerk, edit tx, last, to, :reopened)
+}
+
+// The doorway keeps its plate if it can. Otherwise it's numbered as a new one would be.
+fn relocate(clerk: Clerk, edit tx: Tx, last: Address, to: Destination, reason: Reason) -> Entrance {
+  (id, wanted) = (last.door.entrance_id, to.placement.value)
+  street = streets.find_to_change(clerk, edit tx, to.street_id)
+  others = register.doors_on(edit tx, street).filter(door => door.entrance_id != id)
+  is_same_street = last.street_id == to.street_id
+  door =
+    place(edit tx, street, others, id, wanted, if is_same_street { last.door.plate } else { none })
+
+  is_unchanged = last.until is none and is_same_street and door == last.door
+  if not is_unchanged {
+    register.give_addresses(clerk, edit tx, street, [door], reason)
+  }
+
+  find(edit tx, id)
 }

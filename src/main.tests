@@ -478,3 +478,94 @@ test "an entrance that's added during a division is either carried over or refus
       | ("409 street_ended", "")
   })
 }
+
+// ## Corrections and closures
+
+// `action` is "move" or "reopen".
+fn TestClerk.relocate(
+  self,
+  action: Str,
+  door: Int,
+  street: Int,
+  side: Str,
+  distance_cm: Int,
+) -> Reply {
+  body = json.object().put("street_id", street).put("side", side).put("distance_cm", distance_cm)
+  @client.post("/entrances/{door}/{action}", body.finish())
+}
+
+fn TestClerk.close(self, door: Int) -> Reply { @client.post("/entrances/{door}/close", "") }
+
+test "a moved entrance keeps its plate while that fits, and its neighbors keep theirs" {
+  with_server(() => {
+    (ane, jon) = (new_clerk(), new_clerk("jon"))
+    (upper, lower) = (ane.street("Goikoa", "Alta"), ane.street("Behekoa", "Baja"))
+    doors = [100, 500, 900].map(at => ane.door(upper, "left", at))
+    for _ in 0..2 { _ = ane.relocate("move", doors[1], upper, "left", 600) }
+    _ = ane.relocate("move", doors[1], upper, "left", 950)
+    _ = ane.relocate("move", doors[1], lower, "right", 0)
+
+    expect plates_on(upper) == "1 5"
+    expect history_of(doors[1])
+      == ["added: Alta 3", "moved: Alta 3", "moved: Alta 7", "moved: Baja 2"]
+    expect look_up(ane.town, "Alta", 3) == ("found", [doors[1]])
+
+    given = "\{\"street_id\":{lower},\"side\":\"right\",\"distance_cm\":0,\"number\":40}"
+    expect ane.client.post("/entrances/{doors[1]}/move", given).int_at("number") == 40
+
+    abroad = jon.street("Goikoa", "Alta")
+    expect outcome(ane.relocate("move", doors[0], abroad, "left", 0)) == "403 other_town"
+    expect outcome(jon.relocate("move", doors[0], abroad, "left", 0)) == "403 other_town"
+  })
+}
+
+test "a closed entrance is still found, and its plate waits for it" {
+  with_server(() => {
+    (ane, jon) = (new_clerk(), new_clerk("jon"))
+    street = ane.street("Goikoa", "Alta")
+    doors = [100, 500, 900].map(at => ane.door(street, "left", at))
+    expect outcome(jon.close(doors[1])) == "403 other_town"
+    expect ane.close(doors[1]).json_at("is_current") == "false"
+    expect outcome(ane.close(doors[1])) == "409 entrance_closed"
+    expect outcome(ane.relocate("move", doors[1], street, "left", 0)) == "409 entrance_closed"
+    expect search(ane.town, "Alta", 3).json_at("entrance.is_current") == "false"
+
+    _ = ane.door(street, "left", 400)
+    expect plates_on(street) == "1 1A 5"
+    expect outcome(jon.relocate("reopen", doors[1], street, "left", 500)) == "403 other_town"
+    expect ane.relocate("reopen", doors[1], street, "left", 500).json_at("is_current") == "true"
+    expect outcome(ane.relocate("reopen", doors[1], street, "left", 500)) == "409 entrance_open"
+    expect plates_on(street) == "1 1A 3 5"
+  })
+}
+
+test "a closed entrance's number is ambiguous once another has it" {
+  with_server(() => {
+    ane = new_clerk()
+    street = ane.street("Goikoa", "Alta")
+    (gone, standing) = (ane.door(street, "left", 100), ane.door(street, "left", 500))
+    _ = (ane.close(gone), ane.renumber(street))
+    expect look_up(ane.town, "Alta", 1) == ("ambiguous", [gone, standing])
+
+    _ = ane.relocate("reopen", gone, street, "left", 100)
+    expect plates_on(street) == "1A 1"
+  })
+}
+
+test "a street can't be shortened or ended from under an entrance" {
+  with_server(() => {
+    ane = new_clerk()
+    street = ane.street("Goikoa", "Alta", 1000)
+    door = ane.door(street, "left", 500)
+    (length, end) = ("/streets/{street}/length", "/streets/{street}/end")
+    expect outcome(ane.client.put(length, `{"length_cm":499}`)) == "409 past_the_end"
+    expect ane.client.put(length, `{"length_cm":500}`).int_at("length_cm") == 500
+    expect outcome(ane.try_door(street, "left", 501)) == "409 past_the_end"
+    expect outcome(ane.client.post(end, "")) == "409 has_entrances"
+
+    _ = ane.close(door)
+    expect ane.client.post(end, "").is_time_near("ended_at", 0s)
+    expect look_up(ane.town, "Alta", 1) == ("found", [door])
+    expect outcome(ane.try_street("Goikoa", "Alta")) == "201"
+  })
+}

@@ -52,16 +52,19 @@ pub fn latest_of_each(edit tx: Tx, entrance_ids: [Int]) -> List<Address> {
     """)
 }
 
+// An entrance that's left with no present address is closed.
+pub fn end_addresses(clerk: Clerk, edit tx: Tx, entrance_ids: [Int]) {
+  tx.execute("""
+    update {clerk.addresses()} set until = {clerk.now}
+    where entrance_id = any({entrance_ids}) and until is null
+    """)
+}
+
 data NewAddress is Row { street_id: Int, name: Name, door: Door, reason: Reason, since: Moment }
 
 // Ends these doors' present addresses, and gives them new ones on the street.
 pub fn give_addresses(clerk: Clerk, edit tx: Tx, street: Street, doors: [Door], reason: Reason) {
-  ids = doors.map(door => door.entrance_id)
-  tx.execute("""
-    update {clerk.addresses()} set until = {clerk.now}
-    where entrance_id = any({ids}) and until is null
-    """)
-
+  end_addresses(clerk, edit tx, doors.map(door => door.entrance_id))
   _ = tx.insert_all(
     clerk.addresses(),
     doors.map(door => {

@@ -18,17 +18,16 @@ pub fn add_routes(edit router: http.Router<Text>) {
   router.query("GET /streets/:id/names", list_names)
   router.change("POST /streets", add_street)
   router.change("PUT /streets/:id/name", rename_street)
+  router.change("PUT /streets/:id/length", set_length)
+  router.change("POST /streets/:id/end", end_empty_street)
 }
 
 pub fn find(edit tx: Tx, id: Int) -> Street { error.found(tx.find<Street>(access.streets(), id)) }
 
 // Returns a street that this clerk may change.
 pub fn find_to_change(clerk: Clerk, edit tx: Tx, id: Int) -> Street {
-  street = tx.find<Street>(clerk.streets(), id) else {
-    _ = find(edit tx, id)
-    fail error.forbidden("that's in another town", code: "other_town")
-  }
-
+  street = find(edit tx, id)
+  clerk.check_town(street.town_id)
   if street.ended_at is not none { fail error.conflict("that street has ended", "street_ended") }
   street
 }
@@ -131,4 +130,27 @@ fn rename_street(clerk: Clerk, edit tx: Tx, id: Int, new: Named) -> Street {
   record_name(clerk, edit tx, renamed)
   register.give_addresses(clerk, edit tx, renamed, register.doors_on(edit tx, street), :renamed)
   renamed
+}
+
+data NewLength is Json { length_cm: Length }
+
+fn set_length(clerk: Clerk, edit tx: Tx, id: Int, new: NewLength) -> Street {
+  street = find_to_change(clerk, edit tx, id)
+  if register.doors_on(edit tx, street).any(door => door.spot.distance_cm > new.length_cm) {
+    fail error.conflict("an entrance would be past the street's end", "past_the_end")
+  }
+
+  resized = Street { ..street, length_cm: new.length_cm }
+  tx.save(clerk.streets(), street, resized)
+  resized
+}
+
+fn end_empty_street(clerk: Clerk, edit tx: Tx, id: Int) -> Street {
+  street = find_to_change(clerk, edit tx, id)
+  if not register.doors_on(edit tx, street).is_empty() {
+    fail error.conflict("that street still has entrances", "has_entrances")
+  }
+
+  end(clerk, edit tx, street)
+  find(edit tx, id)
 }
