@@ -211,3 +211,34 @@ pub data Address is Row {
 
 pub fn addresses() -> sql.Rows<Address> { Addresses.whole().any_owner_read<Address>("true") }
 pub fn Clerk.addresses(self) -> sql.Writable<Addresses> { Addresses.writable(@town) }
+
+// ## Apartments
+
+pub type Apartments {}
+
+Apartments is tables.OfTenant {
+  Tenant = Town
+  name = "apartment"
+  tenant_column = "town_id"
+  fixed = ["entrance_id"]
+}
+
+pub Apartments is row_ids.Table {
+  Key = Int
+  fn column() -> row_ids.Column { Apartments.whole().ids_in("id") }
+}
+
+pub data ApartmentRow is Row {
+  id: Id<Apartments>,
+  entrance_id: Int,
+  staircase: Text,
+  floor: Text,
+  door: Text,
+  closed_at: Moment?,
+}
+
+pub fn apartments() -> sql.Rows<ApartmentRow> {
+  Apartments.whole().any_owner_read<ApartmentRow>("true")
+}
+
+pub fn Clerk.apartments(self) -> sql.Writable<Apartments> { Apartments.writable(@town) }

@@ -123,5 +123,24 @@ pub Migrations is db.Schema {
       "add_street_successors",
       "alter table street add successor_ids bigint[] not null default array[]::bigint[]",
     ),
+    db.step(
+      "create_apartment",
+      """
+        create table apartment (
+          id bigserial primary key,
+          town_id bigint not null,
+          entrance_id bigint not null,
+          staircase text not null,
+          floor text not null,
+          door text not null,
+          label_key text not null,
+          closed_at timestamptz,
+          foreign key (town_id, entrance_id) references entrance (town_id, id));
+        create unique index one_apartment_per_label on apartment (entrance_id, label_key)
+          where closed_at is null;
+        create index apartment_by_entrance on apartment (entrance_id, id)
+        """,
+    ),
+    db_rules.on_delete("apartment_is_kept", "apartment", "false"),
   ]
 }

@@ -10,6 +10,7 @@ import server/config
 import server/db { Db }
 import server/http
 import ./access { Role }
+import ./apartments
 import ./database
 import ./entrances
 import ./reshaping
@@ -21,6 +22,7 @@ fn add_routes(edit router: http.Router<Text>) {
   towns.add_routes(edit router)
   streets.add_routes(edit router)
   entrances.add_routes(edit router)
+  apartments.add_routes(edit router)
   reshaping.add_routes(edit router)
   search.add_routes(edit router)
   router.health("/healthz", () => true)
