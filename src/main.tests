@@ -5,6 +5,7 @@ import tasks
 import server/db { Schema }
 import server/scenarios { Reply, TestClient, anonymous, as_user }
 import server/test_db
+import ./model { Doorway, Model, Road }
 
 with scenarios
 
@@ -615,5 +616,114 @@ test "two open apartments behind an entrance can't share a label" {
     expect outcome(ane.client.put(paths[0], label_json("3", "A"))) == "409 apartment_closed"
     expect outcome(ane.client.put(paths[1], label_json("2", "A"))) == "200"
     expect anonymous().get("/entrances/{door}/apartments").int_at("items.size") == 1
+  })
+}
+
+// ## Against a plain model
+
+// There are few of each, so that names come back and doors are often level.
+type Word = alta | baja | mayor | nueva | vieja
+type Pick = Int where 0 <= it <= 4
+
+type Step =
+  | add(road: Pick, is_left: Bool, quarters: Pick)
+  | close(door: Pick)
+  | rename(road: Pick, word: Word)
+  | renumber(road: Pick, reversed: Bool)
+  | join(road: Pick, reversed: Bool, word: Word)
+  | divide(road: Pick, first: Word, second: Word)
+
+type Steps = List<Step> where it.size <= 16
+
+// Takes the step in both the server and the model.
+fn take_step(clerk: TestClerk, edit model: Model, step: Step) {
+  match step {
+    :add(pick, is_left, quarters) => {
+      road = model.roads[pick % model.roads.size]
+      at = road.length * quarters / 4
+      id = clerk.door(road.id, if is_left { "left" } else { "right" }, at)
+      model.add(Doorway { id, road: road.id, is_left, at })
+    }
+    :close(pick) => {
+      edit door = model.doors[pick % model.doors.size]
+      expect clerk.close(door.id).status() == if door.is_open { 200 } else { 409 }
+      door.is_open = false
+    }
+    :rename(pick, word) => {
+      at = pick % model.roads.size
+      is_taken = model.is_name_taken(word.name, [model.roads[at].id])
+      reply = clerk.rename(model.roads[at].id, word.name, word.name)
+      expect reply.status() == if is_taken { 409 } else { 200 }
+      if not is_taken { model.roads[at].name = word.name }
+    }
+    :renumber(pick, reversed) => {
+      road = model.roads[pick % model.roads.size]
+      expect clerk.renumber(road.id, reversed).status() == 200
+      model.shift(road, 0, road.id, 0, turn: reversed)
+      model.renumber(road.id)
+    }
+    :join(pick, reversed, word) => if model.roads.size > 1 {
+      a = model.roads[pick % model.roads.size]
+      b = model.roads[(pick + 1) % model.roads.size]
+      reply = clerk.join([(a.id, false), (b.id, reversed)], word.name, word.name)
+      if model.is_name_taken(word.name, [a.id, b.id]) {
+        expect reply.status() == 409
+        return
+      }
+
+      id = reply.int_at("id")
+      first = model.doors.filter(door => door.road == a.id).map(door => door.id)
+      model.shift(a, 0, id, 0)
+      model.shift(b, 0, id, a.length, turn: reversed)
+      model.renumber(id, first)
+      model.roads.retain(road => road.id != a.id and road.id != b.id)
+      model.roads.push(Road { id, name: word.name, length: a.length + b.length })
+    }
+    :divide(pick, first, second) => {
+      whole = model.roads[pick % model.roads.size]
+      cut = whole.length / 2
+      reply = clerk.divide(whole.id, cut, first.name, second.name)
+      if first == second
+          or [first, second].any(word => model.is_name_taken(word.name, [whole.id])) {
+        expect reply.status() == 409
+        return
+      }
+
+      (near, far) = (reply.int_at("first.id"), reply.int_at("second.id"))
+      model.shift(whole, cut, far, -cut)
+      model.shift(whole, 0, near, 0)
+      for id in [near, far] { model.renumber(id) }
+      model.roads.retain(road => road.id != whole.id)
+      model.roads.push(Road { id: near, name: first.name, length: cut })
+      model.roads.push(Road { id: far, name: second.name, length: whole.length - cut })
+    }
+  }
+
+  model.remember()
+}
+
+test "the server numbers and finds every doorway as a plain model does" (steps: Steps) {
+  set_time_limit(120s)
+  with_server(() => {
+    ane = new_clerk()
+    var model = Model {}
+    for name in ["alta", "baja"] {
+      model.roads.push(Road { id: ane.street(name, name, 1 << 20), name, length: 1 << 20 })
+    }
+
+    opening: List<Step> = [:add(0, true, 1), :add(0, true, 4), :add(1, true, 0), :add(1, false, 2)]
+    for step in opening + steps { take_step(ane, edit model, step) }
+
+    for road in model.roads {
+      doors = model.doors.filter(door => door.is_open and door.road == road.id)
+      plates = doors.sorted_by(door => door.at).map(door => "{door.number}{door.suffix()}")
+      expect plates_on(road.id) == plates.join(" ")
+    }
+
+    for (name, door) in model.seen {
+      ids = model.meanings(name, door)
+      expect look_up(ane.town, name, door.number, door.suffix())
+        == (if ids.size == 1 { "found" } else { "ambiguous" }, ids)
+    }
   })
 }
