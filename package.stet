@@ -8,3 +8,11 @@ limits src/main.stet
   // One file says which rows a statement can reach. Plain SQL can reach any (stet doc POSTGRES).
   only src/access may use server/tables
   nobody may use db.unchecked
+
+  // It reads across towns because the register is public. No opt-out lets anything write across them.
+  only src/access may use owned.Whole.any_owner_read, owned.Whole.any_owner_lookup_in
+  only src/main may use db.all_read_committed
+  nobody may use other opt-outs
+
+  // Every change to an address goes through one module, which keeps the old one.
+  only src/register may use src/access.Clerk.addresses

@@ -1,8 +1,11 @@
 // These tests run the real server beside an empty database, on a simulated network and clock.
+import error
 import json
 import keys { FakeKeys }
 import tasks
+import server/access_test { Customer }
 import server/db { Schema }
+import server/request_search
 import server/scenarios { Reply, TestClient, anonymous, as_user }
 import server/test_db
 import ./model { Doorway, Model, Road }
@@ -564,6 +567,10 @@ test "a street can't be shortened or ended from under an entrance" {
     expect outcome(ane.try_door(street, "left", 501)) == "409 past_the_end"
     expect outcome(ane.client.post(end, "")) == "409 has_entrances"
 
+    jon = new_clerk("jon").client
+    expect outcome(jon.put(length, `{"length_cm":600}`)) == "403 other_town"
+    expect outcome(jon.post(end, "")) == "403 other_town"
+
     _ = ane.close(door)
     expect ane.client.post(end, "").is_time_near("ended_at", 0s)
     expect look_up(ane.town, "Alta", 1) == ("found", [door])
@@ -726,4 +733,148 @@ test "the server numbers and finds every doorway as a plain model does" (steps: 
         == (if ids.size == 1 { "found" } else { "ambiguous" }, ids)
     }
   })
+}
+
+// ## Faults, and rules that cover every route
+
+test "a retry doesn't add a second doorway, even if a reply is lost" {
+  with_server(() => {
+    ane = new_clerk()
+    street = ane.street("Goikoa", "Alta")
+    retrying = TestClerk { ..ane, client: ane.client.with_header("idempotency-key", "k") }
+    _ = simulate(only: [:lost_reply], () => retrying.try_door(street, "left", 100))
+    expect retrying.try_door(street, "left", 100).status() == 201
+    expect plates_on(street) == "1"
+  })
+}
+
+test "whatever fails, a join happens whole or not at all" {
+  set_time_limit(5m)
+  with_server(() => {
+    ane = new_clerk()
+    (upper, lower) = (ane.street("Goikoa", "Alta"), ane.street("Behekoa", "Baja"))
+    doors = [ane.door(upper, "left", 100), ane.door(lower, "left", 100)]
+    reply = simulate(() => ane.join([(upper, false), (lower, false)], "Luzea", "Larga"))
+
+    street_count = anonymous().get("/towns/{ane.town}/streets").int_at("items.size")
+    if reply.end is :status(201) { expect street_count == 1 }
+    expect (street_count, address_of(doors[0]), address_of(doors[1])) is (1, "Larga 1", "Larga 3")
+      | (2, "Alta 1", "Baja 1")
+    expect look_up(ane.town, "Baja", 1) == ("found", [doors[1]])
+  })
+}
+
+// What a route with a bug might send. Entrances 1 and 2 are numbers 1 and 3 of street 1, and
+// entrance 3 is closed.
+fn add_address(entrance: Int, side: Str, number: Int) {
+  _ = db.execute("""
+    insert into address (town_id, entrance_id, street_id, name_eu, name_es, side, distance_cm,
+      number, suffix, reason, since)
+    values (1, {entrance}, 1, 'Goikoa', 'Alta', {side}, 900, {number}, '', 'moved', now())
+    """)
+}
+
+fn is_refused_by(rule: Str, write: fn() fails error.Error) -> Bool {
+  write() catch e { return "{e.detail()}".contains(rule) }
+  false
+}
+
+test "the database refuses a shared plate or a rewritten history, whoever writes it" {
+  with_server(() => {
+    ane = new_clerk()
+    street = ane.street("Goikoa", "Alta")
+    doors = [100, 500, 900].map(at => ane.door(street, "left", at))
+    _ = ane.close(doors[2])
+
+    with db.Pool = db.new_pool(), db.Db = test_db.of_scene() {
+      expect is_refused_by("one_door_per_plate", () => add_address(3, "left", 3))
+      expect is_refused_by("one_address_per_door", () => add_address(2, "left", 5))
+      expect is_refused_by("odd_on_the_left", () => add_address(3, "right", 5))
+      expect is_refused_by("address_is_kept", () => _ = db.execute("delete from address"))
+      expect is_refused_by("address_only_ends", () => {
+        _ = db.execute("update address set number = 9 where entrance_id = 2")
+      })
+
+      expect is_refused_by("address_only_ends", () => {
+        _ = db.execute("update address set until = null where entrance_id = 3")
+      })
+
+      expect is_refused_by("addresses_follow_their_street", () => {
+        _ = db.execute("update street set ended_at = now()")
+      })
+
+      expect is_refused_by("street_name_is_", () => _ = db.execute("delete from street_name"))
+      add_address(3, "left", 5)
+    }
+  })
+}
+
+fn set_up_town(name: Str) -> Customer {
+  clerk = new_clerk(name)
+  roads = List.filled_by(3, i => clerk.street("{name} {i} kalea", "Calle {name} {i}"))
+  _ = (clerk.door(roads[0], "left", 100), clerk.door(roads[1], "right", 100))
+  _ = clerk.join([(roads[1], false), (roads[2], false)], "{name} luzea", "{name} larga")
+  Customer { people: [clerk.client] }
+}
+
+// Sends each route a request that works, and leaves something for each to work on again.
+fn set_up_busy_town(name: Str) -> Customer {
+  clerk = new_clerk(name)
+  spare = add_clerk(clerk.town, "{name} spare")
+  roads = List.filled_by(6, i => clerk.street("{name} {i} kalea", "Calle {name} {i}"))
+  doors = [100, 500].map(at => clerk.door(roads[0], "left", at))
+  for (side, number) in [("left", 3), ("right", 4)] {
+    plate = json.object()
+      .put("street_id", roads[0])
+      .put("side", side)
+      .put("distance_cm", 600)
+      .put("number", number)
+      .put("suffix", "A")
+      .finish()
+
+    _ = (clerk.client.post("/entrances/{doors[1]}/move", plate), clerk.close(doors[1]))
+    _ = clerk.client.post("/entrances/{doors[1]}/reopen", plate)
+  }
+
+  _ = clerk.close(doors[1])
+  given = `{"side":"right","distance_cm":50,"number":2,"suffix":"B"}`
+  _ = clerk.close(clerk.client.post("/streets/{roads[0]}/entrances", given).int_at("id"))
+  _ = clerk.client.post("/streets/{roads[4]}/end", "")
+  apartment = clerk.apartment(doors[0], "1", name).int_at("id")
+  _ = clerk.client.put("/apartments/{apartment}", label_json("2", name))
+  _ = clerk.client.put("/streets/{roads[0]}/length", `{"length_cm":20000}`)
+  _ = clerk.renumber(roads[0])
+  _ = clerk.join([(roads[1], false), (roads[2], false)], "{name} luzea", "{name} larga")
+  _ = clerk.divide(roads[3], 500, "{name} uno", "{name} dos")
+  _ = search(clerk.town, "{name} 0", 1)
+
+  Customer {
+    people: [clerk.client],
+    leavers: [(spare.client, office().new_request("DELETE", "/clerks/{spare.id}", ""))],
+  }
+}
+
+// No clerk may send these, and they have tests of their own above.
+const office_writes: [Str] = [
+  "POST /towns",
+  "PUT /towns/:id",
+  "POST /towns/:id/clerks",
+  "POST /clerks/:id/token",
+  "DELETE /clerks/:id",
+]
+
+// This finds each route by itself, including any that's added later.
+test "no route lets a clerk change another town" {
+  set_time_limit(5m)
+  untested = office_writes.map(route => access_test.Exception.untested(route))
+
+  // Reads are public.
+  access_test.run(with_server, set_up_busy_town, untested + [:shared("GET /*")])
+}
+
+test "no run of requests gets a 500 or breaks one of the database's rules" (
+  seed: request_search.Seed,
+) {
+  set_time_limit(5m)
+  request_search.run(with_server, seed, set_up_town, except: office_writes, requests: 300)
 }
