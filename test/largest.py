@@ -1,0 +1,130 @@
+#!/usr/bin/env python3
+"""Runs two copies of the built server on one database. Their clerks race to fill a street, and then
+the largest street that's allowed goes through every change."""
+import concurrent.futures
+import http.client
+import json
+import os
+import subprocess
+import time
+import urllib.parse
+
+OFFICE = "the-office-token-for-this-script"
+PORTS = [int(os.environ["PORT"]), int(os.environ["PORT"]) + 1]
+MAX_DOORS = 5000
+
+
+def call(method, path, body=None, token=None, status=200, port=PORTS[0]):
+    connection = http.client.HTTPConnection("127.0.0.1", port, timeout=60)
+    headers = {"content-type": "application/json"}
+    if token:
+        headers["authorization"] = f"Bearer {token}"
+    connection.request(method, path, None if body is None else json.dumps(body), headers)
+    reply = connection.getresponse()
+    text = reply.read()
+    connection.close()
+    assert reply.status == status, (method, path, reply.status, text[:300])
+    return json.loads(text) if text.startswith(b"{") else None
+
+
+def timed(method, path, *args, **options):
+    start = time.monotonic()
+    reply = call(method, path, *args, **options)
+    print(f"{time.monotonic() - start:6.2f} s  {method} {path[:40]}")
+    return reply
+
+
+def wait_until_up(port):
+    for _ in range(600):
+        try:
+            return call("GET", "/healthz", port=port)
+        except ConnectionError:
+            time.sleep(0.1)
+    raise AssertionError("the server didn't start")
+
+
+def name(word):
+    """A name of the greatest length."""
+    return {"eu": word.ljust(200, "ü"), "es": word.ljust(200, "ñ")}
+
+
+def doors_on(street):
+    doors, after = [], ""
+    while after is not None:
+        page = call("GET", f"/streets/{street}/entrances?after={urllib.parse.quote(after)}")
+        doors += page["items"]
+        after = page.get("next")
+    return doors
+
+
+def plates(doors):
+    return [(door["number"], door["suffix"]) for door in doors]
+
+
+def check():
+    town = call("POST", "/towns", {"name": name("Town")}, OFFICE, 201)["id"]
+    clerk = call("POST", f"/towns/{town}/clerks", {"name": "Ane"}, OFFICE, 201)["id"]
+    token = call("POST", f"/clerks/{clerk}/token", None, OFFICE, 201)["token"]
+
+    def add_street(word):
+        return call("POST", "/streets", {"name": name(word), "length_cm": 10000}, token, 201)["id"]
+
+    def add_door(street, at, status=201, port=PORTS[0]):
+        spot = {"side": "left", "distance_cm": at}
+        return call("POST", f"/streets/{street}/entrances", spot, token, status, port)
+
+    def search(word, number, suffix=""):
+        query = urllib.parse.urlencode({"street": name(word)["es"], "number": number, "suffix": suffix})
+        return timed("GET", f"/towns/{town}/search?{query}")
+
+    # Every door goes into the same gap, so they all compete for the next letter.
+    parts = [add_street(f"Part {i} ") for i in range(100)]
+    add_door(parts[0], 10000)
+    with concurrent.futures.ThreadPoolExecutor(8) as pool:
+        given = list(pool.map(lambda i: add_door(parts[0], i, port=PORTS[i % 2]), range(99)))
+    assert len(set(plates(given))) == 99
+    assert plates(doors_on(parts[0])) == plates(given) + [(1, "")]
+
+    # The rest are spread over the other parts, since a short street is quicker to add to.
+    with concurrent.futures.ThreadPoolExecutor(4) as pool:
+        list(pool.map(lambda i: add_door(parts[1 + i % 99], i), range(MAX_DOORS - 101)))
+
+    joining = {"name": name("Whole"), "streets": [{"id": part} for part in parts]}
+    whole = timed("POST", "/streets/join", joining, token, 201)["id"]
+    last = timed("POST", f"/streets/{whole}/entrances", {"side": "left", "distance_cm": 5}, token, 201)
+    assert add_door(whole, 6, status=409)["code"] == "street_full"
+    ids = [door["id"] for door in doors_on(whole)]
+    assert len(ids) == MAX_DOORS
+
+    extra = add_street("Extra")
+    add_door(extra, 0)
+    joining = {"name": name("Too much"), "streets": [{"id": whole}, {"id": extra}]}
+    assert call("POST", "/streets/join", joining, token, 409)["code"] == "street_full"
+
+    timed("PUT", f"/streets/{whole}/name", {"name": name("Renamed")}, token)
+    timed("POST", f"/streets/{whole}/renumber", {}, token)
+    assert plates(doors_on(whole)) == [(2 * i + 1, "") for i in range(MAX_DOORS)]
+    timed("POST", f"/streets/{whole}/renumber", {"reversed": True}, token)
+    division = {"at_cm": 500000, "first": name("First"), "second": name("Second")}
+    halves = timed("POST", f"/streets/{whole}/divide", division, token, 201)
+    doors = doors_on(halves["first"]["id"]) + doors_on(halves["second"]["id"])
+    assert sorted(door["id"] for door in doors) == sorted(ids)
+
+    assert search("Whole", last["number"], last["suffix"])["entrance"]["id"] == last["id"]
+    assert search("Renamed", 101)["status"] == "ambiguous"
+    assert len(search("Part 0 ", 1, "ZZZ")["candidates"]) == 100
+
+
+servers = []
+try:
+    for port in PORTS:
+        settings = dict(os.environ, PORT=str(port), ADMIN_TOKEN=OFFICE)
+        with open(f"server-{port}.log", "w") as log:
+            servers.append(subprocess.Popen([os.environ["PROGRAM"]], env=settings, stdout=log, stderr=log))
+    for port in PORTS:
+        wait_until_up(port)
+    check()
+finally:
+    for server in servers:
+        server.terminate()
+        server.wait()
