@@ -14,3 +14,26 @@
 4. An old address that could mean two doorways is always reported as ambiguous.
 5. A doorway keeps its id for good, and every address that it ever had still leads to it.
 6. Odd numbers are on the left and even ones on the right, and they never go down along a side.
+
+## Other rules
+- A present address gets no preference in a search. Once a number has passed to another doorway under
+  the same name, it's ambiguous for good, even if the first doorway has closed.
+- "Something like" an address is the same number, with any suffix and at any time, on a street that has
+  had the name, whatever its kind.
+- Letters go in the order that doorways were added, so 3B may stand before 3A. A doorway before number
+  1 is 1A. After Z comes AA.
+- A new doorway is never given a plate that its street has had before, unless the clerk asks for it. A
+  plate that a clerk gives has to suit its side, be free, and keep the numbers in order.
+- Doorways may be level. A new one goes after those that are there, and a renumbering keeps their order.
+- A join or a division ends the old streets, and makes new ones with new ids, which may keep an old
+  name. `successor_ids` leads to them. A doorway right at the cut goes to the second half.
+- A closed entrance keeps its last address, and isn't renamed or renumbered with its street.
+- A moved or reopened entrance keeps its plate if that still fits on the same street, and is otherwise
+  numbered as a new one. It can't move to another town.
+- A street can't be ended while it has an open entrance, or shortened past one.
+- Two current streets of a town can't have names that a search can't tell apart, in either language.
+- An apartment's label is unique among its entrance's open ones, ignoring case. Its old labels aren't
+  kept, and closing it is final. It isn't current while its entrance is closed.
+- The office appoints clerks, and can't change addresses itself. A clerk has one town and one token.
+- A street has at most 5,000 open entrances and 1,000 km, a join 100 streets, a name 200 characters,
+  each part of an apartment's label 40, and a number that a clerk gives is at most 999,999.
