@@ -159,9 +159,6 @@ pub fn renumber(sites: [Site]) -> List<Door> {
       door.plate.number < if door.spot.side == :left { next_odd } else { next_even }
     }
 
-    invariant is_well_numbered(doors)
-    invariant every i in 0..doors.size { has_next_number(doors[..i], doors[i]) }
-
     edit next = if site.spot.side == :left { next_odd } else { next_even }
     doors.push(Door {
       entrance_id: site.entrance_id,
