@@ -8,7 +8,7 @@ import server/db { Schema }
 import server/request_search
 import server/scenarios { Reply, TestClient, anonymous, as_user }
 import server/test_db
-import ./model { Doorway, Model, Road }
+import ./model { Kind, Model, Pick, Step, Tag, Title, Turns, Wish, Word, new_length }
 
 with scenarios
 
@@ -628,110 +628,180 @@ test "two open apartments behind an entrance can't share a label" {
 
 // ## Against a plain model
 
-// There are few of each, so that names come back and doors are often level.
-type Word = alta | baja | mayor | nueva | vieja
-type Pick = Int where 0 <= it <= 4
+fn title_json(title: Title) -> Text { name_json(title.eu(), title.es()) }
 
-type Step =
-  | add(road: Pick, is_left: Bool, quarters: Pick)
-  | close(door: Pick)
-  | rename(road: Pick, word: Word)
-  | renumber(road: Pick, reversed: Bool)
-  | join(road: Pick, reversed: Bool, word: Word)
-  | divide(road: Pick, first: Word, second: Word)
+fn wish_json(model: Model, wish: Wish) -> Text {
+  at = model.road(wish.road).quarters(wish.quarters)
+  spot = "\"side\":\"{side_name(wish.is_left)}\",\"distance_cm\":{at}"
+  (number, letter) = wish.plate else return spot
+  "{spot},\"number\":{number},\"suffix\":\"{Tag { number, letter }.suffix()}\""
+}
 
-type Steps = List<Step> where it.size <= 16
+fn destination_json(model: Model, wish: Wish) -> Text {
+  "\{\"street_id\":{model.road(wish.road).id},{wish_json(model, wish)}}"
+}
 
-// Takes the step in both the server and the model.
-fn take_step(clerk: TestClerk, edit model: Model, step: Step) {
+fn side_name(is_left: Bool) -> Str {
+  if is_left { "left" } else { "right" }
+}
+
+fn TestClerk.send(self, model: Model, step: Step) -> Reply {
   match step {
-    :add(pick, is_left, quarters) => {
-      road = model.roads[pick % model.roads.size]
-      at = road.length * quarters / 4
-      id = clerk.door(road.id, if is_left { "left" } else { "right" }, at)
-      model.add(Doorway { id, road: road.id, is_left, at })
+    :add(wish) =>
+      @client.post("/streets/{model.road(wish.road).id}/entrances", "\{{wish_json(model, wish)}}")
+    :move(pick, wish) =>
+      @client.post("/entrances/{model.door(pick).id}/move", destination_json(model, wish))
+    :close(pick) => @close(model.door(pick).id)
+    :reopen(pick, wish) => @client.post(
+      "/entrances/{model.door_to_reopen(pick).id}/reopen",
+      destination_json(model, wish),
+    )
+    :build(title) => @try_street(title.eu(), title.es(), new_length)
+    :rename(pick, title) => @rename(model.road(pick).id, title.eu(), title.es())
+    :resize(pick, quarters) => {
+      road = model.road(pick)
+      @client.put("/streets/{road.id}/length", "\{\"length_cm\":{road.quarters(quarters + 2)}}")
     }
-    :close(pick) => {
-      edit door = model.doors[pick % model.doors.size]
-      expect clerk.close(door.id).status() == if door.is_open { 200 } else { 409 }
-      door.is_open = false
+    :renumber(pick, reversed) => @renumber(model.road(pick).id, reversed)
+    :join(pick, turns, title) => {
+      parts = model.parts(pick, turns).map(((road, turn)) => (road.id, turn))
+      @join(parts, title.eu(), title.es())
     }
-    :rename(pick, word) => {
-      at = pick % model.roads.size
-      is_taken = model.is_name_taken(word.name, [model.roads[at].id])
-      reply = clerk.rename(model.roads[at].id, word.name, word.name)
-      expect reply.status() == if is_taken { 409 } else { 200 }
-      if not is_taken { model.roads[at].name = word.name }
+    :divide(pick, quarters, first, second) => {
+      road = model.road(pick)
+      halves = "\"first\":{title_json(first)},\"second\":{title_json(second)}"
+      @client.post("/streets/{road.id}/divide", "\{\"at_cm\":{road.quarters(quarters)},{halves}}")
     }
-    :renumber(pick, reversed) => {
-      road = model.roads[pick % model.roads.size]
-      expect clerk.renumber(road.id, reversed).status() == 200
-      model.shift(road, 0, road.id, 0, turn: reversed)
-      model.renumber(road.id)
-    }
-    :join(pick, reversed, word) => if model.roads.size > 1 {
-      a = model.roads[pick % model.roads.size]
-      b = model.roads[(pick + 1) % model.roads.size]
-      reply = clerk.join([(a.id, false), (b.id, reversed)], word.name, word.name)
-      if model.is_name_taken(word.name, [a.id, b.id]) {
-        expect reply.status() == 409
-        return
-      }
+  }
+}
 
-      id = reply.int_at("id")
-      first = model.doors.filter(door => door.road == a.id).map(door => door.id)
-      model.shift(a, 0, id, 0)
-      model.shift(b, 0, id, a.length, turn: reversed)
-      model.renumber(id, first)
-      model.roads.retain(road => road.id != a.id and road.id != b.id)
-      model.roads.push(Road { id, name: word.name, length: a.length + b.length })
-    }
-    :divide(pick, first, second) => {
-      whole = model.roads[pick % model.roads.size]
-      cut = whole.length / 2
-      reply = clerk.divide(whole.id, cut, first.name, second.name)
-      if first == second
-          or [first, second].any(word => model.is_name_taken(word.name, [whole.id])) {
-        expect reply.status() == 409
-        return
-      }
+// Takes the step in both the server and the model, and returns its outcome.
+fn take_step(clerk: TestClerk, edit model: Model, step: Step) -> Text {
+  reply = clerk.send(model, step)
+  ids: List<Int> = if reply.status() != 201 {
+    [-1, -2]
+  } else if step is :divide(_, _, _, _) {
+    [reply.int_at("first.id"), reply.int_at("second.id")]
+  } else {
+    [reply.int_at("id")]
+  }
 
-      (near, far) = (reply.int_at("first.id"), reply.int_at("second.id"))
-      model.shift(whole, cut, far, -cut)
-      model.shift(whole, 0, near, 0)
-      for id in [near, far] { model.renumber(id) }
-      model.roads.retain(road => road.id != whole.id)
-      model.roads.push(Road { id: near, name: first.name, length: cut })
-      model.roads.push(Road { id: far, name: second.name, length: whole.length - cut })
+  expect outcome(reply) == model.take_step(step, ids)
+  outcome(reply)
+}
+
+// Every address that's saved, past or present and in any town, is one that the models have.
+fn expect_same_rows(models: [Model]) {
+  saved = test_db.rows("""
+    select concat_ws('|', entrance_id, street_id, name_eu, name_es, side, distance_cm, number,
+      suffix, (until is null)::text)
+    from address order by entrance_id, id
+    """)
+
+  entries = models.flat_map(model => copy model.history).sorted_by(entry => entry.door.id)
+  expect saved.map(row => copy (row[0] else panic("a row is never null"))) == entries.map(entry => {
+    (door, title) = (entry.door, entry.title)
+    "{door.id}|{door.road}|{title.eu()}|{title.es()}|{side_name(door.is_left)}|{door.at}"
+      + "|{door.tag.number}|{door.tag.suffix()}|{entry.is_current}"
+  })
+}
+
+// Asks for each address that there has been, in both languages and with no kind, and for some
+// that are only like it.
+fn expect_same_searches(town: Int, model: Model) {
+  var questions = List<(Text, Word, Kind?, Tag)>()
+  for entry in model.history {
+    (title, tag) = (entry.title, entry.door.tag)
+    questions.push_unique((title.eu(), title.eu_word, title.kind, tag))
+    questions.push_unique((title.es(), title.es_word, title.kind, tag))
+    questions.push_unique((title.es_word.name, title.es_word, none, tag))
+    questions.push_unique((title.eu(), title.eu_word, title.kind, Tag { ..tag, letter: 26 }))
+    for (_, other) in model.names.filter(((road, _)) => road == entry.door.road) {
+      questions.push_unique((other.es(), other.es_word, other.kind, tag))
     }
   }
 
-  model.remember()
+  for (wording, word, kind, tag) in questions {
+    expect look_up(town, wording, tag.number, tag.suffix()) == model.search(word, kind, tag)
+  }
 }
+
+fn title_of(eu_word: Word, es_word: Word, kind: Kind = :street) -> Title {
+  Title { kind, eu_word, es_word }
+}
+
+fn wish_for(road: Pick, is_left: Bool, quarters: Pick) -> Wish { Wish { road, is_left, quarters } }
+
+fn opening() -> List<Step> {
+  [
+    :build(title_of(:alta, :baja)),
+    :build(title_of(:mayor, :mayor)),
+    :build(title_of(:baja, :nueva, :square)),
+    :add(wish_for(0, true, 1)),
+    :add(wish_for(0, true, 4)),
+    :add(wish_for(1, true, 0)),
+    :add(wish_for(1, false, 2)),
+    :add(wish_for(0, true, 2)),
+    :add(wish_for(2, true, 0)),
+    :close(1),
+  ]
+}
+
+// Returns the steps' outcomes. A second town has the same names, and its clerk tries each step
+// first.
+fn compare_with_model(steps: [Step]) -> List<Text> {
+  (ane, jon) = (new_clerk(), new_clerk("jon"))
+  var model = Model {}, abroad = Model {}, outcomes = List<Text>()
+  for step in opening()[..4] { _ = take_step(jon, edit abroad, step) }
+  for step in opening() { _ = take_step(ane, edit model, step) }
+
+  for step in steps {
+    intrusion = if step is :build(_) { none } else { outcome(jon.send(model, step)) }
+    outcomes.push(take_step(ane, edit model, step))
+    if intrusion is some(refusal) {
+      expect refusal == if outcomes.last() == "400" { "400" } else { "403 other_town" }
+    }
+
+    expect_same_rows([model, abroad])
+  }
+
+  for road in model.roads {
+    doors = model.doors_on(road.id).sorted_by(door => door.at)
+    expect plates_on(road.id) == doors.map(door => "{door.tag.number}{door.tag.suffix()}").join(" ")
+  }
+
+  expect_same_searches(ane.town, model)
+  expect_same_searches(jon.town, abroad)
+  outcomes
+}
+
+type Steps = List<Step> where it.size <= 20
 
 test "the server numbers and finds every doorway as a plain model does" (steps: Steps) {
   set_time_limit(120s)
+  with_server(() => _ = compare_with_model(steps))
+}
+
+// A generated run may have few steps that are accepted.
+test "the model agrees on a run in which every kind of step is accepted" {
+  steps: List<Step> = [
+    :add(Wish { ..wish_for(0, true, 2), plate: (1, 1) }),
+    :reopen(0, wish_for(0, true, 2)),
+    :move(0, wish_for(0, true, 3)),
+    :move(1, Wish { ..wish_for(1, false, 4), plate: (8, 0) }),
+    :add(wish_for(1, false, 3)),
+    :renumber(0, true),
+    :join(0, Turns { first: true, second: false, more: [true] }, title_of(:baja, :vieja)),
+    :resize(0, 4),
+    :build(title_of(:larga, :alta)),
+    :divide(0, 1, title_of(:mayor, :baja), title_of(:alta, :nueva, :square)),
+    :rename(0, title_of(:vieja, :alta)),
+    :close(3),
+    :reopen(0, wish_for(2, true, 1)),
+  ]
+
   with_server(() => {
-    ane = new_clerk()
-    var model = Model {}
-    for name in ["alta", "baja"] {
-      model.roads.push(Road { id: ane.street(name, name, 1 << 20), name, length: 1 << 20 })
-    }
-
-    opening: List<Step> = [:add(0, true, 1), :add(0, true, 4), :add(1, true, 0), :add(1, false, 2)]
-    for step in opening + steps { take_step(ane, edit model, step) }
-
-    for road in model.roads {
-      doors = model.doors.filter(door => door.is_open and door.road == road.id)
-      plates = doors.sorted_by(door => door.at).map(door => "{door.number}{door.suffix()}")
-      expect plates_on(road.id) == plates.join(" ")
-    }
-
-    for (name, door) in model.seen {
-      ids = model.meanings(name, door)
-      expect look_up(ane.town, name, door.number, door.suffix())
-        == (if ids.size == 1 { "found" } else { "ambiguous" }, ids)
-    }
+    expect compare_with_model(steps).all(status => status == "200" or status == "201")
   })
 }
 

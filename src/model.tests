@@ -1,75 +1,285 @@
 // A slow, plain register for one town, which main.tests compares the server with. It's written from
-// SPEC.md and README.md, and calls none of the server's code.
+// SPEC.md, README.md and NOTES.md, and calls none of the server's code.
 
-pub data Road { id: Int, name: Text, length: Int }
+// ## Names
+
+// There are few words, and both languages use them, so that names come back and cross over.
+pub type Word = alta | baja | mayor | nueva | vieja | larga
+
+pub table Kind | eu: Str      | es: Str {
+  street       | "kalea"      | "Calle"
+  square       | "enparantza" | "Plaza"
+}
+
+pub data Title { kind: Kind, eu_word: Word, es_word: Word }
+
+pub fn Title.eu(self) -> Text { "{@eu_word.name} {@kind.eu}" }
+pub fn Title.es(self) -> Text { "{@kind.es} de la {@es_word.name}" }
+
+fn Title.has(self, word: Word) -> Bool { word == @eu_word or word == @es_word }
+
+// ## The register
+
+pub data Road { id: Int, title: Title, length: Int }
 
 // `letter` is 0 for no suffix, 1 for A and so on.
-pub data Doorway {
-  id: Int,
-  road: Int,
-  is_left: Bool,
-  at: Int,
-  number: Int = 0,
-  letter: Int = 0,
-  is_open: Bool = true,
-}
+pub data Tag { number: Int, letter: Int = 0 }
 
-pub fn Doorway.suffix(self) -> Text {
+pub fn Tag.suffix(self) -> Text {
   if @letter == 0 { "" } else { "ABCDEFGHIJKLMNOPQRSTUVWXYZ"[@letter - 1..@letter] }
 }
+
+pub data Doorway { id: Int, road: Int, is_left: Bool, at: Int, tag: Tag, is_open: Bool = true }
+
+// A doorway as it has once been, with its road's name then.
+pub data Entry { title: Title, door: Doorway, is_current: Bool = true }
 
 pub data Model {
   roads: List<Road> = [],
   doors: List<Doorway> = [],
-  seen: List<(Text, Doorway)> = [],  // each doorway as it has ever been, with its road's name then
+  names: List<(Int, Title)> = [],  // each name that a road has had
+  history: List<Entry> = [],
 }
 
-pub fn Model.remember(edit self) {
+fn Model.remember(edit self) {
+  var present = List<Entry>()
   for road in @roads {
-    for door in @doors {
-      if door.is_open and door.road == road.id { @seen.push_unique((road.name, door)) }
+    for door in @doors_on(road.id) { present.push(Entry { title: road.title, door }) }
+  }
+
+  for edit entry in @history { entry.is_current = present.has(entry) }
+  for entry in present { @history.push_unique(entry) }
+}
+
+pub fn Model.doors_on(self, road: Int) -> List<Doorway> {
+  @doors.filter(door => door.is_open and door.road == road)
+}
+
+// A search's status, and the doorways that it names.
+pub fn Model.search(self, word: Word, kind: Kind?, tag: Tag) -> (Text, List<Int>) {
+  roads = @names.filter(((_, title)) => title.has(word)).map(((road, _)) => road)
+  exact = @doors_that_had(entry => {
+    entry.door.tag == tag and entry.title.has(word) and (kind is none or kind == entry.title.kind)
+  })
+
+  similar =
+    @doors_that_had(entry => entry.door.tag.number == tag.number and roads.has(entry.door.road))
+
+  match (exact.size, similar.size) {
+    (0, 0) => ("not_found", [])
+    (0, 1) => ("uncertain", similar)
+    (0, _) => ("ambiguous", similar)
+    (1, _) => ("found", exact)
+    else => ("ambiguous", exact)
+  }
+}
+
+fn Model.doors_that_had(self, test_entry: fn(Entry) -> Bool) -> List<Int> {
+  @doors
+    .map(door => door.id)
+    .filter(id => @history.any(entry => entry.door.id == id and test_entry(entry)))
+}
+
+// ## Steps
+
+// A road or a doorway, by its position, or a distance in quarters of a road, so that doorways are
+// often level.
+pub type Pick = Int where 0 <= it <= 4
+
+pub type SmallNumber = Int where 1 <= it <= 8
+pub type SmallLetter = Int where 0 <= it <= 2
+
+// `plate` is one that the clerk gives.
+pub data Wish {
+  road: Pick,
+  is_left: Bool,
+  quarters: Pick,
+  plate: (SmallNumber, SmallLetter)? = none,
+}
+
+// Whether each part of a join is reversed. There are as many as the town has roads for.
+pub data Turns { first: Bool, second: Bool, more: List<Bool> = [] }
+
+pub type Step =
+  | add(wish: Wish)
+  | move(door: Pick, wish: Wish)
+  | close(door: Pick)
+  | reopen(door: Pick, wish: Wish)
+  | build(title: Title)
+  | rename(road: Pick, title: Title)
+  | resize(road: Pick, quarters: Pick)
+  | renumber(road: Pick, reversed: Bool)
+  | join(road: Pick, turns: Turns, title: Title)
+  | divide(road: Pick, quarters: Pick, first: Title, second: Title)
+
+pub const new_length = 1 << 20
+
+pub fn Model.road(self, pick: Int) -> Road { @roads[pick % @roads.size] }
+
+// Counts from the newest doorway.
+pub fn Model.door(self, pick: Int) -> Doorway { @doors[@doors.size - 1 - pick % @doors.size] }
+
+// Prefers a closed doorway, or few would be reopened.
+pub fn Model.door_to_reopen(self, pick: Int) -> Doorway {
+  closed = @doors.filter(door => not door.is_open)
+  if closed.is_empty() { @door(pick) } else { closed[pick % closed.size] }
+}
+
+pub fn Model.parts(self, pick: Int, turns: Turns) -> List<(Road, Bool)> {
+  reversed = [turns.first, turns.second] + turns.more
+  List.filled_by(min(reversed.size, @roads.size), i => (@road(pick + i), reversed[i]))
+}
+
+pub fn Road.quarters(self, count: Int) -> Int { @length * count / 4 }
+
+// A reply's status and code, as in "409 name_taken".
+data Refused { outcome: Text }
+
+// Returns the outcome that the server owes. `ids` are those that it gave to whatever is new.
+pub fn Model.take_step(edit self, step: Step, ids: [Int]) -> Text {
+  var next = copy self
+  next.apply(step, ids) catch refused { return refused.outcome }
+  next.remember()
+  self = next
+  if step is :add(_) | :build(_) | :join(_, _, _) | :divide(_, _, _, _) { "201" } else { "200" }
+}
+
+fn refuse_if(is_wrong: Bool, outcome: Str) {
+  if is_wrong { fail Refused { outcome } }
+}
+
+fn Model.apply(edit self, step: Step, ids: [Int]) {
+  match step {
+    :add(wish) => @doors.push(@placed(ids[0], wish))
+    :move(pick, wish) => {
+      refuse_if(not @door(pick).is_open, "409 entrance_closed")
+      @put(@placed(@door(pick).id, wish))
+    }
+    :close(pick) => {
+      refuse_if(not @door(pick).is_open, "409 entrance_closed")
+      @put(Doorway { ..@door(pick), is_open: false })
+    }
+    :reopen(pick, wish) => {
+      refuse_if(@door_to_reopen(pick).is_open, "409 entrance_open")
+      @put(@placed(@door_to_reopen(pick).id, wish))
+    }
+    :build(title) => @add_road(Road { id: ids[0], title, length: new_length })
+    :rename(pick, title) => {
+      road = @road(pick)
+      @remove_road(road)
+      @add_road(Road { ..road, title })
+    }
+    :resize(pick, quarters) => {
+      (road, length) = (@road(pick), @road(pick).quarters(quarters + 2))
+      refuse_if(length == 0, "400")
+      refuse_if(@doors_on(road.id).any(door => door.at > length), "409 past_the_end")
+      @roads[pick % @roads.size].length = length
+    }
+    :renumber(pick, reversed) => {
+      road = @road(pick)
+      @shift(road, 0, road.id, 0, turn: reversed)
+      @renumber(road.id)
+    }
+    :join(pick, turns, title) => {
+      parts = @parts(pick, turns)
+      refuse_if(parts.size < 2, "400")
+      var length = 0, part_of = Map<Int, Int>()
+      for part, (road, turn) in parts {
+        for door in @doors_on(road.id) { part_of[door.id] = part }
+        @shift(road, 0, ids[0], length, turn)
+        @remove_road(road)
+        length += road.length
+      }
+
+      @add_road(Road { id: ids[0], title, length })
+      @renumber(ids[0], part_of)
+    }
+    :divide(pick, quarters, first, second) => {
+      (whole, cut) = (@road(pick), @road(pick).quarters(quarters))
+      refuse_if(cut == 0, "400")
+      refuse_if(cut == whole.length, "409 past_the_end")
+      @remove_road(whole)
+      @add_road(Road { id: ids[0], title: first, length: cut })
+      @add_road(Road { id: ids[1], title: second, length: whole.length - cut })
+      @shift(whole, cut, ids[1], -cut)
+      @shift(whole, 0, ids[0], 0)
+      for id in ids { @renumber(id) }
     }
   }
 }
 
-pub fn Model.meanings(self, name: Str, like: Doorway) -> List<Int> {
-  @doors.map(door => door.id).filter(id => @seen.any(((then, door)) => {
-    door.id == id and then == name and (door.number, door.letter) == (like.number, like.letter)
-  }))
+fn Model.remove_road(edit self, gone: Road) { @roads.retain(road => road.id != gone.id) }
+
+fn Model.add_road(edit self, new: Road) {
+  for road in @roads {
+    shares_word = road.title.has(new.title.eu_word) or road.title.has(new.title.es_word)
+    refuse_if(shares_word and road.title.kind == new.title.kind, "409 name_taken")
+  }
+
+  @roads.push(new)
+  @names.push((new.id, new.title))
 }
 
-pub fn Model.is_name_taken(self, name: Str, apart_from: [Int]) -> Bool {
-  @roads.any(road => road.name == name and not apart_from.has(road.id))
+fn Model.put(edit self, changed: Doorway) {
+  for edit door in @doors {
+    if door.id == changed.id { door = changed }
+  }
 }
 
-fn Model.was_used(self, road: Int, number: Int, letter: Int) -> Bool {
-  @seen.any(((_, door)) => (door.road, door.number, door.letter) == (road, number, letter))
+// ## Numbers
+
+// The doorway with this id, new or old, where the clerk wishes it.
+fn Model.placed(self, id: Int, wish: Wish) -> Doorway {
+  road = @road(wish.road)
+  at = road.quarters(wish.quarters)
+  others = @doors_on(road.id).filter(door => door.id != id)
+  door = Doorway { id, road: road.id, is_left: wish.is_left, at, tag: Tag { number: 0 } }
+
+  if wish.plate is some((number, letter)) {
+    given = Doorway { ..door, tag: Tag { number, letter } }
+    if objection(given, others) is some(outcome) { fail Refused { outcome } }
+    return given
+  }
+
+  if @doors.first_where(was => was.id == id and was.road == road.id) is some(was) {
+    kept = Doorway { ..door, tag: was.tag }
+    if objection(kept, others) is none { return kept }
+  }
+
+  Doorway { ..door, tag: @new_tag(door, others) }
 }
 
-pub fn Model.add(edit self, new: Doorway) {
+fn objection(door: Doorway, others: [Doorway]) -> Text? {
+  if door.is_left != (door.tag.number % 2 == 1) { return "400 wrong_side" }
+  if others.any(other => other.tag == door.tag) { return "409 number_taken" }
+
+  side = others.filter(other => other.is_left == door.is_left) + [door]
+  numbers = side.sorted_by(one => (one.at, one.tag.number)).map(one => one.tag.number)
+  if numbers.is_sorted() { none } else { "409 out_of_order" }
+}
+
+fn Model.new_tag(self, new: Doorway, others: [Doorway]) -> Tag {
   var low = if new.is_left { -1 } else { 0 }, high = 1000
-  for door in @doors {
-    if door.is_open and door.road == new.road and door.is_left == new.is_left {
-      if door.at <= new.at { low = max(low, door.number) } else { high = min(high, door.number) }
+  for door in others.filter(other => other.is_left == new.is_left) {
+    if door.at <= new.at {
+      low = max(low, door.tag.number)
+    } else {
+      high = min(high, door.tag.number)
     }
   }
 
-  for number in low + 2..high by 2 {
-    if not @was_used(new.road, number, 0) { return @doors.push(Doorway { ..new, number }) }
-  }
-
-  number = if low > 0 { low } else { high }
+  var tags = List<Tag>()
+  for number in low + 2..high by 2 { tags.push(Tag { number }) }
   for letter in 1..=26 {
-    if not @was_used(new.road, number, letter) {
-      return @doors.push(Doorway { ..new, number, letter })
-    }
+    tags.push(Tag { number: if low > 0 { low } else { high }, letter })
   }
 
-  panic("a run is too short to use up the alphabet")
+  used = @history.filter(entry => entry.door.road == new.road).map(entry => entry.door.tag)
+  tags.first_where(tag => not used.has(tag)) else panic("a run is too short to use up the alphabet")
 }
 
 // Moves the road's open doors that are `from` or further along it, or turns them around.
-pub fn Model.shift(edit self, road: Road, from: Int, to_road: Int, by_cm: Int, turn: Bool = false) {
+fn Model.shift(edit self, road: Road, from: Int, to_road: Int, by_cm: Int, turn: Bool = false) {
   for edit door in @doors {
     if not door.is_open or door.road != road.id or door.at < from { continue }
     if turn {
@@ -80,19 +290,13 @@ pub fn Model.shift(edit self, road: Road, from: Int, to_road: Int, by_cm: Int, t
   }
 }
 
-// Level doors go in the order of their old plates, but the doors in `first` go before the rest.
-pub fn Model.renumber(edit self, road: Int, first: [Int] = []) {
-  before = copy @doors
-  for edit door in @doors {
-    if not door.is_open or door.road != road { continue }
-    nearer = before.count(other => {
-      other.is_open
-        and other.road == road
-        and other.is_left == door.is_left
-        and (other.at, not first.has(other.id), other.number, other.letter)
-          < (door.at, not first.has(door.id), door.number, door.letter)
-    })
+// Level doors go in the order of the parts that they came from, and then of their old plates.
+fn Model.renumber(edit self, road: Int, part_of: Map<Int, Int> = Map()) {
+  order = @doors_on(road)
+    .sorted_by(door => (door.at, part_of.get(door.id) else 0, door.tag.number, door.tag.letter))
 
-    (door.number, door.letter) = (2 * nearer + if door.is_left { 1 } else { 2 }, 0)
+  for at, door in order {
+    nearer = order[..at].count(other => other.is_left == door.is_left)
+    @put(Doorway { ..door, tag: Tag { number: 2 * nearer + if door.is_left { 1 } else { 2 } } })
   }
 }
