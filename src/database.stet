@@ -142,5 +142,17 @@ pub Migrations is db.Schema {
         """,
     ),
     db_rules.on_delete("apartment_is_kept", "apartment", "false"),
+
+    // The proofs about a new door start from a street that's in order. Level doors may be in any.
+    db_rules.always(
+      "numbers_never_go_down",
+      "street",
+      """
+        not exists (select 1 from (
+          select number, lag(number) over (partition by side order by distance_cm, number) as last
+          from address where address.street_id = street.id and address.until is null) door
+        where door.number < door.last)
+        """,
+    ),
   ]
 }

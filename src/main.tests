@@ -836,11 +836,11 @@ test "whatever fails, a join happens whole or not at all" {
 
 // What a route with a bug might send. Entrances 1 and 2 are numbers 1 and 3 of street 1, and
 // entrance 3 is closed.
-fn add_address(entrance: Int, side: Str, number: Int) {
+fn add_address(entrance: Int, side: Str, number: Int, distance_cm: Int = 900) {
   _ = db.execute("""
     insert into address (town_id, entrance_id, street_id, name_eu, name_es, side, distance_cm,
       number, suffix, reason, since)
-    values (1, {entrance}, 1, 'Goikoa', 'Alta', {side}, 900, {number}, '', 'moved', now())
+    values (1, {entrance}, 1, 'Goikoa', 'Alta', {side}, {distance_cm}, {number}, '', 'moved', now())
     """)
 }
 
@@ -875,6 +875,30 @@ test "the database refuses a shared plate or a rewritten history, whoever writes
 
       expect is_refused_by("street_name_is_", () => _ = db.execute("delete from street_name"))
       add_address(3, "left", 5)
+    }
+  })
+}
+
+test "the database refuses numbers that go down along a side, whoever writes them" {
+  with_server(() => {
+    ane = new_clerk()
+    street = ane.street("Goikoa", "Alta")
+    doors = [100, 500, 900].map(at => ane.door(street, "left", at))
+    _ = ane.close(doors[2])
+
+    with db.Pool = db.new_pool(), db.Db = test_db.of_scene() {
+      for at in [0, 100, 499] {
+        expect is_refused_by("numbers_never_go_down", () => add_address(3, "left", 5, at))
+      }
+
+      // A level door, the other side and a past address are no obstacle.
+      for (side, number, at) in [("left", 9, 500), ("right", 8, 0), ("right", 2, 700)] {
+        add_address(3, side, number, at)
+        _ = ane.close(doors[2])
+      }
+
+      _ = ane.close(doors[0])
+      expect is_refused_by("numbers_never_go_down", () => add_address(3, "left", 1, 501))
     }
   })
 }
