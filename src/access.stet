@@ -13,7 +13,7 @@ import server/owned
 import server/row_ids { Id }
 import server/tables
 import server/verbs
-import ./names { Name }
+import ./names { Cores, Name }
 import ./numbering { Door, Length }
 
 // ## Callers
@@ -155,8 +155,7 @@ pub data StreetName is Row {
   town_id: Int,
   street_id: Int,
   name: Name,
-  core_eu: Text,
-  core_es: Text,
+  cores: Cores,
   since: Moment,
 }
 

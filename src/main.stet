@@ -47,6 +47,7 @@ fn main() {
   // server, so it doesn't need a stricter level.
   var opened = db.open_from_settings(db.all_read_committed())
   opened.migrate<database.Migrations>()
+  with db.Pool = db.new_pool(), Db = opened { streets.check_saved_cores() }
 
   // Up to four cores serve requests. They share what's created above, and the database's
   // connections. Each has its own copy of anything that's created inside this call

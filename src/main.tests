@@ -333,6 +333,28 @@ test "an address that nobody has had gets candidates, and never an answer" {
   })
 }
 
+test "the server won't start if a saved name's core isn't the one that it would search by" {
+  (eu, es) = each(("goikoakalea", "alta"), ("goikoa", "callealta"))
+  with_server(() => {
+    ane = new_clerk()
+    door = ane.door(ane.street("Goikoa kalea", "Calle Alta"), "left", 100)
+    scenarios.start([])
+    expect look_up(ane.town, "Alta", 1) == ("found", [door])
+
+    with db.Pool = db.new_pool(), db.Db = test_db.of_scene() {
+      _ = db.execute("""
+        insert into street_name (town_id, street_id, name_eu, name_es, core_eu, core_es, since)
+        values (1, 1, 'Goikoa kalea', 'Calle Alta', {eu}, {es}, now())
+        """)
+    }
+
+    scenarios.kill()
+    since = scenarios.checkpoint()
+    scenarios.start([])
+    expect since.exit_codes() == [1] and since.was_logged("street_name 2 has cores from another")
+  })
+}
+
 // ## Renumbering, joining and dividing
 
 fn TestClerk.renumber(self, street: Int, reversed: Bool = false) -> Reply {

@@ -33,8 +33,19 @@ table kind_named(word: Str) -> Kind? {
 
 const particles: List<Text> = ["de", "del", "el", "la", "las", "los"]
 
+// The saved cores were made without these words, and with all others.
+pub proof fn leaves_out_what_it_always_has(word: Str) {
+  claim (kind_named(word) is not none or particles.has(word))
+    == (word is "kalea" | "kale" | "calle" | "cl" | "etorbidea" | "hiribidea" | "avenida" | "avda"
+      | "av" | "enparantza" | "plaza" | "pza" | "pl" | "pasealekua" | "ibilbidea" | "paseo" | "pº"
+      | "bidea" | "camino" | "errepidea" | "carretera" | "ctra" | "zeharkalea" | "travesia"
+      | "aldapa" | "cuesta" | "auzoa" | "barrio" | "bº" | "de" | "del" | "el" | "la" | "las"
+      | "los")
+}
+
 // What's left of a street's name however it's spelled. "C/ de la Estación" and "calle estacion"
-// both have the core "estacion". Cores are stored, so a change to them needs a migration.
+// both have the core "estacion". Cores are stored, so a change to them needs a migration, and
+// the server won't start without it (see streets.check_saved_cores).
 pub type NameKey { pub readonly core: Text, kinds: Set<Kind> }
 
 pub fn key(wording: Str) -> NameKey {
@@ -50,6 +61,11 @@ pub fn key(wording: Str) -> NameKey {
 
   NameKey { core, kinds }
 }
+
+// What's saved beside a street's name, for a query to find it by.
+pub data Cores is Row { core_eu: Text, core_es: Text }
+
+pub fn Name.cores(self) -> Cores { Cores { core_eu: key(@eu).core, core_es: key(@es).core } }
 
 // The words in lower case, with no accents or punctuation.
 fn plain_words(wording: Str) -> List<Text> {

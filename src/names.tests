@@ -29,6 +29,28 @@ expect station.clashes_with(Name { eu: "Tren kalea", es: "calle estacion" })
 expect station.clashes_with(Name { eu: "Estacion kalea", es: "Calle del Tren" })
 expect not station.clashes_with(Name { eu: "Geltokiko plaza", es: "Plaza de la Estación" })
 
+// Databases hold cores like these. If one has to change, so do they, in a migration.
+test "a name's core is what it has always been" {
+  (wording, core) = each(
+    ("Calle de la Estación", "estacion"),
+    ("C/ C. Colón", "ccolon"),
+    ("Pº 31 de Agosto", "31agosto"),
+    ("Iñaki Azkuna-Urreta kalea", "inakiazkunaurreta"),
+    ("Plaza kalea", ""),
+    ("Geltokiko  kale zaharra", "geltokikozaharra"),
+    ("Sta. M.ª y San José, 2ª", "stamªysanjose2ª"),
+    ("O'Donnell l·l", "odonnellll"),
+    ("ÁÉÍÓÚÜÑÇ àèìòù âêîôû A\u{301}", "aeiouuncaeiouaeioua"),
+    ("Straße Œ Ø ﬁ Ω", "strasseœøfiω"),
+    ("abcdefghijklmnopqrstuvwxyz 0123456789", "abcdefghijklmnopqrstuvwxyz0123456789"),
+    ("a!\"#$%&'()*+,-./:;<=>?@[\\]^_`\{|}~\t\u{a0}de\u{2013}la\u{2019}b", "ab"),
+  )
+
+  expect key(wording).core == core
+}
+
+expect station.cores() == Cores { core_eu: "geltokiko", core_es: "estacion" }
+
 test "every name is found by its own wording" (name: Name) {
   expect name.answers_to(key(name.eu)) and name.answers_to(key(name.es))
 }

@@ -34,7 +34,7 @@ fn search(_: Anyone, edit tx: Tx, id: Int, question: Question) -> Answer {
   // The number with any suffix and at any time, on each street that has had a name like this one.
   similar = tx.all<Address>("""
     select * from {access.addresses()} where number = {question.number}
-    and street_id in (select street_id from {streets.names_like(id, asked.street)}) order by id
+    and street_id in (select street_id from {streets.names_like(id, asked.street.core)}) order by id
     """)
 
   (verdict, matches) = lookup.resolve(similar, asked)

@@ -7,7 +7,7 @@ import server/http { Anyone, Created }
 import server/row
 import server/verbs { Verbs }
 import ./access { Clerk, Street, StreetName }
-import ./names { Name, NameKey, Named, Wording }
+import ./names { Cores, Name, Named, Wording }
 import ./numbering { Length }
 import ./register
 import ./towns { Paging }
@@ -33,9 +33,8 @@ pub fn find_to_change(clerk: Clerk, edit tx: Tx, id: Int) -> Street {
 }
 
 // Returns the names, past or present, that have this core in either language.
-pub fn names_like(town_id: Int, asked: NameKey) -> sql.Rows<StreetName> {
-  access.street_names()
-    .where("town_id = {town_id} and (core_eu = {asked.core} or core_es = {asked.core})")
+pub fn names_like(town_id: Int, core: Str) -> sql.Rows<StreetName> {
+  access.street_names().where("town_id = {town_id} and (core_eu = {core} or core_es = {core})")
 }
 
 pub fn create(clerk: Clerk, edit tx: Tx, name: Name, length_cm: Length) -> Street {
@@ -59,13 +58,15 @@ pub fn set_successors(clerk: Clerk, edit tx: Tx, street: Street, ids: [Int]) {
   )
 }
 
+data NewName is Row { street_id: Int, name: Name, cores: Cores, since: Moment }
+
 // Adds the street's present name to its history, or fails if another current street has it.
 fn record_name(clerk: Clerk, edit tx: Tx, street: Street) {
-  (eu, es) = (names.key(street.name.eu), names.key(street.name.es))
-  for key in [eu, es] {
+  cores = street.name.cores()
+  for core in [cores.core_eu, cores.core_es] {
     rivals = tx.all<Name>("""
       select name_eu, name_es from {clerk.streets()} where ended_at is null and id <> {street.id}
-      and id in (select street_id from {names_like(street.town_id, key)})
+      and id in (select street_id from {names_like(street.town_id, core)})
       """)
 
     if rivals.any(rival => rival.clashes_with(street.name)) {
@@ -73,10 +74,18 @@ fn record_name(clerk: Clerk, edit tx: Tx, street: Street) {
     }
   }
 
-  tx.execute("""
-    insert into {clerk.street_names()} (street_id, name_eu, name_es, core_eu, core_es, since)
-    values ({street.id}, {street.name.eu}, {street.name.es}, {eu.core}, {es.core}, {clerk.now})
-    """)
+  listed = NewName { street_id: street.id.value, name: street.name, cores, since: clerk.now }
+  tx.insert(clerk.street_names(), listed)
+}
+
+// A search would miss a name whose saved cores aren't the ones that this build works out, and could
+// then take an ambiguous address for a sure one. So the server checks them all before it serves.
+pub fn check_saved_cores() {
+  db.each_batch<StreetName>("select * from {access.street_names()}", batch => {
+    if batch.first_where(listed => listed.cores != listed.name.cores()) is some(stale) {
+      fail error.other("street_name {stale.id} has cores from another build, so migrate them")
+    }
+  })
 }
 
 data StreetFilter is http.Query { name: Wording? = none }
@@ -93,7 +102,7 @@ fn list_streets(
   var rows = access.streets().where("town_id = {id}")
   if filter.name is some(wording) {
     asked = names.key(wording)
-    ids = tx.all<StreetName>("select * from {names_like(id, asked)}")
+    ids = tx.all<StreetName>("select * from {names_like(id, asked.core)}")
       .filter(listed => listed.name.answers_to(asked))
       .map(listed => listed.street_id)
 
