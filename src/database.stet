@@ -154,5 +154,16 @@ pub Migrations is db.Schema {
         where door.number < door.last)
         """,
     ),
+
+    // A search goes by the listed names, so it would miss an address under any other. The rules
+    // above only see to that for an address that's open when it's saved.
+    db_rules.on_insert(
+      "address_name_is_listed",
+      "address",
+      """
+        exists (select 1 from street_name listed where listed.street_id = new.street_id
+          and listed.name_eu = new.name_eu and listed.name_es = new.name_es)
+        """,
+    ),
   ]
 }

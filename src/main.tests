@@ -925,6 +925,34 @@ test "the database refuses numbers that go down along a side, whoever writes the
   })
 }
 
+// What an import of old records might send.
+fn add_past_address(eu: Str, es: Str) {
+  _ = db.execute("""
+    insert into address (town_id, entrance_id, street_id, name_eu, name_es, side, distance_cm,
+      number, suffix, reason, since, until)
+    values (1, 1, 1, {eu}, {es}, 'left', 0, 7, '', 'added', now(), now())
+    """)
+}
+
+test "the database refuses a past address that no search would read" {
+  with_server(() => {
+    ane = new_clerk()
+    street = ane.street("Goikoa", "Alta")
+    door = ane.door(street, "left", 100)
+    _ = (ane.rename(street, "Behekoa", "Baja"), ane.street("Luzea", "Larga"))
+
+    with db.Pool = db.new_pool(), db.Db = test_db.of_scene() {
+      for (eu, es) in [("Luzea", "Larga"), ("Goikoa", "Vieja"), ("Zaharra", "Alta")] {
+        expect is_refused_by("address_name_is_listed", () => add_past_address(eu, es))
+      }
+
+      add_past_address("Goikoa", "Alta")
+    }
+
+    expect look_up(ane.town, "Alta", 7) == ("found", [door])
+  })
+}
+
 fn set_up_town(name: Str) -> Customer {
   clerk = new_clerk(name)
   roads = List.filled_by(3, i => clerk.street("{name} {i} kalea", "Calle {name} {i}"))
