@@ -14,7 +14,24 @@ pub type Verdict =
   | not_found
 
 fn is_meant(address: Address, asked: Asked) -> Bool {
+  claim result == is_exactly(address, asked)
+
   address.door.plate == asked.plate and address.name.answers_to(asked.street)
+}
+
+// The same, for claims, which would otherwise share any slip in it.
+pub spec fn is_exactly(address: Address, asked: Asked) -> Bool {
+  address.door.plate.number == asked.plate.number
+    and address.door.plate.suffix.rank == asked.plate.suffix.rank
+    and names.is_called(address.name, asked.street)
+}
+
+pub spec fn names_doorway(verdict: Verdict, id: Int) -> Bool {
+  match verdict {
+    :found(only) | :uncertain(only) => only == id
+    :ambiguous(ids) => ids.has(id)
+    :not_found => false
+  }
 }
 
 // `similar` has every address, past or present, that's like the one asked for. Returns those that
@@ -25,7 +42,7 @@ pub fn resolve(similar: [Address], asked: Asked) -> (Verdict, List<Address>) {
   claim every a in similar {
     every b in similar {
       (one, other) = (a.door.entrance_id, b.door.entrance_id)
-      if is_meant(a, asked) and is_meant(b, asked) and one != other {
+      if is_exactly(a, asked) and is_exactly(b, asked) and one != other {
         result.0 is :ambiguous(ids) and ids.has(one) and ids.has(other)
       }
     }
@@ -34,11 +51,30 @@ pub fn resolve(similar: [Address], asked: Asked) -> (Verdict, List<Address>) {
   // A doorway is the answer if it has had the address and no other has, and never otherwise.
   claim every id: Int {
     (result.0 is :found(answer) and answer == id)
-      == (similar.any(a => is_meant(a, asked) and a.door.entrance_id == id)
-        and similar.all(a => not is_meant(a, asked) or a.door.entrance_id == id))
+      == (similar.any(a => is_exactly(a, asked) and a.door.entrance_id == id)
+        and similar.all(a => not is_exactly(a, asked) or a.door.entrance_id == id))
   }
 
   claim (result.0 is :not_found) == similar.is_empty()
+
+  // The doorways that it names are those that have had the address, or if none has, all that have
+  // had something like it.
+  claim if similar.any(a => is_exactly(a, asked)) {
+    result.1 == similar.filter(a => is_exactly(a, asked))
+  } else {
+    result.1 == similar
+  }
+
+  claim every id: Int {
+    names_doorway(result.0, id) == result.1.any(a => a.door.entrance_id == id)
+  }
+
+  // It's only called ambiguous if there are several, and it lists each once.
+  claim if result.0 is :ambiguous(ids) {
+    ids.size >= 2 and every i in 0..ids.size {
+      every j in 0..i { ids[i] != ids[j] }
+    }
+  }
 
   exact = similar.filter(address => is_meant(address, asked))
   matches = if exact.is_empty() { copy similar } else { exact }

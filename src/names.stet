@@ -65,7 +65,14 @@ pub fn key(wording: Str) -> NameKey {
 // What's saved beside a street's name, for a query to find it by.
 pub data Cores is Row { core_eu: Text, core_es: Text }
 
-pub fn Name.cores(self) -> Cores { Cores { core_eu: key(@eu).core, core_es: key(@es).core } }
+pub fn Name.cores(self) -> Cores {
+  // Whatever could mean this name has one of them.
+  claim every asked: NameKey {
+    if is_called(self, asked) { asked.core == result.core_eu or asked.core == result.core_es }
+  }
+
+  Cores { core_eu: key(@eu).core, core_es: key(@es).core }
+}
 
 // The words in lower case, with no accents or punctuation.
 fn plain_words(wording: Str) -> List<Text> {
@@ -87,7 +94,23 @@ fn NameKey.could_mean(self, other: NameKey) -> Bool {
   @core == other.core and (@kinds.has_all(other.kinds) or other.kinds.has_all(@kinds))
 }
 
+// The same in README.md's terms, for claims.
+pub spec fn is_called(name: Name, asked: NameKey) -> Bool {
+  is_spelling_of(key(name.eu), asked) or is_spelling_of(key(name.es), asked)
+}
+
+// They have one core, and at most one of them names a kind that the other doesn't.
+spec fn is_spelling_of(own: NameKey, asked: NameKey) -> Bool {
+  own.core == asked.core and not (has_extra_kind(own, asked) and has_extra_kind(asked, own))
+}
+
+spec fn has_extra_kind(one: NameKey, other: NameKey) -> Bool {
+  any kind: Kind { one.kinds.has(kind) and not other.kinds.has(kind) }
+}
+
 pub fn Name.answers_to(self, asked: NameKey) -> Bool {
+  claim result == is_called(self, asked)
+
   asked.could_mean(key(@eu)) or asked.could_mean(key(@es))
 }
 
