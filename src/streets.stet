@@ -58,7 +58,10 @@ pub fn set_successors(clerk: Clerk, edit tx: Tx, street: Street, ids: [Int]) {
   )
 }
 
-data NewName is Row { street_id: Int, name: Name, cores: Cores, since: Moment }
+type NewName { street_id: Int, name: Name, cores: Cores, since: Moment }
+  claim @cores == @name.cores()
+
+NewName is Row
 
 // Adds the street's present name to its history, or fails if another current street has it.
 fn record_name(clerk: Clerk, edit tx: Tx, street: Street) {
