@@ -89,6 +89,8 @@ data Placement is Json {
   suffix: Suffix = Suffix {},
 }
 
+spec fn Placement.spot(self) -> Spot { Spot { side: @side, distance_cm: @distance_cm } }
+
 fn Placement.spot_on(self, street: Street) -> Spot {
   if @distance_cm > street.length_cm {
     fail error.conflict("that's past the street's end", "past_the_end")
@@ -116,9 +118,42 @@ fn place(
   wanted: Placement,
   former: Plate? = none,
 ) -> Door {
-  claim if succeeds { result.entrance_id == entrance_id }
+  claim if succeeds {
+    result.entrance_id == entrance_id and result.spot == wanted.spot()
+  }
+
+  claim if succeeds {
+    every other in others { other.plate != result.plate }
+  }
+
   claim if succeeds and numbering.is_well_numbered(others) {
     numbering.is_well_numbered(others + [result])
+  }
+
+  // It has the plate that was given, or else its former one if that fits, or else one that the
+  // street has never had.
+  claim if succeeds and numbering.is_well_numbered(others) {
+    if wanted.number is some(number) {
+      result.plate == Plate { number, suffix: wanted.suffix }
+    } else if former is some(kept) and numbering.fits(others, wanted.spot(), kept) {
+      result.plate == kept
+    } else {
+      any register.plates_ever_on(_, read_street) returned past {
+        read_street.id == street.id and not past.has(result.plate)
+      }
+    }
+  }
+
+  // It's refused for these reasons alone.
+  claim if numbering.is_well_numbered(others) and register.plates_ever_on never failed {
+    succeeds
+      == (others.size < 5_000
+        and wanted.distance_cm <= street.length_cm
+        and if wanted.number is some(number) {
+          numbering.fits(others, wanted.spot(), Plate { number, suffix: wanted.suffix })
+        } else {
+          wanted.suffix.rank == 0
+        })
   }
 
   register.check_room(others.size + 1)

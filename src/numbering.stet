@@ -19,6 +19,8 @@ pub Side is Json
 pub Side is Row
 
 pub fn side_of(number: Number) -> Side {
+  claim (result == :right) == (number / 2 * 2 == number)
+
   if number % 2 == 1 { :left } else { :right }
 }
 
@@ -40,16 +42,18 @@ pub spec fn is_well_numbered(doors: [Door]) -> Bool {
   }
 }
 
+// A door with this plate would be on its right side, and leave the street well numbered.
+pub spec fn fits(doors: [Door], spot: Spot, plate: Plate) -> Bool {
+  side_of(plate.number) == spot.side
+    and is_well_numbered(doors + [Door { entrance_id: 0, spot, plate }])
+}
+
 // Why a door can't have a plate.
 pub type Misfit = wrong_side | number_taken | out_of_order
 
 // Says whether a door with this plate can join the others.
 pub fn misfit(doors: [Door], spot: Spot, plate: Plate) -> Misfit? {
-  claim if is_well_numbered(doors) {
-    (result is none)
-      == (side_of(plate.number) == spot.side
-        and is_well_numbered(doors + [Door { entrance_id: 0, spot, plate }]))
-  }
+  claim if is_well_numbered(doors) { (result is none) == fits(doors, spot, plate) }
 
   if side_of(plate.number) != spot.side { return :wrong_side }
   if doors.any(door => door.plate == plate) { return :number_taken }
@@ -71,6 +75,13 @@ pub fn infill(doors: [Door], past: Set<Plate>, entrance_id: Int, spot: Spot) -> 
   claim not past.has(result.plate)
   claim if is_well_numbered(doors) { is_well_numbered(doors + [result]) }
 
+  // It only gets a letter if each whole number between its neighbors has been used.
+  claim every number: Number {
+    if result.plate.suffix.rank > 0 and is_between(doors, spot, number) {
+      past.has(Plate { number }) or doors.any(door => door.plate == Plate { number })
+    }
+  }
+
   taken = taken_plates(doors, past)
   (before, after) = neighbors(doors, spot)
 
@@ -81,6 +92,18 @@ pub fn infill(doors: [Door], past: Set<Plate>, entrance_id: Int, spot: Spot) -> 
   }
 
   Door { entrance_id, spot, plate: Plate { number } }
+}
+
+spec fn is_between(doors: [Door], spot: Spot, number: Number) -> Bool {
+  side_of(number) == spot.side and every door in doors {
+    if door.spot.side == spot.side {
+      if door.spot.distance_cm <= spot.distance_cm {
+        door.plate.number < number
+      } else {
+        door.plate.number > number
+      }
+    }
+  }
 }
 
 fn taken_plates(doors: [Door], past: Set<Plate>) -> Set<Plate> {
