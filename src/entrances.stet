@@ -2,7 +2,7 @@
 import error
 import format
 import json { Json }
-import server/db { Page, Tx }
+import server/db { Db, Page, Tx }
 import server/http { Anyone, Created }
 import server/row
 import server/row_ids { Id }
@@ -179,14 +179,42 @@ fn refusal(misfit: numbering.Misfit) -> error.Error {
   }
 }
 
-fn add_entrance(clerk: Clerk, edit tx: Tx, id: Int, wanted: Placement) -> Created<Entrance> {
-  street = streets.find_to_change(clerk, edit tx, id)
-  entrance_id = row.required(
+// The door is where it was wanted, and fits among the other doors that were read from its street.
+spec fn is_placed(door: Door, street: Street, wanted: Placement) -> Bool {
+  door.spot == wanted.spot() and any register.doors_on(_, read_street) returned standing {
+    others = standing.filter(other => other.entrance_id != door.entrance_id)
+    read_street == street
+      and if numbering.is_well_numbered(standing) { numbering.is_well_numbered(others + [door]) }
+  }
+}
+
+fn new_entrance(clerk: Clerk, edit tx: Tx) -> Int {
+  row.required(
     tx.execute_one<Int>(
       "insert into {clerk.entrances()} (created_at) values ({clerk.now}) returning id"
     )
   )
+}
 
+fn add_entrance(clerk: Clerk, edit tx: Tx, id: Int, wanted: Placement) -> Created<Entrance> {
+  // The only address that it ends or gives is the new entrance's, so no neighbor is renumbered.
+  claim never uses Db.write except [new_entrance, register.give_addresses]
+  claim before register.give_addresses(_, _, _, doors, _) {
+    any new_entrance returned new_id {
+      every door in doors { door.entrance_id == new_id }
+    }
+  }
+
+  claim before register.give_addresses(_, _, on, doors, _) {
+    (any streets.find_to_change(_, _, asked) returned found { asked == id and found == on })
+      and doors.size == 1
+      and is_placed(doors[0], on, wanted)
+  }
+
+  claim if succeeds { register.give_addresses returned _ }
+
+  street = streets.find_to_change(clerk, edit tx, id)
+  entrance_id = new_entrance(clerk, edit tx)
   door = place(edit tx, street, register.doors_on(edit tx, street), entrance_id, wanted)
   register.give_addresses(clerk, edit tx, street, [door], :added)
   Created(find(edit tx, entrance_id))
@@ -227,6 +255,17 @@ fn reopen_entrance(clerk: Clerk, edit tx: Tx, id: Int, to: Destination) -> Entra
 
 // The doorway keeps its plate if it can. Otherwise it's numbered as a new one would be.
 fn relocate(clerk: Clerk, edit tx: Tx, last: Address, to: Destination, reason: Reason) -> Entrance {
+  // No other doorway's address changes.
+  claim never uses Db.write except [register.give_addresses]
+  claim before register.give_addresses(_, _, on, doors, _) {
+    (any streets.find_to_change(_, _, asked) returned found {
+      asked == to.street_id and found == on
+    })
+      and doors.size == 1
+      and doors[0].entrance_id == last.door.entrance_id
+      and is_placed(doors[0], on, to.placement.value)
+  }
+
   (id, wanted) = (last.door.entrance_id, to.placement.value)
   street = streets.find_to_change(clerk, edit tx, to.street_id)
   others = register.doors_on(edit tx, street).filter(door => door.entrance_id != id)

@@ -1,8 +1,8 @@
 // Reads and writes doorways' addresses. Every change to one goes through here, and keeps the old.
 import error
 import sql { Row }
-import server/db { Tx }
-import ./access { Address, Clerk, Reason, Street }
+import server/db { Db, Tx }
+import ./access { Address, Addresses, Clerk, Reason, Street }
 import ./names { Name }
 import ./numbering { Door }
 import ./plates { Plate }
@@ -64,6 +64,19 @@ data NewAddress is Row { street_id: Int, name: Name, door: Door, reason: Reason,
 
 // Ends these doors' present addresses, and gives them new ones on the street.
 pub fn give_addresses(clerk: Clerk, edit tx: Tx, street: Street, doors: [Door], reason: Reason) {
+  // It ends no other door's, and each that it ends is replaced.
+  claim never uses Db.write except [end_addresses, Tx.insert_all]
+  claim before end_addresses(_, _, ids) { ids == doors.map(door => door.entrance_id) }
+  claim before Tx.insert_all<Addresses, sql.OneOwner, NewAddress>(_, _, items, _) {
+    items.size == doors.size and every i in 0..items.size {
+      items[i].door == doors[i]
+        and items[i].street_id == street.id.value
+        and items[i].name == street.name
+    }
+  }
+
+  claim if succeeds { Tx.insert_all returned _ }
+
   end_addresses(clerk, edit tx, doors.map(door => door.entrance_id))
   _ = tx.insert_all(
     clerk.addresses(),
