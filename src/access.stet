@@ -49,6 +49,15 @@ pub Clerk is verbs.Caller<Text> {
   checks = ["clerk"]
 
   fn admit(take by: SignedIn<Text>, _given: (), edit tx: Tx) -> Clerk {
+    // The library has found this caller to be a clerk of the town, and has locked it.
+    claim if succeeds {
+      by.role == Int(Role.clerk) and tables.Admits.admit_in returned _
+    }
+
+    claim before tables.Admits.admit_in(_, member, _, lock) {
+      member.id == by.owner().id and lock == true
+    }
+
     if by.role != Int(Role.clerk) {
       fail error.forbidden("only a town's clerks change its streets")
     }
@@ -59,8 +68,12 @@ pub Clerk is verbs.Caller<Text> {
   }
 }
 
+pub spec fn Clerk.serves(self, town_id: Int) -> Bool { @town.id.bytes == signed_decimal(town_id) }
+
 // Only for a clear refusal. The tables below leave out other towns' rows in any case.
 pub fn Clerk.check_town(self, town_id: Int) {
+  claim succeeds == @serves(town_id)
+
   if "{town_id}" != @town.id { fail error.forbidden("that's in another town", "other_town") }
 }
 

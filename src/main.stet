@@ -9,14 +9,30 @@ import system
 import server/config
 import server/db { Db }
 import server/http
+import server/owned
 import ./access { Role }
 import ./apartments
 import ./database
 import ./entrances
+import ./register
 import ./reshaping
 import ./search
 import ./streets
 import ./towns
+
+// Whatever routes are added, the office reaches only towns and clerks.
+claim never uses owned.Whole.for_staff except [access.towns_for_office, access.clerks_for_office]
+
+// An address only ends when it's replaced, or when its entrance is closed.
+claim never uses register.end_addresses except [register.give_addresses, entrances.close_entrance]
+
+// A clerk only gives addresses on a street of their own town, or on one that they have just made.
+claim before register.give_addresses(clerk, _, street, _, _) {
+  clerk.serves(street.town_id) or any streets.create returned made { made.id == street.id }
+}
+
+claim before streets.end(clerk, _, street) { clerk.serves(street.town_id) }
+claim before entrances.relocate(clerk, _, last, _, _) { clerk.serves(last.town_id) }
 
 fn add_routes(edit router: http.Router<Text>) {
   towns.add_routes(edit router)
