@@ -486,6 +486,10 @@ test "a join or a division that's refused changes nothing" {
     expect outcome(ane.divide(upper, 500, "Uno", "Uno")) == "409 name_taken"
     expect outcome(jon.divide(upper, 500, "Uno", "Dos")) == "403 other_town"
 
+    from_office = TestClerk { ..ane, client: office() }
+    expect from_office.join([(upper, false), (lower, false)], "Berria", "Nueva").status() == 403
+    expect from_office.divide(upper, 500, "Uno", "Dos").status() == 403
+
     expect history_of(door) == ["added: Alta 1"]
     expect anonymous().get("/towns/{ane.town}/streets").int_at("items.size") == 3
   })
@@ -769,6 +773,14 @@ fn opening() -> List<Step> {
   ]
 }
 
+// What the first town's clerk may not change.
+fn rows_out_of_reach() -> List<List<Text?>> {
+  test_db.rows("""
+    select town::text from town union all select clerk::text from clerk
+    union all select street::text from street where town_id <> 1 order by 1
+    """)
+}
+
 // Returns the steps' outcomes. A second town has the same names, and its clerk tries each step
 // first.
 fn compare_with_model(steps: [Step]) -> List<Text> {
@@ -777,6 +789,7 @@ fn compare_with_model(steps: [Step]) -> List<Text> {
   for step in opening()[..4] { _ = take_step(jon, edit abroad, step) }
   for step in opening() { _ = take_step(ane, edit model, step) }
 
+  before = rows_out_of_reach()
   for step in steps {
     intrusion = if step is :build(_) { none } else { outcome(jon.send(model, step)) }
     outcomes.push(take_step(ane, edit model, step))
@@ -787,6 +800,7 @@ fn compare_with_model(steps: [Step]) -> List<Text> {
     expect_same_rows([model, abroad])
   }
 
+  expect rows_out_of_reach() == before
   for road in model.roads {
     doors = model.doors_on(road.id).sorted_by(door => door.at)
     expect plates_on(road.id) == doors.map(door => "{door.tag.number}{door.tag.suffix()}").join(" ")
@@ -988,17 +1002,41 @@ fn set_up_busy_town(name: Str) -> Customer {
   _ = clerk.client.put("/apartments/{apartment}", label_json("2", name))
   _ = clerk.client.put("/streets/{roads[0]}/length", `{"length_cm":20000}`)
   _ = clerk.renumber(roads[0])
+  _ = search(clerk.town, "{name} 0", 1)
+  _ = office().put("/towns/{clerk.town}", named("{name} herria", "Villa de {name}"))
+  _ = office().delete("/clerks/{add_clerk(clerk.town, "{name} gone").id}")
   _ = clerk.join([(roads[1], false), (roads[2], false)], "{name} luzea", "{name} larga")
   _ = clerk.divide(roads[3], 500, "{name} uno", "{name} dos")
-  _ = search(clerk.town, "{name} 0", 1)
 
   Customer {
     people: [clerk.client],
+    staff: [office()],
+    staff_only: ["/towns/:id/clerks", "/clerks/*", "POST /towns", "PUT /towns/:id"],
+    refused: [
+      (office(), "POST PUT DELETE /streets/*"),
+      (office(), "POST PUT DELETE /entrances/*"),
+      (office(), "POST PUT DELETE /apartments/*"),
+    ],
+    never_changes: [
+      ([clerk.client], "select town::text from town"),
+      ([clerk.client], "select clerk::text from clerk"),
+      ([office()], "select street::text from street"),
+      ([office()], "select address::text from address"),
+      ([office()], "select apartment::text from apartment"),
+    ],
     leavers: [(spare.client, office().new_request("DELETE", "/clerks/{spare.id}", ""))],
   }
 }
 
-// No clerk may send these, and they have tests of their own above.
+// This finds each route by itself, including any that's added later.
+test "no route lets a clerk change another town" {
+  set_time_limit(5m)
+
+  // Reads are public.
+  access_test.run(with_server, set_up_busy_town, [:shared("GET /*")], read_rows: test_db.rows)
+}
+
+// No clerk may send these. They have a search of their own, since they can end a clerk's token.
 const office_writes: [Str] = [
   "POST /towns",
   "PUT /towns/:id",
@@ -1007,19 +1045,27 @@ const office_writes: [Str] = [
   "DELETE /clerks/:id",
 ]
 
-// This finds each route by itself, including any that's added later.
-test "no route lets a clerk change another town" {
-  set_time_limit(5m)
-  untested = office_writes.map(route => access_test.Exception.untested(route))
-
-  // Reads are public.
-  access_test.run(with_server, set_up_busy_town, untested + [:shared("GET /*")])
-}
-
 // Each seed takes most of a minute, and all 128 would take the gate nearly half an hour.
 type FewSeeds = request_search.Seed where it < 12
 
 test "no run of requests gets a 500 or breaks one of the database's rules" (seed: FewSeeds) {
   set_time_limit(5m)
   request_search.run(with_server, seed, set_up_town, except: office_writes, requests: 300)
+}
+
+fn set_up_office(name: Str) -> Customer {
+  clerk = new_clerk(name)
+  roads = List.filled_by(3, i => clerk.street("{name} {i} kalea", "Calle {name} {i}"))
+  _ = clerk.door(roads[0], "left", 100)
+  _ = clerk.join([(roads[1], false), (roads[2], false)], "{name} luzea", "{name} larga")
+  _ = office().put("/towns/{clerk.town}", named("{name} herria", "Villa de {name}"))
+  _ = office().delete("/clerks/{add_clerk(clerk.town, "{name} gone").id}")
+  Customer { people: [office(), clerk.client] }
+}
+
+type OfficeSeeds = request_search.Seed where it < 4
+
+test "no run of the office's requests gets a 500 either" (seed: OfficeSeeds) {
+  set_time_limit(5m)
+  request_search.run(with_server, seed, set_up_office, requests: 300)
 }
