@@ -701,31 +701,33 @@ fn TestClerk.send(self, model: Model, step: Step) -> Reply {
   }
 }
 
+// The ids that the server gave to whatever a step made.
+fn ids_in(reply: Reply, step: Step) -> List<Int> {
+  if reply.status() != 201 { return [-1, -2] }
+  if step is :divide(_, _, _, _) { return [reply.int_at("first.id"), reply.int_at("second.id")] }
+  [reply.int_at("id")]
+}
+
 // Takes the step in both the server and the model, and returns its outcome.
 fn take_step(clerk: TestClerk, edit model: Model, step: Step) -> Text {
   reply = clerk.send(model, step)
-  ids: List<Int> = if reply.status() != 201 {
-    [-1, -2]
-  } else if step is :divide(_, _, _, _) {
-    [reply.int_at("first.id"), reply.int_at("second.id")]
-  } else {
-    [reply.int_at("id")]
-  }
-
-  expect outcome(reply) == model.take_step(step, ids)
+  expect outcome(reply) == model.take_step(step, ids_in(reply, step))
   outcome(reply)
 }
 
-// Every address that's saved, past or present and in any town, is one that the models have.
-fn expect_same_rows(models: [Model]) {
-  saved = test_db.rows("""
+// Every address that's saved, past or present and in any town.
+fn saved_addresses() -> List<Text> {
+  rows = test_db.rows("""
     select concat_ws('|', entrance_id, street_id, name_eu, name_es, side, distance_cm, number,
       suffix, (until is null)::text)
     from address order by entrance_id, id
     """)
 
-  entries = models.flat_map(model => copy model.history).sorted_by(entry => entry.door.id)
-  expect saved.map(row => copy (row[0] else panic("a row is never null"))) == entries.map(entry => {
+  rows.map(row => copy (row[0] else panic("a row is never null")))
+}
+
+fn modeled_addresses(models: [Model]) -> List<Text> {
+  models.flat_map(model => copy model.history).sorted_by(entry => entry.door.id).map(entry => {
     (door, title) = (entry.door, entry.title)
     "{door.id}|{door.road}|{title.eu()}|{title.es()}|{side_name(door.is_left)}|{door.at}"
       + "|{door.tag.number}|{door.tag.suffix()}|{entry.is_current}"
@@ -797,7 +799,7 @@ fn compare_with_model(steps: [Step]) -> List<Text> {
       expect refusal == if outcomes.last() == "400" { "400" } else { "403 other_town" }
     }
 
-    expect_same_rows([model, abroad])
+    expect saved_addresses() == modeled_addresses([model, abroad])
   }
 
   expect rows_out_of_reach() == before
@@ -838,6 +840,39 @@ test "the model agrees on a run in which every kind of step is accepted" {
 
   with_server(() => {
     expect compare_with_model(steps).all(status => status == "200" or status == "201")
+  })
+}
+
+test "two clerks who change one street at once leave it as if they had taken turns" {
+  set_time_limit(120s)
+
+  // Neither step changes what the other one picks.
+  (one, other): (Step, Step) = each(
+    (:add(wish_for(0, true, 3)), :renumber(0, true)),
+    (:add(wish_for(0, true, 4)), :reopen(0, wish_for(0, true, 4))),
+    (:move(0, wish_for(0, true, 0)), :renumber(0, false)),
+    (:move(0, wish_for(0, true, 3)), :rename(0, title_of(:vieja, :alta))),
+  )
+
+  with_server(() => {
+    ane = new_clerk()
+    clerks = [ane, add_clerk(ane.town, "jon")]
+    var model = Model {}
+    for step in [opening()[0], opening()[3], opening()[4], opening()[7], :close(2)] {
+      _ = take_step(ane, edit model, step)
+    }
+
+    steps = [one, other]
+    replies = simulate(only: [], () => tasks.map_index(2, i => clerks[i].send(model, steps[i])))
+    expect replies.all(reply => reply.status() < 300)
+
+    in_turn = [[0, 1], [1, 0]].map(order => {
+      var after = copy model
+      for i in order { _ = after.take_step(steps[i], ids_in(replies[i], steps[i])) }
+      modeled_addresses([after])
+    })
+
+    expect in_turn.has(saved_addresses())
   })
 }
 
