@@ -135,7 +135,9 @@ pub proof fn old_address_leads_to_its_doorway(
     lookup.names_doorway(verdict, address.door.entrance_id)
   }
 
+  // A verdict names the doorway of each exact match that was read.
   prove lookup.is_exactly(address, asked)
 
+  // This is the step from the saved rows to those that were read.
   every_match_is_read(address, listed, asked)
 }
