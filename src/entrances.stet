@@ -184,6 +184,7 @@ spec fn is_placed(door: Door, street: Street, wanted: Placement) -> Bool {
   door.spot == wanted.spot() and any register.doors_on(_, read_street) returned standing {
     others = standing.filter(other => other.entrance_id != door.entrance_id)
     read_street == street
+      and others.all(other => other.plate != door.plate)
       and if numbering.is_well_numbered(standing) { numbering.is_well_numbered(others + [door]) }
   }
 }
@@ -239,11 +240,21 @@ fn close_entrance(clerk: Clerk, edit tx: Tx, id: Int) -> Entrance {
 
 data Destination is Json { street_id: Int, placement: format.Flat<Placement> }
 
+spec fn is_latest(address: Address, id: Int) -> Bool {
+  any register.latest(_, asked) returned found { asked == id and found == address }
+}
+
 fn move_entrance(clerk: Clerk, edit tx: Tx, id: Int, to: Destination) -> Entrance {
+  claim never uses Db.write except [relocate]
+  claim before relocate(_, _, from, destination, _) { is_latest(from, id) and destination == to }
+
   relocate(clerk, edit tx, find_to_change(clerk, edit tx, id), to, :moved)
 }
 
 fn reopen_entrance(clerk: Clerk, edit tx: Tx, id: Int, to: Destination) -> Entrance {
+  claim never uses Db.write except [relocate]
+  claim before relocate(_, _, from, destination, _) { is_latest(from, id) and destination == to }
+
   last = register.latest(edit tx, id)
   clerk.check_town(last.town_id)
   if last.until is none {

@@ -24,6 +24,7 @@ import ./towns
 claim never uses owned.Whole.for_staff except [access.towns_for_office, access.clerks_for_office]
 
 // An address only ends when it's replaced, or when its entrance is closed.
+claim never uses access.Clerk.addresses except [register.give_addresses, register.end_addresses]
 claim never uses register.end_addresses except [register.give_addresses, entrances.close_entrance]
 
 // A clerk only gives addresses on a street of their own town, or on one that they have just made.
