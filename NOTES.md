@@ -34,6 +34,8 @@
 - Two current streets of a town can't have names that a search can't tell apart, in either language.
 - An apartment's label is unique among its entrance's open ones, ignoring case. Its old labels aren't
   kept, and closing it is final. It isn't current while its entrance is closed.
+- The server won't start, and exits with 1, if a saved street name is filed under a spelling that it
+  wouldn't search by. So a change to how names are compared needs a migration of `street_name`.
 - The office appoints clerks, and can't change addresses itself. A clerk has one town and one token.
 - A street has at most 5,000 open entrances and 1,000 km, a join 100 streets, a name 200 characters,
   each part of an apartment's label 40, and a number that a clerk gives is at most 999,999.

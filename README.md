@@ -76,18 +76,32 @@ error is `{"error", "code"?}`.
 
 ## What's proved, and what isn't
 
-**Proved,** of the code that decides:
-- If a street's plates are all different and never go down along a side, they stay so when a doorway
-  is added, moved or reopened. A new number is none of the street's past plates that were read.
-- A renumbering keeps every doorway where it is, and gives each side 1, 3, 5… or 2, 4, 6… by distance.
-- Reversing a street, putting two end to end or cutting one keeps each doorway once, at the right spot.
-- Among the addresses that a search has read, one that two doorways have had is ambiguous and lists
-  both, and a doorway is `found` exactly when it alone has had it.
+A proof knows which functions are called and with what, but not what a SQL statement does. So each
+one stops at the rows that were read, or at those that were handed over to be saved.
 
-**Checked by the database at every write:** no two current entrances on a street share a number and
-suffix, odd numbers are on the left, a past address can't be changed or deleted, and an open entrance
-has its street's present name and isn't on a street that has ended.
+| Rule | Proved | Checked at run time | Only tested |
+|-|-|-|-|
+| No two current entrances on a street share a plate | A door that's added, moved or reopened gets a plate that none of the others that were read has. A renumbering gives none twice | The database refuses a shared plate | |
+| A clerk changes only their own town | In every route, a clerk only gives addresses on a street of their town or one that they have just made. The code that ends a street or moves an entrance is only given their town's | The library limits each of a clerk's writes to their town, and foreign keys keep a row from pointing into another | That a token leads to the right clerk and town, and the refusals in the other routes |
+| Adding an entrance never renumbers its neighbors | Adding, moving or reopening one asks to end and save no address but that entrance's | | That those two statements do just what's asked, and that a new entrance's id is new |
+| An address that could mean two doorways is ambiguous | The search's condition selects each saved address that matches. If two doorways have had it, the reply is `ambiguous`, has no `entrance`, and looks up both as candidates | The database refuses an address under a name that its street hasn't had. The server won't start if a saved name isn't filed under the spelling that it would search by | That the SQL is that condition, fetching each candidate's row and its `matched`, and which spellings count as one name |
+| A doorway keeps its id, and every old address leads to it | A search for a saved address, as it was written in either language, names its doorway, with the same limits as above. Reversing a street, putting two end to end or cutting one keeps each doorway once, at the right spot | The database refuses to change or delete a past address, or to leave an open entrance on a street that has ended, past its end or under an old name | That the routes which rename, renumber, join and divide pass on the right doorways |
+| Odd numbers are on the left, and numbers never go down along a side | A street that's in order stays so when a door is added, moved or reopened. A renumbering gives each side 1, 3, 5… or 2, 4, 6… by distance | The database refuses a number on the wrong side or out of order | |
 
-**Only tested:** reading and saving the rows around that proved code, and so that adding an entrance
-leaves its neighbors' rows alone; which spellings count as one name; which free number or letter a new
-doorway gets; that clerks change only their own town; apartments; and races, retries and crashes.
+**Also proved:**
+- A door is saved at the spot that was asked for, on the street that was read. If that's in order, the
+  code that picks its plate gives the clerk's, or else its former one if that fits, or else none of the
+  street's past plates that were read. That code only refuses a full street, a spot past the end, a
+  suffix with no number, or a given plate that doesn't fit.
+- The code that numbers a new door only gives a letter if each whole number between its neighbors has
+  been used.
+- Among the addresses that a search has read, a doorway is `found` exactly when it alone has had the
+  one asked for. If none has, the candidates are all the doorways that were read.
+
+The compiler checks that the office's access to every town's rows is only used for towns and clerks,
+and that only closing an entrance ends an address without giving another.
+
+**Also only tested:** which free number or letter a new doorway gets, the order of level doorways, that
+two streets can't share a name, apartments, and races, retries and crashes. Generated runs of changes
+to streets and entrances are compared with a plain model, src/model.tests, row by row and search by
+search. Every route, including the office's, is also sent generated requests.
