@@ -319,6 +319,22 @@ test "a name without its kind is ambiguous if a street and a square share it" {
   })
 }
 
+test "a word such as Camino or Plaza inside a name makes it another street" {
+  with_server(() => {
+    ane = new_clerk()
+    longer = ane.street("Bideko Ama kalea", "Calle Virgen del Camino")
+    (first, last) = (ane.door(longer, "left", 100), ane.door(longer, "left", 500))
+    shorter = ane.door(ane.street("Ama Birjina kalea", "Calle de la Virgen"), "left", 100)
+
+    expect look_up(ane.town, "Calle de la Virgen", 3) == ("uncertain", [last])
+    expect look_up(ane.town, "Calle de la Virgen", 1) == ("found", [shorter])
+    expect look_up(ane.town, "Calle Virgen del Camino", 1) == ("found", [first])
+
+    expect outcome(ane.try_street("Plazako bidea", "Camino de la Plaza")) == "201"
+    expect outcome(ane.try_street("Bideko plaza", "Plaza del Camino")) == "201"
+  })
+}
+
 test "an address that nobody has had gets candidates, and never an answer" {
   with_server(() => {
     ane = new_clerk()
