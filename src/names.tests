@@ -54,3 +54,64 @@ expect station.cores() == Cores { core_eu: "geltokiko", core_es: "estacion" }
 test "every name is found by its own wording" (name: Name) {
   expect name.answers_to(key(name.eu)) and name.answers_to(key(name.es))
 }
+
+// ## Every short name against every other
+
+// `words` are the name without its kind. They may be words for other kinds of street.
+data Sample { kind: Text, words: List<Text>, is_basque: Bool }
+
+fn Sample.in_full(self) -> List<Text> {
+  if @is_basque { @words + [@kind] } else { [@kind] + @words }
+}
+
+fn Sample.text(self) -> Text { @in_full().join(" ") }
+fn Sample.is_street(self) -> Bool { @kind is "Calle" | "kalea" }
+
+// As Camino de Santiago is to Calle Camino de Santiago. Calle Mayor is only ever itself.
+fn Sample.is_short_for(self, other: Sample) -> Bool {
+  @in_full() == other.words and not @is_street()
+}
+
+fn samples(is_basque: Bool) -> List<Sample> {
+  kinds: List<Text> = if is_basque {
+    ["kalea", "bidea", "enparantza"]
+  } else {
+    ["Calle", "Camino", "Plaza"]
+  }
+
+  var all = List<Sample>()
+  for kind in kinds {
+    words = kinds.filter(other => other != kind) + ["Urki", "Lezo"]
+    for first in words {
+      all.push(Sample { kind, words: [first], is_basque })
+      for second in words.filter(other => other != first) {
+        all.push(Sample { kind, words: [first, second], is_basque })
+      }
+    }
+  }
+
+  all
+}
+
+fn name_of(words: [Text]) -> Name {
+  wording = Wording.of(words.join(" ")) else panic("a sample is short")
+  Name { eu: wording, es: wording }
+}
+
+test "a name written in full means no other street, unless it's that one's name without its kind" {
+  all = samples(each(false, true))
+  for own in all {
+    name = name_of(own.in_full())
+    answered = all.filter(asked => name.answers_to(key(asked.text())))
+    meant = all.filter(asked => own == asked or own.is_short_for(asked) or asked.is_short_for(own))
+    expect answered.map(Sample.text) == meant.map(Sample.text)
+  }
+}
+
+test "a name without its kind could still mean its street, unless that leaves a calle or a kalea" {
+  for own in samples(each(false, true)) {
+    if own.words.has("Calle") or own.words.has("kalea") { continue }
+    expect name_of(own.in_full()).answers_to(key(own.words.join(" ")))
+    expect name_of(own.words).answers_to(key(own.text()))
+  }
+}
