@@ -18,8 +18,11 @@
 ## Other rules
 - A present address gets no preference in a search. Once a number has passed to another doorway under
   the same name, it's ambiguous for good, even if the first doorway has closed.
+- A street has one kind, such as calle or plaza, and any other in its name is part of the name. So Calle
+  de la Virgen isn't Calle Virgen del Camino. A name could also mean any street whose name it is without
+  the kind, as Camino Real could mean Calle Camino Real, but one with calle or kalea never does.
 - "Something like" an address is the same number, with any suffix and at any time, on a street that has
-  had the name, whatever its kind.
+  had the name, leaving aside every word for a kind of street.
 - Letters go in the order that doorways were added, so 3B may stand before 3A. A doorway before number
   1 is 1A. After Z comes AA.
 - A new doorway is never given a plate that its street has had before, unless the clerk asks for it. A

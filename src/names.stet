@@ -18,18 +18,33 @@ pub Name is Row {
 // What a name says that a street is, in either language.
 type Kind = street | avenue | square | promenade | lane | road | passage | slope | quarter
 
-table kind_named(word: Str) -> Kind? {
-  "kalea" or "kale" or "calle" or "cl"     => :street
-  "etorbidea" or "hiribidea" or "avenida" or "avda" or "av" => :avenue
-  "enparantza" or "plaza" or "pza" or "pl" => :square
-  "pasealekua" or "ibilbidea" or "paseo" or "pº" => :promenade
-  "bidea" or "camino"                      => :lane
-  "errepidea" or "carretera" or "ctra"     => :road
-  "zeharkalea" or "travesia"               => :passage
-  "aldapa" or "cuesta"                     => :slope
-  "auzoa" or "barrio" or "bº"              => :quarter
-  else                                     => none
+table basque_kind(word: Str) -> Kind? {
+  "kalea" or "kale"           => :street
+  "etorbidea" or "hiribidea"  => :avenue
+  "enparantza"                => :square
+  "pasealekua" or "ibilbidea" => :promenade
+  "bidea"                     => :lane
+  "errepidea"                 => :road
+  "zeharkalea"                => :passage
+  "aldapa"                    => :slope
+  "auzoa"                     => :quarter
+  else                        => none
 }
+
+table spanish_kind(word: Str) -> Kind? {
+  "calle" or "cl"             => :street
+  "avenida" or "avda" or "av" => :avenue
+  "plaza" or "pza" or "pl"    => :square
+  "paseo" or "pº"             => :promenade
+  "camino"                    => :lane
+  "carretera" or "ctra"       => :road
+  "travesia"                  => :passage
+  "cuesta"                    => :slope
+  "barrio" or "bº"            => :quarter
+  else                        => none
+}
+
+fn kind_named(word: Str) -> Kind? { basque_kind(word) else spanish_kind(word) }
 
 const particles: List<Text> = ["de", "del", "el", "la", "las", "los"]
 
@@ -43,23 +58,52 @@ pub proof fn leaves_out_what_it_always_has(word: Str) {
       | "los")
 }
 
-// What's left of a street's name however it's spelled. "C/ de la Estación" and "calle estacion"
-// both have the core "estacion". Cores are stored, so a change to them needs a migration, and
-// the server won't start without it (see streets.check_saved_cores).
-pub type NameKey { pub readonly core: Text, kinds: Set<Kind> }
+// What's left of a street's name however it's spelled, as for "C/ Virgen del Camino".
+pub type NameKey {
+  // "virgen", with no word for any kind. Cores are stored, so a change to them needs a migration,
+  // and the server won't start without it (see streets.check_saved_cores).
+  pub readonly core: Text,
+  kind: Kind?,    // :street
+  title: Text,    // "virgen<lane>"
+  in_full: Text,  // "<street>virgen<lane>"
+}
 
 pub fn key(wording: Str) -> NameKey {
-  var core = "", kinds = Set<Kind>()
-  for at, word in plain_words(wording) {
-    // Anywhere but at the start, a C is a name or an initial.
-    if kind_named(if at == 0 and word == "c" { "calle" } else { word }) is some(kind) {
-      kinds.add(kind)
-    } else if not particles.has(word) {
+  words = telling_words(wording)
+  kind = own_kind(words)
+  var core = "", title = "", in_full = ""
+  for word in words {
+    if kind_named(word) is some(named) {
+      in_full.add("<{named.name}>")
+      if kind != named { title.add("<{named.name}>") }
+    } else {
       core.add(word)
+      title.add(word)
+      in_full.add(word)
     }
   }
 
-  NameKey { core, kinds }
+  NameKey { core, kind, title, in_full }
+}
+
+// A street has one kind, and any other that its name mentions is just a word in it. The kind comes
+// first in Spanish and mostly last in Basque, but "Estación, calle de la" has it last too, and
+// "Geltokiko kale zaharra" in the middle.
+fn own_kind(words: [Text]) -> Kind? {
+  (first, last) = (try words.first(), try words.last())
+  if spanish_kind(first) == :street { return :street }
+  basque_kind(last)
+    else kind_named(first)
+    else kind_named(last)
+    else words.filter_map(word => kind_named(word)).first()
+}
+
+fn telling_words(wording: Str) -> List<Text> {
+  var words = plain_words(wording)
+
+  // Anywhere but at the start, a C is a name or an initial.
+  if words.first() == "c" { words[0] = "calle" }
+  words.filter(word => not particles.has(word))
 }
 
 // What's saved beside a street's name, for a query to find it by.
@@ -88,10 +132,19 @@ fn plain_words(wording: Str) -> List<Text> {
   plain.words().map(word => copy word)
 }
 
+fn NameKey.is_same_as(self, other: NameKey) -> Bool {
+  @kind == other.kind and @title == other.title
+}
+
 // People often leave out a street's kind, so "Mayor" could mean "Calle Mayor" or "Plaza Mayor",
-// though neither of those could mean the other.
+// though neither of those could mean the other, and "Camino Real" could mean "Calle Camino Real".
+// But nobody writes "Calle Mayor" for "Travesía de la Calle Mayor".
+fn NameKey.is_short_for(self, other: NameKey) -> Bool {
+  @kind != :street and @in_full == other.title
+}
+
 fn NameKey.could_mean(self, other: NameKey) -> Bool {
-  @core == other.core and (@kinds.has_all(other.kinds) or other.kinds.has_all(@kinds))
+  @core == other.core and (@is_same_as(other) or @is_short_for(other) or other.is_short_for(self))
 }
 
 // The same in README.md's terms, for claims.
@@ -99,13 +152,12 @@ pub spec fn is_called(name: Name, asked: NameKey) -> Bool {
   is_spelling_of(key(name.eu), asked) or is_spelling_of(key(name.es), asked)
 }
 
-// They have one core, and at most one of them names a kind that the other doesn't.
+// They're one name, or one is the other without its kind.
 spec fn is_spelling_of(own: NameKey, asked: NameKey) -> Bool {
-  own.core == asked.core and not (has_extra_kind(own, asked) and has_extra_kind(asked, own))
-}
-
-spec fn has_extra_kind(one: NameKey, other: NameKey) -> Bool {
-  any kind: Kind { one.kinds.has(kind) and not other.kinds.has(kind) }
+  own.core == asked.core
+    and ((own.kind == asked.kind and own.title == asked.title)
+      or (asked.in_full == own.title and asked.kind is not some(:street))
+      or (own.in_full == asked.title and own.kind is not some(:street)))
 }
 
 pub fn Name.answers_to(self, asked: NameKey) -> Bool {
@@ -117,7 +169,7 @@ pub fn Name.answers_to(self, asked: NameKey) -> Bool {
 // True if no search could tell the two apart in one of the languages, or across them.
 pub fn Name.clashes_with(self, other: Name) -> Bool {
   theirs = [key(other.eu), key(other.es)]
-  theirs.has(key(@eu)) or theirs.has(key(@es))
+  [key(@eu), key(@es)].any(own => theirs.any(rival => own.is_same_as(rival)))
 }
 
 // A request that gives just a name.

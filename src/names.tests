@@ -10,6 +10,7 @@ test "a name is found in either language, however it's spelled" {
     "  c/estacion ",
     "ESTACIÓN",
     "Estación, calle de la",
+    "Calle Estación kalea",
   )
   expect station.answers_to(key(asked))
 }
@@ -24,6 +25,21 @@ expect key("Calle A") != key("Calle C") and key("C/ C") == key("Calle C")
 expect key("Calle 31 de Agosto") != key("Calle 13 de Agosto")
 expect Name { eu: "Plaza kalea", es: "Calle de la Plaza" }.answers_to(key("Plaza"))
 expect Name { eu: "Zabala", es: "Zabala" }.answers_to(key("Calle Zabala"))
+
+test "a name that mentions two kinds is found wherever its own is written" {
+  name = Name { eu: "Santiago bidea kalea", es: "Calle Virgen del Camino" }
+  asked = each(
+    "Santiago bidea",
+    "Calle Santiago bidea",
+    "Virgen del Camino, calle",
+    "Virgen del Camino kalea",
+  )
+  expect name.answers_to(key(asked))
+}
+
+expect not Name { eu: "Zeharkalea", es: "Travesía de la Calle Mayor" }.answers_to(
+  key("Calle Mayor")
+)
 
 expect station.clashes_with(Name { eu: "Tren kalea", es: "calle estacion" })
 expect station.clashes_with(Name { eu: "Estacion kalea", es: "Calle del Tren" })
