@@ -335,6 +335,31 @@ test "a word such as Camino or Plaza inside a name makes it another street" {
   })
 }
 
+test "an address is ambiguous whether or not its P.º had a dot" {
+  with_server(() => {
+    ane = new_clerk()
+    street = ane.street("Kolon pasealekua", "P.º de Colón")
+    then = ane.door(street, "left", 100)
+    _ = ane.rename(street, "Goikoa", "Alta")
+    now = ane.door(ane.street("Itsas pasealekua", "Pº de Colón"), "left", 100)
+
+    for name in ["Pº de Colón", "P.º de Colón", "Paseo Colón", "Colón"] {
+      expect look_up(ane.town, name, 1) == ("ambiguous", [then, now])
+    }
+  })
+}
+
+test "a street that's called C is found as one called B is" {
+  with_server(() => {
+    ane = new_clerk()
+    in_spanish = ane.door(ane.street("Hirugarren enparantza", "Plaza C"), "left", 100)
+    in_basque = ane.door(ane.street("C kalea", "Calle Tercera"), "left", 100)
+    expect look_up(ane.town, "C", 1) == ("ambiguous", [in_spanish, in_basque])
+    expect look_up(ane.town, "Calle C", 1) == ("found", [in_basque])
+    expect look_up(ane.town, "Calle de la Plaza", 1) == ("not_found", [])
+  })
+}
+
 test "an address that nobody has had gets candidates, and never an answer" {
   with_server(() => {
     ane = new_clerk()
