@@ -131,3 +131,36 @@ test "a name without its kind could still mean its street, unless that leaves a 
     expect name_of(own.words).answers_to(key(own.text()))
   }
 }
+
+// ## Every abbreviation, with any punctuation
+
+test "an abbreviation means its kind, however it's punctuated" {
+  mark = each(" ", ".", ". ", "/", "-")
+  for (short, kind) in [
+    ("C", "Calle"),
+    ("Cl", "Calle"),
+    ("Av", "Avenida"),
+    ("Avda", "Avenida"),
+    ("Pl", "Plaza"),
+    ("Pza", "Plaza"),
+    ("Ctra", "Carretera"),
+    ("Pº", "Paseo"),
+    ("P{mark}º", "Paseo"),
+    ("Bº", "Barrio"),
+    ("B{mark}º", "Barrio"),
+  ] {
+    for title in ["Colón", "de la Estación", "Virgen del Camino", "B", "C", "1º de Mayo"] {
+      expect key("{short}{mark}{title}") == key("{kind} {title}")
+    }
+  }
+}
+
+test "a street may be called by any letter, even one that's an abbreviation" {
+  letters = "ABCDEFGHIJKLMNOPQRSTUVWXYZ".chars.map(letter => "{letter}")
+  forms = ["_", "Calle _", "C/ _", "_ kalea", "_, calle"]
+  (written, asked) = (each(forms), each(forms))
+  for letter in letters {
+    name = name_of([written.replace("_", letter)])
+    expect letters.filter(other => name.answers_to(key(asked.replace("_", other)))) == [letter]
+  }
+}
