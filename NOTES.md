@@ -21,6 +21,7 @@
 - A street has one kind, such as calle or plaza, and any other in its name is part of the name. So Calle
   de la Virgen isn't Calle Virgen del Camino. A name could also mean any street whose name it is without
   the kind, as Camino Real could mean Calle Camino Real, but one with calle or kalea never does.
+- A C in front of a name means calle, so "C. Colón" is Calle Colón. Anywhere else it's a letter.
 - "Something like" an address is the same number, with any suffix and at any time, on a street that has
   had the name, leaving aside every word for a kind of street.
 - Letters go in the order that doorways were added, so 3B may stand before 3A. A doorway before number

@@ -165,5 +165,26 @@ pub Migrations is db.Schema {
           and listed.name_eu = new.name_eu and listed.name_es = new.name_es)
         """,
     ),
+
+    // The cores of names with P.º or B.º lose those, and that of a street called C gains its
+    // letter.
+    db_rules.drop("street_name_is_final"),
+    db.step(
+      "refile_abbreviated_names",
+      """
+        create function refiled(wording text, core text) returns text language sql as $$
+          select case
+            when wording ~* '(^|[^0-9a-zªºÀ-ɏ])[pb][^0-9a-zªºÀ-ɏ]+º($|[^0-9a-zªºÀ-ɏ])'
+              then regexp_replace(core, '[pb]º', '', 'g')
+            when core = '' and wording ~* '^[^a-z]*c([^a-z]+(kalea|kale|calle|cl))*[^a-z]*$' then 'c'
+            else core end $$;
+        update street_name
+        set core_eu = refiled(name_eu, core_eu), core_es = refiled(name_es, core_es)
+        where (core_eu, core_es)
+          <> (refiled(name_eu, core_eu), refiled(name_es, core_es));
+        drop function refiled
+        """,
+    ),
+    db_rules.on_update("street_name_is_fixed", "street_name", "false"),
   ]
 }

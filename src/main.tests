@@ -2,6 +2,7 @@
 import error
 import json
 import keys { FakeKeys }
+import sql
 import tasks
 import server/access_test { Customer }
 import server/db { Schema }
@@ -393,6 +394,37 @@ test "the server won't start if a saved name's core isn't the one that it would 
     since = scenarios.checkpoint()
     scenarios.start([])
     expect since.exit_codes() == [1] and since.was_logged("street_name 2 has cores from another")
+  })
+}
+
+const names_with_old_cores: Sql = """
+  insert into town (name_eu, name_es) values ('Eibar', 'Eibar');
+  with old (eu, es, core_eu, core_es) as (values
+    ('C kalea', 'Calle C', '', 'c'),
+    ('Plaza kalea', 'C/ de la Plaza', '', ''),
+    ('Hirugarrena', 'c', 'hirugarrena', ''),
+    ('Kolon pasealekua', 'P.º de Colón', 'kolon', 'pºcolon'),
+    ('Ugarte, b. º', 'Ctra. B.º 1.º de Mayo', 'ugartebº', 'bº1ºmayo'),
+    ('P.ºÁlava', 'Dep.º Viejo', 'pºalava', 'depºviejo')),
+  made as (insert into street (town_id, name_eu, name_es, length_cm)
+    select 1, eu, es, 1000 from old returning id, name_eu)
+  insert into street_name (town_id, street_id, name_eu, name_es, core_eu, core_es, since)
+  select 1, id, eu, es, core_eu, core_es, now() from old join made on name_eu = eu
+  """
+
+// The server only starts if each saved core is the one that it works out.
+test "names that were saved before abbreviations were refiled are found, and are still final" {
+  test_db.run(main, database.Migrations.steps[..17], inserts: [names_with_old_cores], () => {
+    for name in ["Paseo Colón", "Barrio Ugarte", "C kalea", "Calle Plaza"] {
+      found = anonymous().get("/towns/1/streets?name={name.percent_encode()}")
+      expect found.int_at("items.size") == if name == "C kalea" { 2 } else { 1 }
+    }
+
+    with db.Pool = db.new_pool(), db.Db = test_db.of_scene() {
+      expect is_refused_by("street_name_is_fixed", () => {
+        _ = db.execute("update street_name set core_eu = 'other'")
+      })
+    }
   })
 }
 

@@ -98,11 +98,23 @@ fn own_kind(words: [Text]) -> Kind? {
     else words.filter_map(word => kind_named(word)).first()
 }
 
+// The words that tell one name from another, with each abbreviation in one piece.
 fn telling_words(wording: Str) -> List<Text> {
-  var words = plain_words(wording)
+  var words = List<Text>()
+  for word in plain_words(wording) {
+    // The dot in P.º doesn't end a word.
+    if word == "º" and words.last() is some(start) and kind_named("{start}º") is not none {
+      words[words.size - 1].add(word)
+    } else {
+      words.push(word)
+    }
+  }
 
-  // Anywhere but at the start, a C is a name or an initial.
-  if words.first() == "c" { words[0] = "calle" }
+  // A C is short for calle only in front of a name. In "C kalea" and "Calle C" it is the name.
+  if words.first() == "c" and words[1..].any(word => kind_named(word) != :street) {
+    words[0] = "calle"
+  }
+
   words.filter(word => not particles.has(word))
 }
 

@@ -45,12 +45,14 @@ expect station.clashes_with(Name { eu: "Tren kalea", es: "calle estacion" })
 expect station.clashes_with(Name { eu: "Estacion kalea", es: "Calle del Tren" })
 expect not station.clashes_with(Name { eu: "Geltokiko plaza", es: "Plaza de la Estación" })
 
-// Databases hold cores like these. If one has to change, so do they, in a migration.
-test "a name's core is what it has always been" {
+// If one of these has to change, so do the saved ones, in a migration.
+test "a name's core is the one that databases hold" {
   (wording, core) = each(
     ("Calle de la Estación", "estacion"),
     ("C/ C. Colón", "ccolon"),
     ("Pº 31 de Agosto", "31agosto"),
+    ("P.º 1.º de Mayo", "1ºmayo"),
+    ("C kalea", "c"),
     ("Iñaki Azkuna-Urreta kalea", "inakiazkunaurreta"),
     ("Plaza kalea", ""),
     ("Geltokiko  kale zaharra", "geltokikozaharra"),
