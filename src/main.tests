@@ -158,6 +158,22 @@ test "only a clerk of its town renames a street" {
   })
 }
 
+test "a change that's still being sent when its token is replaced isn't saved" {
+  with_server(() => {
+    ane = new_clerk()
+    street = ane.street("Goikoa", "Alta")
+    thief = TestClerk { ..ane, client: ane.client.with_slow_body(2s) }
+    statuses = tasks.map_index(2, i => {
+      if i == 0 { return thief.rename(street, "Behekoa", "Baja").status() }
+      _ = tasks.sleep(500ms)
+      office().post("/clerks/{ane.id}/token", "").status()
+    })
+
+    expect statuses == [401, 201]
+    expect anonymous().get("/streets/{street}").text_at("name.es") == "Alta"
+  })
+}
+
 // ## Entrances
 
 fn TestClerk.try_door(self, street: Int, side: Str, distance_cm: Int) -> Reply {
