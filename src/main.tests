@@ -965,6 +965,43 @@ test "two clerks who change one street at once leave it as if they had taken tur
   })
 }
 
+fn saved_register() -> List<Text> {
+  streets = test_db.rows("select street::text from street order by id")
+  saved_addresses() + streets.map(row => copy (row[0] else panic("a row is never null")))
+}
+
+test "once the office has ended a clerk's access, none of their changes under way is saved" {
+  set_time_limit(120s)
+  (method, ending) = each(("POST", "/token"), ("DELETE", ""))
+  body_time = each(0s, 2s)
+  steps: List<Step> = [
+    :add(wish_for(0, true, 3)),
+    :build(title_of(:larga, :vieja)),
+    :rename(0, title_of(:nueva, :alta)),
+    :renumber(0, true),
+  ]
+
+  with_server(() => {
+    ane = new_clerk()
+    var model = Model {}
+    for step in [opening()[0], opening()[3]] { _ = take_step(ane, edit model, step) }
+
+    sender = TestClerk { ..ane, client: ane.client.with_slow_body(body_time) }
+    seen = simulate(only: [], () => tasks.map_index(steps.size + 1, i => {
+      if i < steps.size {
+        expect sender.send(model, steps[i]).status() is 200 | 201 | 401
+        return []
+      }
+
+      _ = tasks.sleep(body_time / 4)
+      expect office().call(method, "/clerks/{ane.id}{ending}", "").status() < 300
+      saved_register()
+    }))
+
+    expect seen[steps.size] == saved_register()
+  })
+}
+
 // ## Faults, and rules that cover every route
 
 test "a retry doesn't add a second doorway, even if a reply is lost" {
