@@ -41,5 +41,6 @@
 - The server won't start, and exits with 1, if a saved street name is filed under a spelling that it
   wouldn't search by. So a change to how names are compared needs a migration of `street_name`.
 - The office appoints clerks, and can't change addresses itself. A clerk has one town and one token.
+  Once the office has replaced a token or removed a clerk, no change that was sent with it is saved.
 - A street has at most 5,000 open entrances and 1,000 km, a join 100 streets, a name 200 characters,
   each part of an apartment's label 40, and a number that a clerk gives is at most 999,999.

@@ -21,34 +21,51 @@ import ./numbering { Door, Length }
 // In order of rank, since the library knows a role by its number.
 pub type Role = clerk | office
 
+// Whoever sent a request, and the hash of the token that they sent if they're a clerk.
+pub type Bearer { id: Text, token_hash: [u8; 32]? = none }
+
 data Account is Row { id: Int }
 
 // The regional office's token is a setting. A clerk's is stored, as its hash.
-pub fn sign_in(request: http.SignInRequest, office_token: keys.Key) -> auth.SignIn<Text> {
+pub fn sign_in(request: http.SignInRequest, office_token: keys.Key) -> auth.SignIn<Bearer> {
   proof = auth.verify_key("ADMIN_TOKEN", request.bearer(), office_token) catch e {
     return auth.key_unavailable(e)
   }
 
   if proof is not none {
-    return auth.by_proof_lookup(proof, _ => :found("office", Int(Role.office)))
+    office = Bearer { id: "office" }
+    return auth.by_proof_lookup_with_id(proof, _ => :found(office, Int(Role.office)), by => by.id)
   }
 
-  auth.by_hash(request.bearer(), hash => {
-    account = Clerks.whole().find_by_token<Account>("token_hash", hash) else return :unknown
-    :found("{account.id}", Int(Role.clerk))
-  })
+  auth.by_hash_with_id(
+    request.bearer(),
+    hash => {
+      account = Clerks.whole().find_by_token<Account>("token_hash", hash) else return :unknown
+      :found(Bearer { id: "{account.id}", token_hash: hash }, Int(Role.clerk))
+    },
+    by => by.id,
+  )
 }
 
 // A clerk whose town is locked until the transaction ends. So a town's changes take turns, and what
 // a handler has read is still true when it commits. `now` is when this change's turn came.
 pub check Clerk { town: owned.TenantOf<Town>, pub readonly now: Moment }
 
-data Post is Row { id: Int, town_id: Int }
+data Post is Row { id: Int, town_id: Int, token_hash: [u8; 32]? }
 
-pub Clerk is verbs.Caller<Text> {
+// Fails if the clerk has been removed, or their token replaced, since sign_in.
+fn post_of(edit tx: Tx, bearer: Bearer) -> Post {
+  claim if succeeds { result.token_hash == bearer.token_hash }
+
+  post = Clerks.whole().any_owner_lookup_in<Post>(edit tx, "id", bearer.id) else fail error.new(401)
+  if post.token_hash != bearer.token_hash { fail error.new(401) }
+  post
+}
+
+pub Clerk is verbs.Caller<Bearer> {
   checks = ["clerk"]
 
-  fn admit(take by: SignedIn<Text>, _given: (), edit tx: Tx) -> Clerk {
+  fn admit(take by: SignedIn<Bearer>, _given: (), edit tx: Tx) -> Clerk {
     // The library has found this caller to be a clerk of the town, and has locked it.
     claim if succeeds {
       by.role == Int(Role.clerk) and tables.Admits.admit_in returned _
@@ -58,12 +75,20 @@ pub Clerk is verbs.Caller<Text> {
       member.id == by.owner().id and lock == true
     }
 
+    // Their token is checked again once the town is locked.
+    claim after tables.Admits.admit_in returned _ { post_of(bearer: by.id) called }
+
     if by.role != Int(Role.clerk) {
       fail error.forbidden("only a town's clerks change its streets")
     }
 
-    post = Clerks.whole().any_owner_lookup_in<Post>(edit tx, "id", by.id) else fail error.new(401)
-    (town, _) = Clerks.admit_in(edit tx, by.owner(), "{post.town_id}", lock: true)
+    town_id = "{post_of(edit tx, by.id).town_id}"
+    (town, _) = Clerks.admit_in(edit tx, by.owner(), town_id, lock: true) catch e {
+      fail if e.status == 404 { error.new(401) } else { e }  // They have just been removed.
+    }
+
+    // The office may have acted during the wait for the lock. From here on it waits its turn.
+    _ = post_of(edit tx, by.id)
     Clerk { town, now: Clock.now() }
   }
 }
@@ -100,7 +125,7 @@ pub TownRow is row_ids.Searchable { skip name }
 
 pub fn towns() -> sql.Rows<TownRow> { Towns.whole().any_owner_read<TownRow>("true") }
 
-pub fn towns_for_office(office: Staff<Text>) -> sql.Writable<Towns, sql.Everyone> {
+pub fn towns_for_office(office: Staff<Bearer>) -> sql.Writable<Towns, sql.Everyone> {
   Towns.whole().for_staff(office)
 }
 
@@ -121,7 +146,7 @@ pub Clerks is row_ids.Table {
   fn column() -> row_ids.Column { Clerks.whole().ids_in("id") }
 }
 
-pub fn clerks_for_office(office: Staff<Text>) -> sql.Writable<Clerks, sql.Everyone> {
+pub fn clerks_for_office(office: Staff<Bearer>) -> sql.Writable<Clerks, sql.Everyone> {
   Clerks.whole().for_staff(office)
 }
 

@@ -7,11 +7,11 @@ import server/http { Anyone, Created }
 import server/row
 import server/row_ids { Id }
 import server/verbs { Verbs }
-import ./access { ApartmentRow, Apartments, Clerk }
+import ./access { ApartmentRow, Apartments, Bearer, Clerk }
 import ./entrances { Entrance }
 import ./towns { Paging }
 
-pub fn add_routes(edit router: http.Router<Text>) {
+pub fn add_routes(edit router: http.Router<Bearer>) {
   router.query("GET /entrances/:id/apartments", list_apartments)
   router.query("GET /apartments/:id", show_apartment)
   router.change("POST /entrances/:id/apartments", add_apartment)

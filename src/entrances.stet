@@ -7,7 +7,7 @@ import server/http { Anyone, Created }
 import server/row
 import server/row_ids { Id }
 import server/verbs { Verbs }
-import ./access { Address, Clerk, Entrances, Reason, Street }
+import ./access { Address, Bearer, Clerk, Entrances, Reason, Street }
 import ./names { Name }
 import ./numbering { Distance, Door, Side, Spot }
 import ./plates { Plate, Suffix }
@@ -15,7 +15,7 @@ import ./register
 import ./streets
 import ./towns { Paging }
 
-pub fn add_routes(edit router: http.Router<Text>) {
+pub fn add_routes(edit router: http.Router<Bearer>) {
   router.query("GET /streets/:id/entrances", list_entrances)
   router.query("GET /entrances/:id", show_entrance)
   router.query("GET /entrances/:id/addresses", list_addresses)

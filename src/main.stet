@@ -10,7 +10,7 @@ import server/config
 import server/db { Db }
 import server/http
 import server/owned
-import ./access { Role }
+import ./access { Bearer, Role }
 import ./apartments
 import ./database
 import ./entrances
@@ -35,7 +35,7 @@ claim before register.give_addresses(clerk, _, street, _, _) {
 claim before streets.end(clerk, _, street) { clerk.serves(street.town_id) }
 claim before entrances.relocate(clerk, _, last, _, _) { clerk.serves(last.town_id) }
 
-fn add_routes(edit router: http.Router<Text>) {
+fn add_routes(edit router: http.Router<Bearer>) {
   towns.add_routes(edit router)
   streets.add_routes(edit router)
   entrances.add_routes(edit router)

@@ -4,14 +4,14 @@ import json { Json }
 import server/db { Tx }
 import server/http { Created }
 import server/verbs { Verbs }
-import ./access { Clerk, Reason, Street }
+import ./access { Bearer, Clerk, Reason, Street }
 import ./layouts { Layout }
 import ./names { Name }
 import ./numbering { Door, Length }
 import ./register
 import ./streets
 
-pub fn add_routes(edit router: http.Router<Text>) {
+pub fn add_routes(edit router: http.Router<Bearer>) {
   router.change("POST /streets/:id/renumber", renumber)
   router.change("POST /streets/join", join)
   router.change("POST /streets/:id/divide", divide)

@@ -3,7 +3,7 @@ import json { Json }
 import server/db { Tx }
 import server/http { Anyone }
 import server/verbs { Verbs }
-import ./access { Address, StreetName }
+import ./access { Address, Bearer, StreetName }
 import ./entrances { Entrance }
 import ./lookup { Asked, Verdict }
 import ./names { Cores, Wording }
@@ -12,7 +12,9 @@ import ./register
 import ./streets
 import ./towns
 
-pub fn add_routes(edit router: http.Router<Text>) { router.query("GET /towns/:id/search", search) }
+pub fn add_routes(edit router: http.Router<Bearer>) {
+  router.query("GET /towns/:id/search", search)
+}
 
 data Question is http.Query { street: Wording, number: Number, suffix: Suffix = Suffix {} }
 

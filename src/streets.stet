@@ -6,13 +6,13 @@ import server/db { Page, Tx }
 import server/http { Anyone, Created }
 import server/row
 import server/verbs { Verbs }
-import ./access { Clerk, Street, StreetName }
+import ./access { Bearer, Clerk, Street, StreetName }
 import ./names { Cores, Name, Named, Wording }
 import ./numbering { Length }
 import ./register
 import ./towns { Paging }
 
-pub fn add_routes(edit router: http.Router<Text>) {
+pub fn add_routes(edit router: http.Router<Bearer>) {
   router.query("GET /towns/:id/streets", list_streets)
   router.query("GET /streets/:id", show_street)
   router.query("GET /streets/:id/names", list_names)

@@ -9,10 +9,10 @@ import server/owned
 import server/row
 import server/row_ids { Id }
 import server/verbs { Verbs }
-import ./access { Clerks, TownRow }
+import ./access { Bearer, Clerks, TownRow }
 import ./names { Named, Wording }
 
-pub fn add_routes(edit router: http.Router<Text>) {
+pub fn add_routes(edit router: http.Router<Bearer>) {
   router.read("GET /towns", list_towns)
   router.change("POST /towns", add_town)
   router.change("PUT /towns/:id", rename_town)
@@ -33,14 +33,14 @@ fn list_towns(_: Anyone, paging: Paging) -> Page<TownRow> {
   db.page<TownRow>(access.towns(), "id", paging.page())
 }
 
-fn add_town(office: Staff<Text>, edit tx: Tx, new: Named) -> Created<TownRow> {
+fn add_town(office: Staff<Bearer>, edit tx: Tx, new: Named) -> Created<TownRow> {
   Created(row.required(tx.execute_one<TownRow>("""
     insert into {access.towns_for_office(office)} (name_eu, name_es)
     values ({new.name.eu}, {new.name.es}) returning *
     """)))
 }
 
-fn rename_town(office: Staff<Text>, edit tx: Tx, id: Int, new: Named) -> TownRow {
+fn rename_town(office: Staff<Bearer>, edit tx: Tx, id: Int, new: Named) -> TownRow {
   error.found(tx.execute_one<TownRow>("""
     update {access.towns_for_office(office)} set name_eu = {new.name.eu}, name_es = {new.name.es}
     where id = {id} returning *
@@ -49,7 +49,7 @@ fn rename_town(office: Staff<Text>, edit tx: Tx, id: Int, new: Named) -> TownRow
 
 data ClerkRow is Json, Row { id: Id<Clerks>, town_id: Int, name: Text }
 
-fn list_clerks(office: Staff<Text>, edit tx: Tx, id: Int, paging: Paging) -> Page<ClerkRow> {
+fn list_clerks(office: Staff<Bearer>, edit tx: Tx, id: Int, paging: Paging) -> Page<ClerkRow> {
   town = find(edit tx, id)
   clerks = access.clerks_for_office(office).where("town_id = {town.id}")
   tx.page<ClerkRow>(clerks, "id", paging.page())
@@ -57,7 +57,7 @@ fn list_clerks(office: Staff<Text>, edit tx: Tx, id: Int, paging: Paging) -> Pag
 
 data NewClerk is Json { name: Wording }
 
-fn add_clerk(office: Staff<Text>, edit tx: Tx, id: Int, new: NewClerk) -> Created<ClerkRow> {
+fn add_clerk(office: Staff<Bearer>, edit tx: Tx, id: Int, new: NewClerk) -> Created<ClerkRow> {
   town = find(edit tx, id)
   Created(row.required(tx.execute_one<ClerkRow>("""
     insert into {access.clerks_for_office(office)} (town_id, name) values ({town.id}, {new.name})
@@ -65,12 +65,12 @@ fn add_clerk(office: Staff<Text>, edit tx: Tx, id: Int, new: NewClerk) -> Create
     """)))
 }
 
-fn remove_clerk(office: Staff<Text>, edit tx: Tx, id: Int) {
+fn remove_clerk(office: Staff<Bearer>, edit tx: Tx, id: Int) {
   tx.must_change("delete from {access.clerks_for_office(office)} where id = {id}")
 }
 
 // The clerk's last token stops working.
-fn replace_token(office: Staff<Text>, edit tx: Tx, id: Int) -> http.Response {
+fn replace_token(office: Staff<Bearer>, edit tx: Tx, id: Int) -> http.Response {
   token = auth.new_token()
   tx.must_change(
     "update {access.clerks_for_office(office)} set token_hash = {token.hash} where id = {id}"
