@@ -138,6 +138,18 @@ test "two current streets of a town can't share a name" {
   })
 }
 
+test "a street can't be called Mayor beside a Calle Mayor" {
+  with_server(() => {
+    ane = new_clerk()
+    _ = ane.street("Kale Nagusia", "Calle Mayor")
+    expect outcome(ane.try_street("Handia", "Mayor")) == "409 name_taken"
+    expect outcome(ane.try_street("Nagusia", "Grande")) == "409 name_taken"
+
+    _ = ane.street("Goikoa", "Alta")
+    expect outcome(ane.try_street("Goiko plaza", "Plaza Alta")) == "409 name_taken"
+  })
+}
+
 test "of two clerks who add the same street at once, one is refused" {
   with_server(() => {
     ane = new_clerk()
