@@ -134,6 +134,23 @@ test "a name without its kind could still mean its street, unless that leaves a 
   }
 }
 
+// Camino Real and Calle Camino Real may both be real streets, so a town may have them.
+test "two names clash exactly when one's search finds the other, unless they have different kinds" {
+  all = samples(each(false, true))
+  bare: List<Name> = [name_of(["Urki"]), name_of(["Lezo"]), name_of(["Urki", "Lezo"])]
+  for own in bare {
+    others = bare + all.map(other => name_of(other.in_full()))
+    found = others.filter(other => other.answers_to(key(own.es)))
+    expect others.filter(other => other.clashes_with(own)) == found
+    expect others.filter(other => own.clashes_with(other)) == found
+  }
+
+  for own in all {
+    expect all.filter(other => name_of(other.in_full()).clashes_with(name_of(own.in_full())))
+      == [own]
+  }
+}
+
 // ## Every abbreviation, with any punctuation
 
 test "an abbreviation means its kind, however it's punctuated" {
