@@ -35,7 +35,8 @@
 - A moved or reopened entrance keeps its plate if that still fits on the same street, and is otherwise
   numbered as a new one. It can't move to another town.
 - A street can't be ended while it has an open entrance, or shortened past one.
-- Two current streets of a town can't have names that a search can't tell apart, in either language.
+- Two current streets of a town can't have the same name, in either language, however it's spelled. A
+  name with no kind counts as each kind, so Mayor can't stand beside Calle Mayor or Plaza Mayor.
 - An apartment's label is unique among its entrance's open ones, ignoring case. Its old labels aren't
   kept, and closing it is final. It isn't current while its entrance is closed.
 - The server won't start, and exits with 1, if a saved street name is filed under a spelling that it

@@ -144,10 +144,6 @@ fn plain_words(wording: Str) -> List<Text> {
   plain.words().map(word => copy word)
 }
 
-fn NameKey.is_same_as(self, other: NameKey) -> Bool {
-  @kind == other.kind and @title == other.title
-}
-
 // People often leave out a street's kind, so "Mayor" could mean "Calle Mayor" or "Plaza Mayor",
 // though neither of those could mean the other, and "Camino Real" could mean "Calle Camino Real".
 // But nobody writes "Calle Mayor" for "Travesía de la Calle Mayor".
@@ -156,7 +152,8 @@ fn NameKey.is_short_for(self, other: NameKey) -> Bool {
 }
 
 fn NameKey.could_mean(self, other: NameKey) -> Bool {
-  @core == other.core and (@is_same_as(other) or @is_short_for(other) or other.is_short_for(self))
+  is_same = @kind == other.kind and @title == other.title
+  @core == other.core and (is_same or @is_short_for(other) or other.is_short_for(self))
 }
 
 // The same in README.md's terms, for claims.
@@ -178,10 +175,16 @@ pub fn Name.answers_to(self, asked: NameKey) -> Bool {
   asked.could_mean(key(@eu)) or asked.could_mean(key(@es))
 }
 
-// True if no search could tell the two apart in one of the languages, or across them.
+// "Mayor" would make each address on "Calle Mayor" ambiguous. So could "Camino Real" on "Calle
+// Camino Real", but those can be two real streets, which the register has to hold.
+fn NameKey.clashes_with(self, other: NameKey) -> Bool {
+  @title == other.title and (@kind == other.kind or @kind is none or other.kind is none)
+}
+
+// True if the two are one name in either language, or across them, even if one leaves out its kind.
 pub fn Name.clashes_with(self, other: Name) -> Bool {
   theirs = [key(other.eu), key(other.es)]
-  [key(@eu), key(@es)].any(own => theirs.any(rival => own.is_same_as(rival)))
+  [key(@eu), key(@es)].any(own => theirs.any(rival => own.clashes_with(rival)))
 }
 
 // A request that gives just a name.
