@@ -6,6 +6,19 @@
   asked for, such mixtures are offered as candidates, and never as the answer.
 - **Which side is odd?** Decided: the left, walking from the street's start, as is usual in Spain.
 - **Who may read the register?** Decided: anyone, since it holds no people. Only clerks change it.
+- **Could "Plaza Mayor 1" mean Travesía de la Plaza Mayor 1?** For now yes, since it's that name without
+  its kind, as Camino Real is for Calle Camino Real. A town may have both, and the numbers that they share
+  are ambiguous. The alternative is to prefer the name as written, which could miss an ambiguity.
+- **Does a name that was saved with no kind answer to every kind?** For now yes, so "Plaza Zabala 1" is
+  `found` on Zabala, even if that's Zabala kalea in Basque. The alternative is `uncertain`.
+- **Are "Artekalea" and "Arte kalea" one name, or "1º de Mayo" and "1 de Mayo"?** For now no, so a search
+  for one misses the other, and can call an address `found` that's ambiguous across the two. The
+  alternative needs the office's list of such spellings.
+- **Should a street that keeps its name through a join or a division keep its used plates too?** For now
+  no. So a new doorway can get Larga 3, which another had before the division, and that address becomes
+  ambiguous for good. The alternative is to skip every plate that the name has had.
+- **Is an apartment's old label an "old address"?** For now no. A search goes as far as the entrance, and
+  a new label overwrites the old one. The alternative is a history like an entrance's.
 
 ## Rules that must always hold
 1. No two current entrances on a street share a number and suffix.

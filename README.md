@@ -82,7 +82,7 @@ one stops at the rows that were read, or at those that were handed over to be sa
 | Rule | Proved | Checked at run time | Only tested |
 |-|-|-|-|
 | No two current entrances on a street share a plate | A door that's added, moved or reopened gets a plate that none of the others that were read has. A renumbering gives none twice | The database refuses a shared plate | |
-| A clerk changes only their own town | In every route, a clerk only gives addresses on a street of their town or one that they have just made. The code that ends a street or moves an entrance is only given their town's | The library limits each of a clerk's writes to their town, and foreign keys keep a row from pointing into another | That a token leads to the right clerk and town, and the refusals in the other routes |
+| A clerk changes only their own town | In every route, a clerk only gives addresses on a street of their town or one that they have just made. The code that ends a street or moves an entrance is only given their town's | The library limits each of a clerk's writes to their town, and foreign keys keep a row from pointing into another | That a token leads to the right clerk and town, that a replaced one saves nothing more, and the refusals in the other routes |
 | Adding an entrance never renumbers its neighbors | Adding, moving or reopening one asks to end and save no address but that entrance's | | That those two statements do just what's asked, and that a new entrance's id is new |
 | An address that could mean two doorways is ambiguous | The search's condition selects each saved address that matches. If two doorways have had it, the reply is `ambiguous`, has no `entrance`, and looks up both as candidates | The database refuses an address under a name that its street hasn't had. The server won't start if a saved name isn't filed under the spelling that it would search by | That the SQL is that condition, fetching each candidate's row and its `matched`, and which spellings count as one name |
 | A doorway keeps its id, and every old address leads to it | A search for a saved address, as it was written in either language, names its doorway, with the same limits as above. Reversing a street, putting two end to end or cutting one keeps each doorway once, at the right spot | The database refuses to change or delete a past address, or to leave an open entrance on a street that has ended, past its end or under an old name | That the routes which rename, renumber, join and divide pass on the right doorways |
@@ -104,4 +104,5 @@ and that only closing an entrance ends an address without giving another.
 **Also only tested:** which free number or letter a new doorway gets, the order of level doorways, that
 two streets can't share a name, apartments, and races, retries and crashes. Generated runs of changes
 to streets and entrances are compared with a plain model, src/model.tests, row by row and search by
-search. Every route, including the office's, is also sent generated requests.
+search. Short names are all tried against each other, in src/names.tests. Every route, including the
+office's, is also sent generated requests.
