@@ -7,8 +7,9 @@
 - **Which side is odd?** Decided: the left, walking from the street's start, as is usual in Spain.
 - **Who may read the register?** Decided: anyone, since it holds no people. Only clerks change it.
 - **Could "Plaza Mayor 1" mean Travesía de la Plaza Mayor 1?** For now yes, since it's that name without
-  its kind, as Camino Real is for Calle Camino Real. A town may have both, and the numbers that they share
-  are ambiguous. The alternative is to prefer the name as written, which could miss an ambiguity.
+  its kind, as Camino Real is for Calle Camino Real. A town may have both. The numbers that they share
+  are ambiguous, and one that only the travesía has is `found` there.
+  The alternative is to prefer the name as written, which could miss an ambiguity.
 - **Does a name that was saved with no kind answer to every kind?** For now yes, so "Plaza Zabala 1" is
   `found` on Zabala, even if that's Zabala kalea in Basque. The alternative is `uncertain`.
 - **Are "Artekalea" and "Arte kalea" one name, or "1º de Mayo" and "1 de Mayo"?** For now no, so a search
