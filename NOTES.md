@@ -1,25 +1,15 @@
 # Notes
 
 ## Open questions
-- **Is a street's old name with a number from another time an "old address"?** Decided: no. An
-  address is a name and a number that a doorway had together. If nobody ever had the one that was
-  asked for, such mixtures are offered as candidates, and never as the answer.
-- **Which side is odd?** Decided: the left, walking from the street's start, as is usual in Spain.
-- **Who may read the register?** Decided: anyone, since it holds no people. Only clerks change it.
 - **Could "Plaza Mayor 1" mean Travesía de la Plaza Mayor 1?** For now yes, since it's that name without
   its kind, as Camino Real is for Calle Camino Real. A town may have both. The numbers that they share
   are ambiguous, and one that only the travesía has is `found` there.
   The alternative is to prefer the name as written, which could miss an ambiguity.
 - **Does a name that was saved with no kind answer to every kind?** For now yes, so "Plaza Zabala 1" is
   `found` on Zabala, even if that's Zabala kalea in Basque. The alternative is `uncertain`.
-- **Are "Artekalea" and "Arte kalea" one name, or "1º de Mayo" and "1 de Mayo"?** For now no, so a search
-  for one misses the other, and can call an address `found` that's ambiguous across the two. The
-  alternative needs the office's list of such spellings.
 - **Should a street that keeps its name through a join or a division keep its used plates too?** For now
   no. So a new doorway can get Larga 3, which another had before the division, and that address becomes
   ambiguous for good. The alternative is to skip every plate that the name has had.
-- **Is an apartment's old label an "old address"?** For now no. A search goes as far as the entrance, and
-  a new label overwrites the old one. The alternative is a history like an entrance's.
 
 ## Rules that must always hold
 1. No two current entrances on a street share a number and suffix.
@@ -30,6 +20,9 @@
 6. Odd numbers are on the left and even ones on the right, and they never go down along a side.
 
 ## Other rules
+- An address is a name and a number that a doorway had together. A street's old name with a number from
+  another time is only something like one.
+- Left and right are as seen walking from the street's start.
 - A present address gets no preference in a search. Once a number has passed to another doorway under
   the same name, it's ambiguous for good, even if the first doorway has closed.
 - A street has one kind, such as calle or plaza, and any other in its name is part of the name. So Calle
@@ -51,8 +44,9 @@
 - A street can't be ended while it has an open entrance, or shortened past one.
 - Two current streets of a town can't have the same name, in either language, however it's spelled. A
   name with no kind counts as each kind, so Mayor can't stand beside Calle Mayor or Plaza Mayor.
-- An apartment's label is unique among its entrance's open ones, ignoring case. Its old labels aren't
-  kept, and closing it is final. It isn't current while its entrance is closed.
+- An apartment's label is unique among its entrance's open ones, ignoring case. An old label isn't an old
+  address, so it isn't kept or searched. Closing an apartment is final, and it isn't current while its
+  entrance is closed.
 - The server won't start, and exits with 1, if a saved street name is filed under a spelling that it
   wouldn't search by. So a change to how names are compared needs a migration of `street_name`.
 - The office appoints clerks, and can't change addresses itself. A clerk has one town and one token.

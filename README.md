@@ -40,6 +40,8 @@ A doorway has a `side` and a `distance_cm` from its street's start. The left is 
 
 `GET /towns/:id/search?street=…&number=…&suffix=…` takes a past or present name in either language.
 Case, accents, punctuation and words such as "de la" don't matter, and "calle" or "kalea" may be left out.
+But "Artekalea" and "Arte kalea" are two names, as are "1º de Mayo" and "1 de Mayo". A search for one
+misses the other, so it can say `found` of an address that another doorway has had in the other spelling.
 
 | `status` | Means | The reply has |
 |-|-|-|

@@ -23,6 +23,8 @@ test "another name, or another kind of street, isn't found" {
 expect key("Iñaki Azkuna") == key("inaki-azkuna")
 expect key("Calle A") != key("Calle C") and key("C/ C") == key("Calle C")
 expect key("Calle 31 de Agosto") != key("Calle 13 de Agosto")
+expect not Name { eu: "Artekalea", es: "1º de Mayo" }.answers_to(key("Arte kalea"))
+expect not Name { eu: "Artekalea", es: "1º de Mayo" }.answers_to(key("1 de Mayo"))
 expect Name { eu: "Plaza kalea", es: "Calle de la Plaza" }.answers_to(key("Plaza"))
 expect Name { eu: "Zabala", es: "Zabala" }.answers_to(key("Calle Zabala"))
 
