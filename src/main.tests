@@ -301,6 +301,11 @@ fn look_up(town: Int, street: Str, number: Int, suffix: Str = "") -> (Text, List
   (status, List.filled_by(count, i => reply.int_at("candidates.{i}.entrance.id")))
 }
 
+fn streets_named(town: Int, name: Str) -> List<Int> {
+  list = anonymous().get("/towns/{town}/streets?name={name.percent_encode()}")
+  List.filled_by(list.int_at("items.size"), i => list.int_at("items.{i}.id"))
+}
+
 test "an old address in either language finds the present doorway" {
   with_server(() => {
     ane = new_clerk()
@@ -361,6 +366,25 @@ test "a word such as Camino or Plaza inside a name makes it another street" {
 
     expect outcome(ane.try_street("Plazako bidea", "Camino de la Plaza")) == "201"
     expect outcome(ane.try_street("Bideko plaza", "Plaza del Camino")) == "201"
+  })
+}
+
+test "a kind that contradicts the street's is only something like its address" {
+  with_server(() => {
+    ane = new_clerk()
+    zabala = ane.door(ane.street("Zabala kalea", "Zabala"), "left", 100)
+    urki = ane.door(ane.street("Urki", "Urki"), "left", 100)
+
+    for name in ["Plaza Zabala", "Zabala enparantza"] {
+      expect look_up(ane.town, name, 1) == ("uncertain", [zabala])
+      expect streets_named(ane.town, name).is_empty()
+    }
+
+    for name in ["Calle Zabala", "Zabala"] {
+      expect look_up(ane.town, name, 1) == ("found", [zabala])
+    }
+
+    expect look_up(ane.town, "Barrio Urki", 1) == ("found", [urki])
   })
 }
 
