@@ -158,15 +158,20 @@ fn NameKey.could_mean(self, other: NameKey) -> Bool {
 
 // The same in README.md's terms, for claims.
 pub spec fn is_called(name: Name, asked: NameKey) -> Bool {
-  is_spelling_of(key(name.eu), asked) or is_spelling_of(key(name.es), asked)
+  is_spelling_of(key(name.eu), key(name.es), asked)
+    or is_spelling_of(key(name.es), key(name.eu), asked)
 }
 
-// They're one name, or one is the other without its kind.
-spec fn is_spelling_of(own: NameKey, asked: NameKey) -> Bool {
+// They're one name, or the search leaves out its kind, or adds one that it may.
+spec fn is_spelling_of(own: NameKey, translation: NameKey, asked: NameKey) -> Bool {
   own.core == asked.core
     and ((own.kind == asked.kind and own.title == asked.title)
       or (asked.in_full == own.title and asked.kind is not some(:street))
-      or (own.in_full == asked.title and own.kind is not some(:street)))
+      or (own.in_full == asked.title
+        and own.kind is not some(:street)
+        and (asked.kind is some(:street)
+          or asked.kind == translation.kind
+          or (own.kind is none and translation.kind is none))))
 }
 
 pub fn Name.answers_to(self, asked: NameKey) -> Bool {

@@ -118,12 +118,15 @@ fn name_of(words: [Text]) -> Name {
   Name { eu: wording, es: wording }
 }
 
-test "a name written in full means no other street, unless it's that one's name without its kind" {
+test "a name written in full means no other street, unless it leaves out a kind or adds calle" {
   all = samples(each(false, true))
   for own in all {
     name = name_of(own.in_full())
     answered = all.filter(asked => name.answers_to(key(asked.text())))
-    meant = all.filter(asked => own == asked or own.is_short_for(asked) or asked.is_short_for(own))
+    meant = all.filter(asked => {
+      own == asked or asked.is_short_for(own) or (own.is_short_for(asked) and asked.is_street())
+    })
+
     expect answered.map(Sample.text) == meant.map(Sample.text)
   }
 }
@@ -132,7 +135,8 @@ test "a name without its kind could still mean its street, unless that leaves a 
   for own in samples(each(false, true)) {
     if own.words.has("Calle") or own.words.has("kalea") { continue }
     expect name_of(own.in_full()).answers_to(key(own.words.join(" ")))
-    expect name_of(own.words).answers_to(key(own.text()))
+    has_no_kind = own.words.all(word => word is "Urki" | "Lezo")
+    expect name_of(own.words).answers_to(key(own.text())) == (own.is_street() or has_no_kind)
   }
 }
 
@@ -151,6 +155,51 @@ test "two names clash exactly when one's search finds the other, unless they hav
     expect all.filter(other => name_of(other.in_full()).clashes_with(name_of(own.in_full())))
       == [own]
   }
+}
+
+// ## Every kind against every other
+
+// Each kind in Basque and in Spanish. The first is calle.
+const kind_words: List<(Text, Text)> = [
+  ("kalea", "Calle"),
+  ("etorbidea", "Avenida"),
+  ("enparantza", "Plaza"),
+  ("pasealekua", "Paseo"),
+  ("bidea", "Camino"),
+  ("errepidea", "Carretera"),
+  ("zeharkalea", "Travesía"),
+  ("aldapa", "Cuesta"),
+  ("auzoa", "Barrio"),
+]
+
+fn with_kind(title: Str, kind: Int?, is_basque: Bool) -> Wording {
+  (eu, es) = kind_words[kind else return name_of([title]).es]
+  name_of([if is_basque { "{title} {eu}" } else { "{es} {title}" }]).es
+}
+
+test "a street isn't taken for a kind that it's not, whichever language gives its kind" {
+  (is_basque, title) = (each(false, true), each("Zabala", "Plaza Zabala"))
+  all = List.filled_by(kind_words.size, i => i)
+  for kind in all {
+    (own, translation) = (with_kind(title, none, is_basque), with_kind("Urki", kind, not is_basque))
+    name = if is_basque {
+      Name { eu: own, es: translation }
+    } else {
+      Name { eu: translation, es: own }
+    }
+
+    answered = all.filter(added => name.answers_to(key(with_kind(title, added, false))))
+
+    // Plaza de la Plaza Zabala is just a spelling of Plaza Zabala.
+    expect answered
+      == all.filter(added => added == 0 or added == kind or (added == 2 and title != "Zabala"))
+  }
+}
+
+test "a name with no kind in either language answers to each" {
+  name = Name { eu: "Urki", es: "Zabala" }
+  asked = with_kind(each("Urki", "Zabala"), each(0..kind_words.size), each(false, true))
+  expect name.answers_to(key(asked))
 }
 
 // ## Every abbreviation, with any punctuation
