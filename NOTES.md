@@ -5,8 +5,6 @@
   its kind, as Camino Real is for Calle Camino Real. A town may have both. The numbers that they share
   are ambiguous, and one that only the travesía has is `found` there.
   The alternative is to prefer the name as written, which could miss an ambiguity.
-- **Does a name that was saved with no kind answer to every kind?** For now yes, so "Plaza Zabala 1" is
-  `found` on Zabala, even if that's Zabala kalea in Basque. The alternative is `uncertain`.
 - **Should a street that keeps its name through a join or a division keep its used plates too?** For now
   no. So a new doorway can get Larga 3, which another had before the division, and that address becomes
   ambiguous for good. The alternative is to skip every plate that the name has had.

@@ -50,6 +50,13 @@ misses the other, so it can say `found` of an address that another doorway has h
 | `uncertain` | None has, and one has had something like it | That one, in `candidates` |
 | `not_found` | Nothing is like it | Neither |
 
+A name's kind, such as calle or plaza, counts as follows, in either language. What doesn't match exactly
+is still something like the address. The list of streets by name has only the exact matches.
+
+- **A search may add a kind** to a saved name only if it's calle or kalea, or is the name's kind in the
+  other language, or the name has no kind in either. So "Plaza Zabala" isn't Zabala kalea / Zabala, but
+  "Barrio Urki" is Urki / Urki.
+
 ## Routes
 
 A NAME is `{"eu", "es"}`, and `?` marks what's optional. A list takes `limit`, and the last page's

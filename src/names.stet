@@ -151,9 +151,17 @@ fn NameKey.is_short_for(self, other: NameKey) -> Bool {
   @kind != :street and @in_full == other.title
 }
 
-fn NameKey.could_mean(self, other: NameKey) -> Bool {
-  is_same = @kind == other.kind and @title == other.title
-  @core == other.core and (is_same or @is_short_for(other) or other.is_short_for(self))
+// A search may say which kind a name is, but may not make it another. So Zabala isn't Plaza Zabala
+// if it's Zabala kalea in Basque, and Plaza Mayor isn't Travesía de la Plaza Mayor.
+fn NameKey.can_take(self, added: Kind?, translation: NameKey) -> Bool {
+  added == :street or added == translation.kind or (@kind is none and translation.kind is none)
+}
+
+// `translation` is the saved name in its other language.
+fn NameKey.could_mean(self, saved: NameKey, translation: NameKey) -> Bool {
+  is_same = @kind == saved.kind and @title == saved.title
+  adds_kind = saved.is_short_for(self) and saved.can_take(@kind, translation)
+  @core == saved.core and (is_same or @is_short_for(saved) or adds_kind)
 }
 
 // The same in README.md's terms, for claims.
@@ -177,7 +185,8 @@ spec fn is_spelling_of(own: NameKey, translation: NameKey, asked: NameKey) -> Bo
 pub fn Name.answers_to(self, asked: NameKey) -> Bool {
   claim result == is_called(self, asked)
 
-  asked.could_mean(key(@eu)) or asked.could_mean(key(@es))
+  (eu, es) = (key(@eu), key(@es))
+  asked.could_mean(eu, es) or asked.could_mean(es, eu)
 }
 
 // "Mayor" would make each address on "Calle Mayor" ambiguous. So could "Camino Real" on "Calle
