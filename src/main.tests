@@ -388,6 +388,53 @@ test "a kind that contradicts the street's is only something like its address" {
   })
 }
 
+test "a plaza and its travesía are told apart, even once the plaza is renamed" {
+  with_server(() => {
+    ane = new_clerk()
+    plaza = ane.street("Plaza Nagusia", "Plaza Mayor")
+    on_plaza = [100, 200, 300].map(at => ane.door(plaza, "left", at))
+    longer = "Travesía de la Plaza Mayor"
+    passage = ane.street("Plaza Nagusiko zeharkalea", longer)
+    on_passage = [ane.door(passage, "left", 100), ane.door(passage, "right", 100)]
+
+    for _ in 0..2 {
+      expect look_up(ane.town, "Plaza Mayor", 1) == ("found", [on_plaza[0]])
+      expect look_up(ane.town, "Mayor", 1) == ("found", [on_plaza[0]])
+      expect look_up(ane.town, longer, 1) == ("found", [on_passage[0]])
+      expect look_up(ane.town, "Plaza Mayor", 2) == ("uncertain", [on_passage[1]])
+      expect look_up(ane.town, longer, 5) == ("uncertain", [on_plaza[2]])
+      expect streets_named(ane.town, "Plaza Mayor") == [plaza]
+      expect outcome(ane.rename(plaza, "Foruen enparantza", "Plaza de los Fueros")) == "200"
+    }
+  })
+}
+
+test "calle may be added or left out, even where a town has both names" {
+  with_server(() => {
+    ane = new_clerk()
+    on_lane = ane.door(ane.street("Errege bidea", "Camino Real"), "left", 100)
+    on_street = ane.door(ane.street("Errege bide kalea", "Calle Camino Real"), "left", 100)
+    for name in ["Camino Real", "Calle Camino Real"] {
+      expect look_up(ane.town, name, 1) == ("ambiguous", [on_lane, on_street])
+    }
+  })
+}
+
+test "a name that only mentions a kind could mean any street that it's short for" {
+  with_server(() => {
+    ane = new_clerk()
+    on_street = ane.door(ane.street("Bideko Ama kalea", "Calle Virgen del Camino"), "left", 100)
+    on_plaza = ane.door(ane.street("Bideko Ama enparantza", "Plaza Virgen del Camino"), "left", 100)
+    expect look_up(ane.town, "Virgen del Camino", 1) == ("ambiguous", [on_street, on_plaza])
+    expect look_up(ane.town, "Plaza Virgen del Camino", 1) == ("found", [on_plaza])
+
+    // That could be this name turned around, but it could as well be the plaza's.
+    on_lane = ane.door(ane.street("Ama Birjina bidea", "Camino de la Virgen"), "left", 100)
+    expect look_up(ane.town, "Virgen del Camino", 1)
+      == ("ambiguous", [on_street, on_plaza, on_lane])
+  })
+}
+
 test "an address is ambiguous whether or not its P.º had a dot" {
   with_server(() => {
     ane = new_clerk()
@@ -565,6 +612,22 @@ test "joined streets are numbered as one, and their old addresses still lead to 
     expect anonymous().get("/streets/{lower}").int_at("successor_ids.0") == reply.int_at("id")
     expect anonymous().get("/towns/{ane.town}/streets").int_at("items.size") == 1
     expect outcome(ane.try_door(lower, "left", 5)) == "409 street_ended"
+  })
+}
+
+test "a name that only followed a shorter one could still be meant by it" {
+  with_server(() => {
+    ane = new_clerk()
+    lane = ane.street("Errege bidea", "Camino Real", 1000)
+    upper = ane.street("Goiko kalea", "Calle Alta", 1000)
+    (on_lane, on_upper) = (ane.door(lane, "left", 100), ane.door(upper, "left", 100))
+    _ = ane.join(
+      [(upper, false), (lane, false)],
+      "Errege bide etorbidea",
+      "Avenida del Camino Real",
+    )
+    expect look_up(ane.town, "Camino Real", 1) == ("ambiguous", [on_lane, on_upper])
+    expect look_up(ane.town, "Avenida del Camino Real", 1) == ("found", [on_upper])
   })
 }
 
