@@ -9,7 +9,7 @@ import server/db { Schema }
 import server/request_search
 import server/scenarios { Reply, TestClient, anonymous, as_user }
 import server/test_db
-import ./model { Kind, Model, Pick, Step, Tag, Title, Turns, Wish, Word, new_length }
+import ./model { Kind, Model, Phrase, Pick, Step, Style, Tag, Title, Turns, Wish, Word, new_length }
 
 with scenarios
 
@@ -697,6 +697,69 @@ test "an entrance that's added during a division is either carried over or refus
   })
 }
 
+// ## Names that a town has had at once, or one after the other
+
+type Leaving = rename | join | first_half | second_half | end
+
+// Takes a street's name out of use. What's left of the street is called `next`.
+fn TestClerk.drop_name(self, street: Int, how: Leaving, next: Str) {
+  reply = match how {
+    :rename => @rename(street, next, next)
+    :join => @join([(street, false), (@street("Motza", "Corta"), false)], next, next)
+    :first_half => @divide(street, 500, next, "Otra")
+    :second_half => @divide(street, 500, "Otra", next)
+    :end => @client.post("/streets/{street}/end", "")
+  }
+
+  expect reply.status() < 300
+}
+
+type Arrival = earlier | in_its_place | later
+
+test "a shorter name stops meaning a longer one exactly if two streets have had them at once" {
+  (shorter, longer) = ("Plaza Mayor", "Travesía de la Plaza Mayor")
+  (older, newer) = each((shorter, longer), (longer, shorter))
+  (how, arrival) = (each(Leaving.all), each(Arrival.all))
+
+  // Another copy of the server may have a slower clock. Only a plain end is placed by its time.
+  tick = if how == :end { 1s } else { -1s }
+  with_server(() => {
+    ane = new_clerk()
+    street = ane.street(older, older)
+    scenarios.move_clock(tick)
+    if arrival == :earlier { _ = ane.street(newer, newer) }
+
+    scenarios.move_clock(tick)
+    ane.drop_name(street, how, if arrival == :in_its_place { newer } else { "Alta" })
+    scenarios.move_clock(tick)
+    if arrival == :later or (arrival == :in_its_place and how == :end) {
+      _ = ane.street(newer, newer)
+    }
+
+    [with_longer] = streets_named(ane.town, longer) else panic("one street has had that name")
+    expect streets_named(ane.town, shorter).has(with_longer) == (arrival != :earlier)
+  })
+}
+
+test "two names stay apart once both are gone, on later streets too, but only in their town" {
+  with_server(() => {
+    (ane, jon) = (new_clerk(), new_clerk("jon"))
+    longer = "Travesía de la Plaza Mayor"
+    halves = ane.divide(ane.street("Goikoa", "Alta"), 500, "Mayor enparantza", longer)
+    (plaza, passage) = (halves.int_at("first.id"), halves.int_at("second.id"))
+    for street in [plaza, passage] { ane.drop_name(street, :end, "") }
+
+    doors = [ane, jon].map(clerk => clerk.door(clerk.street("Zeharkalea", longer), "left", 100))
+    expect streets_named(ane.town, "Plaza Mayor") == [plaza]
+    expect look_up(ane.town, "Plaza Mayor", 1) == ("uncertain", [doors[0]])
+    expect look_up(jon.town, "Plaza Mayor", 1) == ("found", [doors[1]])
+
+    // The town has never had this one beside the plaza.
+    avenue = ane.street("Etorbidea", "Avenida de la Plaza Mayor")
+    expect streets_named(ane.town, "Plaza Mayor") == [plaza, avenue]
+  })
+}
+
 // ## Corrections and closures
 
 // `action` is "move" or "reopen".
@@ -922,28 +985,36 @@ fn modeled_addresses(models: [Model]) -> List<Text> {
   })
 }
 
-// Asks for each address that there has been, in both languages and with no kind, and for some
-// that are only like it.
+// A name as it was saved, with no kind, and as a square and its passage.
+fn variants(own: Phrase) -> List<Phrase> {
+  bare = Phrase { ..own, kind: none, inner: none }
+  [own, bare, Phrase { ..bare, kind: :square }, Phrase { ..bare, kind: :passage, inner: :square }]
+}
+
+// Asks for each name and address that there has been, in both languages and with other kinds, and
+// for some that are only like it.
 fn expect_same_searches(town: Int, model: Model) {
-  var questions = List<(Text, Word, Kind?, Tag)>()
+  var questions = List<(Phrase, Tag)>()
   for entry in model.history {
-    (title, tag) = (entry.title, entry.door.tag)
-    questions.push_unique((title.eu(), title.eu_word, title.kind, tag))
-    questions.push_unique((title.es(), title.es_word, title.kind, tag))
-    questions.push_unique((title.es_word.name, title.es_word, none, tag))
-    questions.push_unique((title.eu(), title.eu_word, title.kind, Tag { ..tag, letter: 26 }))
+    (phrases, tag) = (entry.title.phrases(), entry.door.tag)
+    for asked in phrases.flat_map(variants) { questions.push_unique((asked, tag)) }
+    questions.push_unique((phrases[0], Tag { ..tag, letter: 26 }))
     for (_, other) in model.names.filter(((road, _)) => road == entry.door.road) {
-      questions.push_unique((other.es(), other.es_word, other.kind, tag))
+      questions.push_unique((other.phrases()[1], tag))
     }
   }
 
-  for (wording, word, kind, tag) in questions {
-    expect look_up(town, wording, tag.number, tag.suffix()) == model.search(word, kind, tag)
+  for (asked, tag) in questions {
+    expect look_up(town, asked.text(), tag.number, tag.suffix()) == model.search(asked, tag)
+  }
+
+  for asked in Set.of(model.names.flat_map(((_, title)) => title.phrases().flat_map(variants))) {
+    expect streets_named(town, asked.text()) == model.roads_named(asked)
   }
 }
 
-fn title_of(eu_word: Word, es_word: Word, kind: Kind = :street) -> Title {
-  Title { kind, eu_word, es_word }
+fn title_of(eu_word: Word, es_word: Word, style: Style = :street) -> Title {
+  Title { style, eu_word, es_word }
 }
 
 fn wish_for(road: Pick, is_left: Bool, quarters: Pick) -> Wish { Wish { road, is_left, quarters } }
@@ -1006,6 +1077,33 @@ type Steps = List<Step> where it.size <= 20
 test "the server numbers and finds every doorway as a plain model does" (steps: Steps) {
   set_time_limit(120s)
   with_server(() => _ = compare_with_model(steps))
+}
+
+// Leaves two words, which are those of the opening's square.
+fn alike(title: Title) -> Title {
+  words: [Word; 2] = [:baja, :nueva]
+  Title { ..title, eu_word: words[Int(title.eu_word) % 2], es_word: words[Int(title.es_word) % 2] }
+}
+
+fn with_alike_names(step: Step) -> Step {
+  match step {
+    :build(title) => :build(alike(title))
+    :rename(road, title) => :rename(road, alike(title))
+    :join(road, turns, title) => :join(road, turns, alike(title))
+    :divide(road, quarters, first, second) => :divide(road, quarters, alike(first), alike(second))
+    else => step
+  }
+}
+
+test "the model agrees in a town whose names are all alike" (steps: Steps) {
+  set_time_limit(120s)
+  passage: List<Step> = [
+    :build(title_of(:nueva, :nueva, :passage_of_square)),
+    :add(wish_for(3, true, 1)),
+    :add(wish_for(3, true, 3)),
+  ]
+
+  with_server(() => _ = compare_with_model(passage + steps.map(with_alike_names)))
 }
 
 // A generated run may have few steps that are accepted.

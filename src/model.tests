@@ -9,14 +9,69 @@ pub type Word = alta | baja | mayor | nueva | vieja | larga
 pub table Kind | eu: Str      | es: Str {
   street       | "kalea"      | "Calle"
   square       | "enparantza" | "Plaza"
+  passage      | "zeharkalea" | "Travesía"
 }
 
-pub data Title { kind: Kind, eu_word: Word, es_word: Word }
+// A name in one language. `inner` is the Plaza in Travesía de la Plaza Mayor.
+pub data Phrase { word: Word, is_basque: Bool, kind: Kind?, inner: Kind? = none }
 
-pub fn Title.eu(self) -> Text { "{@eu_word.name} {@kind.eu}" }
-pub fn Title.es(self) -> Text { "{@kind.es} de la {@es_word.name}" }
+pub fn Phrase.text(self) -> Text {
+  var text = copy @word.name
+  for kind in [@inner, @kind].filter_map(kind => kind) {
+    text = if @is_basque { "{text} {kind.eu}" } else { "{kind.es} de la {text}" }
+  }
+
+  text
+}
+
+// The languages put an inner kind in different places.
+fn Phrase.differs_only_in_kind(self, other: Phrase) -> Bool {
+  @word == other.word
+    and @inner == other.inner
+    and (@inner is none or @is_basque == other.is_basque)
+}
+
+fn Phrase.is_same(self, other: Phrase) -> Bool {
+  @differs_only_in_kind(other) and @kind == other.kind
+}
+
+fn Phrase.is_short_for(self, other: Phrase) -> Bool {
+  @inner is none
+    and other.kind is not none
+    and Phrase { ..self, inner: @kind }.differs_only_in_kind(other)
+}
+
+// The kinds that a road's name has.
+pub table Style     | eu: Kind? | es: Kind? | inner: Kind? {
+  street            | :street   | :street   | none
+  square            | :square   | :square   | none
+  passage_of_square | :passage  | :passage  | :square
+  street_of_square  | :street   | :street   | :square
+  basque_square     | :square   | none      | none
+  spanish_street    | none      | :street   | none
+  bare              | none      | none      | none
+}
+
+pub data Title { style: Style, eu_word: Word, es_word: Word }
+
+pub fn Title.phrases(self) -> [Phrase; 2] {
+  [
+    Phrase { word: @eu_word, is_basque: true, kind: @style.eu, inner: @style.inner },
+    Phrase { word: @es_word, is_basque: false, kind: @style.es, inner: @style.inner },
+  ]
+}
+
+pub fn Title.eu(self) -> Text { @phrases()[0].text() }
+pub fn Title.es(self) -> Text { @phrases()[1].text() }
 
 fn Title.has(self, word: Word) -> Bool { word == @eu_word or word == @es_word }
+
+fn Title.is_taken_by(self, other: Title) -> Bool {
+  @phrases().any(own => other.phrases().any(rival => {
+    own.differs_only_in_kind(rival)
+      and (own.kind == rival.kind or own.kind is none or rival.kind is none)
+  }))
+}
 
 // ## The register
 
@@ -37,7 +92,8 @@ pub data Entry { title: Title, door: Doorway, is_current: Bool = true }
 pub data Model {
   roads: List<Road> = [],
   doors: List<Doorway> = [],
-  names: List<(Int, Title)> = [],  // each name that a road has had
+  names: List<(Int, Title)> = [],       // each name that a road has had
+  together: List<(Title, Title)> = [],  // the names that two roads have had at once
   history: List<Entry> = [],
 }
 
@@ -45,6 +101,9 @@ fn Model.remember(edit self) {
   var present = List<Entry>()
   for road in @roads {
     for door in @doors_on(road.id) { present.push(Entry { title: road.title, door }) }
+    for other in @roads {
+      if other.id != road.id { @together.push_unique((road.title, other.title)) }
+    }
   }
 
   for edit entry in @history { entry.is_current = present.has(entry) }
@@ -55,13 +114,35 @@ pub fn Model.doors_on(self, road: Int) -> List<Doorway> {
   @doors.filter(door => door.is_open and door.road == road)
 }
 
-// A search's status, and the doorways that it names.
-pub fn Model.search(self, word: Word, kind: Kind?, tag: Tag) -> (Text, List<Int>) {
-  roads = @names.filter(((_, title)) => title.has(word)).map(((road, _)) => road)
-  exact = @doors_that_had(entry => {
-    entry.door.tag == tag and entry.title.has(word) and (kind is none or kind == entry.title.kind)
+fn Model.has_had_both(self, one: Phrase, other: Phrase) -> Bool {
+  @together.any(((first, second)) => {
+    first.phrases().any(own => own.is_same(one)) and second.phrases().any(own => own.is_same(other))
   })
+}
 
+fn Model.is_match(self, asked: Phrase, title: Title) -> Bool {
+  kinds = title.phrases().filter_map(own => own.kind)
+  title.phrases().any(own => {
+    if own.is_short_for(asked) {
+      asked.kind == :street or kinds.is_empty() or kinds.any(kind => kind == asked.kind)
+    } else if asked.is_short_for(own) {
+      asked.kind is none or own.kind == :street or not @has_had_both(asked, own)
+    } else {
+      asked.is_same(own)
+    }
+  })
+}
+
+pub fn Model.roads_named(self, asked: Phrase) -> List<Int> {
+  Set.of(@names.filter(((_, title)) => @is_match(asked, title)).map(((road, _)) => road))
+    .keys()
+    .sorted()
+}
+
+// A search's status, and the doorways that it names.
+pub fn Model.search(self, asked: Phrase, tag: Tag) -> (Text, List<Int>) {
+  roads = @names.filter(((_, title)) => title.has(asked.word)).map(((road, _)) => road)
+  exact = @doors_that_had(entry => entry.door.tag == tag and @is_match(asked, entry.title))
   similar =
     @doors_that_had(entry => entry.door.tag.number == tag.number and roads.has(entry.door.road))
 
@@ -211,11 +292,7 @@ fn Model.apply(edit self, step: Step, ids: [Int]) {
 fn Model.remove_road(edit self, gone: Road) { @roads.retain(road => road.id != gone.id) }
 
 fn Model.add_road(edit self, new: Road) {
-  for road in @roads {
-    shares_word = road.title.has(new.title.eu_word) or road.title.has(new.title.es_word)
-    refuse_if(shares_word and road.title.kind == new.title.kind, "409 name_taken")
-  }
-
+  refuse_if(@roads.any(road => new.title.is_taken_by(road.title)), "409 name_taken")
   @roads.push(new)
   @names.push((new.id, new.title))
 }
