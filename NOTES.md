@@ -1,10 +1,9 @@
 # Notes
 
 ## Open questions
-- **Could "Plaza Mayor 1" mean Travesía de la Plaza Mayor 1?** For now yes, since it's that name without
-  its kind, as Camino Real is for Calle Camino Real. A town may have both. The numbers that they share
-  are ambiguous, and one that only the travesía has is `found` there.
-  The alternative is to prefer the name as written, which could miss an ambiguity.
+- **Has a town had "Plaza Mayor" if it only had a street saved as Nagusia enparantza / Mayor?** For now no,
+  since neither language says Plaza Mayor. So that search matches both it and Travesía de la Plaza Mayor.
+  The alternative is to lend a name the kind that it has in the other language.
 - **Should a street that keeps its name through a join or a division keep its used plates too?** For now
   no. So a new doorway can get Larga 3, which another had before the division, and that address becomes
   ambiguous for good. The alternative is to skip every plate that the name has had.
@@ -24,8 +23,12 @@
 - A present address gets no preference in a search. Once a number has passed to another doorway under
   the same name, it's ambiguous for good, even if the first doorway has closed.
 - A street has one kind, such as calle or plaza, and any other in its name is part of the name. So Calle
-  de la Virgen isn't Calle Virgen del Camino. A name could also mean any street whose name it is without
-  the kind, as Camino Real could mean Calle Camino Real, but one with calle or kalea never does.
+  de la Virgen isn't Calle Virgen del Camino. A search with calle or kalea never leaves out a further kind.
+- A name whose only word for a kind is out of place, such as Virgen del Camino, has that kind. But a
+  search for it could still mean Plaza Virgen del Camino, even where that has stood beside Camino de la
+  Virgen. Only a street with the words in the same order counts as the shorter name.
+- Whether two names were had at once goes by the order of the town's changes. Only a street that ended
+  with no successor is placed by the servers' clocks.
 - A C in front of a name means calle, so "C. Colón" is Calle Colón. Anywhere else it's a letter.
 - "Something like" an address is the same number, with any suffix and at any time, on a street that has
   had the name, leaving aside every word for a kind of street.

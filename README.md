@@ -56,6 +56,13 @@ is still something like the address. The list of streets by name has only the ex
 - **A search may add a kind** to a saved name only if it's calle or kalea, or is the name's kind in the
   other language, or the name has no kind in either. So "Plaza Zabala" isn't Zabala kalea / Zabala, but
   "Barrio Urki" is Urki / Urki.
+- **A search may leave out a kind,** so "Mayor" is Calle Mayor or Plaza Mayor. But one that has a kind
+  of its own can't leave out a further one, other than calle or kalea, once the town has had both names
+  at the same time on two streets. So "Plaza Mayor" isn't Travesía de la Plaza Mayor where the two have
+  stood side by side, even after one is renamed or ended. Names that only followed one another, through
+  a rename, a join or a division, weren't had at the same time.
+- **The limit:** where the town has never had the shorter name beside the longer, a search takes the
+  shorter to mean the longer. If it only has the travesía, "Plaza Mayor" 2 is `found` there.
 
 ## Routes
 
@@ -106,6 +113,10 @@ one stops at the rows that were read, or at those that were handed over to be sa
   been used.
 - Among the addresses that a search has read, a doorway is `found` exactly when it alone has had the
   one asked for. If none has, the candidates are all the doorways that were read.
+- A name matches a search exactly when the rules on adding and leaving out a kind say so, given the
+  town's names that were read. In particular, a present plaza's name, as it was saved, matches no other
+  present street unless that's a plaza or a calle in one language, or has no kind in either. The same
+  goes for each kind but calle. Which kind a name has, and whether two were had at once, is only tested.
 
 The compiler checks that the office's access to every town's rows is only used for towns and clerks,
 and that only closing an entrance ends an address without giving another.

@@ -1,9 +1,9 @@
 // Decides which doorways an address, old or new, could mean.
 import ./access { Address }
-import ./names { NameKey }
+import ./names { Sought }
 import ./plates { Plate }
 
-pub data Asked { street: NameKey, plate: Plate }
+pub data Asked { street: Sought, plate: Plate }
 
 // Each holds entrances' ids.
 pub type Verdict =

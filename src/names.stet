@@ -66,6 +66,9 @@ pub type NameKey {
   kind: Kind?,    // :street
   title: Text,    // "virgen<lane>"
   in_full: Text,  // "<street>virgen<lane>"
+
+  // False for "Virgen del Camino", which may be Camino de la Virgen, or may have lost its kind.
+  is_kind_in_place: Bool,
 }
 
 pub fn key(wording: Str) -> NameKey {
@@ -83,7 +86,12 @@ pub fn key(wording: Str) -> NameKey {
     }
   }
 
-  NameKey { core, kind, title, in_full }
+  NameKey { core, kind, title, in_full, is_kind_in_place: has_kind_in_place(words) }
+}
+
+fn has_kind_in_place(words: [Text]) -> Bool {
+  not words.is_empty()
+    and (kind_named(words[0]) is not none or basque_kind(words[words.size - 1]) is not none)
 }
 
 // A street has one kind, and any other that its name mentions is just a word in it. The kind comes
@@ -123,8 +131,10 @@ pub data Cores is Row { core_eu: Text, core_es: Text }
 
 pub fn Name.cores(self) -> Cores {
   // Whatever could mean this name has one of them.
-  claim every asked: NameKey {
-    if is_called(self, asked) { asked.core == result.core_eu or asked.core == result.core_es }
+  claim every asked: Sought {
+    if is_called(self, asked) {
+      asked.key.core == result.core_eu or asked.key.core == result.core_es
+    }
   }
 
   Cores { core_eu: key(@eu).core, core_es: key(@es).core }
@@ -157,24 +167,110 @@ fn NameKey.can_take(self, added: Kind?, translation: NameKey) -> Bool {
   added == :street or added == translation.kind or (@kind is none and translation.kind is none)
 }
 
+fn NameKey.is_same(self, other: NameKey) -> Bool { @kind == other.kind and @title == other.title }
+
+// One of a street's names, and how long it had it.
+pub data Tenure is Row {
+  id: Int,
+  street_id: Int,
+  name: Name,
+  since: Moment,
+  next_id: Int?,      // the first name that a rename, a join or a division gave in its place
+  ended_at: Moment?,  // when the street ended
+}
+
+// A town's changes take turns, so ids are in order even if the servers' clocks disagree.
+fn Tenure.saw_arrive(self, later: Tenure) -> Bool {
+  if later.id <= @id { return false }
+  if @next_id is some(next) { return later.id < next }
+  later.since < (@ended_at else return true)
+}
+
+fn Tenure.stood_beside(self, other: Tenure) -> Bool {
+  @street_id != other.street_id and (@saw_arrive(other) or other.saw_arrive(self))
+}
+
+// A name as someone asks for it in one town.
+pub type Sought {
+  pub readonly key: NameKey,
+
+  // The kinds that it isn't taken to have left out. For "Plaza Mayor" that's travesía, if the town
+  // has had Plaza Mayor beside Travesía de la Plaza Mayor.
+  ruled_out: Set<Kind?>,
+}
+
+// `history` has every name of the town's, past or present, with the same core.
+pub fn sought(asked: NameKey, history: [Tenure]) -> Sought {
+  claim identical(result.key, asked)
+  claim every kind: Kind? {
+    result.ruled_out.has(kind) == any longer in history { rules_out(kind, longer, asked, history) }
+  }
+
+  namesakes = history.filter(tenure => tenure.name.is_written(asked))
+  var ruled_out = Set<Kind?>()
+  for at, tenure in history {
+    invariant every kind: Kind? {
+      ruled_out.has(kind) == any longer in history[..at] { rules_out(kind, longer, asked, history) }
+    }
+
+    if namesakes.any(namesake => namesake.stood_beside(tenure)) {
+      (eu, es) = (key(tenure.name.eu), key(tenure.name.es))
+      if asked.can_be_told_from(eu) { ruled_out.add(eu.kind) }
+      if asked.can_be_told_from(es) { ruled_out.add(es.kind) }
+    }
+  }
+
+  Sought { key: asked, ruled_out }
+}
+
+// A search with no kind, or with calle, means the same in every town.
+pub fn NameKey.depends_on_town(self) -> Bool { @kind is not none and @kind != :street }
+
+fn NameKey.can_be_told_from(self, longer: NameKey) -> Bool {
+  @depends_on_town() and @is_short_for(longer) and longer.kind != :street
+}
+
+// The search leaves this kind out of a longer name that has stood beside the one that it asks for.
+spec fn rules_out(kind: Kind?, longer: Tenure, asked: NameKey, history: [Tenure]) -> Bool {
+  (eu, es) = (key(longer.name.eu), key(longer.name.es))
+  (asked.kind is some(own) and own != :street and kind is not some(:street))
+    and ((eu.kind == kind and eu.title == asked.in_full)
+      or (es.kind == kind and es.title == asked.in_full))
+    and any shorter in history {
+      shorter.name.is_written(asked) and shorter.stood_beside(longer)
+    }
+}
+
+// True if this is the very name that's asked for, and not just one that could be meant.
+fn Name.is_written(self, asked: NameKey) -> Bool {
+  asked.is_surely(key(@eu)) or asked.is_surely(key(@es))
+}
+
+fn NameKey.is_surely(self, saved: NameKey) -> Bool {
+  @is_same(saved) and (@is_kind_in_place or @in_full == saved.in_full)
+}
+
 // `translation` is the saved name in its other language.
-fn NameKey.could_mean(self, saved: NameKey, translation: NameKey) -> Bool {
-  is_same = @kind == saved.kind and @title == saved.title
-  adds_kind = saved.is_short_for(self) and saved.can_take(@kind, translation)
-  @core == saved.core and (is_same or @is_short_for(saved) or adds_kind)
+fn Sought.could_mean(self, saved: NameKey, translation: NameKey) -> Bool {
+  leaves_out_kind = @key.is_short_for(saved) and not @ruled_out.has(saved.kind)
+  adds_kind = saved.is_short_for(@key) and saved.can_take(@key.kind, translation)
+  @key.core == saved.core and (@key.is_same(saved) or leaves_out_kind or adds_kind)
 }
 
 // The same in README.md's terms, for claims.
-pub spec fn is_called(name: Name, asked: NameKey) -> Bool {
+pub spec fn is_called(name: Name, asked: Sought) -> Bool {
   is_spelling_of(key(name.eu), key(name.es), asked)
     or is_spelling_of(key(name.es), key(name.eu), asked)
 }
 
-// They're one name, or the search leaves out its kind, or adds one that it may.
-spec fn is_spelling_of(own: NameKey, translation: NameKey, asked: NameKey) -> Bool {
+// They're one name, or the search leaves out or adds a kind where it may.
+spec fn is_spelling_of(own: NameKey, translation: NameKey, wanted: Sought) -> Bool {
+  asked = wanted.key
   own.core == asked.core
     and ((own.kind == asked.kind and own.title == asked.title)
-      or (asked.in_full == own.title and asked.kind is not some(:street))
+      or (asked.in_full == own.title
+        and asked.kind is not some(:street)
+        and not wanted.ruled_out.has(own.kind))
       or (own.in_full == asked.title
         and own.kind is not some(:street)
         and (asked.kind is some(:street)
@@ -182,11 +278,32 @@ spec fn is_spelling_of(own: NameKey, translation: NameKey, asked: NameKey) -> Bo
           or (own.kind is none and translation.kind is none))))
 }
 
-pub fn Name.answers_to(self, asked: NameKey) -> Bool {
+pub fn Name.answers_to(self, asked: Sought) -> Bool {
   claim result == is_called(self, asked)
 
   (eu, es) = (key(@eu), key(@es))
   asked.could_mean(eu, es) or asked.could_mean(es, eu)
+}
+
+// Whoever asks for a present plaza, as its name was saved, is never sent to a present street of
+// another kind, unless that's a calle. The same goes for each kind but calle.
+pub proof fn other_kinds_are_not_meant(
+  wanted: Tenure,
+  other: Tenure,
+  asked: NameKey,
+  history: [Tenure],
+) {
+  require history.has(wanted), wanted.next_id is none, wanted.ended_at is none
+  require history.has(other), other.next_id is none, other.ended_at is none
+  require wanted.id != other.id, wanted.street_id != other.street_id
+  require identical(asked, key(wanted.name.eu)) or identical(asked, key(wanted.name.es))
+  require asked.kind is not none, asked.kind != :street
+  claim if sought(asked, history) returns search and is_called(other.name, search) {
+    (eu, es) = (key(other.name.eu).kind, key(other.name.es).kind)
+    (eu is none and es is none)
+      or (eu == asked.kind or es == asked.kind)
+      or (eu == :street or es == :street)
+  }
 }
 
 // "Mayor" would make each address on "Calle Mayor" ambiguous. So could "Camino Real" on "Calle

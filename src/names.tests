@@ -1,5 +1,8 @@
 const station = Name { eu: "Geltokiko kalea", es: "Calle de la Estación" }
 
+// A search in a town that has never had two such names side by side.
+fn alone(wording: Str) -> Sought { sought(key(wording), []) }
+
 test "a name is found in either language, however it's spelled" {
   asked = each(
     "Geltokiko kalea",
@@ -12,21 +15,21 @@ test "a name is found in either language, however it's spelled" {
     "Estación, calle de la",
     "Calle Estación kalea",
   )
-  expect station.answers_to(key(asked))
+  expect station.answers_to(alone(asked))
 }
 
 test "another name, or another kind of street, isn't found" {
   asked = each("Plaza de la Estación", "Geltokiko etorbidea", "Estación Vieja", "Esta", "Calle", "")
-  expect not station.answers_to(key(asked))
+  expect not station.answers_to(alone(asked))
 }
 
 expect key("Iñaki Azkuna") == key("inaki-azkuna")
 expect key("Calle A") != key("Calle C") and key("C/ C") == key("Calle C")
 expect key("Calle 31 de Agosto") != key("Calle 13 de Agosto")
-expect not Name { eu: "Artekalea", es: "1º de Mayo" }.answers_to(key("Arte kalea"))
-expect not Name { eu: "Artekalea", es: "1º de Mayo" }.answers_to(key("1 de Mayo"))
-expect Name { eu: "Plaza kalea", es: "Calle de la Plaza" }.answers_to(key("Plaza"))
-expect Name { eu: "Zabala", es: "Zabala" }.answers_to(key("Calle Zabala"))
+expect not Name { eu: "Artekalea", es: "1º de Mayo" }.answers_to(alone("Arte kalea"))
+expect not Name { eu: "Artekalea", es: "1º de Mayo" }.answers_to(alone("1 de Mayo"))
+expect Name { eu: "Plaza kalea", es: "Calle de la Plaza" }.answers_to(alone("Plaza"))
+expect Name { eu: "Zabala", es: "Zabala" }.answers_to(alone("Calle Zabala"))
 
 test "a name that mentions two kinds is found wherever its own is written" {
   name = Name { eu: "Santiago bidea kalea", es: "Calle Virgen del Camino" }
@@ -36,11 +39,11 @@ test "a name that mentions two kinds is found wherever its own is written" {
     "Virgen del Camino, calle",
     "Virgen del Camino kalea",
   )
-  expect name.answers_to(key(asked))
+  expect name.answers_to(alone(asked))
 }
 
 expect not Name { eu: "Zeharkalea", es: "Travesía de la Calle Mayor" }.answers_to(
-  key("Calle Mayor")
+  alone("Calle Mayor")
 )
 
 expect station.clashes_with(Name { eu: "Tren kalea", es: "calle estacion" })
@@ -72,7 +75,7 @@ test "a name's core is the one that databases hold" {
 expect station.cores() == Cores { core_eu: "geltokiko", core_es: "estacion" }
 
 test "every name is found by its own wording" (name: Name) {
-  expect name.answers_to(key(name.eu)) and name.answers_to(key(name.es))
+  expect name.answers_to(alone(name.eu)) and name.answers_to(alone(name.es))
 }
 
 // ## Every short name against every other
@@ -122,7 +125,7 @@ test "a name written in full means no other street, unless it leaves out a kind 
   all = samples(each(false, true))
   for own in all {
     name = name_of(own.in_full())
-    answered = all.filter(asked => name.answers_to(key(asked.text())))
+    answered = all.filter(asked => name.answers_to(alone(asked.text())))
     meant = all.filter(asked => {
       own == asked or asked.is_short_for(own) or (own.is_short_for(asked) and asked.is_street())
     })
@@ -134,9 +137,9 @@ test "a name written in full means no other street, unless it leaves out a kind 
 test "a name without its kind could still mean its street, unless that leaves a calle or a kalea" {
   for own in samples(each(false, true)) {
     if own.words.has("Calle") or own.words.has("kalea") { continue }
-    expect name_of(own.in_full()).answers_to(key(own.words.join(" ")))
+    expect name_of(own.in_full()).answers_to(alone(own.words.join(" ")))
     has_no_kind = own.words.all(word => word is "Urki" | "Lezo")
-    expect name_of(own.words).answers_to(key(own.text())) == (own.is_street() or has_no_kind)
+    expect name_of(own.words).answers_to(alone(own.text())) == (own.is_street() or has_no_kind)
   }
 }
 
@@ -146,7 +149,7 @@ test "two names clash exactly when one's search finds the other, unless they hav
   bare: List<Name> = [name_of(["Urki"]), name_of(["Lezo"]), name_of(["Urki", "Lezo"])]
   for own in bare {
     others = bare + all.map(other => name_of(other.in_full()))
-    found = others.filter(other => other.answers_to(key(own.es)))
+    found = others.filter(other => other.answers_to(alone(own.es)))
     expect others.filter(other => other.clashes_with(own)) == found
     expect others.filter(other => own.clashes_with(other)) == found
   }
@@ -188,7 +191,7 @@ test "a street isn't taken for a kind that it's not, whichever language gives it
       Name { eu: translation, es: own }
     }
 
-    answered = all.filter(added => name.answers_to(key(with_kind(title, added, false))))
+    answered = all.filter(added => name.answers_to(alone(with_kind(title, added, false))))
 
     // Plaza de la Plaza Zabala is just a spelling of Plaza Zabala.
     expect answered
@@ -199,7 +202,7 @@ test "a street isn't taken for a kind that it's not, whichever language gives it
 test "a name with no kind in either language answers to each" {
   name = Name { eu: "Urki", es: "Zabala" }
   asked = with_kind(each("Urki", "Zabala"), each(0..kind_words.size), each(false, true))
-  expect name.answers_to(key(asked))
+  expect name.answers_to(alone(asked))
 }
 
 // ## Every abbreviation, with any punctuation
@@ -231,6 +234,6 @@ test "a street may be called by any letter, even one that's an abbreviation" {
   (written, asked) = (each(forms), each(forms))
   for letter in letters {
     name = name_of([written.replace("_", letter)])
-    expect letters.filter(other => name.answers_to(key(asked.replace("_", other)))) == [letter]
+    expect letters.filter(other => name.answers_to(alone(asked.replace("_", other)))) == [letter]
   }
 }

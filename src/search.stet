@@ -30,7 +30,10 @@ fn search(_: Anyone, edit tx: Tx, id: Int, question: Question) -> Answer {
   // It reads what was asked for, and the reply is the verdict on all that it has read.
   claim before read_similar(_, town_id, wanted) {
     town_id == id
-      and identical(wanted.street, names.key(question.street))
+      and (any streets.sought_in(_, in_town, wording) returned street {
+        in_town == id and wording == question.street and identical(wanted.street, street)
+      })
+      and identical(wanted.street.key, names.key(question.street))
       and wanted.plate.number == question.number
       and wanted.plate.suffix == question.suffix
   }
@@ -41,7 +44,7 @@ fn search(_: Anyone, edit tx: Tx, id: Int, question: Question) -> Answer {
 
   _ = towns.find(edit tx, id)
   asked = Asked {
-    street: names.key(question.street),
+    street: streets.sought_in(edit tx, id, question.street),
     plate: Plate { number: question.number, suffix: question.suffix },
   }
 
@@ -88,7 +91,7 @@ fn describe(edit tx: Tx, ids: [Int], matches: [Address]) -> List<Candidate> {
 fn read_similar(edit tx: Tx, town_id: Int, asked: Asked) -> List<Address> {
   tx.all<Address>("""
     select * from {access.addresses()} where number = {asked.plate.number}
-    and street_id in (select street_id from {streets.names_like(town_id, asked.street.core)})
+    and street_id in (select street_id from {streets.names_like(town_id, asked.street.key.core)})
     order by id
     """)
 }
@@ -98,7 +101,7 @@ spec fn is_selected(address: Address, listed: [StreetName], town_id: Int, asked:
   address.door.plate.number == asked.plate.number and any row in listed {
     row.street_id == address.street_id
       and row.town_id == town_id
-      and (row.cores.core_eu == asked.street.core or row.cores.core_es == asked.street.core)
+      and (row.cores.core_eu == asked.street.key.core or row.cores.core_es == asked.street.key.core)
   }
 }
 
@@ -129,8 +132,8 @@ pub proof fn old_address_leads_to_its_doorway(
 ) {
   require address.name.cores() returns _, is_listed(address, address.name.cores(), listed)
   require asked.plate == address.door.plate
-  require identical(asked.street, names.key(address.name.eu))
-    or identical(asked.street, names.key(address.name.es))
+  require identical(asked.street.key, names.key(address.name.eu))
+    or identical(asked.street.key, names.key(address.name.es))
 
   require if is_selected(address, listed, address.town_id, asked) { similar.has(address) }
   claim if lookup.resolve(similar, asked) returns (verdict, _) {

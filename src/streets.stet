@@ -7,7 +7,7 @@ import server/http { Anyone, Created }
 import server/row
 import server/verbs { Verbs }
 import ./access { Bearer, Clerk, Street, StreetName }
-import ./names { Cores, Name, Named, Wording }
+import ./names { Cores, Name, Named, Sought, Tenure, Wording }
 import ./numbering { Length }
 import ./register
 import ./towns { Paging }
@@ -35,6 +35,24 @@ pub fn find_to_change(clerk: Clerk, edit tx: Tx, id: Int) -> Street {
 // Returns the names, past or present, that have this core in either language.
 pub fn names_like(town_id: Int, core: Str) -> sql.Rows<StreetName> {
   access.street_names().where("town_id = {town_id} and (core_eu = {core} or core_es = {core})")
+}
+
+// Reads a name as it's meant in this town, given the others that the town has had.
+pub fn sought_in(edit tx: Tx, town_id: Int, wording: Str) -> Sought {
+  asked = names.key(wording)
+  if not asked.depends_on_town() { return names.sought(asked, []) }
+
+  history = tx.all<Tenure>("""
+    select listed.id, listed.street_id, listed.name_eu, listed.name_es, listed.since,
+      street.ended_at,
+      coalesce(lead(listed.id) over (partition by street.id order by listed.id),
+        (select min(later.id) from {access.street_names()} later
+          where later.street_id = any(street.successor_ids))) as next_id
+    from {access.street_names()} listed join {access.streets()} on street.id = listed.street_id
+    where street.id in (select street_id from {names_like(town_id, asked.core)})
+    """)
+
+  names.sought(asked, history)
 }
 
 pub fn create(clerk: Clerk, edit tx: Tx, name: Name, length_cm: Length) -> Street {
@@ -104,8 +122,8 @@ fn list_streets(
   _ = towns.find(edit tx, id)
   var rows = access.streets().where("town_id = {id}")
   if filter.name is some(wording) {
-    asked = names.key(wording)
-    ids = tx.all<StreetName>("select * from {names_like(id, asked.core)}")
+    asked = sought_in(edit tx, id, wording)
+    ids = tx.all<StreetName>("select * from {names_like(id, asked.key.core)}")
       .filter(listed => listed.name.answers_to(asked))
       .map(listed => listed.street_id)
 
