@@ -656,6 +656,54 @@ test "a divided street's halves each count from 1, and a doorway at the cut goes
   })
 }
 
+// Calle Larga has 1, 3 and 5, and its first half keeps the name. Returns the halves, and the doors.
+fn TestClerk.divide_larga(self) -> (Int, Int, List<Int>) {
+  street = @street("Luzea kalea", "Calle Larga")
+  doors = [1000, 6000, 8000].map(at => @door(street, "left", at))
+  (first, second) =
+    (name_json("Luzea kalea", "Calle Larga"), name_json("Berria kalea", "Calle Nueva"))
+  body = "\{\"at_cm\":5000,\"first\":{first},\"second\":{second}}"
+  halves = @client.post("/streets/{street}/divide", body)
+  (halves.int_at("first.id"), halves.int_at("second.id"), doors)
+}
+
+test "a half that keeps a name skips its used plates, unless the clerk asks for one" {
+  with_server(() => {
+    ane = new_clerk()
+    (larga, nueva, doors) = ane.divide_larga()
+    expect address_of(ane.door(larga, "left", 3000)) == "Calle Larga 7"
+    expect look_up(ane.town, "Calle Larga", 3) == ("found", [doors[1]])
+    expect address_of(doors[1]) == "Calle Nueva 1"
+    expect address_of(ane.door(nueva, "left", 4000)) == "Calle Nueva 5"
+
+    given = `{"side":"left","distance_cm":2000,"number":3}`
+    asked_for = ane.client.post("/streets/{larga}/entrances", given).int_at("id")
+    expect address_of(asked_for) == "Calle Larga 3"
+    expect look_up(ane.town, "Calle Larga", 3) == ("ambiguous", [doors[1], asked_for])
+  })
+}
+
+test "a join that keeps a name skips the plates that an earlier division kept" {
+  with_server(() => {
+    ane = new_clerk()
+    parts = [(ane.divide_larga().0, false), (ane.street("Motza", "Corta", 1000), false)]
+    joined = ane.join(parts, "Zubi kalea", "C/ Larga").int_at("id")
+    expect address_of(ane.door(joined, "left", 5500)) == "C/ Larga 7"
+    expect address_of(ane.door(joined, "left", 3000)) == "C/ Larga 1A"
+  })
+}
+
+test "a separate street with an old street's name keeps none of its plates" {
+  with_server(() => {
+    ane = new_clerk()
+    street = ane.street("Luzea kalea", "Calle Larga")
+    _ = (ane.door(street, "left", 100), ane.door(street, "left", 200))
+    _ = ane.rename(street, "Berria kalea", "Calle Nueva")
+    separate = ane.street("Luzea kalea", "Calle Larga")
+    expect address_of(ane.door(separate, "left", 100)) == "Calle Larga 1"
+  })
+}
+
 test "a join or a division that's refused changes nothing" {
   with_server(() => {
     (ane, jon) = (new_clerk(), new_clerk("jon"))
