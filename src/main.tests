@@ -903,6 +903,51 @@ test "a street can't be shortened or ended from under an entrance" {
   })
 }
 
+// ## Old addresses, on a street that keeps its name
+
+type Reshaping = keep_first | keep_second | join_before | join_after | renumber
+
+// Returns the street that's then called Larga. Those that it leaves are named after `round`.
+fn TestClerk.reshape(self, street: Int, how: Reshaping, round: Int) -> Int {
+  other = "Otra {round}"
+  middle = anonymous().get("/streets/{street}").int_at("length_cm") / 2
+  match how {
+    :keep_first => @divide(street, middle, "Larga", other).int_at("first.id")
+    :keep_second => @divide(street, middle, other, "Larga").int_at("second.id")
+    :join_before =>
+      @join([(street, true), (@street(other, other), false)], "Larga", "Larga").int_at("id")
+    :join_after =>
+      @join([(@street(other, other), false), (street, false)], "Larga", "Larga").int_at("id")
+    :renumber => @renumber(street).int_at("id")
+  }
+}
+
+test "however a street is reshaped under its name, a newly numbered doorway gets a new address" {
+  set_time_limit(120s)
+  changes = [each(Reshaping.all), each(Reshaping.all)]
+  with_server(() => {
+    ane = new_clerk()
+    var street = ane.street("Larga", "Larga")
+    doors = [1000, 9000, 3000, 6000, 9500].map(at => ane.door(street, "left", at))
+    _ = ane.close(doors[4])
+    elsewhere = ane.door(ane.street("Goikoa", "Alta"), "left", 100)
+    for round, how in changes { street = ane.reshape(street, how, round) }
+
+    length_cm = anonymous().get("/streets/{street}").int_at("length_cm")
+    replies = [
+      ane.try_door(street, "left", length_cm),
+      ane.try_door(street, "left", 0),
+      ane.relocate("move", elsewhere, street, "left", length_cm),
+      ane.relocate("reopen", doors[4], street, "left", length_cm / 2),
+    ]
+
+    for reply in replies {
+      expect look_up(ane.town, "Larga", reply.int_at("number"), reply.text_at("suffix"))
+        == ("found", [reply.int_at("id")])
+    }
+  })
+}
+
 // ## Apartments
 
 fn label_json(floor: Str, door: Str) -> Text {
@@ -1174,6 +1219,31 @@ test "the model agrees on a run in which every kind of step is accepted" {
 
   with_server(() => {
     expect compare_with_model(steps).all(status => status == "200" or status == "201")
+  })
+}
+
+// Road 0 is Calle de la baja, with 1, 1A and 3. The newest road is the last.
+test "the model agrees on which plates are kept, whatever the new streets are called" {
+  set_time_limit(120s)
+  (same, other) = (title_of(:alta, :baja), title_of(:vieja, :vieja))
+  title = each(
+    same,
+    title_of(:baja, :larga, :bare),
+    title_of(:alta, :alta, :square),
+    title_of(:larga, :larga),
+  )
+  (made, road): (Step, Pick) = each(
+    (:divide(0, 3, title, other), 2),
+    (:divide(0, 3, other, title), 3),
+    (:join(0, Turns { first: true, second: false }, title), 1),
+  )
+
+  // It's the name that it was made with that counts.
+  renamed: Step = :rename(road, each(same, title_of(:larga, :larga)))
+  with_server(() => {
+    added = [4, 0, 0].map(quarters => Step.add(wish_for(road, true, quarters)))
+    outcomes = compare_with_model([made, added[0], added[1], renamed, added[2], added[0]])
+    expect outcomes.all(status => status == "200" or status == "201")
   })
 }
 

@@ -94,6 +94,7 @@ pub data Model {
   doors: List<Doorway> = [],
   names: List<(Int, Title)> = [],       // each name that a road has had
   together: List<(Title, Title)> = [],  // the names that two roads have had at once
+  kept: List<(Int, Tag)> = [],          // the plates that a road has from those that it was made of
   history: List<Entry> = [],
 }
 
@@ -273,6 +274,7 @@ fn Model.apply(edit self, step: Step, ids: [Int]) {
       }
 
       @add_road(Road { id: ids[0], title, length })
+      for (road, _) in parts { @pass_on_plates(road, ids[0], title) }
       @renumber(ids[0], part_of)
     }
     :divide(pick, quarters, first, second) => {
@@ -282,6 +284,8 @@ fn Model.apply(edit self, step: Step, ids: [Int]) {
       @remove_road(whole)
       @add_road(Road { id: ids[0], title: first, length: cut })
       @add_road(Road { id: ids[1], title: second, length: whole.length - cut })
+      @pass_on_plates(whole, ids[0], first)
+      @pass_on_plates(whole, ids[1], second)
       @shift(whole, cut, ids[1], -cut)
       @shift(whole, 0, ids[0], 0)
       for id in ids { @renumber(id) }
@@ -351,8 +355,18 @@ fn Model.new_tag(self, new: Doorway, others: [Doorway]) -> Tag {
     tags.push(Tag { number: if low > 0 { low } else { high }, letter })
   }
 
-  used = @history.filter(entry => entry.door.road == new.road).map(entry => entry.door.tag)
+  used = @used_plates(new.road)
   tags.first_where(tag => not used.has(tag)) else panic("a run is too short to use up the alphabet")
+}
+
+fn Model.used_plates(self, road: Int) -> List<Tag> {
+  own = @history.filter(entry => entry.door.road == road).map(entry => entry.door.tag)
+  own + @kept.filter(((keeper, _)) => keeper == road).map(((_, tag)) => tag)
+}
+
+fn Model.pass_on_plates(edit self, from: Road, to_road: Int, title: Title) {
+  if not title.is_taken_by(from.title) { return }
+  for tag in @used_plates(from.id) { @kept.push_unique((to_road, tag)) }
 }
 
 // Moves the road's open doors that are `from` or further along it, or turns them around.
