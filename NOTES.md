@@ -4,9 +4,9 @@
 - **Has a town had "Plaza Mayor" if it only had a street saved as Nagusia enparantza / Mayor?** For now no,
   since neither language says Plaza Mayor. So that search matches both it and Travesía de la Plaza Mayor.
   The alternative is to lend a name the kind that it has in the other language.
-- **Should a street that keeps its name through a join or a division keep its used plates too?** For now
-  no. So a new doorway can get Larga 3, which another had before the division, and that address becomes
-  ambiguous for good. The alternative is to skip every plate that the name has had.
+- **Does a street keep the plates of one that only had its name earlier?** Say Larga is renamed Nueva, and
+  a half of Nueva is then called Larga. For now no, since only an old street's last name counts, so a new
+  doorway there can get an old Larga address. The alternative is to count each name that it has had.
 
 ## Rules that must always hold
 1. No two current entrances on a street share a number and suffix.
@@ -34,8 +34,11 @@
   had the name, leaving aside every word for a kind of street.
 - Letters go in the order that doorways were added, so 3B may stand before 3A. A doorway before number
   1 is 1A. After Z comes AA.
-- A new doorway is never given a plate that its street has had before, unless the clerk asks for it. A
-  plate that a clerk gives has to suit its side, be free, and keep the numbers in order.
+- A new doorway is never given a plate that its street has had before or keeps, unless the clerk asks for
+  it. A plate that a clerk gives has to suit its side, be free, and keep the numbers in order.
+- A street that a join or a division makes has an old street's name if the two would be refused as the
+  same name. That's settled when it's made, so a later rename neither gains nor loses it any plates. A
+  street that wasn't made from the old one keeps nothing of it, whatever its name.
 - Doorways may be level. A new one goes after those that are there, and a renumbering keeps their order.
 - A join or a division ends the old streets, and makes new ones with new ids, which may keep an old
   name. `successor_ids` leads to them. A doorway right at the cut goes to the second half.

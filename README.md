@@ -35,6 +35,9 @@ A doorway has a `side` and a `distance_cm` from its street's start. The left is 
   number before it and the next letter, so one between 3 and 5 is 3A. No other doorway changes. For
   one that already has a plate on its wall, the clerk can give the `number` and `suffix`.
 - **A renumbering, a join or a division** counts each side afresh by distance, with no suffixes.
+- **Used plates are skipped** for a new doorway, and for a moved or reopened one that's numbered as new,
+  unless the clerk asks for one. A street that a join or a division makes with an old street's name keeps
+  that street's used plates, including those that it had itself kept.
 
 ## Searching
 
@@ -121,8 +124,9 @@ one stops at the rows that were read, or at those that were handed over to be sa
 The compiler checks that the office's access to every town's rows is only used for towns and clerks,
 and that only closing an entrance ends an address without giving another.
 
-**Also only tested:** which free number or letter a new doorway gets, the order of level doorways, that
-two streets can't share a name, apartments, and races, retries and crashes. Generated runs of changes
-to streets and entrances are compared with a plain model, src/model.tests, row by row and search by
-search. Short names are all tried against each other, in src/names.tests. Every route, including the
-office's, is also sent generated requests.
+**Also only tested:** which free number or letter a new doorway gets, which older streets' plates a street
+keeps, the order of level doorways, that two streets can't share a name, the list of streets by name,
+apartments, and races, retries and crashes. Generated runs of changes to streets and entrances are
+compared with a plain model, src/model.tests, row by row and search by search. Short names are all tried
+against each other, in src/names.tests. Every route, including the office's, is also sent generated
+requests.

@@ -186,5 +186,9 @@ pub Migrations is db.Schema {
         """,
     ),
     db_rules.on_update("street_name_is_fixed", "street_name", "false"),
+    db.step(
+      "index_street_successors",
+      "create index concurrently if not exists street_by_successor on street using gin (successor_ids)",
+    ),
   ]
 }

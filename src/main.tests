@@ -1228,7 +1228,7 @@ test "the model agrees on which plates are kept, whatever the new streets are ca
   (same, other) = (title_of(:alta, :baja), title_of(:vieja, :vieja))
   title = each(
     same,
-    title_of(:baja, :larga, :bare),
+    title_of(:larga, :alta, :bare),
     title_of(:alta, :alta, :square),
     title_of(:larga, :larga),
   )

@@ -2,6 +2,7 @@
 import error
 import sql { Row }
 import server/db { Db, Tx }
+import server/row
 import ./access { Address, Addresses, Clerk, Reason, Street }
 import ./names { Name }
 import ./numbering { Door }
@@ -28,12 +29,43 @@ pub fn doors_on(edit tx: Tx, street: Street) -> List<Door> {
     """)
 }
 
+// Returns the street's used plates, including those that it keeps from older streets.
 pub fn plates_ever_on(edit tx: Tx, street: Street) -> Set<Plate> {
+  ids = lineage(edit tx, street)
   Set.of(
     tx.all<Plate>(
-      "select distinct number, suffix from {access.addresses()} where street_id = {street.id}"
+      "select distinct number, suffix from {access.addresses()} where street_id = any({ids})"
     )
   )
+}
+
+// Returns the street's id, and that of each street whose name came down to it by joins or
+// divisions.
+fn lineage(edit tx: Tx, street: Street) -> List<Int> {
+  var ids: List<Int> = [street.id.value], unread = copy ids
+  while unread.pop() is some(heir) {
+    sources = tx.all<Street>(
+      "select * from {access.streets()} where successor_ids @> array[{heir}]::int8[]"
+    )
+
+    if sources.is_empty() { continue }
+    made_as = first_name(edit tx, heir)
+    for source in sources {
+      if source.name.clashes_with(made_as) and not ids.has(source.id.value) {
+        ids.push(source.id.value)
+        unread.push(source.id.value)
+      }
+    }
+  }
+
+  ids
+}
+
+fn first_name(edit tx: Tx, street_id: Int) -> Name {
+  row.required(tx.one<Name>("""
+    select name_eu, name_es from {access.street_names()} where street_id = {street_id}
+    order by id limit 1
+    """))
 }
 
 // Returns an entrance's present address, or its last if it's closed.
