@@ -948,6 +948,54 @@ test "however a street is reshaped under its name, a newly numbered doorway gets
   })
 }
 
+test "halves that each keep a name in one language both skip its plates, and so does their join" {
+  with_server(() => {
+    ane = new_clerk()
+    street = ane.street("Luzea", "Larga")
+    for at in [1000, 6000] { _ = ane.door(street, "left", at) }
+    reply = ane.divide(street, 5000, "Luzea", "Larga")
+    halves = [reply.int_at("first.id"), reply.int_at("second.id")]
+    expect halves.map(half => address_of(ane.door(half, "left", 4000))) == ["Luzea 5", "Larga 5"]
+
+    _ = ane.close(ane.door(halves[0], "right", 0))
+    whole = ane.join([(halves[0], false), (halves[1], false)], "Luzea", "Larga").int_at("id")
+    expect address_of(ane.door(whole, "right", 0)) == "Larga 4"
+  })
+}
+
+// The plaza stood beside its travesía until it was renamed. Larga had 1 and 3, and was divided.
+const earlier_register: Sql = """
+  insert into town (name_eu, name_es) values ('Eibar', 'Eibar');
+  with old (name, ended_at, successor_ids) as (values
+    ('Plaza Foru', null, array[]::bigint[]), ('Travesía Plaza Mayor', null, array[]::bigint[]),
+    ('Larga', now(), array[4, 5]), ('Larga', null, array[]::bigint[]),
+    ('Nueva', null, array[]::bigint[])),
+  made as (insert into street (town_id, name_eu, name_es, length_cm, ended_at, successor_ids)
+    select 1, name, name, 1000, ended_at, successor_ids from old),
+  listed (street, name, core) as (values
+    (1, 'Plaza Mayor', 'mayor'), (2, 'Travesía Plaza Mayor', 'mayor'), (1, 'Plaza Foru', 'foru'),
+    (3, 'Larga', 'larga'), (4, 'Larga', 'larga'), (5, 'Nueva', 'nueva'))
+  insert into street_name (town_id, street_id, name_eu, name_es, core_eu, core_es, since)
+  select 1, street, name, name, core, core, now() from listed;
+  insert into entrance (town_id, created_at) values (1, now()), (1, now());
+  with old (entrance, street, name, distance_cm, number, reason, until) as (values
+    (1, 3, 'Larga', 100, 1, 'added', now()), (2, 3, 'Larga', 1000, 3, 'added', now()),
+    (1, 4, 'Larga', 100, 1, 'divided', null), (2, 5, 'Nueva', 0, 1, 'divided', null))
+  insert into address (town_id, entrance_id, street_id, name_eu, name_es, side, distance_cm, number,
+    suffix, reason, since, until)
+  select 1, entrance, street, name, name, 'left', distance_cm, number, '', reason, now(), until
+  from old
+  """
+
+test "names and divisions that an earlier build saved count as new ones do" {
+  test_db.run(main, database.Migrations.steps[..20], inserts: [earlier_register], () => {
+    expect streets_named(1, "Plaza Mayor") == [1]
+    expect address_of(add_clerk(1, "ane").door(4, "left", 500)) == "Larga 5"
+    expect look_up(1, "Larga", 3) == ("found", [2])
+    expect history_of(2) == ["added: Larga 3", "divided: Nueva 1"]
+  })
+}
+
 // ## Apartments
 
 fn label_json(floor: Str, door: Str) -> Text {

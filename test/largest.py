@@ -114,6 +114,23 @@ def check():
     assert search("Renamed", 101)["status"] == "ambiguous"
     assert len(search("Part 0 ", 1, "ZZZ")["candidates"]) == 100
 
+    # A full street is divided into a plaza, which keeps its name and its plates, and a travesía.
+    plaza = {language: text[:191] for language, text in name("Plaza Kept").items()}
+    passage = {language: f"Travesía {text}" for language, text in plaza.items()}
+    joining = {"name": plaza, "streets": [{"id": half["id"]} for half in halves.values()]}
+    kept = timed("POST", "/streets/join", joining, token, 201)["id"]
+    division = {"at_cm": 500000, "first": plaza, "second": passage}
+    first = timed("POST", f"/streets/{kept}/divide", division, token, 201)["first"]["id"]
+    spot = {"side": "right", "distance_cm": 500000}
+    added = timed("POST", f"/streets/{first}/entrances", spot, token, 201)
+    assert added["number"] == 2 * MAX_DOORS + 2
+
+    query = urllib.parse.urlencode({"street": plaza["es"], "number": 2})
+    assert timed("GET", f"/towns/{town}/search?{query}")["entrance"]["street_id"] == first
+    query = urllib.parse.urlencode({"name": plaza["es"]})
+    listed = timed("GET", f"/towns/{town}/streets?{query}")["items"]
+    assert [street["id"] for street in listed] == [kept, first]
+
 
 servers = []
 try:
