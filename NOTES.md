@@ -26,7 +26,7 @@
   de la Virgen isn't Calle Virgen del Camino. A search with calle or kalea never leaves out a further kind.
 - A name whose only word for a kind is out of place, such as Virgen del Camino, has that kind. But a
   search for it could still mean Plaza Virgen del Camino, even where that has stood beside Camino de la
-  Virgen. Only a street with the words in the same order counts as the shorter name.
+  Virgen. For such a search, only a name with the words in the same order counts as the shorter one.
 - Whether two names were had at once goes by the order of the town's changes. Only a street that ended
   with no successor is placed by the servers' clocks.
 - A C in front of a name means calle, so "C. Colón" is Calle Colón. Anywhere else it's a letter.

@@ -119,7 +119,8 @@ one stops at the rows that were read, or at those that were handed over to be sa
 - A name matches a search exactly when the rules on adding and leaving out a kind say so, given the
   town's names that were read. In particular, a present plaza's name, as it was saved, matches no other
   present street unless that's a plaza or a calle in one language, or has no kind in either. The same
-  goes for each kind but calle. Which kind a name has, and whether two were had at once, is only tested.
+  goes for each kind but calle. Reading those names, which kind each has, which one is the shorter name
+  (NOTES.md has one exception) and whether two were had at once are only tested.
 
 The compiler checks that the office's access to every town's rows is only used for towns and clerks,
 and that only closing an entrance ends an address without giving another.
