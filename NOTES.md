@@ -1,32 +1,45 @@
 # Notes
 
 ## Open questions
-- **Has a town had "Plaza Mayor" if it only had a street saved as Nagusia enparantza / Mayor?** For now no,
-  since neither language says Plaza Mayor. So that search matches both it and Travesía de la Plaza Mayor.
-  The alternative is to lend a name the kind that it has in the other language.
-- **Does a street keep the plates of one that only had its name earlier?** Say Larga is renamed Nueva, and
-  a half of Nueva is then called Larga. For now no, since only an old street's last name counts, so a new
-  doorway there can get an old Larga address. The alternative is to count each name that it has had.
+- **Is it a change if it alters nothing?** For now a renumbering is, even if every doorway keeps its plate,
+  so nothing can be entered before its day. A rename to the same name and a move to the same place and
+  plate aren't: their day has to be in sequence, but it isn't saved. The alternative is to treat all three
+  alike. Earlier builds saved no trace of any of them.
+- **Does reopening an entrance on another street count for the one where it closed?** For now no, since
+  its address there has already ended. It only has to follow its own closing, and the new street's changes.
 
 ## Rules that must always hold
 1. No two current entrances on a street share a number and suffix.
 2. A clerk changes only their own town.
 3. Adding one entrance never renumbers its neighbors.
-4. An old address that could mean two doorways is always reported as ambiguous.
-5. A doorway keeps its id for good, and every address that it ever had still leads to it.
+4. An address that two doorways held in the period asked for, or ever if none is given, is reported as
+   ambiguous.
+5. A doorway keeps its id for good, and every address that it ever had still leads to it, whatever date
+   is given.
 6. Odd numbers are on the left and even ones on the right, and they never go down along a side.
+7. A doorway's addresses follow one another in time, and no two doorways hold one plate of a street on the
+   same day, except the day when it passes between them.
 
 ## Other rules
 - An address is a name and a number that a doorway had together. A street's old name with a number from
   another time is only something like one.
 - Left and right are as seen walking from the street's start.
 - A present address gets no preference in a search. Once a number has passed to another doorway under
-  the same name, it's ambiguous for good, even if the first doorway has closed.
+  the same name, a search without `on` is ambiguous for good, even if the first doorway has closed.
+- Numbering, used plates and the rules on names go by the order in which changes were entered, whatever
+  their days.
+- Setting a street's length and changing an apartment have no day, and don't count as a street's changes.
+- There's no year 0000. An empty `on` gets 400, and a null `effective` is as if it were left out.
+- A bad `effective` is refused first. `out_of_sequence` comes after the refusals of something that's
+  missing, in another town, ended, closed or already open, and before those of a name, a place or a plate.
+- A search's `on` may be in the future, when each present address counts as still held.
 - A street has one kind, such as calle or plaza, and any other in its name is part of the name. So Calle
   de la Virgen isn't Calle Virgen del Camino. A search with calle or kalea never leaves out a further kind.
 - A name whose only word for a kind is out of place, such as Virgen del Camino, has that kind. But a
   search for it could still mean Plaza Virgen del Camino, even where that has stood beside Camino de la
   Virgen. For such a search, only a name with the words in the same order counts as the shorter one.
+- A town that only had Nagusia enparantza / Mayor hasn't had "Plaza Mayor", since neither language says so.
+  That search matches both it and Travesía de la Plaza Mayor.
 - Whether two names were had at once goes by the order of the town's changes. Only a street that ended
   with no successor is placed by the servers' clocks.
 - A C in front of a name means calle, so "C. Colón" is Calle Colón. Anywhere else it's a letter.
@@ -39,6 +52,8 @@
 - A street that a join or a division makes has an old street's name if the two would be refused as the
   same name. That's settled when it's made, so a later rename neither gains nor loses it any plates. A
   street that wasn't made from the old one keeps nothing of it, whatever its name.
+- Only an old street's last name passes its plates on. If Larga is renamed Nueva, and a half of Nueva is
+  then called Larga, a new doorway there can get an old Larga address.
 - Doorways may be level. A new one goes after those that are there, and a renumbering keeps their order.
 - A join or a division ends the old streets, and makes new ones with new ids, which may keep an old
   name. `successor_ids` leads to them. A doorway right at the cut goes to the second half.
