@@ -13,6 +13,7 @@ import server/owned
 import server/row_ids { Id }
 import server/tables
 import server/verbs
+import ./days { Day }
 import ./names { Cores, Name }
 import ./numbering { Door, Length }
 
@@ -92,6 +93,8 @@ pub Clerk is verbs.Caller<Bearer> {
     Clerk { town, now: Clock.now() }
   }
 }
+
+pub fn Clerk.today(self) -> Day { days.day_at(@now) }
 
 pub spec fn Clerk.serves(self, town_id: Int) -> Bool { @town.id.bytes == signed_decimal(town_id) }
 
@@ -195,6 +198,7 @@ pub data StreetName is Row {
   name: Name,
   cores: Cores,
   since: Moment,
+  first_day: Day?,
 }
 
 pub fn street_names() -> sql.Rows<StreetName> {
@@ -234,7 +238,8 @@ pub type Reason = added | renamed | renumbered | joined | divided | moved | reop
 pub Reason is Json
 pub Reason is Row
 
-// An address that a doorway has, or had `until` some time.
+// An address that a doorway has or had. `since` and `until` say when the changes that gave and
+// ended it were saved, and the days say when they took effect. It's held on both of those days.
 pub data Address is Row {
   id: Int,
   town_id: Int,
@@ -244,6 +249,8 @@ pub data Address is Row {
   reason: Reason,
   since: Moment,
   until: Moment?,
+  first_day: Day?,  // none if it's been held since always
+  last_day: Day?,   // none if it's still held
 }
 
 pub fn addresses() -> sql.Rows<Address> { Addresses.whole().any_owner_read<Address>("true") }

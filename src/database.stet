@@ -190,5 +190,93 @@ pub Migrations is db.Schema {
       "index_street_successors",
       "create index concurrently if not exists street_by_successor on street using gin (successor_ids)",
     ),
+
+    // `changed_on` is the day of a street's latest dated change. An older build would save changes
+    // with no days.
+    db.step("add_street_day", "alter table street add changed_on date").block_rollback(),
+    db.step("add_name_day", "alter table street_name add first_day date"),
+    db.step(
+      "add_address_days",
+      """
+        alter table address add first_day date, add last_day date,
+          add constraint last_day_ends_it
+            check ((last_day is null) = (until is null) and first_day <= last_day) not valid
+        """,
+    ),
+
+    // What's already saved counts as sent without `effective`, on the day when it was saved.
+    db_rules.drop("street_name_is_fixed"),
+    db.step(
+      "date_saved_names",
+      """
+        update street_name set first_day = (since at time zone 'Europe/Madrid')::date
+        where (exists (select 1 from street_name earlier
+            where earlier.street_id = street_name.street_id and earlier.id < street_name.id)
+          or exists (select 1 from street where successor_ids @> array[street_name.street_id]))
+        """,
+    ),
+    db_rules.on_update("street_name_is_settled", "street_name", "false"),
+
+    // A doorway that was added before its street's first dated change has no first day. Ids show
+    // that order where they can, since the servers' clocks may disagree. Those may also disagree on
+    // the day, so an address is cut short where it would run into the next.
+    db_rules.drop("address_only_ends"),
+    db.step(
+      "date_saved_addresses",
+      """
+        with saved as (
+          select *, lead(id) over doorway as next_id,
+            coalesce(lead(reason) over doorway, 'reopened') = 'reopened' as is_never_replaced,
+            (reason <> 'added' or lag(id) over plate is not null
+              or not exists (select 1 from street_name listed
+                where listed.street_id = address.street_id and listed.first_day is null
+                  and listed.name_eu = address.name_eu and listed.name_es = address.name_es))
+              as follows_a_change
+          from address
+          window doorway as (partition by entrance_id order by id),
+            plate as (partition by street_id, number, suffix order by id)),
+        first_change as (
+          select street_id, min(case when follows_a_change then id else next_id end) as dated_id,
+            least(min(until) filter (where is_never_replaced),
+              (select min(listed.since) from street_name listed
+                where listed.street_id = saved.street_id and listed.first_day is not null)) as at
+          from saved group by street_id),
+        begun as (
+          select id, entrance_id, street_id, number, suffix,
+            max((since at time zone 'Europe/Madrid')::date) filter (where id >= dated_id or since > at)
+              over (partition by entrance_id order by id) as began,
+            (until at time zone 'Europe/Madrid')::date as ended
+          from saved join first_change using (street_id)),
+        dated as (
+          select id, began,
+            least(ended, lead(began) over (partition by entrance_id order by id),
+              lead(began) over (partition by street_id, number, suffix order by id)) as ended
+          from begun)
+        update address
+        set first_day = began, last_day = case when until is not null then greatest(began, ended) end
+        from dated where dated.id = address.id and (began is not null or until is not null)
+        """,
+    ),
+    db_rules.on_update(
+      "address_can_only_end",
+      "address",
+      """
+        old.until is null and new.first_day is not distinct from old.first_day and
+        (new.id, new.town_id, new.entrance_id, new.street_id, new.name_eu, new.name_es, new.side,
+          new.distance_cm, new.number, new.suffix, new.reason, new.since) =
+        (old.id, old.town_id, old.entrance_id, old.street_id, old.name_eu, old.name_es, old.side,
+          old.distance_cm, old.number, old.suffix, old.reason, old.since)
+        """,
+    ),
+    db.step("check_address_days", "alter table address validate constraint last_day_ends_it"),
+    db.step(
+      "date_saved_streets",
+      """
+        update street set changed_on = greatest(
+          (ended_at at time zone 'Europe/Madrid')::date,
+          (select max(first_day) from street_name where street_id = street.id),
+          (select max(greatest(first_day, last_day)) from address where street_id = street.id))
+        """,
+    ),
   ]
 }

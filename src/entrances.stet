@@ -8,10 +8,12 @@ import server/row
 import server/row_ids { Id }
 import server/verbs { Verbs }
 import ./access { Address, Bearer, Clerk, Entrances, Reason, Street }
+import ./days { Day }
 import ./names { Name }
 import ./numbering { Distance, Door, Side, Spot }
 import ./plates { Plate, Suffix }
 import ./register
+import ./sequence
 import ./streets
 import ./towns { Paging }
 
@@ -38,6 +40,8 @@ pub data Entrance is Json {
   reason: Reason,
   since: Moment,
   until: Moment?,
+  first_day: Day??,  // A missing day is sent as null, and not left out as `until` is.
+  last_day: Day??,
   is_current: Bool,
 }
 
@@ -57,6 +61,8 @@ pub fn Entrance.at(address: Address) -> Entrance {
     reason: address.reason,
     since: address.since,
     until: address.until,
+    first_day: some(address.first_day),
+    last_day: some(address.last_day),
     is_current: address.until is none,
   }
 }
@@ -199,14 +205,14 @@ fn new_entrance(clerk: Clerk, edit tx: Tx) -> Int {
 
 fn add_entrance(clerk: Clerk, edit tx: Tx, id: Int, wanted: Placement) -> Created<Entrance> {
   // The only address that it ends or gives is the new entrance's, so no neighbor is renumbered.
-  claim never uses Db.write except [new_entrance, register.give_addresses]
-  claim before register.give_addresses(_, _, _, doors, _) {
+  claim never uses Db.write except [new_entrance, sequence.record, register.give_addresses]
+  claim before register.give_addresses(_, _, _, doors, _, _) {
     any new_entrance returned new_id {
       every door in doors { door.entrance_id == new_id }
     }
   }
 
-  claim before register.give_addresses(_, _, on, doors, _) {
+  claim before register.give_addresses(_, _, on, doors, _, _) {
     (any streets.find_to_change(_, _, asked) returned found { asked == id and found == on })
       and doors.size == 1
       and is_placed(doors[0], on, wanted)
@@ -215,9 +221,14 @@ fn add_entrance(clerk: Clerk, edit tx: Tx, id: Int, wanted: Placement) -> Create
   claim if succeeds { register.give_addresses returned _ }
 
   street = streets.find_to_change(clerk, edit tx, id)
+
+  // Until its street has a dated change, a doorway may be older than the register.
+  day = if sequence.last_change(clerk, edit tx, id) is none { none } else { clerk.today() }
+  if day is some(dated) { sequence.record(clerk, edit tx, id, dated) }
+
   entrance_id = new_entrance(clerk, edit tx)
   door = place(edit tx, street, register.doors_on(edit tx, street), entrance_id, wanted)
-  register.give_addresses(clerk, edit tx, street, [door], :added)
+  register.give_addresses(clerk, edit tx, street, [door], :added, day)
   Created(find(edit tx, entrance_id))
 }
 
@@ -233,8 +244,10 @@ pub fn find_to_change(clerk: Clerk, edit tx: Tx, id: Int) -> Address {
 }
 
 fn close_entrance(clerk: Clerk, edit tx: Tx, id: Int) -> Entrance {
-  _ = find_to_change(clerk, edit tx, id)
-  register.end_addresses(clerk, edit tx, [id])
+  day = clerk.today()
+  address = find_to_change(clerk, edit tx, id)
+  sequence.record(clerk, edit tx, address.street_id, day)
+  register.end_addresses(clerk, edit tx, [id], day)
   find(edit tx, id)
 }
 
@@ -246,14 +259,14 @@ spec fn is_latest(address: Address, id: Int) -> Bool {
 
 fn move_entrance(clerk: Clerk, edit tx: Tx, id: Int, to: Destination) -> Entrance {
   claim never uses Db.write except [relocate]
-  claim before relocate(_, _, from, destination, _) { is_latest(from, id) and destination == to }
+  claim before relocate(_, _, from, destination, _, _) { is_latest(from, id) and destination == to }
 
-  relocate(clerk, edit tx, find_to_change(clerk, edit tx, id), to, :moved)
+  relocate(clerk, edit tx, find_to_change(clerk, edit tx, id), to, :moved, clerk.today())
 }
 
 fn reopen_entrance(clerk: Clerk, edit tx: Tx, id: Int, to: Destination) -> Entrance {
   claim never uses Db.write except [relocate]
-  claim before relocate(_, _, from, destination, _) { is_latest(from, id) and destination == to }
+  claim before relocate(_, _, from, destination, _, _) { is_latest(from, id) and destination == to }
 
   last = register.latest(edit tx, id)
   clerk.check_town(last.town_id)
@@ -261,14 +274,21 @@ fn reopen_entrance(clerk: Clerk, edit tx: Tx, id: Int, to: Destination) -> Entra
     fail error.conflict("that entrance is open", "entrance_open")
   }
 
-  relocate(clerk, edit tx, last, to, :reopened)
+  relocate(clerk, edit tx, last, to, :reopened, clerk.today())
 }
 
 // The doorway keeps its plate if it can. Otherwise it's numbered as a new one would be.
-fn relocate(clerk: Clerk, edit tx: Tx, last: Address, to: Destination, reason: Reason) -> Entrance {
+fn relocate(
+  clerk: Clerk,
+  edit tx: Tx,
+  last: Address,
+  to: Destination,
+  reason: Reason,
+  day: Day,
+) -> Entrance {
   // No other doorway's address changes.
-  claim never uses Db.write except [register.give_addresses]
-  claim before register.give_addresses(_, _, on, doors, _) {
+  claim never uses Db.write except [sequence.record, register.give_addresses]
+  claim before register.give_addresses(_, _, on, doors, _, _) {
     (any streets.find_to_change(_, _, asked) returned found {
       asked == to.street_id and found == on
     })
@@ -286,7 +306,9 @@ fn relocate(clerk: Clerk, edit tx: Tx, last: Address, to: Destination, reason: R
 
   is_unchanged = last.until is none and is_same_street and door == last.door
   if not is_unchanged {
-    register.give_addresses(clerk, edit tx, street, [door], reason)
+    if last.until is none { sequence.record(clerk, edit tx, last.street_id, day) }
+    sequence.record(clerk, edit tx, to.street_id, day)
+    register.give_addresses(clerk, edit tx, street, [door], reason, day)
   }
 
   find(edit tx, id)

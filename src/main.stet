@@ -28,12 +28,12 @@ claim never uses access.Clerk.addresses except [register.give_addresses, registe
 claim never uses register.end_addresses except [register.give_addresses, entrances.close_entrance]
 
 // A clerk only gives addresses on a street of their own town, or on one that they have just made.
-claim before register.give_addresses(clerk, _, street, _, _) {
+claim before register.give_addresses(clerk, _, street, _, _, _) {
   clerk.serves(street.town_id) or any streets.create returned made { made.id == street.id }
 }
 
 claim before streets.end(clerk, _, street) { clerk.serves(street.town_id) }
-claim before entrances.relocate(clerk, _, last, _, _) { clerk.serves(last.town_id) }
+claim before entrances.relocate(clerk, _, last, _, _, _) { clerk.serves(last.town_id) }
 
 fn add_routes(edit router: http.Router<Bearer>) {
   towns.add_routes(edit router)

@@ -520,7 +520,7 @@ test "names that were saved before abbreviations were refiled are found, and are
     }
 
     with db.Pool = db.new_pool(), db.Db = test_db.of_scene() {
-      expect is_refused_by("street_name_is_fixed", () => {
+      expect is_refused_by("street_name_is_settled", () => {
         _ = db.execute("update street_name set core_eu = 'other'")
       })
     }
@@ -996,6 +996,126 @@ test "names and divisions that an earlier build saved count as new ones do" {
   })
 }
 
+// ## Days
+
+// A day in a reply, which has to be there even if it's null.
+fn day_in(reply: Reply, path: Str) -> Text { reply.json_at(path).replace(`"`, "") }
+
+// Each of a doorway's plates, with its first and last day, as in "3 null..1995-06-01".
+fn days_of(entrance: Int) -> List<Text> {
+  list = anonymous().get("/entrances/{entrance}/addresses")
+  List.filled_by(list.int_at("items.size"), i => held_at(list, "items.{i}."))
+}
+
+fn held_at(reply: Reply, prefix: Str) -> Text {
+  (first, last) = (day_in(reply, "{prefix}first_day"), day_in(reply, "{prefix}last_day"))
+  "{plate_at(reply, prefix)} {first}..{last}"
+}
+
+fn name_days_of(street: Int) -> List<Text> {
+  list = anonymous().get("/streets/{street}/names")
+  List.filled_by(list.int_at("items.size"), i => day_in(list, "items.{i}.first_day"))
+}
+
+// A scene begins on 2027-03-01, at 10:00 in Madrid.
+test "a change is dated today in Madrid, unless it adds what may be older than the register" {
+  with_server(() => {
+    ane = new_clerk()
+    (upper, lower) = (ane.street("Goikoa", "Alta"), ane.street("Behekoa", "Baja"))
+    first = ane.door(upper, "left", 100)
+    _ = ane.rename(upper, "Luzea", "Larga")
+    scenarios.move_clock(14h)
+    (later, elsewhere) = (ane.door(upper, "left", 200), ane.door(lower, "left", 100))
+    _ = ane.close(first)
+
+    expect name_days_of(upper) == ["null", "2027-03-01"]
+    expect days_of(first) == ["1 null..2027-03-01", "1 2027-03-01..2027-03-02"]
+    expect days_of(later) == ["3 2027-03-02..null"] and days_of(elsewhere) == ["1 null..null"]
+    expect not anonymous().get("/entrances/{later}").contains("until")
+
+    apartment = ane.apartment(later, "1", "A")
+    expect held_at(apartment, "entrance.") == "3 2027-03-02..null"
+    expect held_at(search(ane.town, "Baja", 1), "entrance.") == "1 null..null"
+  })
+}
+
+// The steps that had shipped before changes had days.
+const steps_before_days = 21
+
+// Doorways 1 to 3 are A, B and C, 4 is D, which was added between the first two, and 5 is E.
+const renumbered_before_days: Sql = """
+  insert into town (name_eu, name_es) values ('Eibar', 'Eibar');
+  with made as (insert into street (town_id, name_eu, name_es, length_cm)
+    values (1, 'Kale Nagusia', 'Calle Mayor', 10000))
+  insert into street_name (town_id, street_id, name_eu, name_es, core_eu, core_es, since)
+  values (1, 1, 'Kale Nagusia', 'Calle Mayor', 'nagusia', 'mayor', '2026-05-01 10:00Z');
+  insert into entrance (town_id, created_at) select 1, now() from generate_series(1, 5);
+  with old (entrance, distance_cm, number, suffix, reason, since, until) as (values
+    (1, 1000, 1, '', 'added', '2026-05-01 10:01Z', null),
+    (2, 3000, 3, '', 'added', '2026-05-01 10:02Z', '2026-06-30 22:30Z'),
+    (3, 5000, 5, '', 'added', '2026-05-01 10:03Z', '2026-06-30 22:30Z'),
+    (4, 2000, 1, 'A', 'added', '2026-06-02 10:00Z', '2026-06-30 22:30Z'),
+    (4, 2000, 3, '', 'renumbered', '2026-06-30 22:30Z', null),
+    (2, 3000, 5, '', 'renumbered', '2026-06-30 22:30Z', null),
+    (3, 5000, 7, '', 'renumbered', '2026-06-30 22:30Z', null),
+    (5, 9000, 9, '', 'added', '2026-08-05 12:00Z', null))
+  insert into address (town_id, entrance_id, street_id, name_eu, name_es, side, distance_cm, number,
+    suffix, reason, since, until)
+  select 1, entrance, 1, 'Kale Nagusia', 'Calle Mayor', 'left', distance_cm, number, suffix, reason,
+    since::timestamptz, until::timestamptz
+  from old
+  """
+
+fn with_old_data(saved: Sql, scene: fn()) {
+  test_db.run(main, database.Migrations.steps[..steps_before_days], inserts: [saved], scene)
+}
+
+test "a renumbering that an earlier build saved has the day when it was saved" {
+  with_old_data(renumbered_before_days, () => {
+    expect [1, 2, 3, 4, 5].map(days_of) == [
+      ["1 null..null"],
+      ["3 null..2026-07-01", "5 2026-07-01..null"],
+      ["5 null..2026-07-01", "7 2026-07-01..null"],
+      ["1A null..2026-07-01", "3 2026-07-01..null"],
+      ["9 2026-08-05..null"],
+    ]
+
+    expect name_days_of(1) == ["null"]
+  })
+}
+
+// Midnight in Madrid is at 23:00 UTC. A slow clock put doorway 1's move on the day before its
+// reopening, and gave doorway 3 its plate on the day before doorway 2 gave that up.
+const saved_by_unequal_clocks: Sql = """
+  insert into town (name_eu, name_es) values ('Eibar', 'Eibar');
+  with made as (insert into street (town_id, name_eu, name_es, length_cm)
+    values (1, 'Alta', 'Alta', 10000))
+  insert into street_name (town_id, street_id, name_eu, name_es, core_eu, core_es, since)
+  values (1, 1, 'Alta', 'Alta', 'alta', 'alta', '2026-01-01 10:00Z');
+  insert into entrance (town_id, created_at) select 1, now() from generate_series(1, 3);
+  with old (entrance, number, reason, since, until) as (values
+    (1, 1, 'added', '2026-01-01 10:00:00Z', '2026-01-05 10:00:00Z'),
+    (2, 3, 'added', '2026-01-01 10:00:00Z', '2026-01-09 23:00:03Z'),
+    (1, 1, 'reopened', '2026-01-09 23:00:01Z', '2026-01-09 22:59:58Z'),
+    (1, 5, 'moved', '2026-01-09 22:59:58Z', null),
+    (3, 3, 'added', '2026-01-09 22:59:59Z', null))
+  insert into address (town_id, entrance_id, street_id, name_eu, name_es, side, distance_cm, number,
+    suffix, reason, since, until)
+  select 1, entrance, 1, 'Alta', 'Alta', 'left', number, number, '', reason, since::timestamptz,
+    until::timestamptz
+  from old
+  """
+
+test "old addresses follow one another, even if the servers' clocks disagreed on the day" {
+  with_old_data(saved_by_unequal_clocks, () => {
+    expect [1, 2, 3].map(days_of) == [
+      ["1 null..2026-01-05", "1 2026-01-10..2026-01-10", "5 2026-01-10..null"],
+      ["3 null..2026-01-09"],
+      ["3 2026-01-09..null"],
+    ]
+  })
+}
+
 // ## Apartments
 
 fn label_json(floor: Str, door: Str) -> Text {
@@ -1421,12 +1541,16 @@ test "the database refuses a shared plate or a rewritten history, whoever writes
       expect is_refused_by("one_address_per_door", () => add_address(2, "left", 5))
       expect is_refused_by("odd_on_the_left", () => add_address(3, "right", 5))
       expect is_refused_by("address_is_kept", () => _ = db.execute("delete from address"))
-      expect is_refused_by("address_only_ends", () => {
+      expect is_refused_by("address_can_only_end", () => {
         _ = db.execute("update address set number = 9 where entrance_id = 2")
       })
 
-      expect is_refused_by("address_only_ends", () => {
-        _ = db.execute("update address set until = null where entrance_id = 3")
+      expect is_refused_by("address_can_only_end", () => {
+        _ = db.execute("update address set until = null, last_day = null where entrance_id = 3")
+      })
+
+      expect is_refused_by("address_can_only_end", () => {
+        _ = db.execute("update address set first_day = '1990-01-01' where entrance_id = 2")
       })
 
       expect is_refused_by("addresses_follow_their_street", () => {
@@ -1467,8 +1591,8 @@ test "the database refuses numbers that go down along a side, whoever writes the
 fn add_past_address(eu: Str, es: Str) {
   _ = db.execute("""
     insert into address (town_id, entrance_id, street_id, name_eu, name_es, side, distance_cm,
-      number, suffix, reason, since, until)
-    values (1, 1, 1, {eu}, {es}, 'left', 0, 7, '', 'added', now(), now())
+      number, suffix, reason, since, until, last_day)
+    values (1, 1, 1, {eu}, {es}, 'left', 0, 7, '', 'added', now(), now(), '2027-03-01')
     """)
 }
 

@@ -4,6 +4,7 @@ import sql { Row }
 import server/db { Db, Tx }
 import server/row
 import ./access { Address, Addresses, Clerk, Reason, Street }
+import ./days { Day }
 import ./names { Name }
 import ./numbering { Door }
 import ./plates { Plate }
@@ -85,20 +86,35 @@ pub fn latest_of_each(edit tx: Tx, entrance_ids: [Int]) -> List<Address> {
 }
 
 // An entrance that's left with no present address is closed.
-pub fn end_addresses(clerk: Clerk, edit tx: Tx, entrance_ids: [Int]) {
+pub fn end_addresses(clerk: Clerk, edit tx: Tx, entrance_ids: [Int], day: Day) {
   tx.execute("""
-    update {clerk.addresses()} set until = {clerk.now}
+    update {clerk.addresses()} set until = {clerk.now}, last_day = {day}
     where entrance_id = any({entrance_ids}) and until is null
     """)
 }
 
-data NewAddress is Row { street_id: Int, name: Name, door: Door, reason: Reason, since: Moment }
+data NewAddress is Row {
+  street_id: Int,
+  name: Name,
+  door: Door,
+  reason: Reason,
+  since: Moment,
+  first_day: Day?,
+}
 
-// Ends these doors' present addresses, and gives them new ones on the street.
-pub fn give_addresses(clerk: Clerk, edit tx: Tx, street: Street, doors: [Door], reason: Reason) {
+// Ends these doors' present addresses, and gives them new ones on the street. Only a new
+// entrance can have no day, and it has no address to end.
+pub fn give_addresses(
+  clerk: Clerk,
+  edit tx: Tx,
+  street: Street,
+  doors: [Door],
+  reason: Reason,
+  day: Day?,
+) {
   // It ends no other door's, and each that it ends is replaced.
   claim never uses Db.write except [end_addresses, Tx.insert_all]
-  claim before end_addresses(_, _, ids) { ids == doors.map(door => door.entrance_id) }
+  claim before end_addresses(_, _, ids, _) { ids == doors.map(door => door.entrance_id) }
   claim before Tx.insert_all<Addresses, sql.OneOwner, NewAddress>(_, _, items, _) {
     items.size == doors.size and every i in 0..items.size {
       items[i].door == doors[i]
@@ -109,11 +125,21 @@ pub fn give_addresses(clerk: Clerk, edit tx: Tx, street: Street, doors: [Door], 
 
   claim if succeeds { Tx.insert_all returned _ }
 
-  end_addresses(clerk, edit tx, doors.map(door => door.entrance_id))
+  if day is some(last_day) {
+    end_addresses(clerk, edit tx, doors.map(door => door.entrance_id), last_day)
+  }
+
   _ = tx.insert_all(
     clerk.addresses(),
     doors.map(door => {
-      NewAddress { street_id: street.id.value, name: street.name, door, reason, since: clerk.now }
+      NewAddress {
+        street_id: street.id.value,
+        name: street.name,
+        door,
+        reason,
+        since: clerk.now,
+        first_day: day,
+      }
     }),
   )
 }

@@ -5,10 +5,12 @@ import server/db { Tx }
 import server/http { Created }
 import server/verbs { Verbs }
 import ./access { Bearer, Clerk, Reason, Street }
+import ./days { Day }
 import ./layouts { Layout }
 import ./names { Name }
 import ./numbering { Door, Length }
 import ./register
+import ./sequence
 import ./streets
 
 pub fn add_routes(edit router: http.Router<Bearer>) {
@@ -25,19 +27,28 @@ fn layout_of(street: Street, doors: [Door], from_far_end: Bool = false) -> Layou
 data Renumbering is Json { reversed: Bool = false }
 
 fn renumber(clerk: Clerk, edit tx: Tx, id: Int, wanted: Renumbering) -> Street {
+  day = clerk.today()
   street = streets.find_to_change(clerk, edit tx, id)
+  sequence.record(clerk, edit tx, id, day)
   doors = register.doors_on(edit tx, street)
   before = Set.of(doors)
   after = numbering.renumber(layout_of(street, doors, wanted.reversed).sites)
   changed = after.filter(door => not before.has(door))
-  register.give_addresses(clerk, edit tx, street, changed, :renumbered)
+  register.give_addresses(clerk, edit tx, street, changed, :renumbered, day)
   street
 }
 
 // Makes a new street out of doorways whose old streets have ended.
-fn lay_out(clerk: Clerk, edit tx: Tx, name: Name, layout: Layout, reason: Reason) -> Street {
-  street = streets.create(clerk, edit tx, name, layout.length_cm)
-  register.give_addresses(clerk, edit tx, street, numbering.renumber(layout.sites), reason)
+fn lay_out(
+  clerk: Clerk,
+  edit tx: Tx,
+  name: Name,
+  layout: Layout,
+  reason: Reason,
+  day: Day,
+) -> Street {
+  street = streets.create(clerk, edit tx, name, layout.length_cm, day)
+  register.give_addresses(clerk, edit tx, street, numbering.renumber(layout.sites), reason, day)
   street
 }
 
@@ -51,16 +62,18 @@ type Parts = List<Part>
 data Joining is Json { name: Name, streets: Parts }
 
 fn join(clerk: Clerk, edit tx: Tx, wanted: Joining) -> Created<Street> {
+  day = clerk.today()
   var parts = List<Street>(), whole: Layout? = none
   for part in wanted.streets {
     street = streets.find_to_change(clerk, edit tx, part.id)
+    sequence.record(clerk, edit tx, part.id, day)
     next = layout_of(street, register.doors_on(edit tx, street), part.reversed)
     whole = if whole is some(so_far) { extended(so_far, next) } else { next }
     streets.end(clerk, edit tx, street)
     parts.push(street)
   }
 
-  joined = lay_out(clerk, edit tx, wanted.name, whole else panic("there are parts"), :joined)
+  joined = lay_out(clerk, edit tx, wanted.name, whole else panic("there are parts"), :joined, day)
   for street in parts {
     streets.set_successors(clerk, edit tx, street, [joined.id.value])
   }
@@ -77,13 +90,15 @@ data Division is Json { at_cm: Length, first: Name, second: Name }
 data Halves is Json { first: Street, second: Street }
 
 fn divide(clerk: Clerk, edit tx: Tx, id: Int, wanted: Division) -> Created<Halves> {
+  day = clerk.today()
   street = streets.find_to_change(clerk, edit tx, id)
+  sequence.record(clerk, edit tx, id, day)
   (near, far) = layout_of(street, register.doors_on(edit tx, street)).divided(wanted.at_cm)
     else fail error.conflict("the cut has to be before the street's end", "past_the_end")
 
   streets.end(clerk, edit tx, street)
-  first = lay_out(clerk, edit tx, wanted.first, near, :divided)
-  second = lay_out(clerk, edit tx, wanted.second, far, :divided)
+  first = lay_out(clerk, edit tx, wanted.first, near, :divided, day)
+  second = lay_out(clerk, edit tx, wanted.second, far, :divided, day)
   streets.set_successors(clerk, edit tx, street, [first.id.value, second.id.value])
   Created(Halves { first, second })
 }

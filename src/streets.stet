@@ -7,9 +7,11 @@ import server/http { Anyone, Created }
 import server/row
 import server/verbs { Verbs }
 import ./access { Bearer, Clerk, Street, StreetName }
+import ./days { Day }
 import ./names { Cores, Name, Named, Sought, Tenure, Wording }
 import ./numbering { Length }
 import ./register
+import ./sequence
 import ./towns { Paging }
 
 pub fn add_routes(edit router: http.Router<Bearer>) {
@@ -55,13 +57,13 @@ pub fn sought_in(edit tx: Tx, town_id: Int, wording: Str) -> Sought {
   names.sought(asked, history)
 }
 
-pub fn create(clerk: Clerk, edit tx: Tx, name: Name, length_cm: Length) -> Street {
+pub fn create(clerk: Clerk, edit tx: Tx, name: Name, length_cm: Length, day: Day?) -> Street {
   street = row.required(tx.execute_one<Street>("""
-    insert into {clerk.streets()} (name_eu, name_es, length_cm)
-    values ({name.eu}, {name.es}, {length_cm}) returning *
+    insert into {clerk.streets()} (name_eu, name_es, length_cm, changed_on)
+    values ({name.eu}, {name.es}, {length_cm}, {day}) returning *
     """))
 
-  record_name(clerk, edit tx, street)
+  record_name(clerk, edit tx, street, day)
   street
 }
 
@@ -76,13 +78,13 @@ pub fn set_successors(clerk: Clerk, edit tx: Tx, street: Street, ids: [Int]) {
   )
 }
 
-type NewName { street_id: Int, name: Name, cores: Cores, since: Moment }
+type NewName { street_id: Int, name: Name, cores: Cores, since: Moment, first_day: Day? }
   claim @cores == @name.cores()
 
 NewName is Row
 
 // Adds the street's present name to its history, or fails if another current street has it.
-fn record_name(clerk: Clerk, edit tx: Tx, street: Street) {
+fn record_name(clerk: Clerk, edit tx: Tx, street: Street, day: Day?) {
   cores = street.name.cores()
   for core in [cores.core_eu, cores.core_es] {
     rivals = tx.all<Name>("""
@@ -95,7 +97,14 @@ fn record_name(clerk: Clerk, edit tx: Tx, street: Street) {
     }
   }
 
-  listed = NewName { street_id: street.id.value, name: street.name, cores, since: clerk.now }
+  listed = NewName {
+    street_id: street.id.value,
+    name: street.name,
+    cores,
+    since: clerk.now,
+    first_day: day,
+  }
+
   tx.insert(clerk.street_names(), listed)
 }
 
@@ -137,8 +146,8 @@ fn list_streets(
 
 fn show_street(_: Anyone, edit tx: Tx, id: Int) -> Street { find(edit tx, id) }
 
-data PastName is Row { id: Int, name: Name, since: Moment }
-PastName is Json
+data PastName is Row { id: Int, name: Name, since: Moment, first_day: Day? }
+PastName is Json { writes_null = true }
 
 fn list_names(_: Anyone, edit tx: Tx, id: Int, paging: Paging) -> Page<PastName> {
   _ = find(edit tx, id)
@@ -148,17 +157,26 @@ fn list_names(_: Anyone, edit tx: Tx, id: Int, paging: Paging) -> Page<PastName>
 data NewStreet is Json { name: Name, length_cm: Length }
 
 fn add_street(clerk: Clerk, edit tx: Tx, new: NewStreet) -> Created<Street> {
-  Created(create(clerk, edit tx, new.name, new.length_cm))
+  Created(create(clerk, edit tx, new.name, new.length_cm, none))
 }
 
 fn rename_street(clerk: Clerk, edit tx: Tx, id: Int, new: Named) -> Street {
+  day = clerk.today()
   street = find_to_change(clerk, edit tx, id)
   if new.name == street.name { return street }
 
+  sequence.record(clerk, edit tx, id, day)
   renamed = Street { ..street, name: new.name }
   tx.save(clerk.streets(), street, renamed)
-  record_name(clerk, edit tx, renamed)
-  register.give_addresses(clerk, edit tx, renamed, register.doors_on(edit tx, street), :renamed)
+  record_name(clerk, edit tx, renamed, day)
+  register.give_addresses(
+    clerk,
+    edit tx,
+    renamed,
+    register.doors_on(edit tx, street),
+    :renamed,
+    day,
+  )
   renamed
 }
 
@@ -177,6 +195,7 @@ fn set_length(clerk: Clerk, edit tx: Tx, id: Int, new: NewLength) -> Street {
 
 fn end_empty_street(clerk: Clerk, edit tx: Tx, id: Int) -> Street {
   street = find_to_change(clerk, edit tx, id)
+  sequence.record(clerk, edit tx, id, clerk.today())
   if not register.doors_on(edit tx, street).is_empty() {
     fail error.conflict("that street still has entrances", "has_entrances")
   }

@@ -1,0 +1,32 @@
+// Gives each change its day, and keeps a street's changes in the order of their days.
+import error
+import sql { Row }
+import server/db { Tx }
+import server/row
+import ./access { Clerk }
+import ./days { Day }
+
+// Fails if a change on this day would come before one that was entered earlier.
+pub fn check_order(earlier: Day?, day: Day) {
+  if earlier is some(last) and day < last {
+    fail error.conflict("a change with a later day has already been entered", "out_of_sequence")
+  }
+}
+
+data Changed is Row { changed_on: Day? }
+
+// Returns the day of the street's latest change, or none if it has no dated one.
+pub fn last_change(clerk: Clerk, edit tx: Tx, street_id: Int) -> Day? {
+  row.required(
+    tx.one<Changed>("select changed_on from {clerk.streets()} where id = {street_id}")
+  ).changed_on
+}
+
+// Counts a change for the street, or fails if it's out of sequence there.
+pub fn record(clerk: Clerk, edit tx: Tx, street_id: Int, day: Day) {
+  earlier = last_change(clerk, edit tx, street_id)
+  check_order(earlier, day)
+  if earlier != day {
+    tx.must_change("update {clerk.streets()} set changed_on = {day} where id = {street_id}")
+  }
+}
