@@ -94,8 +94,6 @@ pub Clerk is verbs.Caller<Bearer> {
   }
 }
 
-pub fn Clerk.today(self) -> Day { days.day_at(@now) }
-
 pub spec fn Clerk.serves(self, town_id: Int) -> Bool { @town.id.bytes == signed_decimal(town_id) }
 
 // Only for a clear refusal. The tables below leave out other towns' rows in any case.

@@ -13,7 +13,7 @@ import ./names { Name }
 import ./numbering { Distance, Door, Side, Spot }
 import ./plates { Plate, Suffix }
 import ./register
-import ./sequence
+import ./sequence { Dated }
 import ./streets
 import ./towns { Paging }
 
@@ -93,6 +93,7 @@ data Placement is Json {
   distance_cm: Distance,
   number: GivenNumber? = none,
   suffix: Suffix = Suffix {},
+  effective: Day? = none,
 }
 
 spec fn Placement.spot(self) -> Spot { Spot { side: @side, distance_cm: @distance_cm } }
@@ -220,15 +221,23 @@ fn add_entrance(clerk: Clerk, edit tx: Tx, id: Int, wanted: Placement) -> Create
 
   claim if succeeds { register.give_addresses returned _ }
 
+  dated = sequence.day_of(clerk, wanted.effective)
   street = streets.find_to_change(clerk, edit tx, id)
 
   // Until its street has a dated change, a doorway may be older than the register.
-  day = if sequence.last_change(clerk, edit tx, id) is none { none } else { clerk.today() }
-  if day is some(dated) { sequence.record(clerk, edit tx, id, dated) }
+  has_day = wanted.effective is not none or sequence.last_change(clerk, edit tx, id) is not none
+  if has_day { sequence.record(clerk, edit tx, id, dated) }
 
   entrance_id = new_entrance(clerk, edit tx)
   door = place(edit tx, street, register.doors_on(edit tx, street), entrance_id, wanted)
-  register.give_addresses(clerk, edit tx, street, [door], :added, day)
+  register.give_addresses(
+    clerk,
+    edit tx,
+    street,
+    [door],
+    :added,
+    if has_day { dated } else { none },
+  )
   Created(find(edit tx, entrance_id))
 }
 
@@ -243,8 +252,14 @@ pub fn find_to_change(clerk: Clerk, edit tx: Tx, id: Int) -> Address {
   address
 }
 
-fn close_entrance(clerk: Clerk, edit tx: Tx, id: Int) -> Entrance {
-  day = clerk.today()
+fn close_entrance(
+  clerk: Clerk,
+  edit tx: Tx,
+  id: Int,
+  body: http.Body,
+  dated: http.Later<Dated>,
+) -> Entrance {
+  day = sequence.day_in(clerk, body, dated)
   address = find_to_change(clerk, edit tx, id)
   sequence.record(clerk, edit tx, address.street_id, day)
   register.end_addresses(clerk, edit tx, [id], day)
@@ -261,20 +276,22 @@ fn move_entrance(clerk: Clerk, edit tx: Tx, id: Int, to: Destination) -> Entranc
   claim never uses Db.write except [relocate]
   claim before relocate(_, _, from, destination, _, _) { is_latest(from, id) and destination == to }
 
-  relocate(clerk, edit tx, find_to_change(clerk, edit tx, id), to, :moved, clerk.today())
+  day = sequence.day_of(clerk, to.placement.value.effective)
+  relocate(clerk, edit tx, find_to_change(clerk, edit tx, id), to, :moved, day)
 }
 
 fn reopen_entrance(clerk: Clerk, edit tx: Tx, id: Int, to: Destination) -> Entrance {
   claim never uses Db.write except [relocate]
   claim before relocate(_, _, from, destination, _, _) { is_latest(from, id) and destination == to }
 
+  day = sequence.day_of(clerk, to.placement.value.effective)
   last = register.latest(edit tx, id)
   clerk.check_town(last.town_id)
   if last.until is none {
     fail error.conflict("that entrance is open", "entrance_open")
   }
 
-  relocate(clerk, edit tx, last, to, :reopened, clerk.today())
+  relocate(clerk, edit tx, last, to, :reopened, day)
 }
 
 // The doorway keeps its plate if it can. Otherwise it's numbered as a new one would be.
@@ -299,14 +316,22 @@ fn relocate(
 
   (id, wanted) = (last.door.entrance_id, to.placement.value)
   street = streets.find_to_change(clerk, edit tx, to.street_id)
-  others = register.doors_on(edit tx, street).filter(door => door.entrance_id != id)
   is_same_street = last.street_id == to.street_id
+
+  // A move counts for both streets. A closed entrance has already left its last one.
+  if last.until is not none {
+    sequence.check_order(last.last_day, day)
+  } else if not is_same_street {
+    sequence.record(clerk, edit tx, last.street_id, day)
+  }
+
+  sequence.check_order(sequence.last_change(clerk, edit tx, to.street_id), day)
+  others = register.doors_on(edit tx, street).filter(door => door.entrance_id != id)
   door =
     place(edit tx, street, others, id, wanted, if is_same_street { last.door.plate } else { none })
 
   is_unchanged = last.until is none and is_same_street and door == last.door
   if not is_unchanged {
-    if last.until is none { sequence.record(clerk, edit tx, last.street_id, day) }
     sequence.record(clerk, edit tx, to.street_id, day)
     register.give_addresses(clerk, edit tx, street, [door], reason, day)
   }

@@ -42,7 +42,17 @@ test "the office adds a town, which needs a name in both languages" {
 
 fn add_town(name: Str) -> Int { office().post("/towns", named(name, name)).int_at("id") }
 
-data TestClerk { id: Int, town: Int, client: TestClient }
+data TestClerk { id: Int, town: Int, client: TestClient, effective: Text? = none }
+
+// The same clerk, entering changes under this day.
+fn TestClerk.on(self, day: Str) -> TestClerk { TestClerk { ..self, effective: day } }
+
+// Sends a change, whose body is a JSON object or empty.
+fn TestClerk.change(self, method: Str, path: Str, body: Str = "") -> Reply {
+  day = @effective else return @client.call(method, path, body)
+  rest = if body.is_empty() { "}" } else { ",{body[1..]}" }
+  @client.call(method, path, "\{\"effective\":{json.quote(day)}{rest}")
+}
 
 fn add_clerk(town: Int, name: Str) -> TestClerk {
   id = office().post("/towns/{town}/clerks", json.object().put("name", name).finish()).int_at("id")
@@ -93,7 +103,7 @@ fn outcome(reply: Reply) -> Text {
 }
 
 fn TestClerk.try_street(self, eu: Str, es: Str, length_cm: Int = 10_000) -> Reply {
-  @client.post("/streets", "\{\"name\":{name_json(eu, es)},\"length_cm\":{length_cm}}")
+  @change("POST", "/streets", "\{\"name\":{name_json(eu, es)},\"length_cm\":{length_cm}}")
 }
 
 fn TestClerk.street(self, eu: Str, es: Str, length_cm: Int = 10_000) -> Int {
@@ -101,7 +111,7 @@ fn TestClerk.street(self, eu: Str, es: Str, length_cm: Int = 10_000) -> Int {
 }
 
 fn TestClerk.rename(self, street: Int, eu: Str, es: Str) -> Reply {
-  @client.put("/streets/{street}/name", named(eu, es))
+  @change("PUT", "/streets/{street}/name", named(eu, es))
 }
 
 test "a renamed street keeps its id, and is found by its old name" {
@@ -190,7 +200,7 @@ test "a change that's still being sent when its token is replaced isn't saved" {
 
 fn TestClerk.try_door(self, street: Int, side: Str, distance_cm: Int) -> Reply {
   body = json.object().put("side", side).put("distance_cm", distance_cm).finish()
-  @client.post("/streets/{street}/entrances", body)
+  @change("POST", "/streets/{street}/entrances", body)
 }
 
 fn TestClerk.door(self, street: Int, side: Str, distance_cm: Int) -> Int {
@@ -530,7 +540,7 @@ test "names that were saved before abbreviations were refiled are found, and are
 // ## Renumbering, joining and dividing
 
 fn TestClerk.renumber(self, street: Int, reversed: Bool = false) -> Reply {
-  @client.post("/streets/{street}/renumber", json.object().put("reversed", reversed).finish())
+  @change("POST", "/streets/{street}/renumber", json.object().put("reversed", reversed).finish())
 }
 
 test "a renumbering clears the suffixes, and a number that has moved is ambiguous" {
@@ -580,13 +590,13 @@ test "an old name goes with the numbers of its own time" {
 fn TestClerk.join(self, parts: [(Int, Bool)], eu: Str, es: Str) -> Reply {
   list =
     parts.map(((id, reversed)) => json.object().put("id", id).put("reversed", reversed).finish())
-  @client.post("/streets/join", "\{\"name\":{name_json(eu, es)},\"streets\":[{list.join(",")}]}")
+  @change("POST", "/streets/join", "\{\"name\":{name_json(eu, es)},\"streets\":[{list.join(",")}]}")
 }
 
 // Each half has the same name in both languages.
 fn TestClerk.divide(self, street: Int, at_cm: Int, first: Str, second: Str) -> Reply {
   halves = "\"first\":{name_json(first, first)},\"second\":{name_json(second, second)}"
-  @client.post("/streets/{street}/divide", "\{\"at_cm\":{at_cm},{halves}}")
+  @change("POST", "/streets/{street}/divide", "\{\"at_cm\":{at_cm},{halves}}")
 }
 
 test "joined streets are numbered as one, and their old addresses still lead to the doorways" {
@@ -747,6 +757,8 @@ test "an entrance that's added during a division is either carried over or refus
 
 // ## Names that a town has had at once, or one after the other
 
+fn TestClerk.end(self, street: Int) -> Reply { @change("POST", "/streets/{street}/end") }
+
 type Leaving = rename | join | first_half | second_half | end
 
 // Takes a street's name out of use. What's left of the street is called `next`.
@@ -756,7 +768,7 @@ fn TestClerk.drop_name(self, street: Int, how: Leaving, next: Str) {
     :join => @join([(street, false), (@street("Motza", "Corta"), false)], next, next)
     :first_half => @divide(street, 500, next, "Otra")
     :second_half => @divide(street, 500, "Otra", next)
-    :end => @client.post("/streets/{street}/end", "")
+    :end => @end(street)
   }
 
   expect reply.status() < 300
@@ -820,10 +832,10 @@ fn TestClerk.relocate(
   distance_cm: Int,
 ) -> Reply {
   body = json.object().put("street_id", street).put("side", side).put("distance_cm", distance_cm)
-  @client.post("/entrances/{door}/{action}", body.finish())
+  @change("POST", "/entrances/{door}/{action}", body.finish())
 }
 
-fn TestClerk.close(self, door: Int) -> Reply { @client.post("/entrances/{door}/close", "") }
+fn TestClerk.close(self, door: Int) -> Reply { @change("POST", "/entrances/{door}/close") }
 
 test "a moved entrance keeps its plate while that fits, and its neighbors keep theirs" {
   with_server(() => {
@@ -897,7 +909,9 @@ test "a street can't be shortened or ended from under an entrance" {
     expect outcome(jon.post(end, "")) == "403 other_town"
 
     _ = ane.close(door)
+    before = rows_out_of_reach()
     expect ane.client.post(end, "").is_time_near("ended_at", 0s)
+    expect rows_out_of_reach() == before
     expect look_up(ane.town, "Alta", 1) == ("found", [door])
     expect outcome(ane.try_street("Goikoa", "Alta")) == "201"
   })
@@ -1039,6 +1053,180 @@ test "a change is dated today in Madrid, unless it adds what may be older than t
   })
 }
 
+// A, B and C were 1, 3 and 5. D was added as 1A in 1988, and since 1995 they are 1, 5, 7 and 3.
+fn TestClerk.calle_mayor(self) -> (Int, List<Int>) {
+  street = @street("Kale Nagusia", "Calle Mayor")
+  var doors = [1000, 3000, 5000].map(at => @door(street, "left", at))
+  doors.push(@on("1988-04-10").door(street, "left", 2000))
+  expect outcome(@on("1995-06-01").renumber(street)) == "200"
+  (street, doors)
+}
+
+test "a change is entered under its own day, and its times still say when it was saved" {
+  with_server(() => {
+    doors = new_clerk().calle_mayor().1
+    expect doors.map(days_of) == [
+      ["1 null..null"],
+      ["3 null..1995-06-01", "5 1995-06-01..null"],
+      ["5 null..1995-06-01", "7 1995-06-01..null"],
+      ["1A 1988-04-10..1995-06-01", "3 1995-06-01..null"],
+    ]
+
+    list = anonymous().get("/entrances/{doors[3]}/addresses")
+    expect list.is_time_near("items.0.since", 0s) and list.is_time_near("items.0.until", 0s)
+  })
+}
+
+test "nothing is slipped in before a later change to the same street or entrance" {
+  with_server(() => {
+    ane = new_clerk()
+    (mayor, doors) = ane.calle_mayor()
+    c = doors[2]
+    expect outcome(ane.on("1995-05-31").close(c)) == "409 out_of_sequence"
+    expect anonymous().get("/entrances/{c}").json_at("is_current") == "true"
+    expect outcome(ane.on("2027-03-02").close(c)) == "400"
+    expect held_at(ane.on("2001-02-03").close(c), "") == "7 1995-06-01..2001-02-03"
+
+    alta = ane.street("Goiko kalea", "Calle Alta")
+    e = ane.on("1970-01-01").door(alta, "left", 1000)
+    (early, parts) = (ane.on("2000-01-01"), [(alta, false), (mayor, false)])
+    before = saved_register()
+    expect outcome(early.relocate("reopen", c, alta, "left", 5000)) == "409 out_of_sequence"
+    expect outcome(early.relocate("move", e, mayor, "left", 9000)) == "409 out_of_sequence"
+    expect outcome(early.join(parts, "Luzea", "Larga")) == "409 out_of_sequence"
+    expect saved_register() == before
+
+    joined = ane.on("2001-02-03").join(parts, "Luzea", "Larga").int_at("id")
+    expect name_days_of(joined) == ["2001-02-03"]
+    expect days_of(e) == ["1 1970-01-01..2001-02-03", "1 2001-02-03..null"]
+    expect days_of(ane.door(joined, "right", 0)) == ["2 2027-03-01..null"]
+  })
+}
+
+type Change = rename | renumber | add | move_in | move_out | close | reopen | join | divide | end
+
+// A street, with an entrance on it, and another street with an open entrance and a closed one.
+data Block { street: Int, door: Int, other: Int, outsider: Int, closed: Int }
+
+fn TestClerk.block(self) -> Block {
+  (street, other) = (@street("Goikoa", "Alta"), @street("Behekoa", "Baja"))
+  [door, outsider, closed] =
+    [street, other, other].map(on => @door(on, "left", 100)) else panic("there are three")
+
+  _ = @on("1900-01-01").close(closed)
+  Block { street, door, other, outsider, closed }
+}
+
+fn TestClerk.try_change(self, block: Block, change: Change) -> Reply {
+  street = block.street
+  match change {
+    :rename => @rename(street, "Luzea", "Larga")
+    :renumber => @renumber(street)
+    :add => @try_door(street, "right", 0)
+    :move_in => @relocate("move", block.outsider, street, "right", 0)
+    :move_out => @relocate("move", block.door, block.other, "right", 0)
+    :close => @close(block.door)
+    :reopen => @relocate("reopen", block.closed, street, "right", 0)
+    :join => @join([(block.other, false), (street, false)], "Luzea", "Larga")
+    :divide => @divide(street, 500, "Luzea", "Larga")
+    :end => @end(street)
+  }
+}
+
+test "each change is refused on a day that's bad, after today or before its street's last" {
+  set_time_limit(120s)
+  change = each(Change.all)
+  with_server(() => {
+    ane = new_clerk()
+    block = ane.block()
+    if change == :end { _ = ane.on("1900-01-01").close(block.door) }
+    _ = ane.on("1995-06-01").renumber(block.street)
+
+    before = saved_register()
+    for day in ["2027-03-02", "1999-02-29", "0000-01-01", "1999-06", "1999-6-1", "19990601", ""] {
+      expect outcome(ane.on(day).try_change(block, change)) == "400"
+      expect outcome(ane.on(day).try_street("Berria", "Nueva")) == "400"
+    }
+
+    expect outcome(ane.on("1995-05-31").try_change(block, change)) == "409 out_of_sequence"
+    expect saved_register() == before
+    expect ane.on("1995-06-01").try_change(block, change).status() < 300
+  })
+}
+
+test "each change counts for the streets that it touches, and for no other" {
+  set_time_limit(120s)
+  change = each(Change.all.filter(one => one != :end))
+  with_server(() => {
+    ane = new_clerk()
+    block = ane.block()
+    reply = ane.on("1995-06-01").try_change(block, change)
+    touched: List<Int> = match change {
+      :move_in | :move_out => [block.street, block.other]
+      :join => [reply.int_at("id")]
+      :divide => [reply.int_at("first.id"), reply.int_at("second.id")]
+      else => [block.street]
+    }
+
+    list = anonymous().get("/towns/{ane.town}/streets")
+    for street in List.filled_by(list.int_at("items.size"), i => list.int_at("items.{i}.id")) {
+      expect outcome(ane.on("1995-05-31").try_door(street, "right", 0))
+        == if touched.has(street) { "409 out_of_sequence" } else { "201" }
+    }
+  })
+}
+
+test "a rename or a move that alters nothing has to be in sequence, and dates nothing" {
+  with_server(() => {
+    ane = new_clerk()
+    street = ane.on("0001-01-01").street("Goikoa", "Alta")
+    door = ane.on("1970-01-01").door(street, "left", 100)
+    for (clerk, expected) in [(ane.on("1969-12-31"), "409 out_of_sequence"), (ane, "200")] {
+      expect outcome(clerk.rename(street, "Goikoa", "Alta")) == expected
+      expect outcome(clerk.relocate("move", door, street, "left", 100)) == expected
+    }
+
+    expect name_days_of(street) == ["0001-01-01"]
+    expect held_at(ane.on("1970-01-01").close(door), "") == "1 1970-01-01..1970-01-01"
+  })
+}
+
+test "today is Madrid's, and a body that has only a day may be empty but not misspelled" {
+  with_server(() => {
+    ane = new_clerk()
+    street = ane.street("Goikoa", "Alta")
+    close = "/entrances/{ane.door(street, "left", 100)}/close"
+    scenarios.move_clock(14h)
+    expect outcome(ane.on("2027-03-02").renumber(street)) == "200"
+
+    for path in [close, "/streets/{street}/end"] {
+      expect ane.client.post(path, `{"efective":"2027-03-02"}`).status() == 400
+      expect ane.client.post(path, each("", "\{}", `{"effective":null}`)).status() == 200
+    }
+  })
+}
+
+test "of two clerks who date one street's changes at once, the earlier day is never saved last" {
+  with_server(() => {
+    ane = new_clerk()
+    street = ane.street("Goikoa", "Alta")
+    door = ane.door(street, "left", 100)
+    clerks = [ane.on("1980-01-01"), add_clerk(ane.town, "jon").on("1990-01-01")]
+    outcomes = simulate(only: [], () => tasks.map_index(2, i => {
+      outcome(clerks[i].rename(street, "Kale {i}", "Calle {i}"))
+    }))
+
+    expect outcomes[1] == "200"
+    expect outcomes[0] is "200" | "409 out_of_sequence"
+    expect days_of(door)
+      == if outcomes[0] == "200" {
+        ["1 null..1980-01-01", "1 1980-01-01..1990-01-01", "1 1990-01-01..null"]
+      } else {
+        ["1 null..1990-01-01", "1 1990-01-01..null"]
+      }
+  })
+}
+
 // The steps that had shipped before changes had days.
 const steps_before_days = 21
 
@@ -1081,6 +1269,9 @@ test "a renumbering that an earlier build saved has the day when it was saved" {
     ]
 
     expect name_days_of(1) == ["null"]
+    ane = add_clerk(1, "ane")
+    expect outcome(ane.on("2026-08-04").rename(1, "Goikoa", "Alta")) == "409 out_of_sequence"
+    expect outcome(ane.on("2026-08-05").rename(1, "Goikoa", "Alta")) == "200"
   })
 }
 
@@ -1625,7 +1816,7 @@ fn set_up_town(name: Str) -> Customer {
 
 // Sends each route a request that works, and leaves something for each to work on again.
 fn set_up_busy_town(name: Str) -> Customer {
-  clerk = new_clerk(name)
+  clerk = new_clerk(name).on("2027-03-01")
   spare = add_clerk(clerk.town, "{name} spare")
   roads = List.filled_by(6, i => clerk.street("{name} {i} kalea", "Calle {name} {i}"))
   doors = [100, 500].map(at => clerk.door(roads[0], "left", at))
@@ -1638,14 +1829,13 @@ fn set_up_busy_town(name: Str) -> Customer {
       .put("suffix", "A")
       .finish()
 
-    _ = (clerk.client.post("/entrances/{doors[1]}/move", plate), clerk.close(doors[1]))
-    _ = clerk.client.post("/entrances/{doors[1]}/reopen", plate)
+    _ = (clerk.change("POST", "/entrances/{doors[1]}/move", plate), clerk.close(doors[1]))
+    _ = clerk.change("POST", "/entrances/{doors[1]}/reopen", plate)
   }
 
   _ = clerk.close(doors[1])
   given = `{"side":"right","distance_cm":50,"number":2,"suffix":"B"}`
   _ = clerk.close(clerk.client.post("/streets/{roads[0]}/entrances", given).int_at("id"))
-  _ = clerk.client.post("/streets/{roads[4]}/end", "")
   apartment = clerk.apartment(doors[0], "1", name).int_at("id")
   _ = clerk.client.put("/apartments/{apartment}", label_json("2", name))
   _ = clerk.client.put("/streets/{roads[0]}/length", `{"length_cm":20000}`)
@@ -1655,6 +1845,7 @@ fn set_up_busy_town(name: Str) -> Customer {
   _ = office().delete("/clerks/{add_clerk(clerk.town, "{name} gone").id}")
   _ = clerk.join([(roads[1], false), (roads[2], false)], "{name} luzea", "{name} larga")
   _ = clerk.divide(roads[3], 500, "{name} uno", "{name} dos")
+  _ = clerk.end(roads[4])
 
   Customer {
     people: [clerk.client],

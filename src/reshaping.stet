@@ -24,10 +24,10 @@ fn layout_of(street: Street, doors: [Door], from_far_end: Bool = false) -> Layou
   if from_far_end { layout.reversed() } else { layout }
 }
 
-data Renumbering is Json { reversed: Bool = false }
+data Renumbering is Json { reversed: Bool = false, effective: Day? = none }
 
 fn renumber(clerk: Clerk, edit tx: Tx, id: Int, wanted: Renumbering) -> Street {
-  day = clerk.today()
+  day = sequence.day_of(clerk, wanted.effective)
   street = streets.find_to_change(clerk, edit tx, id)
   sequence.record(clerk, edit tx, id, day)
   doors = register.doors_on(edit tx, street)
@@ -59,10 +59,10 @@ type Parts = List<Part>
   where 2 <= it.size <= 100 and Set.of(it.map(part => part.id)).size == it.size,
     "must be 2 to 100 different streets"
 
-data Joining is Json { name: Name, streets: Parts }
+data Joining is Json { name: Name, streets: Parts, effective: Day? = none }
 
 fn join(clerk: Clerk, edit tx: Tx, wanted: Joining) -> Created<Street> {
-  day = clerk.today()
+  day = sequence.day_of(clerk, wanted.effective)
   var parts = List<Street>(), whole: Layout? = none
   for part in wanted.streets {
     street = streets.find_to_change(clerk, edit tx, part.id)
@@ -86,11 +86,11 @@ fn extended(so_far: Layout, next: Layout) -> Layout {
   so_far.followed_by(next) else fail error.conflict("a street can't be over 1,000 km", "too_long")
 }
 
-data Division is Json { at_cm: Length, first: Name, second: Name }
+data Division is Json { at_cm: Length, first: Name, second: Name, effective: Day? = none }
 data Halves is Json { first: Street, second: Street }
 
 fn divide(clerk: Clerk, edit tx: Tx, id: Int, wanted: Division) -> Created<Halves> {
-  day = clerk.today()
+  day = sequence.day_of(clerk, wanted.effective)
   street = streets.find_to_change(clerk, edit tx, id)
   sequence.record(clerk, edit tx, id, day)
   (near, far) = layout_of(street, register.doors_on(edit tx, street)).divided(wanted.at_cm)

@@ -1,10 +1,31 @@
 // Gives each change its day, and keeps a street's changes in the order of their days.
 import error
+import json { Json }
 import sql { Row }
 import server/db { Tx }
+import server/http
 import server/row
 import ./access { Clerk }
 import ./days { Day }
+
+// Returns the day that a change was given, or else today.
+pub fn day_of(clerk: Clerk, effective: Day?) -> Day {
+  today = days.day_at(clerk.now)
+  day = effective else today
+  if day > today {
+    fail error.with_field(error.bad_request("can't be after today"), "effective")
+  }
+
+  day
+}
+
+// The body of a change that takes nothing else.
+pub data Dated is Json { effective: Day? = none }
+
+// Such a change may be sent with no body at all.
+pub fn day_in(clerk: Clerk, body: http.Body, dated: http.Later<Dated>) -> Day {
+  day_of(clerk, if body.bytes.trim().is_empty() { none } else { dated.read().effective })
+}
 
 // Fails if a change on this day would come before one that was entered earlier.
 pub fn check_order(earlier: Day?, day: Day) {

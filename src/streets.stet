@@ -8,10 +8,10 @@ import server/row
 import server/verbs { Verbs }
 import ./access { Bearer, Clerk, Street, StreetName }
 import ./days { Day }
-import ./names { Cores, Name, Named, Sought, Tenure, Wording }
+import ./names { Cores, Name, Sought, Tenure, Wording }
 import ./numbering { Length }
 import ./register
-import ./sequence
+import ./sequence { Dated }
 import ./towns { Paging }
 
 pub fn add_routes(edit router: http.Router<Bearer>) {
@@ -154,16 +154,23 @@ fn list_names(_: Anyone, edit tx: Tx, id: Int, paging: Paging) -> Page<PastName>
   tx.page<PastName>(access.street_names().where("street_id = {id}"), "id", paging.page())
 }
 
-data NewStreet is Json { name: Name, length_cm: Length }
+data NewStreet is Json { name: Name, length_cm: Length, effective: Day? = none }
 
 fn add_street(clerk: Clerk, edit tx: Tx, new: NewStreet) -> Created<Street> {
-  Created(create(clerk, edit tx, new.name, new.length_cm, none))
+  // A street that's given no day may be older than the register.
+  day = if new.effective is none { none } else { sequence.day_of(clerk, new.effective) }
+  Created(create(clerk, edit tx, new.name, new.length_cm, day))
 }
 
-fn rename_street(clerk: Clerk, edit tx: Tx, id: Int, new: Named) -> Street {
-  day = clerk.today()
+data Renaming is Json { name: Name, effective: Day? = none }
+
+fn rename_street(clerk: Clerk, edit tx: Tx, id: Int, new: Renaming) -> Street {
+  day = sequence.day_of(clerk, new.effective)
   street = find_to_change(clerk, edit tx, id)
-  if new.name == street.name { return street }
+  if new.name == street.name {
+    sequence.check_order(sequence.last_change(clerk, edit tx, id), day)
+    return street
+  }
 
   sequence.record(clerk, edit tx, id, day)
   renamed = Street { ..street, name: new.name }
@@ -193,9 +200,16 @@ fn set_length(clerk: Clerk, edit tx: Tx, id: Int, new: NewLength) -> Street {
   resized
 }
 
-fn end_empty_street(clerk: Clerk, edit tx: Tx, id: Int) -> Street {
+fn end_empty_street(
+  clerk: Clerk,
+  edit tx: Tx,
+  id: Int,
+  body: http.Body,
+  dated: http.Later<Dated>,
+) -> Street {
+  day = sequence.day_in(clerk, body, dated)
   street = find_to_change(clerk, edit tx, id)
-  sequence.record(clerk, edit tx, id, clerk.today())
+  sequence.record(clerk, edit tx, id, day)
   if not register.doors_on(edit tx, street).is_empty() {
     fail error.conflict("that street still has entrances", "has_entrances")
   }
