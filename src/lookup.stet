@@ -1,15 +1,16 @@
 // Decides which doorways an address, old or new, could mean.
 import ./access { Address }
+import ./days { Period }
 import ./names { Sought }
 import ./plates { Plate }
 
-pub data Asked { street: Sought, plate: Plate }
+pub data Asked { street: Sought, plate: Plate, period: Period? = none }
 
 // Each holds entrances' ids.
 pub type Verdict =
-  | found(Int)      // Just one doorway has ever had the address.
-  | uncertain(Int)  // None has, and one has had something like it.
-  // Several have had it, or none has and several have had something like it.
+  | found(Int)      // Just one doorway held the address in the period, or ever if none is given.
+  | uncertain(Int)  // None did, and there's one candidate.
+  // Several did, or none did and there are several candidates.
   | ambiguous(List<Int>)
   | not_found
 
@@ -26,6 +27,26 @@ pub spec fn is_exactly(address: Address, asked: Asked) -> Bool {
     and names.is_called(address.name, asked.street)
 }
 
+fn is_in_period(address: Address, asked: Asked) -> Bool {
+  claim result == was_held(address, asked)
+
+  period = asked.period else return true
+  period.overlaps(address.first_day, address.last_day)
+}
+
+// The same for claims. An address is held on both its first day and its last.
+pub spec fn was_held(address: Address, asked: Asked) -> Bool {
+  if asked.period is some(period) {
+    (if address.first_day is some(first) { first <= period.last })
+      and if address.last_day is some(last) { period.first <= last }
+  }
+}
+
+// It's the very address that's asked for, at the time that's asked for.
+pub spec fn counts(address: Address, asked: Asked) -> Bool {
+  is_exactly(address, asked) and was_held(address, asked)
+}
+
 pub spec fn names_doorway(verdict: Verdict, id: Int) -> Bool {
   match verdict {
     :found(only) | :uncertain(only) => only == id
@@ -35,31 +56,33 @@ pub spec fn names_doorway(verdict: Verdict, id: Int) -> Bool {
 }
 
 // `similar` has every address, past or present, that's like the one asked for. Returns those that
-// match it exactly, or else all of them, and what they come to. A present address gets no
-// preference over a past one, since the caller's may be of any age.
+// match it exactly in the period, or else at any time, or else all of them, and what they come to.
+// A present address gets no preference over a past one, since the caller's may be of any age.
 pub fn resolve(similar: [Address], asked: Asked) -> (Verdict, List<Address>) {
-  // An address that two doorways have had is ambiguous, and both are candidates.
+  // An address that two doorways held in the period is ambiguous, and both are candidates.
   claim every a in similar {
     every b in similar {
       (one, other) = (a.door.entrance_id, b.door.entrance_id)
-      if is_exactly(a, asked) and is_exactly(b, asked) and one != other {
+      if counts(a, asked) and counts(b, asked) and one != other {
         result.0 is :ambiguous(ids) and ids.has(one) and ids.has(other)
       }
     }
   }
 
-  // A doorway is the answer if it has had the address and no other has, and never otherwise.
+  // A doorway is the answer if it held the address then and no other did, and never otherwise.
   claim every id: Int {
     (result.0 is :found(answer) and answer == id)
-      == (similar.any(a => is_exactly(a, asked) and a.door.entrance_id == id)
-        and similar.all(a => not is_exactly(a, asked) or a.door.entrance_id == id))
+      == (similar.any(a => counts(a, asked) and a.door.entrance_id == id)
+        and similar.all(a => not counts(a, asked) or a.door.entrance_id == id))
   }
 
   claim (result.0 is :not_found) == similar.is_empty()
 
-  // The doorways that it names are those that have had the address, or if none has, all that have
-  // had something like it.
-  claim if similar.any(a => is_exactly(a, asked)) {
+  // The doorways that it names are those that held the address then, or if none did, those that
+  // have ever had it, or if none has, all that have had something like it.
+  claim if similar.any(a => counts(a, asked)) {
+    result.1 == similar.filter(a => counts(a, asked))
+  } else if similar.any(a => is_exactly(a, asked)) {
     result.1 == similar.filter(a => is_exactly(a, asked))
   } else {
     result.1 == similar
@@ -77,18 +100,40 @@ pub fn resolve(similar: [Address], asked: Asked) -> (Verdict, List<Address>) {
   }
 
   exact = similar.filter(address => is_meant(address, asked))
-  matches = if exact.is_empty() { copy similar } else { exact }
+  held = exact.filter(address => is_in_period(address, asked))
+  matches = if not held.is_empty() {
+    held
+  } else if not exact.is_empty() {
+    exact
+  } else {
+    copy similar
+  }
+
   verdict: Verdict = match entrances_of(matches) {
     [] => :not_found
-    [id] => if exact.is_empty() { :uncertain(id) } else { :found(id) }
+    [id] => if held.is_empty() { :uncertain(id) } else { :found(id) }
     ids => :ambiguous(ids)
   }
 
   (verdict, matches)
 }
 
+// Returns the exact matches of each doorway that isn't among `matches`. People go on using old
+// numbers, so the caller may mean one of those.
+pub fn at_other_times(similar: [Address], asked: Asked, matches: [Address]) -> List<Address> {
+  claim every address: Address {
+    result.has(address)
+      == (similar.has(address)
+        and is_exactly(address, asked)
+        and matches.all(a => a.door.entrance_id != address.door.entrance_id))
+  }
+
+  named = Set.of(entrances_of(matches))
+  similar.filter(address => not named.has(address.door.entrance_id) and is_meant(address, asked))
+}
+
 // Returns each of their entrances once.
-fn entrances_of(addresses: [Address]) -> List<Int> {
+pub fn entrances_of(addresses: [Address]) -> List<Int> {
   claim every id: Int {
     result.has(id) == addresses.any(a => a.door.entrance_id == id)
   }

@@ -295,20 +295,29 @@ test "clerks who fill the same gap at once each get a letter of their own" {
 
 // ## Searching
 
-fn search(town: Int, street: Str, number: Int, suffix: Str = "") -> Reply {
-  query = "street={street.percent_encode()}&number={number}&suffix={suffix}"
+fn search(town: Int, street: Str, number: Int, suffix: Str = "", on: Str? = none) -> Reply {
+  var query = "street={street.percent_encode()}&number={number}&suffix={suffix}"
+  if on is some(period) { query.add("&on={period.percent_encode()}") }
   anonymous().get("/towns/{town}/search?{query}")
 }
 
 // A search's status, and the entrances that it names.
 fn look_up(town: Int, street: Str, number: Int, suffix: Str = "") -> (Text, List<Int>) {
   reply = search(town, street, number, suffix)
+  expect not reply.contains("at_other_times")
+  verdict_in(reply)
+}
+
+fn verdict_in(reply: Reply) -> (Text, List<Int>) {
   status = reply.text_at("status")
   if status == "found" { return (status, [reply.int_at("entrance.id")]) }
 
   expect json.parse(reply.body).at("entrance").at("id").as_int() is none
-  count = reply.int_at("candidates.size")
-  (status, List.filled_by(count, i => reply.int_at("candidates.{i}.entrance.id")))
+  (status, doorways_in(reply, "candidates"))
+}
+
+fn doorways_in(reply: Reply, list: Str) -> List<Int> {
+  List.filled_by(reply.int_at("{list}.size"), i => reply.int_at("{list}.{i}.entrance.id"))
 }
 
 fn streets_named(town: Int, name: Str) -> List<Int> {
@@ -1227,6 +1236,136 @@ test "of two clerks who date one street's changes at once, the earlier day is ne
   })
 }
 
+// A search's status, the entrances that it names, and those that had the address at other times.
+fn look_back(
+  town: Int,
+  street: Str,
+  number: Int,
+  on: Str,
+  suffix: Str = "",
+) -> (Text, List<Int>, List<Int>) {
+  reply = search(town, street, number, suffix, on)
+  (status, named) = verdict_in(reply)
+  (status, named, doorways_in(reply, "at_other_times"))
+}
+
+fn matched_in(reply: Reply, candidate: Str) -> List<Text> {
+  List.filled_by(
+    reply.int_at("{candidate}.matched.size"),
+    i => held_at(reply, "{candidate}.matched.{i}."),
+  )
+}
+
+test "a search says which doorway had an address on a day, in a month or in a year" {
+  with_server(() => {
+    ane = new_clerk()
+    [_, b, _, d] = ane.calle_mayor().1 else panic("there are four")
+    for on in ["1900", "1995-05-31"] {
+      expect look_back(ane.town, "Calle Mayor", 3, on) == ("found", [b], [d])
+    }
+
+    for on in ["1995-06-02", "1996", "9999"] {
+      expect look_back(ane.town, "Calle Mayor", 3, on) == ("found", [d], [b])
+    }
+
+    for on in ["1995-06-01", "1995-06", "1995"] {
+      expect look_back(ane.town, "Calle Mayor", 3, on) == ("ambiguous", [b, d], [])
+    }
+
+    expect look_up(ane.town, "Calle Mayor", 3) == ("ambiguous", [b, d])
+    reply = search(ane.town, "Calle Mayor", 3, on: "1900")
+    expect held_at(reply, "entrance.") == "5 1995-06-01..null"
+    expect matched_in(reply, "at_other_times.0") == ["3 1995-06-01..null"]
+  })
+}
+
+test "an address that nobody held then gets the candidates of a search with no date" {
+  with_server(() => {
+    ane = new_clerk()
+    [a, _, c, d] = ane.calle_mayor().1 else panic("there are four")
+    expect look_back(ane.town, "Nagusia", 1, "1990", "A") == ("found", [d], [])
+    expect look_back(ane.town, "Nagusia", 1, "1987", "A") == ("uncertain", [d], [])
+    expect look_back(ane.town, "Nagusia", 7, "1990") == ("uncertain", [c], [])
+    expect look_back(ane.town, "Nagusia", 1, "1990", "B") == ("ambiguous", [a, d], [])
+    expect look_back(ane.town, "Nagusia", 9, "1990") == ("not_found", [], [])
+    for on in ["1995-13", "1995-02-29", "01/06/1995", ""] {
+      expect search(ane.town, "Nagusia", 1, on: on).status() == 400
+    }
+  })
+}
+
+test "a candidate only shows the period's addresses, and one from other times shows them all" {
+  with_server(() => {
+    ane = new_clerk()
+    (street, doors) = ane.calle_mayor()
+    (b, d) = (doors[1], doors[3])
+    _ = ane.on("2000-01-01").relocate("move", d, street, "left", 2100)
+
+    reply = search(ane.town, "Calle Mayor", 3, on: "1995")
+    expect verdict_in(reply) == ("ambiguous", [b, d])
+    expect matched_in(reply, "candidates.1") == ["3 1995-06-01..2000-01-01"]
+    expect held_at(reply, "candidates.1.entrance.") == "3 2000-01-01..null"
+    expect matched_in(search(ane.town, "Calle Mayor", 3, on: "1990"), "at_other_times.0")
+      == ["3 1995-06-01..2000-01-01", "3 2000-01-01..null"]
+
+    expect look_back(ane.town, "Calle Mayor", 3, "2000") == ("found", [d], [b])
+  })
+}
+
+test "a name that has passed to another street leads to the doorway of its time" {
+  is_dated = each(true, false)
+  with_server(() => {
+    ane = new_clerk()
+    street = ane.street("Luzea kalea", "Calle Larga")
+    a = ane.door(street, "left", 1000)
+    _ = ane.on("1979-09-15").rename(street, "Berria kalea", "Calle Nueva")
+    expect name_days_of(street) == ["null", "1979-09-15"]
+
+    later = if is_dated { ane.on("1990-01-01") } else { ane }
+    b = later.door(later.street("Luzea kalea", "Calle Larga"), "left", 1000)
+    if is_dated {
+      expect look_back(ane.town, "Calle Larga", 1, "1975") == ("found", [a], [b])
+      expect look_back(ane.town, "Calle Larga", 1, "1985") == ("ambiguous", [a, b], [])
+      expect look_back(ane.town, "Calle Larga", 1, "1995") == ("found", [b], [a])
+    } else {
+      expect look_back(ane.town, "Calle Larga", 1, "1975") == ("ambiguous", [a, b], [])
+    }
+  })
+}
+
+test "a divided street's addresses last until the day of the division" {
+  with_server(() => {
+    ane = new_clerk()
+    street = ane.street("Luzea kalea", "Calle Larga")
+    doors = [1000, 6000, 8000].map(at => ane.door(street, "left", at))
+    (first, second) =
+      (name_json("Berria kalea", "Calle Nueva"), name_json("Luzea kalea", "Calle Larga"))
+    body = "\{\"at_cm\":5000,\"first\":{first},\"second\":{second}}"
+    halves = ane.on("2005-03-01").change("POST", "/streets/{street}/divide", body)
+
+    expect look_back(ane.town, "Calle Larga", 1, "2004") == ("found", [doors[0]], [doors[1]])
+    expect look_back(ane.town, "Calle Larga", 1, "2006") == ("found", [doors[1]], [doors[0]])
+    for half in [halves.int_at("first.id"), halves.int_at("second.id")] {
+      expect outcome(ane.on("2005-02-28").try_door(half, "left", 0)) == "409 out_of_sequence"
+    }
+  })
+}
+
+test "names and used plates go by the order of entry, whatever the days" {
+  with_server(() => {
+    ane = new_clerk()
+    longer = "Travesía de la Plaza Mayor"
+    plaza = ane.street("Plaza Mayor", "Plaza Mayor")
+    passage = ane.on("1990-01-01").street(longer, longer)
+    _ = ane.on("1950-01-01").rename(plaza, "Alta", "Alta")
+    expect streets_named(ane.town, "Plaza Mayor") == [plaza]
+
+    then = ane.on("1990-01-01")
+    _ = then.close(then.door(passage, "left", 100))
+    expect days_of(then.door(passage, "left", 100)) == ["3 1990-01-01..null"]
+  })
+}
+
 // The steps that had shipped before changes had days.
 const steps_before_days = 21
 
@@ -1269,6 +1408,11 @@ test "a renumbering that an earlier build saved has the day when it was saved" {
     ]
 
     expect name_days_of(1) == ["null"]
+    for on in ["2000", "2026-06-30"] {
+      expect look_back(1, "Calle Mayor", 3, on) == ("found", [2], [4])
+    }
+
+    expect look_back(1, "Calle Mayor", 3, "2026-07-01") == ("ambiguous", [2, 4], [])
     ane = add_clerk(1, "ane")
     expect outcome(ane.on("2026-08-04").rename(1, "Goikoa", "Alta")) == "409 out_of_sequence"
     expect outcome(ane.on("2026-08-05").rename(1, "Goikoa", "Alta")) == "200"

@@ -4,6 +4,7 @@ import server/db { Tx }
 import server/http { Anyone }
 import server/verbs { Verbs }
 import ./access { Address, Bearer, StreetName }
+import ./days { Period }
 import ./entrances { Entrance }
 import ./lookup { Asked, Verdict }
 import ./names { Cores, Wording }
@@ -16,7 +17,8 @@ pub fn add_routes(edit router: http.Router<Bearer>) {
   router.query("GET /towns/:id/search", search)
 }
 
-data Question is http.Query { street: Wording, number: Number, suffix: Suffix = Suffix {} }
+data Question { street: Wording, number: Number, suffix: Suffix = Suffix {}, on: Period? = none }
+Question is http.Query { null_is_none = false }
 
 type Status = found | uncertain | ambiguous | not_found
 
@@ -24,7 +26,12 @@ type Status = found | uncertain | ambiguous | not_found
 data Candidate { entrance: Entrance, matched: List<Entrance> }
 
 // A doubtful answer has no `entrance`, so a caller can't take it for a sure one by mistake.
-data Answer is Json { status: Status, entrance: Entrance? = none, candidates: List<Candidate> = [] }
+data Answer is Json {
+  status: Status,
+  entrance: Entrance? = none,
+  candidates: List<Candidate> = [],
+  at_other_times: List<Candidate>? = none,  // only if a period was asked for
+}
 
 fn search(_: Anyone, edit tx: Tx, id: Int, question: Question) -> Answer {
   // It reads what was asked for, and the reply is the verdict on all that it has read.
@@ -36,6 +43,7 @@ fn search(_: Anyone, edit tx: Tx, id: Int, question: Question) -> Answer {
       and identical(wanted.street.key, names.key(question.street))
       and wanted.plate.number == question.number
       and wanted.plate.suffix == question.suffix
+      and wanted.period == question.on
   }
 
   claim if succeeds {
@@ -46,10 +54,12 @@ fn search(_: Anyone, edit tx: Tx, id: Int, question: Question) -> Answer {
   asked = Asked {
     street: streets.sought_in(edit tx, id, question.street),
     plate: Plate { number: question.number, suffix: question.suffix },
+    period: question.on,
   }
 
-  (verdict, matches) = lookup.resolve(read_similar(edit tx, id, asked), asked)
-  match verdict {
+  similar = read_similar(edit tx, id, asked)
+  (verdict, matches) = lookup.resolve(similar, asked)
+  var answer = match verdict {
     :found(only) => Answer { status: :found, entrance: entrances.find(edit tx, only) }
     :uncertain(only) => Answer {
       status: :uncertain,
@@ -58,6 +68,13 @@ fn search(_: Anyone, edit tx: Tx, id: Int, question: Question) -> Answer {
     :ambiguous(ids) => Answer { status: :ambiguous, candidates: describe(edit tx, ids, matches) }
     :not_found => Answer { status: :not_found }
   }
+
+  if asked.period is not none {
+    others = lookup.at_other_times(similar, asked, matches)
+    answer.at_other_times = describe(edit tx, lookup.entrances_of(others), others)
+  }
+
+  answer
 }
 
 // Only a sure answer has an `entrance`, and a doubtful one has each candidate that was read.
