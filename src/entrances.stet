@@ -73,8 +73,17 @@ fn shown(page: Page<Address>) -> Page<Entrance> {
   Page { items: page.items.map(Entrance.at), next: page.next }
 }
 
-fn list_entrances(_: Anyone, edit tx: Tx, id: Int, paging: Paging) -> Page<Entrance> {
-  rows = register.current_on(streets.find(edit tx, id))
+data AsOf { on: Day? = none }
+AsOf is http.Query { null_is_none = false }
+
+fn list_entrances(_: Anyone, edit tx: Tx, id: Int, as_of: AsOf, paging: Paging) -> Page<Entrance> {
+  street = streets.find(edit tx, id)
+  rows = if as_of.on is some(day) {
+    register.standing_on(street, day)
+  } else {
+    register.current_on(street)
+  }
+
   shown(tx.page<Address>(rows, "distance_cm, entrance_id", paging.page()))
 }
 

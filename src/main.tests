@@ -1333,6 +1333,37 @@ test "a name that has passed to another street leads to the doorway of its time"
   })
 }
 
+// The doorways that stood on a street at the end of a day, with their plates then.
+fn standing_on(street: Int, day: Str) -> List<(Int, Text)> {
+  standing_in(anonymous().get("/streets/{street}/entrances?on={day}"))
+}
+
+fn standing_in(list: Reply) -> List<(Int, Text)> {
+  List.filled_by(
+    list.int_at("items.size"),
+    i => (list.int_at("items.{i}.id"), plate_at(list, "items.{i}.")),
+  )
+}
+
+test "a street's list of entrances can be as it stood at the end of a day" {
+  with_server(() => {
+    (street, doors) = new_clerk().calle_mayor()
+    [a, b, c, d] = doors else panic("there are four")
+    expect standing_on(street, "1980-01-01") == [(a, "1"), (b, "3"), (c, "5")]
+    expect standing_on(street, "1995-05-31") == [(a, "1"), (d, "1A"), (b, "3"), (c, "5")]
+    expect standing_on(street, "1995-06-01") == [(a, "1"), (d, "3"), (b, "5"), (c, "7")]
+
+    list = "/streets/{street}/entrances"
+    for on in ["1995", "1995-06", "1995-02-29", "0000-01-01", ""] {
+      expect anonymous().get("{list}?on={on}").status() == 400
+    }
+
+    next = anonymous().get("{list}?on=1990-01-01&limit=2").text_at("next").percent_encode()
+    expect standing_in(anonymous().get("{list}?on=1990-01-01&limit=2&after={next}"))
+      == [(b, "3"), (c, "5")]
+  })
+}
+
 test "a divided street's addresses last until the day of the division" {
   with_server(() => {
     ane = new_clerk()
@@ -1345,6 +1376,8 @@ test "a divided street's addresses last until the day of the division" {
 
     expect look_back(ane.town, "Calle Larga", 1, "2004") == ("found", [doors[0]], [doors[1]])
     expect look_back(ane.town, "Calle Larga", 1, "2006") == ("found", [doors[1]], [doors[0]])
+    expect standing_on(street, "2005-02-28") == [(doors[0], "1"), (doors[1], "3"), (doors[2], "5")]
+    expect standing_on(street, "2005-03-01").is_empty()
     for half in [halves.int_at("first.id"), halves.int_at("second.id")] {
       expect outcome(ane.on("2005-02-28").try_door(half, "left", 0)) == "409 out_of_sequence"
     }

@@ -22,6 +22,14 @@ pub fn current_on(street: Street) -> sql.Rows<Address> {
   access.addresses().where("street_id = {street.id} and until is null")
 }
 
+// The street's addresses at the end of a day, so not those whose last day it was.
+pub fn standing_on(street: Street, day: Day) -> sql.Rows<Address> {
+  access.addresses().where("""
+    street_id = {street.id} and (first_day is null or first_day <= {day})
+    and (last_day is null or last_day > {day})
+    """)
+}
+
 // Returns the street's open entrances, in the order of their plates.
 pub fn doors_on(edit tx: Tx, street: Street) -> List<Door> {
   tx.all<Door>("""
