@@ -9,7 +9,9 @@ import server/db { Schema }
 import server/request_search
 import server/scenarios { Reply, TestClient, anonymous, as_user }
 import server/test_db
-import ./model { Kind, Model, Phrase, Pick, Step, Style, Tag, Title, Turns, Wish, Word, new_length }
+import ./model {
+  Kind, Model, Phrase, Pick, Step, Style, Tag, Title, Turns, Wish, Word, day_text, new_length,
+}
 
 with scenarios
 
@@ -1553,12 +1555,16 @@ fn side_name(is_left: Bool) -> Str {
 
 fn TestClerk.send(self, model: Model, step: Step) -> Reply {
   match step {
-    :add(wish) =>
-      @client.post("/streets/{model.road(wish.road).id}/entrances", "\{{wish_json(model, wish)}}")
+    :add(wish) => @change(
+      "POST",
+      "/streets/{model.road(wish.road).id}/entrances",
+      "\{{wish_json(model, wish)}}",
+    )
     :move(pick, wish) =>
-      @client.post("/entrances/{model.door(pick).id}/move", destination_json(model, wish))
+      @change("POST", "/entrances/{model.door(pick).id}/move", destination_json(model, wish))
     :close(pick) => @close(model.door(pick).id)
-    :reopen(pick, wish) => @client.post(
+    :reopen(pick, wish) => @change(
+      "POST",
       "/entrances/{model.door_to_reopen(pick).id}/reopen",
       destination_json(model, wish),
     )
@@ -1576,7 +1582,11 @@ fn TestClerk.send(self, model: Model, step: Step) -> Reply {
     :divide(pick, quarters, first, second) => {
       road = model.road(pick)
       halves = "\"first\":{title_json(first)},\"second\":{title_json(second)}"
-      @client.post("/streets/{road.id}/divide", "\{\"at_cm\":{road.quarters(quarters)},{halves}}")
+      @change(
+        "POST",
+        "/streets/{road.id}/divide",
+        "\{\"at_cm\":{road.quarters(quarters)},{halves}}",
+      )
     }
   }
 }
@@ -1589,9 +1599,9 @@ fn ids_in(reply: Reply, step: Step) -> List<Int> {
 }
 
 // Takes the step in both the server and the model, and returns its outcome.
-fn take_step(clerk: TestClerk, edit model: Model, step: Step) -> Text {
-  reply = clerk.send(model, step)
-  expect outcome(reply) == model.take_step(step, ids_in(reply, step))
+fn take_step(clerk: TestClerk, edit model: Model, step: Step, day: Int? = none) -> Text {
+  reply = TestClerk { ..clerk, effective: day.map(day_text) }.send(model, step)
+  expect outcome(reply) == model.take_step(step, ids_in(reply, step), day)
   outcome(reply)
 }
 
@@ -1599,7 +1609,7 @@ fn take_step(clerk: TestClerk, edit model: Model, step: Step) -> Text {
 fn saved_addresses() -> List<Text> {
   rows = test_db.rows("""
     select concat_ws('|', entrance_id, street_id, name_eu, name_es, side, distance_cm, number,
-      suffix, (until is null)::text)
+      suffix, (until is null)::text, coalesce(first_day::text, 'null'), coalesce(last_day::text, 'null'))
     from address order by entrance_id, id
     """)
 
@@ -1610,7 +1620,8 @@ fn modeled_addresses(models: [Model]) -> List<Text> {
   models.flat_map(model => copy model.history).sorted_by(entry => entry.door.id).map(entry => {
     (door, title) = (entry.door, entry.title)
     "{door.id}|{door.road}|{title.eu()}|{title.es()}|{side_name(door.is_left)}|{door.at}"
-      + "|{door.tag.number}|{door.tag.suffix()}|{entry.is_current}"
+      + "|{door.tag.number}|{door.tag.suffix()}|{entry.is_current()}"
+      + "|{day_text(entry.first_day)}|{day_text(entry.last_day)}"
   })
 }
 
@@ -1735,9 +1746,86 @@ test "the model agrees in a town whose names are all alike" (steps: Steps) {
   with_server(() => _ = compare_with_model(passage + steps.map(with_alike_names)))
 }
 
+// The days that a run passes through. Some share a month or a year, and the last is tomorrow.
+const calendar: [Int] = [
+  19700101, 19880410, 19950531, 19950601, 19950602, 19950630, 19951231, 19960101, 20270228,
+  20270301, 20270302,
+]
+
+// A run mostly goes forward in time, or few of its steps would be accepted.
+table Pace | shift: Int | is_dated: Bool {
+  same_day | 0          | true
+  next_day | 1          | true
+  later    | 2          | true
+  back     | -1         | true
+  undated  | 0          | false
+}
+
+// Pairs of addresses that break rule 7 of NOTES.md, found without the model.
+fn overlaps() -> List<List<Text?>> {
+  test_db.rows("""
+    select one.id, other.id from address one join address other on one.id < other.id
+    where (one.entrance_id = other.entrance_id
+        or (one.street_id, one.number, one.suffix) = (other.street_id, other.number, other.suffix))
+      and (one.last_day <= other.first_day) is not true
+    """)
+}
+
+// Asks for each address that there has been, and one like it, around its first and last days.
+fn expect_same_dated_searches(town: Int, model: Model) {
+  var questions = List<(Phrase, Tag, Text)>()
+  for entry in model.history {
+    (asked, tag) = (entry.title.phrases()[1], entry.door.tag)
+    for day in calendar.filter(day => day == entry.first_day or day == entry.last_day) {
+      for size in [4, 7, 10] { questions.push_unique((asked, tag, day_text(day)[..size])) }
+    }
+
+    for on in ["1969-12-31", "1995-06-01", "2030"] { questions.push_unique((asked, tag, on)) }
+    questions.push_unique((asked, Tag { ..tag, letter: 26 }, "1995"))
+  }
+
+  for (asked, tag, on) in questions {
+    expect look_back(town, asked.text(), tag.number, on, tag.suffix())
+      == model.search_on(asked, tag, on)
+  }
+}
+
+// Returns the steps' outcomes.
+fn compare_days_with_model(steps: [(Step, Pace)]) -> List<Text> {
+  ane = new_clerk()
+  var model = Model {}, outcomes = List<Text>(), at = 0
+  for step in opening()[..9] { _ = take_step(ane, edit model, step) }
+  _ = take_step(ane, edit model, opening()[9], calendar[1])
+
+  for (step, pace) in steps {
+    at = (at + pace.shift).floor_mod(calendar.size)
+    has_day = pace.is_dated and step is not :resize(_, _)
+    outcomes.push(take_step(ane, edit model, step, if has_day { calendar[at] } else { none }))
+    expect saved_addresses() == modeled_addresses([model])
+  }
+
+  expect overlaps().is_empty()
+  expect_same_dated_searches(ane.town, model)
+  for road in Set.of(model.names.map(((road, _)) => road)) {
+    for day in calendar {
+      expect standing_on(road, day_text(day)) == model.standing_on(road, day)
+        .map(door => (door.id, "{door.tag.number}{door.tag.suffix()}"))
+    }
+  }
+
+  outcomes
+}
+
+type PacedSteps = List<(Step, Pace)> where it.size <= 20
+
+test "the model agrees on each change's day, and on who had an address when" (steps: PacedSteps) {
+  set_time_limit(120s)
+  with_server(() => _ = compare_days_with_model(steps))
+}
+
 // A generated run may have few steps that are accepted.
-test "the model agrees on a run in which every kind of step is accepted" {
-  steps: List<Step> = [
+fn every_kind_of_step() -> List<Step> {
+  [
     :add(Wish { ..wish_for(0, true, 2), plate: (1, 1) }),
     :reopen(0, wish_for(0, true, 2)),
     :move(0, wish_for(0, true, 3)),
@@ -1752,9 +1840,23 @@ test "the model agrees on a run in which every kind of step is accepted" {
     :close(3),
     :reopen(0, wish_for(2, true, 1)),
   ]
+}
 
+test "the model agrees on a run in which every kind of step is accepted" {
   with_server(() => {
-    expect compare_with_model(steps).all(status => status == "200" or status == "201")
+    expect compare_with_model(every_kind_of_step())
+      .all(status => status == "200" or status == "201")
+  })
+}
+
+test "the model agrees on that run when two steps fall on each day" {
+  steps = every_kind_of_step()
+  paced = List.filled_by(
+    steps.size,
+    i => (steps[i], if i % 2 == 0 { Pace.next_day } else { Pace.same_day }),
+  )
+  with_server(() => {
+    expect compare_days_with_model(paced).all(status => status == "200" or status == "201")
   })
 }
 
@@ -1902,7 +2004,7 @@ test "the database refuses a shared plate or a rewritten history, whoever writes
     ane = new_clerk()
     street = ane.street("Goikoa", "Alta")
     doors = [100, 500, 900].map(at => ane.door(street, "left", at))
-    _ = ane.close(doors[2])
+    _ = (ane.close(doors[2]), ane.door(street, "right", 0))
 
     with db.Pool = db.new_pool(), db.Db = test_db.of_scene() {
       expect is_refused_by("one_door_per_plate", () => add_address(3, "left", 3))
@@ -1920,6 +2022,15 @@ test "the database refuses a shared plate or a rewritten history, whoever writes
       expect is_refused_by("address_can_only_end", () => {
         _ = db.execute("update address set first_day = '1990-01-01' where entrance_id = 2")
       })
+
+      for last_day in [some("2027-02-28"), none] {
+        expect is_refused_by("last_day_ends_it", () => {
+          _ = db.execute("""
+            update address set until = now(), last_day = {last_day}::text::date
+            where entrance_id = 4
+            """)
+        })
+      }
 
       expect is_refused_by("addresses_follow_their_street", () => {
         _ = db.execute("update street set ended_at = now()")

@@ -73,6 +73,27 @@ fn Title.is_taken_by(self, other: Title) -> Bool {
   }))
 }
 
+// ## Days
+
+// A day is a number such as 19950601. Something that's been so since always has this first day.
+pub const always_day = 0
+pub const still_day = 99_999_999  // the last day of an address that's still held
+pub const today = 20270301
+
+pub fn day_text(day: Int) -> Text {
+  if day == always_day or day == still_day { return "null" }
+  "{day / 10_000}-{(day / 100 % 100).zero_pad(2)}-{(day % 100).zero_pad(2)}"
+}
+
+// The days that a search's `on` covers.
+fn span_of(on: Str) -> (Int, Int) {
+  digits = on.replace("-", "")
+  (
+    digits.pad_end(8, '0').to_int() else panic("digits"),
+    digits.pad_end(8, '9').to_int() else panic("digits"),
+  )
+}
+
 // ## The register
 
 pub data Road { id: Int, title: Title, length: Int }
@@ -87,7 +108,12 @@ pub fn Tag.suffix(self) -> Text {
 pub data Doorway { id: Int, road: Int, is_left: Bool, at: Int, tag: Tag, is_open: Bool = true }
 
 // A doorway as it has once been, with its road's name then.
-pub data Entry { title: Title, door: Doorway, is_current: Bool = true }
+pub data Entry { title: Title, door: Doorway, first_day: Int, last_day: Int = still_day }
+
+pub fn Entry.is_current(self) -> Bool { @last_day == still_day }
+
+// A change's day, and the roads and doorways that it counts for.
+pub data Mark { day: Int, roads: List<Int>, doors: List<Int> }
 
 pub data Model {
   roads: List<Road> = [],
@@ -96,19 +122,31 @@ pub data Model {
   together: List<(Title, Title)> = [],  // the names that two roads have had at once
   kept: List<(Int, Tag)> = [],          // the plates that a road has from those that it was made of
   history: List<Entry> = [],
+  marks: List<Mark> = [],
 }
 
-fn Model.remember(edit self) {
+fn Model.remember(edit self, day: Int) {
   var present = List<Entry>()
   for road in @roads {
-    for door in @doors_on(road.id) { present.push(Entry { title: road.title, door }) }
+    for door in @doors_on(road.id) {
+      present.push(Entry { title: road.title, door, first_day: day })
+    }
+
     for other in @roads {
       if other.id != road.id { @together.push_unique((road.title, other.title)) }
     }
   }
 
-  for edit entry in @history { entry.is_current = present.has(entry) }
-  for entry in present { @history.push_unique(entry) }
+  for edit entry in @history {
+    if not entry.is_current() { continue }
+    if present.find(Entry { ..entry, first_day: day }) is some(at) {
+      _ = present.remove(at)
+    } else {
+      entry.last_day = day
+    }
+  }
+
+  @history.append(present)
 }
 
 pub fn Model.doors_on(self, road: Int) -> List<Doorway> {
@@ -154,6 +192,38 @@ pub fn Model.search(self, asked: Phrase, tag: Tag) -> (Text, List<Int>) {
     (1, _) => ("found", exact)
     else => ("ambiguous", exact)
   }
+}
+
+// The same for a period, and the doorways that had the address at other times.
+pub fn Model.search_on(self, asked: Phrase, tag: Tag, on: Str) -> (Text, List<Int>, List<Int>) {
+  (from, to) = span_of(on)
+  ever = @doors_that_had(entry => entry.door.tag == tag and @is_match(asked, entry.title))
+  then = @doors_that_had(entry => {
+    entry.door.tag == tag
+      and @is_match(asked, entry.title)
+      and max(from, entry.first_day) <= min(to, entry.last_day)
+  })
+
+  named = if then.is_empty() { @search(asked, tag).1 } else { copy then }
+  status = match (then.size, named.size) {
+    (_, 0) => "not_found"
+    (0, 1) => "uncertain"
+    (1, _) => "found"
+    else => "ambiguous"
+  }
+
+  (status, named, ever.filter(id => not named.has(id)))
+}
+
+// Each doorway as its last change up to that day left it, if it was then open and on the road.
+pub fn Model.standing_on(self, road: Int, day: Int) -> List<Doorway> {
+  @doors
+    .filter_map(
+      door => copy @history.last_where(entry => entry.door.id == door.id and entry.first_day <= day)
+    )
+    .filter(entry => entry.door.road == road and entry.last_day > day)
+    .map(entry => entry.door)
+    .sorted_by(door => door.at)
 }
 
 fn Model.doors_that_had(self, test_entry: fn(Entry) -> Bool) -> List<Int> {
@@ -218,12 +288,57 @@ pub fn Road.quarters(self, count: Int) -> Int { @length * count / 4 }
 data Refused { outcome: Text }
 
 // Returns the outcome that the server owes. `ids` are those that it gave to whatever is new.
-pub fn Model.take_step(edit self, step: Step, ids: [Int]) -> Text {
+pub fn Model.take_step(edit self, step: Step, ids: [Int], effective: Int? = none) -> Text {
+  if (effective else today) > today { return "400" }
+  mark = @mark_of(step, ids, effective)
   var next = copy self
-  next.apply(step, ids) catch refused { return refused.outcome }
-  next.remember()
+  var refusal: Text? = none
+  next.apply(step, ids) catch refused { refusal = refused.outcome }
+
+  // Those three are refused whatever their day.
+  if refusal is some(outcome) and outcome is "400" | "409 entrance_closed" | "409 entrance_open" {
+    return outcome
+  }
+
+  if @is_out_of_sequence(mark) { return "409 out_of_sequence" }
+  if refusal is some(outcome) { return outcome }
+
+  is_idle = match step {
+    :rename(pick, title) => @road(pick).title == title
+    :move(_, _) => next.doors == @doors
+    else => false
+  }
+
+  if mark.day != always_day and not is_idle { next.marks.push(mark) }
+  next.remember(mark.day)
   self = next
   if step is :add(_) | :build(_) | :join(_, _, _) | :divide(_, _, _, _) { "201" } else { "200" }
+}
+
+fn Model.mark_of(self, step: Step, ids: [Int], effective: Int?) -> Mark {
+  (roads, doors): (List<Int>, List<Int>) = match step {
+    :add(wish) => ([@road(wish.road).id], [ids[0]])
+    :move(pick, wish) => ([@door(pick).road, @road(wish.road).id], [@door(pick).id])
+    :close(pick) => ([@door(pick).road], [@door(pick).id])
+    :reopen(pick, wish) => ([@road(wish.road).id], [@door_to_reopen(pick).id])
+    :build(_) => ([ids[0]], [])
+    :rename(pick, _) | :renumber(pick, _) => ([@road(pick).id], [])
+    :resize(_, _) => ([], [])
+    :join(pick, turns, _) => (@parts(pick, turns).map(((road, _)) => road.id) + ids, [])
+    :divide(pick, _, _, _) => (ids + [@road(pick).id], [])
+  }
+
+  may_be_older = step is :build(_)
+    or (step is :add(_) and not @marks.any(earlier => earlier.roads.has(roads[0])))
+
+  Mark { day: effective else if may_be_older { always_day } else { today }, roads, doors }
+}
+
+fn Model.is_out_of_sequence(self, new: Mark) -> Bool {
+  @marks.any(earlier => {
+    earlier.day > new.day
+      and (earlier.roads.any(id => new.roads.has(id)) or earlier.doors.any(id => new.doors.has(id)))
+  })
 }
 
 fn refuse_if(is_wrong: Bool, outcome: Str) {
