@@ -1454,6 +1454,53 @@ test "a renumbering that an earlier build saved has the day when it was saved" {
   })
 }
 
+// Each time is a day of January. Street 1 was renamed and back while empty, 2 had a doorway closed,
+// 3 had one move to 4, and 5 was divided into 6 and 7. Nothing dated happened to 8.
+const changed_before_days: Sql = """
+  insert into town (name_eu, name_es) values ('Eibar', 'Eibar');
+  with made as (insert into street (town_id, name_eu, name_es, length_cm, ended_at, successor_ids)
+    select 1, id, id, 1000, case when id = 5 then '2026-01-10 12:00Z'::timestamptz end,
+      case when id = 5 then array[6, 7] else array[]::int[] end
+    from generate_series(1, 8) id),
+  listed (street, name, day) as (values
+    (1, 1, 1), (2, 2, 1), (3, 3, 1), (4, 4, 1), (5, 5, 1), (8, 8, 1), (1, 9, 9), (1, 1, 10),
+    (6, 6, 10), (7, 7, 10))
+  insert into street_name (town_id, street_id, name_eu, name_es, core_eu, core_es, since)
+  select 1, street, name, name, name, name, make_timestamptz(2026, 1, day, 12, 0, 0, 'UTC')
+  from listed;
+  insert into entrance (town_id, created_at) select 1, now() from generate_series(1, 10);
+  with old (entrance, street, number, reason, since, until) as (values
+    (1, 2, 1, 'added', 2, 10), (2, 3, 1, 'added', 2, 10), (3, 2, 3, 'added', 3, null),
+    (4, 4, 1, 'added', 3, null), (2, 4, 3, 'moved', 10, null), (5, 1, 1, 'added', 20, null),
+    (6, 2, 5, 'added', 20, null), (7, 3, 3, 'added', 20, null), (8, 4, 5, 'added', 20, null),
+    (9, 6, 1, 'added', 20, null), (10, 8, 1, 'added', 20, null))
+  insert into address (town_id, entrance_id, street_id, name_eu, name_es, side, distance_cm, number,
+    suffix, reason, since, until)
+  select 1, entrance, street, street, street, 'left', number, number, '', reason,
+    make_timestamptz(2026, 1, since, 12, 0, 0, 'UTC'), make_timestamptz(2026, 1, until, 12, 0, 0, 'UTC')
+  from old
+  """
+
+test "a doorway that an earlier build added has a day if any kind of change had dated its street" {
+  with_old_data(changed_before_days, () => {
+    expect days_of(1) == ["1 null..2026-01-10"]
+    expect days_of(2) == ["1 null..2026-01-10", "3 2026-01-10..null"]
+    for (doors, day) in [([3, 4, 10][..], "null"), ([5, 6, 7, 8, 9][..], "2026-01-20")] {
+      for door in doors {
+        expect day_in(anonymous().get("/entrances/{door}"), "first_day") == day
+      }
+    }
+
+    expect name_days_of(1) == ["null", "2026-01-09", "2026-01-10"]
+    expect name_days_of(5) == ["null"] and name_days_of(7) == ["2026-01-10"]
+
+    ane = add_clerk(1, "ane")
+    expect outcome(ane.on("2026-01-09").try_door(7, "left", 0)) == "409 out_of_sequence"
+    expect outcome(ane.on("2026-01-10").try_door(7, "left", 0)) == "201"
+    expect days_of(ane.door(8, "right", 0)) == ["2 null..null"]
+  })
+}
+
 // Midnight in Madrid is at 23:00 UTC. A slow clock put doorway 1's move on the day before its
 // reopening, and gave doorway 3 its plate on the day before doorway 2 gave that up.
 const saved_by_unequal_clocks: Sql = """
