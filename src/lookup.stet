@@ -81,7 +81,7 @@ pub fn resolve(similar: [Address], asked: Asked) -> (Verdict, List<Address>) {
   // The doorways that it names are those that held the address then, or if none did, those that
   // have ever had it, or if none has, all that have had something like it.
   claim if similar.any(a => counts(a, asked)) {
-    result.1 == similar.filter(a => counts(a, asked))
+    result.1 == similar.filter(a => is_exactly(a, asked)).filter(a => was_held(a, asked))
   } else if similar.any(a => is_exactly(a, asked)) {
     result.1 == similar.filter(a => is_exactly(a, asked))
   } else {
@@ -101,21 +101,45 @@ pub fn resolve(similar: [Address], asked: Asked) -> (Verdict, List<Address>) {
 
   exact = similar.filter(address => is_meant(address, asked))
   held = exact.filter(address => is_in_period(address, asked))
-  matches = if not held.is_empty() {
-    held
-  } else if not exact.is_empty() {
-    exact
-  } else {
-    copy similar
+  prove exact == similar.filter(a => is_exactly(a, asked))
+  prove held == exact.filter(a => was_held(a, asked))
+  prove every a: Address { held.has(a) == (similar.has(a) and counts(a, asked)) }
+  prove held.is_empty() == not similar.any(a => counts(a, asked))
+  prove exact.is_empty() == not similar.any(a => is_exactly(a, asked))
+  prove every id: Int {
+    held.any(a => a.door.entrance_id == id)
+      == similar.any(a => counts(a, asked) and a.door.entrance_id == id)
   }
 
-  verdict: Verdict = match entrances_of(matches) {
+  prove every id: Int {
+    held.all(a => a.door.entrance_id == id)
+      == similar.all(a => not counts(a, asked) or a.door.entrance_id == id)
+  }
+
+  if not held.is_empty() { return (verdict_on(held, is_sure: true), held) }
+
+  matches = if exact.is_empty() { copy similar } else { exact }
+  (verdict_on(matches, is_sure: false), matches)
+}
+
+// `is_sure` says that the matches are the very address that was asked for, at that time.
+fn verdict_on(matches: [Address], is_sure: Bool) -> Verdict {
+  claim every id: Int {
+    (result is :found(answer) and answer == id)
+      == (is_sure
+        and matches.any(a => a.door.entrance_id == id)
+        and matches.all(a => a.door.entrance_id == id))
+  }
+
+  claim every id: Int {
+    names_doorway(result, id) == matches.any(a => a.door.entrance_id == id)
+  }
+
+  match entrances_of(matches) {
     [] => :not_found
-    [id] => if held.is_empty() { :uncertain(id) } else { :found(id) }
+    [id] => if is_sure { :found(id) } else { :uncertain(id) }
     ids => :ambiguous(ids)
   }
-
-  (verdict, matches)
 }
 
 // Returns the exact matches of each doorway that isn't among `matches`. People go on using old

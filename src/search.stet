@@ -50,6 +50,18 @@ fn search(_: Anyone, edit tx: Tx, id: Int, question: Question) -> Answer {
     any read_similar(_, _, wanted) returned rows { reports(result, lookup.resolve(rows, wanted).0) }
   }
 
+  // With a period, it also lists each other doorway that has had the address.
+  claim if succeeds {
+    if question.on is none {
+      result.at_other_times is none
+    } else {
+      any read_similar(_, _, wanted) returned rows {
+        others = lookup.at_other_times(rows, wanted, lookup.resolve(rows, wanted).1)
+        result.at_other_times is some(listed) and lists(listed, lookup.entrances_of(others))
+      }
+    }
+  }
+
   _ = towns.find(edit tx, id)
   asked = Asked {
     street: streets.sought_in(edit tx, id, question.street),
@@ -89,10 +101,14 @@ spec fn reports(answer: Answer, verdict: Verdict) -> Bool {
 }
 
 spec fn offers(answer: Answer, ids: [Int]) -> Bool {
-  answer.entrance is none and any register.latest_of_each(_, wanted) returned rows {
+  answer.entrance is none and lists(answer.candidates, ids)
+}
+
+spec fn lists(candidates: [Candidate], ids: [Int]) -> Bool {
+  any register.latest_of_each(_, wanted) returned rows {
     wanted == ids
-      and answer.candidates.size == rows.size
-      and every i in 0..rows.size { answer.candidates[i].entrance == Entrance.at(rows[i]) }
+      and candidates.size == rows.size
+      and every i in 0..rows.size { candidates[i].entrance == Entrance.at(rows[i]) }
   }
 }
 
@@ -140,7 +156,8 @@ pub proof fn every_match_is_read(address: Address, listed: [StreetName], asked: 
 }
 
 // Whoever copies a saved address from an old letter, in either language, is led to its doorway, and
-// is never just sent to another. `similar` is what their search reads.
+// is never just sent to another. If they give a period in which it wasn't held, the doorway may be
+// among those of other times. `similar` is what their search reads.
 pub proof fn old_address_leads_to_its_doorway(
   address: Address,
   listed: [StreetName],
@@ -153,8 +170,10 @@ pub proof fn old_address_leads_to_its_doorway(
     or identical(asked.street.key, names.key(address.name.es))
 
   require if is_selected(address, listed, address.town_id, asked) { similar.has(address) }
-  claim if lookup.resolve(similar, asked) returns (verdict, _) {
+  claim if lookup.resolve(similar, asked) returns (verdict, matches) {
     lookup.names_doorway(verdict, address.door.entrance_id)
+      or (not lookup.was_held(address, asked)
+        and lookup.at_other_times(similar, asked, matches).has(address))
   }
 
   // A verdict names the doorway of each exact match that was read.
