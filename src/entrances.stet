@@ -234,19 +234,14 @@ fn add_entrance(clerk: Clerk, edit tx: Tx, id: Int, wanted: Placement) -> Create
   street = streets.find_to_change(clerk, edit tx, id)
 
   // Until its street has a dated change, a doorway may be older than the register.
-  has_day = wanted.effective is not none or sequence.last_change(clerk, edit tx, id) is not none
-  if has_day { sequence.record(clerk, edit tx, id, dated) }
+  may_be_older =
+    wanted.effective is none and sequence.last_change(clerk, edit tx, street.id.value) is none
+  day = if may_be_older { none } else { dated }
+  if not may_be_older { sequence.record(clerk, edit tx, street.id.value, dated) }
 
   entrance_id = new_entrance(clerk, edit tx)
   door = place(edit tx, street, register.doors_on(edit tx, street), entrance_id, wanted)
-  register.give_addresses(
-    clerk,
-    edit tx,
-    street,
-    [door],
-    :added,
-    if has_day { dated } else { none },
-  )
+  register.give_addresses(clerk, edit tx, street, [door], :added, day)
   Created(find(edit tx, entrance_id))
 }
 
@@ -268,6 +263,12 @@ fn close_entrance(
   body: http.Body,
   dated: http.Later<Dated>,
 ) -> Entrance {
+  claim before register.end_addresses(_, _, ids, on) {
+    any register.latest(_, asked) returned present {
+      ids == [asked] and sequence.is_recorded(present.street_id, on)
+    }
+  }
+
   day = sequence.day_in(clerk, body, dated)
   address = find_to_change(clerk, edit tx, id)
   sequence.record(clerk, edit tx, address.street_id, day)
@@ -323,6 +324,16 @@ fn relocate(
       and is_placed(doors[0], on, to.placement.value)
   }
 
+  // Its new address follows its last, whose street counts the change too if it's leaving that.
+  claim before register.give_addresses(_, _, _, _, _, first_day) {
+    first_day == some(day)
+      and if last.until is none {
+        last.street_id == to.street_id or sequence.is_recorded(last.street_id, day)
+      } else {
+        if last.last_day is some(closed_on) { closed_on <= day }
+      }
+  }
+
   (id, wanted) = (last.door.entrance_id, to.placement.value)
   street = streets.find_to_change(clerk, edit tx, to.street_id)
   is_same_street = last.street_id == to.street_id
@@ -334,14 +345,14 @@ fn relocate(
     sequence.record(clerk, edit tx, last.street_id, day)
   }
 
-  sequence.check_order(sequence.last_change(clerk, edit tx, to.street_id), day)
+  sequence.check_order(sequence.last_change(clerk, edit tx, street.id.value), day)
   others = register.doors_on(edit tx, street).filter(door => door.entrance_id != id)
   door =
     place(edit tx, street, others, id, wanted, if is_same_street { last.door.plate } else { none })
 
   is_unchanged = last.until is none and is_same_street and door == last.door
   if not is_unchanged {
-    sequence.record(clerk, edit tx, to.street_id, day)
+    sequence.record(clerk, edit tx, street.id.value, day)
     register.give_addresses(clerk, edit tx, street, [door], reason, day)
   }
 

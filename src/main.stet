@@ -17,6 +17,7 @@ import ./entrances
 import ./register
 import ./reshaping
 import ./search
+import ./sequence
 import ./streets
 import ./towns
 
@@ -34,6 +35,23 @@ claim before register.give_addresses(clerk, _, street, _, _, _) {
 
 claim before streets.end(clerk, _, street) { clerk.serves(street.town_id) }
 claim before entrances.relocate(clerk, _, last, _, _, _) { clerk.serves(last.town_id) }
+
+// An address is only given in sequence on its street, or on the day when that's made. It only has
+// no day if it's a new doorway's, on a street with no dated change.
+claim before register.give_addresses(_, _, street, _, reason, day) {
+  if day is some(dated) {
+    sequence.is_recorded(street.id.value, dated)
+      or any streets.create(_, _, _, _, on) returned made { made.id == street.id and on == day }
+  } else {
+    reason == :added and any sequence.last_change(_, _, id) returned last {
+      id == street.id.value and last is none
+    }
+  }
+}
+
+claim before streets.end(_, _, street) {
+  any sequence.record(_, _, id, _) returned _ { id == street.id.value }
+}
 
 fn add_routes(edit router: http.Router<Bearer>) {
   towns.add_routes(edit router)

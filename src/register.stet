@@ -122,12 +122,16 @@ pub fn give_addresses(
 ) {
   // It ends no other door's, and each that it ends is replaced.
   claim never uses Db.write except [end_addresses, Tx.insert_all]
-  claim before end_addresses(_, _, ids, _) { ids == doors.map(door => door.entrance_id) }
+  claim before end_addresses(_, _, ids, ended_on) {
+    ids == doors.map(door => door.entrance_id) and day == some(ended_on)
+  }
+
   claim before Tx.insert_all<Addresses, sql.OneOwner, NewAddress>(_, _, items, _) {
     items.size == doors.size and every i in 0..items.size {
       items[i].door == doors[i]
         and items[i].street_id == street.id.value
         and items[i].name == street.name
+        and items[i].first_day == day
     }
   }
 

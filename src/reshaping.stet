@@ -29,7 +29,7 @@ data Renumbering is Json { reversed: Bool = false, effective: Day? = none }
 fn renumber(clerk: Clerk, edit tx: Tx, id: Int, wanted: Renumbering) -> Street {
   day = sequence.day_of(clerk, wanted.effective)
   street = streets.find_to_change(clerk, edit tx, id)
-  sequence.record(clerk, edit tx, id, day)
+  sequence.record(clerk, edit tx, street.id.value, day)
   doors = register.doors_on(edit tx, street)
   before = Set.of(doors)
   after = numbering.renumber(layout_of(street, doors, wanted.reversed).sites)
@@ -66,7 +66,7 @@ fn join(clerk: Clerk, edit tx: Tx, wanted: Joining) -> Created<Street> {
   var parts = List<Street>(), whole: Layout? = none
   for part in wanted.streets {
     street = streets.find_to_change(clerk, edit tx, part.id)
-    sequence.record(clerk, edit tx, part.id, day)
+    sequence.record(clerk, edit tx, street.id.value, day)
     next = layout_of(street, register.doors_on(edit tx, street), part.reversed)
     whole = if whole is some(so_far) { extended(so_far, next) } else { next }
     streets.end(clerk, edit tx, street)
@@ -92,7 +92,7 @@ data Halves is Json { first: Street, second: Street }
 fn divide(clerk: Clerk, edit tx: Tx, id: Int, wanted: Division) -> Created<Halves> {
   day = sequence.day_of(clerk, wanted.effective)
   street = streets.find_to_change(clerk, edit tx, id)
-  sequence.record(clerk, edit tx, id, day)
+  sequence.record(clerk, edit tx, street.id.value, day)
   (near, far) = layout_of(street, register.doors_on(edit tx, street)).divided(wanted.at_cm)
     else fail error.conflict("the cut has to be before the street's end", "past_the_end")
 

@@ -10,6 +10,12 @@ import ./days { Day }
 
 // Returns the day that a change was given, or else today.
 pub fn day_of(clerk: Clerk, effective: Day?) -> Day {
+  claim if effective is some(given) {
+    succeeds == (given <= days.day_at(clerk.now)) and if succeeds { result == given }
+  } else {
+    succeeds and result == days.day_at(clerk.now)
+  }
+
   today = days.day_at(clerk.now)
   day = effective else today
   if day > today {
@@ -29,6 +35,8 @@ pub fn day_in(clerk: Clerk, body: http.Body, dated: http.Later<Dated>) -> Day {
 
 // Fails if a change on this day would come before one that was entered earlier.
 pub fn check_order(earlier: Day?, day: Day) {
+  claim succeeds == if earlier is some(last) { last <= day }
+
   if earlier is some(last) and day < last {
     fail error.conflict("a change with a later day has already been entered", "out_of_sequence")
   }
@@ -45,9 +53,20 @@ pub fn last_change(clerk: Clerk, edit tx: Tx, street_id: Int) -> Day? {
 
 // Counts a change for the street, or fails if it's out of sequence there.
 pub fn record(clerk: Clerk, edit tx: Tx, street_id: Int, day: Day) {
+  claim if succeeds {
+    any last_change(_, _, id) returned read_day {
+      id == street_id and if read_day is some(last) { last <= day }
+    }
+  }
+
   earlier = last_change(clerk, edit tx, street_id)
   check_order(earlier, day)
   if earlier != day {
     tx.must_change("update {clerk.streets()} set changed_on = {day} where id = {street_id}")
   }
+}
+
+// The street has had a change counted for it on this day.
+pub spec fn is_recorded(street_id: Int, day: Day) -> Bool {
+  any record(_, _, id, on) returned _ { id == street_id and on == day }
 }

@@ -168,11 +168,11 @@ fn rename_street(clerk: Clerk, edit tx: Tx, id: Int, new: Renaming) -> Street {
   day = sequence.day_of(clerk, new.effective)
   street = find_to_change(clerk, edit tx, id)
   if new.name == street.name {
-    sequence.check_order(sequence.last_change(clerk, edit tx, id), day)
+    sequence.check_order(sequence.last_change(clerk, edit tx, street.id.value), day)
     return street
   }
 
-  sequence.record(clerk, edit tx, id, day)
+  sequence.record(clerk, edit tx, street.id.value, day)
   renamed = Street { ..street, name: new.name }
   tx.save(clerk.streets(), street, renamed)
   record_name(clerk, edit tx, renamed, day)
@@ -209,7 +209,7 @@ fn end_empty_street(
 ) -> Street {
   day = sequence.day_in(clerk, body, dated)
   street = find_to_change(clerk, edit tx, id)
-  sequence.record(clerk, edit tx, id, day)
+  sequence.record(clerk, edit tx, street.id.value, day)
   if not register.doors_on(edit tx, street).is_empty() {
     fail error.conflict("that street still has entrances", "has_entrances")
   }
