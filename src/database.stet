@@ -204,15 +204,17 @@ pub Migrations is db.Schema {
         """,
     ),
 
-    // What's already saved counts as sent without `effective`, on the day when it was saved.
+    // What's already saved counts as sent without `effective`, on the day when it was saved. So a
+    // name has a day unless it's the first of a street that no join or division made.
     db_rules.drop("street_name_is_fixed"),
     db.step(
       "date_saved_names",
       """
         update street_name set first_day = (since at time zone 'Europe/Madrid')::date
-        where (exists (select 1 from street_name earlier
-            where earlier.street_id = street_name.street_id and earlier.id < street_name.id)
-          or exists (select 1 from street where successor_ids @> array[street_name.street_id]))
+        where id in (select id from street_name except
+          select min(id) from street_name
+          where street_id in (select id from street except select unnest(successor_ids) from street)
+          group by street_id)
         """,
     ),
     db_rules.on_update("street_name_is_settled", "street_name", "false"),
