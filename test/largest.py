@@ -48,10 +48,10 @@ def name(word):
     return {"eu": word.ljust(200, "ü"), "es": word.ljust(200, "ñ")}
 
 
-def doors_on(street):
-    doors, after = [], ""
+def doors_on(street, on=None):
+    doors, after, day = [], "", f"&on={on}" if on else ""
     while after is not None:
-        page = call("GET", f"/streets/{street}/entrances?after={urllib.parse.quote(after)}")
+        page = call("GET", f"/streets/{street}/entrances?after={urllib.parse.quote(after)}{day}")
         doors += page["items"]
         after = page.get("next")
     return doors
@@ -73,8 +73,8 @@ def check():
         spot = {"side": "left", "distance_cm": at}
         return call("POST", f"/streets/{street}/entrances", spot, token, status, port)
 
-    def search(word, number, suffix=""):
-        query = urllib.parse.urlencode({"street": name(word)["es"], "number": number, "suffix": suffix})
+    def search(word, number, suffix="", **on):
+        query = urllib.parse.urlencode(dict(on, street=name(word)["es"], number=number, suffix=suffix))
         return timed("GET", f"/towns/{town}/search?{query}")
 
     # Every door goes into the same gap, so they all compete for the next letter.
@@ -90,8 +90,10 @@ def check():
         list(pool.map(lambda i: add_door(parts[1 + i % 99], i), range(MAX_DOORS - 101)))
 
     joining = {"name": name("Whole"), "streets": [{"id": part} for part in parts]}
+    joining["effective"] = "1970-01-01"
     whole = timed("POST", "/streets/join", joining, token, 201)["id"]
-    last = timed("POST", f"/streets/{whole}/entrances", {"side": "left", "distance_cm": 5}, token, 201)
+    spot = {"side": "left", "distance_cm": 5, "effective": "1975-01-01"}
+    last = timed("POST", f"/streets/{whole}/entrances", spot, token, 201)
     assert add_door(whole, 6, status=409)["code"] == "street_full"
     ids = [door["id"] for door in doors_on(whole)]
     assert len(ids) == MAX_DOORS
@@ -101,10 +103,12 @@ def check():
     joining = {"name": name("Too much"), "streets": [{"id": whole}, {"id": extra}]}
     assert call("POST", "/streets/join", joining, token, 409)["code"] == "street_full"
 
-    timed("PUT", f"/streets/{whole}/name", {"name": name("Renamed")}, token)
-    timed("POST", f"/streets/{whole}/renumber", {}, token)
+    timed("PUT", f"/streets/{whole}/name", {"name": name("Renamed"), "effective": "1980-01-01"}, token)
+    timed("POST", f"/streets/{whole}/renumber", {"effective": "1990-01-01"}, token)
     assert plates(doors_on(whole)) == [(2 * i + 1, "") for i in range(MAX_DOORS)]
-    timed("POST", f"/streets/{whole}/renumber", {"reversed": True}, token)
+    timed("POST", f"/streets/{whole}/renumber", {"reversed": True, "effective": "2000-01-01"}, token)
+    early = call("POST", f"/streets/{whole}/renumber", {"effective": "1999-12-31"}, token, 409)
+    assert early["code"] == "out_of_sequence"
     division = {"at_cm": 500000, "first": name("First"), "second": name("Second")}
     halves = timed("POST", f"/streets/{whole}/divide", division, token, 201)
     doors = doors_on(halves["first"]["id"]) + doors_on(halves["second"]["id"])
@@ -113,6 +117,13 @@ def check():
     assert search("Whole", last["number"], last["suffix"])["entrance"]["id"] == last["id"]
     assert search("Renamed", 101)["status"] == "ambiguous"
     assert len(search("Part 0 ", 1, "ZZZ")["candidates"]) == 100
+
+    # The street has ended, but is still listed and searched as it was.
+    then = doors_on(whole, on="1990-01-01")
+    assert plates(then) == [(2 * i + 1, "") for i in range(MAX_DOORS)]
+    assert len(doors_on(whole, on="1974-12-31")) == MAX_DOORS - 1
+    dated = search("Renamed", 101, on="1995")
+    assert dated["entrance"]["id"] == then[50]["id"] and len(dated["at_other_times"]) == 1
 
     # A full street is divided into a plaza, which keeps its name and its plates, and a travesía.
     plaza = {language: text[:191] for language, text in name("Plaza Kept").items()}
