@@ -32,7 +32,13 @@
 - There's no year 0000. An empty `on` gets 400, and a null `effective` is as if it were left out.
 - A bad `effective` is refused first. `out_of_sequence` comes after the refusals of something that's
   missing, in another town, ended, closed or already open, and before those of a name, a place or a plate.
-- A search's `on` may be in the future, when each present address counts as still held.
+  A join checks its streets in turn.
+- Closing an entrance or ending a street may have an empty body. Any other has to be JSON, with no field
+  but `effective`.
+- An `on` may be in the future, when each present address counts as still held.
+- In what was saved before changes had days, the servers' clocks say whether a doorway was added before a
+  closing, or before its empty street was renamed. If they disagreed across a midnight, an address may be
+  dated a day from when it was saved, so that it follows the one before.
 - A street has one kind, such as calle or plaza, and any other in its name is part of the name. So Calle
   de la Virgen isn't Calle Virgen del Camino. A search with calle or kalea never leaves out a further kind.
 - A name whose only word for a kind is out of place, such as Virgen del Camino, has that kind. But a

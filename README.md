@@ -27,6 +27,39 @@ Anyone can then search by the old address, which finds entrance 1 at Askatasun k
 
     curl -s '127.0.0.1:8080/towns/1/search?street=mayor&number=1'
 
+Before upgrading from a build whose changes had no days, stop its copies. It won't start again on the
+upgraded database. What it saved counts as sent without `effective`, on the day when it was saved.
+
+## Days
+
+Days are those of Europe/Madrid, written as YYYY-MM-DD. A change to a street or an entrance takes an
+optional `effective`, the day when it was made, which can't be after today. Without one it's dated today.
+But an added street then has no day, and nor has an added doorway until its street has a dated change.
+
+An address has a `first_day` and a `last_day`, and is held on both. A null `first_day` means since always,
+and a null `last_day` that it's still held. A street's names have a `first_day` too. `since` and `until`
+say when a change was saved.
+
+**Enter a street's past oldest first, since nothing can be slipped in before a dated change.** One that's
+dated before an earlier change to the same street or entrance gets 409 `out_of_sequence`. The same day is
+fine. A change to an entrance counts for its street, a move for both, and a join or a division for all its
+streets, old and new. A change that's dated today because it had no `effective` counts too, and no day can
+be corrected afterward.
+
+So begin with the street's oldest name and doorways, and then enter each change under its day.
+
+    api POST /streets '{"name": {"eu": "Goiko kalea", "es": "Calle Alta"}, "length_cm": 10000}'
+    api POST /streets/2/entrances '{"side": "left", "distance_cm": 1000}'
+    api POST /streets/2/entrances '{"side": "left", "distance_cm": 3000}'
+    api POST /streets/2/entrances '{"side": "left", "distance_cm": 2000, "effective": "1988-04-10"}'
+    api POST /streets/2/renumber '{"effective": "1995-06-01"}'
+
+In 1990, number 3 was the doorway that's now number 5, and the street had 1, 1A and 3. A list with `on`
+has the addresses that stood at the end of that day, even if the street has since ended.
+
+    curl -s '127.0.0.1:8080/towns/1/search?street=alta&number=3&on=1990'
+    curl -s '127.0.0.1:8080/streets/2/entrances?on=1990-01-01'
+
 ## Numbering
 
 A doorway has a `side` and a `distance_cm` from its street's start. The left is odd and the right even.
@@ -53,6 +86,16 @@ misses the other, so it can say `found` of an address that another doorway has h
 | `uncertain` | None has, and one has had something like it | That one, in `candidates` |
 | `not_found` | Nothing is like it | Neither |
 
+**With `on`,** which is a day, a month or a year (1995-06-01, 1995-06 or 1995), only the exact addresses
+that were held at some time in that period count.
+
+- If one doorway held it then, it's `found`. If several did, it's `ambiguous`, with just those, and `matched`
+  has just that period's addresses. On the day of a change, the old and the new address both count.
+- If none did, the candidates are the doorways that the search would name without `on`. It's `uncertain`
+  for one, `ambiguous` for several and `not_found` for none.
+- The reply also has `at_other_times`, since people go on using old numbers. It lists, in the form of
+  candidates, each other doorway that has ever had the exact address.
+
 A name's kind, such as calle or plaza, counts as follows, in either language. What doesn't match exactly
 is still something like the address. The list of streets by name has only the exact matches.
 
@@ -71,13 +114,15 @@ is still something like the address. The list of streets by name has only the ex
 
 A NAME is `{"eu", "es"}`, and `?` marks what's optional. A list takes `limit`, and the last page's
 `next` as `after`. A write that's sent again with the same `Idempotency-Key` header is done once. An
-error is `{"error", "code"?}`.
+error is `{"error", "code"?}`. Each of a clerk's changes also takes `effective?`, except to a street's
+length or an apartment.
 
 | Who | Route | Body or query |
 |-|-|-|
-| Anyone | `GET /towns`, `/towns/:id/search` | |
+| Anyone | `GET /towns`, `/towns/:id/search` | See Searching |
 | | `GET /towns/:id/streets` | `name?`, past or present |
-| | `GET /streets/:id`, and its `/names` and `/entrances` | |
+| | `GET /streets/:id`, and its `/names` | |
+| | `GET /streets/:id/entrances` | `on?`, a day |
 | | `GET /entrances/:id`, and its `/addresses` and `/apartments` | |
 | | `GET /apartments/:id` | |
 | The office | `POST /towns`, `PUT /towns/:id` | `name`: NAME |
@@ -103,9 +148,10 @@ one stops at the rows that were read, or at those that were handed over to be sa
 | No two current entrances on a street share a plate | A door that's added, moved or reopened gets a plate that none of the others that were read has. A renumbering gives none twice | The database refuses a shared plate | |
 | A clerk changes only their own town | In every route, a clerk only gives addresses on a street of their town or one that they have just made. The code that ends a street or moves an entrance is only given their town's | The library limits each of a clerk's writes to their town, and foreign keys keep a row from pointing into another | That a token leads to the right clerk and town, that a replaced one saves nothing more, and the refusals in the other routes |
 | Adding an entrance never renumbers its neighbors | Adding, moving or reopening one asks to end and save no address but that entrance's | | That those two statements do just what's asked, and that a new entrance's id is new |
-| An address that could mean two doorways is ambiguous | The search's condition selects each saved address that matches. If two doorways have had it, the reply is `ambiguous`, has no `entrance`, and looks up both as candidates | The database refuses an address under a name that its street hasn't had. The server won't start if a saved name isn't filed under the spelling that it would search by | That the SQL is that condition, fetching each candidate's row and its `matched`, and which spellings count as one name |
-| A doorway keeps its id, and every old address leads to it | A search for a saved address, as it was written in either language, names its doorway, with the same limits as above. Reversing a street, putting two end to end or cutting one keeps each doorway once, at the right spot | The database refuses to change or delete a past address, or to leave an open entrance on a street that has ended, past its end or under an old name | That the routes which rename, renumber, join and divide pass on the right doorways |
+| An address that two doorways held in the period, or ever if none is given, is ambiguous | The search's condition selects each saved address that matches. If two doorways held it then, the reply is `ambiguous`, has no `entrance`, and looks up both as candidates | The database refuses an address under a name that its street hasn't had. The server won't start if a saved name isn't filed under the spelling that it would search by | That the SQL is that condition, fetching each candidate's row and its `matched`, which spellings count as one name, and which days an `on` covers |
+| A doorway keeps its id, and every old address leads to it | A search for a saved address, as it was written in either language, names its doorway, with the same limits as above. If it wasn't held in the period asked for, that may be in `at_other_times`. Reversing a street, putting two end to end or cutting one keeps each doorway once, at the right spot | The database refuses to change or delete a past address, or to leave an open entrance on a street that has ended, past its end or under an old name | That the routes which rename, renumber, join and divide pass on the right doorways |
 | Odd numbers are on the left, and numbers never go down along a side | A street that's in order stays so when a door is added, moved or reopened. A renumbering gives each side 1, 3, 5… or 2, 4, 6… by distance | The database refuses a number on the wrong side or out of order | |
+| A doorway's addresses follow one another, and a plate has one holder at a time | Every route gives an address, closes an entrance or moves it away on a day that's no earlier than the last change that was read for that street, unless it has just made the street. A reopening is no earlier than its closing. Only a doorway that's added to a street with no dated change gets no day | The database refuses an address that ends before it begins or with no last day, and any other change to its days | That a street's last day is saved and read back, that a join's or a division's old streets get its day, and the days of older data |
 
 **Also proved:**
 - A door is saved at the spot that was asked for, on the street that was read. If that's in order, the
@@ -114,8 +160,10 @@ one stops at the rows that were read, or at those that were handed over to be sa
   suffix with no number, or a given plate that doesn't fit.
 - The code that numbers a new door only gives a letter if each whole number between its neighbors has
   been used.
-- Among the addresses that a search has read, a doorway is `found` exactly when it alone has had the
-  one asked for. If none has, the candidates are all the doorways that were read.
+- Among the addresses that a search has read, a doorway is `found` exactly when it alone held the one
+  asked for, in the period if there is one. If none did, the candidates are those that have ever had it,
+  or else all that were read. With a period, each other one that has had it is looked up for
+  `at_other_times`.
 - A name matches a search exactly when the rules on adding and leaving out a kind say so, given the
   town's names that were read. In particular, a present plaza's name, as it was saved, matches no other
   present street unless that's a plaza or a calle in one language, or has no kind in either. The same
@@ -126,8 +174,9 @@ The compiler checks that the office's access to every town's rows is only used f
 and that only closing an entrance ends an address without giving another.
 
 **Also only tested:** which free number or letter a new doorway gets, which older streets' plates a street
-keeps, the order of level doorways, that two streets can't share a name, the list of streets by name,
-apartments, and races, retries and crashes. Generated runs of changes to streets and entrances are
-compared with a plain model, src/model.tests, row by row and search by search. Short names are all tried
-against each other, in src/names.tests. Every route, including the office's, is also sent generated
-requests.
+keeps, the order of level doorways, that two streets can't share a name, the list of streets by name, a
+street's entrances on a past day, that each route uses the `effective` that it was sent and refuses a
+future one, which day it is in Madrid, apartments, and races, retries and crashes. Generated runs of
+changes to streets and entrances are compared with a plain model, src/model.tests, row by row and search
+by search. Short names are all tried against each other, in src/names.tests. Every route, including the
+office's, is also sent generated requests.
