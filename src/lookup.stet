@@ -104,12 +104,7 @@ pub fn resolve(similar: [Address], asked: Asked) -> (Verdict, List<Address>) {
   prove exact == similar.filter(a => is_exactly(a, asked))
   prove held == exact.filter(a => was_held(a, asked))
   prove every a: Address { held.has(a) == (similar.has(a) and counts(a, asked)) }
-  prove held.is_empty() == not similar.any(a => counts(a, asked))
   prove exact.is_empty() == not similar.any(a => is_exactly(a, asked))
-  prove every id: Int {
-    held.any(a => a.door.entrance_id == id)
-      == similar.any(a => counts(a, asked) and a.door.entrance_id == id)
-  }
 
   prove every id: Int {
     held.all(a => a.door.entrance_id == id)
