@@ -1,12 +1,14 @@
 # Notes
 
 ## Open questions
-- **Is it a change if it alters nothing?** For now a renumbering is, even if every doorway keeps its plate,
-  so nothing can be entered before its day. A rename to the same name and a move to the same place and
-  plate aren't: their day has to be in sequence, but it isn't saved. The alternative is to treat all three
-  alike. Earlier builds saved no trace of any of them.
-- **Does reopening an entrance on another street count for the one where it closed?** For now no, since
-  its address there has already ended. It only has to follow its own closing, and the new street's changes.
+- **May a corrected first day break rule 6 or 7?** The ticket doesn't name them, so for now they outrank it,
+  and such a day gets 409: `after_last_day` if the address had already ended, `number_taken` if another
+  doorway had its plate, and `out_of_order` if a past list's numbers would go down. That last one can keep a
+  newly noticed doorway from being dated before a renumbering. If rule 6 is only about the present, drop it.
+- **Does a corrected day count as a change to the street?** For now no, so the rest of the street's past can
+  still be entered. It only makes a change `out_of_sequence` if that would end the doorway's address before
+  it. Since what was out of sequence has to stay so, that goes by the latest day that the doorway has ever
+  been corrected to, even a mistyped one. The alternative is to go by its present first day.
 
 ## Rules that must always hold
 1. No two current entrances on a street share a number and suffix.
@@ -19,6 +21,7 @@
 6. Odd numbers are on the left and even ones on the right, and they never go down along a side.
 7. A doorway's addresses follow one another in time, and no two doorways hold one plate of a street on the
    same day, except the day when it passes between them.
+8. A correction alters one day of one doorway, and a refused one alters nothing.
 
 ## Other rules
 - An address is a name and a number that a doorway had together. A street's old name with a number from
@@ -29,10 +32,19 @@
 - Numbering, used plates and the rules on names go by the order in which changes were entered, whatever
   their days.
 - Setting a street's length and changing an apartment have no day, and don't count as a street's changes.
+- A renumbering counts as a change even if every doorway keeps its plate. A rename to the same name and a
+  move to the same place and plate don't: their day has to be in sequence on the street, but it isn't saved.
+- Reopening an entrance on another street doesn't count for the one where it closed. It only has to follow
+  its own closing, and the new street's changes.
 - There's no year 0000. An empty `on` gets 400, and a null `effective` is as if it were left out.
 - A bad `effective` is refused first. `out_of_sequence` comes after the refusals of something that's
   missing, in another town, ended, closed or already open, and before those of a name, a place or a plate.
-  A join checks its streets in turn.
+  A join checks its streets in turn. But if it's only due to a corrected day, it comes last.
+- A correction's refusals come in this order: 400, 404, another town, `before_name`, `after_last_day`,
+  `number_taken` and `out_of_order`.
+- If a street has had a name twice, `before_name` goes by the time in which the doorway was entered. The
+  servers' clocks only decide that if its first address ended on the day when the name came back.
+- A doorway can't be dated back past another that had its plate, even one that opened and closed on one day.
 - Closing an entrance or ending a street may have an empty body. Any other has to be JSON, with no field
   but `effective`.
 - An `on` may be in the future, when each present address counts as still held.
