@@ -280,5 +280,22 @@ pub Migrations is db.Schema {
           (select max(greatest(first_day, last_day)) from address where street_id = street.id))
         """,
     ),
+
+    // A doorway's first address, which is the one that it was added with, may have its first day
+    // corrected, even once it has ended.
+    db_rules.on_update(
+      "address_only_ends_or_is_redated",
+      "address",
+      """
+        ((old.until is null and new.first_day is not distinct from old.first_day)
+          or (old.reason = 'added'
+            and (new.until, new.last_day) is not distinct from (old.until, old.last_day))) and
+        (new.id, new.town_id, new.entrance_id, new.street_id, new.name_eu, new.name_es, new.side,
+          new.distance_cm, new.number, new.suffix, new.reason, new.since) =
+        (old.id, old.town_id, old.entrance_id, old.street_id, old.name_eu, old.name_es, old.side,
+          old.distance_cm, old.number, old.suffix, old.reason, old.since)
+        """,
+    ),
+    db_rules.drop("address_can_only_end"),
   ]
 }

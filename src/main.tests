@@ -2058,16 +2058,12 @@ test "the database refuses a shared plate or a rewritten history, whoever writes
       expect is_refused_by("one_address_per_door", () => add_address(2, "left", 5))
       expect is_refused_by("odd_on_the_left", () => add_address(3, "right", 5))
       expect is_refused_by("address_is_kept", () => _ = db.execute("delete from address"))
-      expect is_refused_by("address_can_only_end", () => {
+      expect is_refused_by("address_only_ends_or_is_redated", () => {
         _ = db.execute("update address set number = 9 where entrance_id = 2")
       })
 
-      expect is_refused_by("address_can_only_end", () => {
+      expect is_refused_by("address_only_ends_or_is_redated", () => {
         _ = db.execute("update address set until = null, last_day = null where entrance_id = 3")
-      })
-
-      expect is_refused_by("address_can_only_end", () => {
-        _ = db.execute("update address set first_day = '1990-01-01' where entrance_id = 2")
       })
 
       for last_day in [some("2027-02-28"), none] {
@@ -2085,6 +2081,37 @@ test "the database refuses a shared plate or a rewritten history, whoever writes
 
       expect is_refused_by("street_name_is_", () => _ = db.execute("delete from street_name"))
       add_address(3, "left", 5)
+    }
+  })
+}
+
+// Address 1 has ended, 2 is the same doorway's next, and 3 is another doorway's first.
+test "the database lets a first address have another first day, and nothing else with it" {
+  with_server(() => {
+    ane = new_clerk()
+    street = ane.street("Goikoa", "Alta")
+    _ = ane.door(street, "left", 100)
+    _ = (ane.on("1995-06-01").rename(street, "Behekoa", "Baja"), ane.door(street, "left", 500))
+
+    with db.Pool = db.new_pool(), db.Db = test_db.of_scene() {
+      rewrites: List<sql.Statement> = [
+        "update address set first_day = '1990-01-01' where id = 2",
+        "update address set first_day = '1990-01-01', last_day = '1996-01-01' where id = 1",
+        "update address set first_day = '1990-01-01', until = until + '1 day' where id = 1",
+        "update address set first_day = '1990-01-01', since = since - '1 day'::interval where id = 1",
+        "update address set first_day = '1990-01-01', number = 9 where id = 1",
+        "update address set first_day = null, until = now(), last_day = '2027-03-01' where id = 3",
+      ]
+
+      for rewrite in rewrites {
+        expect is_refused_by("address_only_ends_or_is_redated", () => _ = db.execute(rewrite))
+      }
+
+      expect is_refused_by("last_day_ends_it", () => {
+        _ = db.execute("update address set first_day = '1995-06-02' where id = 1")
+      })
+
+      expect db.execute("update address set first_day = '1990-01-01' where id in (1, 3)") == 2
     }
   })
 }
