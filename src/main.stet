@@ -12,6 +12,7 @@ import server/http
 import server/owned
 import ./access { Bearer, Role }
 import ./apartments
+import ./corrections
 import ./database
 import ./entrances
 import ./register
@@ -25,7 +26,12 @@ import ./towns
 claim never uses owned.Whole.for_staff except [access.towns_for_office, access.clerks_for_office]
 
 // An address only ends when it's replaced, or when its entrance is closed.
-claim never uses access.Clerk.addresses except [register.give_addresses, register.end_addresses]
+claim never uses access.Clerk.addresses except [
+  register.give_addresses,
+  register.end_addresses,
+  register.save_first_day,
+]
+
 claim never uses register.end_addresses except [register.give_addresses, entrances.close_entrance]
 
 // A clerk only gives addresses on a street of their own town, or on one that they have just made.
@@ -57,6 +63,7 @@ fn add_routes(edit router: http.Router<Bearer>) {
   towns.add_routes(edit router)
   streets.add_routes(edit router)
   entrances.add_routes(edit router)
+  corrections.add_routes(edit router)
   apartments.add_routes(edit router)
   reshaping.add_routes(edit router)
   search.add_routes(edit router)

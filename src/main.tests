@@ -1533,6 +1533,116 @@ test "old addresses follow one another, even if the servers' clocks disagreed on
   })
 }
 
+// ## Correcting a first day
+
+// `day` may be "null".
+fn TestClerk.correct(self, door: Int, day: Str) -> Reply {
+  value = if day == "null" { copy day } else { json.quote(day) }
+  @client.put("/entrances/{door}/first_day", "\{\"first_day\":{value}}")
+}
+
+// A, B and C are 1, 3 and 5, and nothing has a day.
+fn TestClerk.undated_mayor(self) -> (Int, Int, Int, Int) {
+  street = @street("Kale Nagusia", "Calle Mayor")
+  [a, b, c] = [1000, 3000, 5000].map(at => @door(street, "left", at)) else panic("there are three")
+  (street, a, b, c)
+}
+
+test "searches and lists go by a corrected first day, which can be corrected again" {
+  with_server(() => {
+    ane = new_clerk()
+    (street, a, b, c) = ane.undated_mayor()
+    since = anonymous().get("/entrances/{b}").text_at("since")
+    scenarios.move_clock(1h)
+
+    reply = ane.correct(b, "2004-05-20")
+    expect reply.status() == 200 and held_at(reply, "") == "3 2004-05-20..null"
+    expect reply.text_at("since") == since and reply.body == anonymous().get("/entrances/{b}").body
+    expect look_back(ane.town, "Calle Mayor", 3, "1990") == ("uncertain", [b], [])
+    expect look_back(ane.town, "Calle Mayor", 3, "2004") == ("found", [b], [])
+    expect look_up(ane.town, "Calle Mayor", 3) == ("found", [b])
+    expect standing_on(street, "2004-05-19") == [(a, "1"), (c, "5")]
+    expect standing_on(street, "2004-05-20") == [(a, "1"), (b, "3"), (c, "5")]
+
+    expect held_at(ane.correct(b, "null"), "") == "3 null..null"
+    expect look_back(ane.town, "Calle Mayor", 3, "1990") == ("found", [b], [])
+  })
+}
+
+test "a doorway that's noticed late can be dated before its street's other changes" {
+  with_server(() => {
+    ane = new_clerk()
+    (street, a, b, c) = ane.undated_mayor()
+    _ = ane.on("2001-02-03").close(c)
+    d = ane.door(street, "left", 2000)
+    expect days_of(d) == ["1A 2027-03-01..null"]
+
+    expect outcome(ane.correct(d, "1988-04-10")) == "200"
+    expect look_back(ane.town, "Nagusia", 1, "1990", "A") == ("found", [d], [])
+    expect standing_on(street, "1990-01-01") == [(a, "1"), (d, "1A"), (b, "3"), (c, "5")]
+    for day in ["2010-01-01", "2027-02-28"] {
+      expect outcome(ane.on(day).renumber(street)) == "409 out_of_sequence"
+    }
+  })
+}
+
+test "a correction alters only the first address, which can't begin after it ended" {
+  with_server(() => {
+    ane = new_clerk()
+    [a, b, c, d] = ane.calle_mayor().1 else panic("there are four")
+    (before, others) = (saved_register(), [a, b, c].map(days_of))
+    expect outcome(ane.correct(d, "1995-06-02")) == "409 after_last_day"
+    expect saved_register() == before
+    expect held_at(ane.correct(d, "1995-06-01"), "") == "1A 1995-06-01..1995-06-01"
+
+    reply = ane.correct(d, "1978-04-10")
+    expect held_at(reply, "") == "1A 1978-04-10..1995-06-01"
+    expect reply.json_at("is_current") == "false"
+    expect days_of(d) == ["1A 1978-04-10..1995-06-01", "3 1995-06-01..null"]
+    expect [a, b, c].map(days_of) == others
+    expect look_back(ane.town, "Calle Mayor", 1, "1980", "A") == ("found", [d], [])
+    expect plate_at(search(ane.town, "Calle Mayor", 1, "A", "1980"), "entrance.") == "3"
+  })
+}
+
+test "a closed doorway on a street that has ended can be corrected, and stays closed" {
+  with_server(() => {
+    ane = new_clerk()
+    street = ane.street("Goiko kalea", "Calle Alta")
+    a = ane.door(street, "left", 1000)
+    _ = ane.on("2001-02-03").close(a)
+    expect outcome(ane.on("2002-01-01").end(street)) == "200"
+
+    expect held_at(ane.correct(a, "1960-01-01"), "") == "1 1960-01-01..2001-02-03"
+    expect anonymous().get("/entrances/{a}").json_at("is_current") == "false"
+    expect standing_on(street, "1959-12-31").is_empty()
+    expect standing_on(street, "1960-01-01") == [(a, "1")]
+  })
+}
+
+test "a correction needs a day up to today in Madrid, and a clerk of the doorway's town" {
+  with_server(() => {
+    ane = new_clerk()
+    a = ane.door(ane.street("Goiko kalea", "Calle Alta"), "left", 1000)
+    for day in ["2027-03-02", "1995-02-29", "1995", "0000-01-01", ""] {
+      expect outcome(ane.correct(a, day)) == "400"
+    }
+
+    for body in [`{}`, "", `{"first_day":1995}`, `{"first_day":null,"effective":"1995-06-01"}`] {
+      expect ane.client.put("/entrances/{a}/first_day", body).status() == 400
+    }
+
+    expect ane.correct(99, "1995-06-01").status() == 404
+    expect outcome(new_clerk("jon").correct(a, "1995-06-01")) == "403 other_town"
+    expect TestClerk { ..ane, client: office() }.correct(a, "1995-06-01").status() == 403
+    expect TestClerk { ..ane, client: anonymous() }.correct(a, "1995-06-01").status() == 401
+    expect days_of(a) == ["1 null..null"]
+
+    scenarios.move_clock(14h)
+    expect held_at(ane.correct(a, "2027-03-02"), "") == "1 2027-03-02..null"
+  })
+}
+
 // ## Apartments
 
 fn label_json(floor: Str, door: Str) -> Text {
@@ -2202,6 +2312,7 @@ fn set_up_busy_town(name: Str) -> Customer {
   _ = clerk.client.put("/apartments/{apartment}", label_json("2", name))
   _ = clerk.client.put("/streets/{roads[0]}/length", `{"length_cm":20000}`)
   _ = clerk.renumber(roads[0])
+  _ = clerk.correct(doors[0], "2027-03-01")
   _ = search(clerk.town, "{name} 0", 1)
   _ = office().put("/towns/{clerk.town}", named("{name} herria", "Villa de {name}"))
   _ = office().delete("/clerks/{add_clerk(clerk.town, "{name} gone").id}")

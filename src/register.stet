@@ -77,6 +77,15 @@ fn first_name(edit tx: Tx, street_id: Int) -> Name {
     """))
 }
 
+// Returns the address that an entrance was added with.
+pub fn first(edit tx: Tx, entrance_id: Int) -> Address {
+  error.found(
+    tx.one<Address>(
+      "select * from {access.addresses()} where entrance_id = {entrance_id} order by id limit 1"
+    )
+  )
+}
+
 // Returns an entrance's present address, or its last if it's closed.
 pub fn latest(edit tx: Tx, entrance_id: Int) -> Address {
   error.found(
@@ -99,6 +108,12 @@ pub fn end_addresses(clerk: Clerk, edit tx: Tx, entrance_ids: [Int], day: Day) {
     update {clerk.addresses()} set until = {clerk.now}, last_day = {day}
     where entrance_id = any({entrance_ids}) and until is null
     """)
+}
+
+pub fn save_first_day(clerk: Clerk, edit tx: Tx, address: Address) {
+  tx.must_change(
+    "update {clerk.addresses()} set first_day = {address.first_day} where id = {address.id}"
+  )
 }
 
 data NewAddress is Row {
