@@ -8,6 +8,7 @@ import ./access { Address, Bearer, Clerk }
 import ./days { Day }
 import ./entrances { Entrance }
 import ./register
+import ./sequence
 
 pub fn add_routes(edit router: http.Router<Bearer>) {
   router.change("PUT /entrances/:id/first_day", correct_first_day)
@@ -26,6 +27,7 @@ fn correct_first_day(clerk: Clerk, edit tx: Tx, id: Int, wanted: Correction) -> 
   clerk.check_town(address.town_id)
   corrected = Address { ..address, first_day: day }
   check_history(corrected)
+  if day is some(given) { sequence.record_correction(clerk, edit tx, id, given) }
   register.save_first_day(clerk, edit tx, corrected)
   Entrance.at(corrected)
 }

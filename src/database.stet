@@ -297,5 +297,8 @@ pub Migrations is db.Schema {
         """,
     ),
     db_rules.drop("address_can_only_end"),
+
+    // The latest day that the doorway's first day has ever been corrected to.
+    db.step("add_entrance_day", "alter table entrance add corrected_to date"),
   ]
 }

@@ -1643,6 +1643,61 @@ test "a correction needs a day up to today in Madrid, and a clerk of the doorway
   })
 }
 
+test "no change ends an address before a day that it has been corrected to" {
+  set_time_limit(120s)
+  change = each<Change>(:rename, :renumber, :move_out, :close, :join, :divide)
+  with_server(() => {
+    ane = new_clerk()
+    block = ane.block()
+    _ = ane.door(block.street, "left", 0)  // so that a renumbering changes the other's plate
+
+    // What was out of sequence stays so, however the day is corrected again.
+    for day in ["2004-05-20", "1960-01-01", "null"] {
+      expect outcome(ane.correct(block.door, day)) == "200"
+      before = saved_register()
+      expect outcome(ane.on("2004-05-19").try_change(block, change)) == "409 out_of_sequence"
+      expect saved_register() == before
+    }
+
+    expect ane.on("2004-05-20").try_change(block, change).status() < 300
+    expect days_of(block.door)[0] == "1 null..2004-05-20"
+  })
+}
+
+test "a correction doesn't date its street, whose other doorways' past can still be entered" {
+  with_server(() => {
+    ane = new_clerk()
+    (street, a, b, c) = ane.undated_mayor()
+    _ = ane.correct(b, "2004-05-20")
+    expect days_of(ane.door(street, "right", 0)) == ["2 null..null"]
+
+    d = ane.on("1988-04-10").door(street, "left", 4000)
+    expect outcome(ane.on("1995-06-01").renumber(street)) == "200"
+    expect outcome(ane.on("2001-02-03").close(a)) == "200"
+    expect [b, c, d].map(days_of) == [
+      ["3 2004-05-20..null"],
+      ["5 null..1995-06-01", "7 1995-06-01..null"],
+      ["3A 1988-04-10..1995-06-01", "5 1995-06-01..null"],
+    ]
+  })
+}
+
+test "of a correction and an earlier closing that are sent at once, the second is refused" {
+  with_server(() => {
+    ane = new_clerk()
+    (jon, b) = (add_clerk(ane.town, "jon"), ane.undated_mayor().2)
+    outcomes = simulate(only: [], () => tasks.map_index(2, i => {
+      outcome(if i == 0 { ane.correct(b, "2004-05-20") } else { jon.on("2001-02-03").close(b) })
+    }))
+
+    expect (outcomes[0], outcomes[1], days_of(b).join(", ")) is (
+      "200",
+      "409 out_of_sequence",
+      "3 2004-05-20..null",
+    ) | ("409 after_last_day", "200", "3 null..2001-02-03")
+  })
+}
+
 // ## Apartments
 
 fn label_json(floor: Str, door: Str) -> Text {
@@ -2076,8 +2131,11 @@ test "two clerks who change one street at once leave it as if they had taken tur
 }
 
 fn saved_register() -> List<Text> {
-  streets = test_db.rows("select street::text from street order by id")
-  saved_addresses() + streets.map(row => copy (row[0] else panic("a row is never null")))
+  rows = test_db.rows("""
+    select street::text from street union all select entrance::text from entrance order by 1
+    """)
+
+  saved_addresses() + rows.map(row => copy (row[0] else panic("a row is never null")))
 }
 
 test "once the office has ended a clerk's access, none of their changes under way is saved" {

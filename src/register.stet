@@ -8,6 +8,7 @@ import ./days { Day }
 import ./names { Name }
 import ./numbering { Door }
 import ./plates { Plate }
+import ./sequence
 
 // A street is changed as a whole, in one request, so its size has a limit.
 const max_doors = 5_000
@@ -104,6 +105,8 @@ pub fn latest_of_each(edit tx: Tx, entrance_ids: [Int]) -> List<Address> {
 
 // An entrance that's left with no present address is closed.
 pub fn end_addresses(clerk: Clerk, edit tx: Tx, entrance_ids: [Int], day: Day) {
+  // A corrected first day may be later than the street's last change.
+  sequence.check_order(sequence.last_correction(clerk, edit tx, entrance_ids), day)
   tx.execute("""
     update {clerk.addresses()} set until = {clerk.now}, last_day = {day}
     where entrance_id = any({entrance_ids}) and until is null
