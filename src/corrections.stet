@@ -26,15 +26,52 @@ fn correct_first_day(clerk: Clerk, edit tx: Tx, id: Int, wanted: Correction) -> 
   address = register.first(edit tx, id)
   clerk.check_town(address.town_id)
   corrected = Address { ..address, first_day: day }
-  check_history(corrected)
+  check_history(edit tx, corrected)
   if day is some(given) { sequence.record_correction(clerk, edit tx, id, given) }
   register.save_first_day(clerk, edit tx, corrected)
   Entrance.at(corrected)
 }
 
 // Fails if the address can't have been held on these days.
-fn check_history(address: Address) {
+fn check_history(edit tx: Tx, address: Address) {
   if address.first_day is some(first) and address.last_day is some(last) and last < first {
     fail error.conflict("the doorway's first address had ended by then", "after_last_day")
   }
+
+  if shares_plate(edit tx, address) {
+    fail error.conflict("another entrance had that number and suffix then", "number_taken")
+  }
+
+  if is_out_of_order(edit tx, address) {
+    fail error.conflict("numbers would have gone down along the side then", "out_of_order")
+  }
+}
+
+// True if another address had its plate, unless one ended by the day when the other began.
+fn shares_plate(edit tx: Tx, address: Address) -> Bool {
+  plate = address.door.plate
+  tx.one<Int>("""
+    select id from {access.addresses()}
+    where street_id = {address.street_id} and id <> {address.id}
+      and number = {plate.number} and suffix = {plate.suffix}
+      and (last_day <= {address.first_day} or first_day >= {address.last_day}) is not true
+    limit 1
+    """)
+    is not none
+}
+
+// True if some day's list would have it after a higher number on its side, or before a lower one.
+// SQL's greatest and least skip a missing day.
+fn is_out_of_order(edit tx: Tx, address: Address) -> Bool {
+  (spot, number) = (address.door.spot, address.door.plate.number)
+  tx.one<Int>("""
+    select id from {access.addresses()}
+    where street_id = {address.street_id} and side = {spot.side}
+      and ((distance_cm < {spot.distance_cm} and number > {number})
+        or (distance_cm > {spot.distance_cm} and number < {number}))
+      and (greatest(first_day, {address.first_day}) >= least(last_day, {address.last_day}))
+        is not true
+    limit 1
+    """)
+    is not none
 }

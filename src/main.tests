@@ -1698,6 +1698,73 @@ test "of a correction and an earlier closing that are sent at once, the second i
   })
 }
 
+fn TestClerk.door_numbered(self, street: Int, distance_cm: Int, number: Int) -> Int {
+  body = json.object().put("side", "left").put("distance_cm", distance_cm).put("number", number)
+  @change("POST", "/streets/{street}/entrances", body.finish()).int_at("id")
+}
+
+test "a doorway isn't dated back into the time when another had its plate" {
+  with_server(() => {
+    ane = new_clerk()
+    (street, _, b, _) = ane.undated_mayor()
+    _ = ane.on("2001-02-03").close(b)
+    d = ane.door_numbered(street, 3500, 3)
+    before = saved_register()
+    for day in ["2001-02-02", "null"] { expect outcome(ane.correct(d, day)) == "409 number_taken" }
+    expect saved_register() == before
+
+    expect outcome(ane.correct(d, "2001-02-03")) == "200"
+    expect look_back(ane.town, "Calle Mayor", 3, "2001-02-03") == ("ambiguous", [b, d], [])
+    expect look_back(ane.town, "Calle Mayor", 3, "2001-02-04") == ("found", [d], [b])
+    expect outcome(ane.correct(b, "1960-01-01")) == "200"
+  })
+}
+
+test "a plate that two doorways have had for one day can pass between them in either order" {
+  with_server(() => {
+    ane = new_clerk()
+    (then, street) = (ane.on("2001-02-03"), ane.street("Goikoa", "Alta"))
+    first = then.door(street, "left", 100)
+    _ = then.close(first)
+    second = then.door_numbered(street, 100, 1)
+    expect outcome(ane.correct(second, "1960-01-01")) == "409 number_taken"
+
+    _ = then.close(second)
+    expect held_at(ane.correct(second, "1960-01-01"), "") == "1 1960-01-01..2001-02-03"
+    expect outcome(ane.correct(first, "1990-01-01")) == "409 number_taken"
+  })
+}
+
+test "a doorway isn't dated back to when its number would have been out of order" {
+  (distance_cm, number) = each((4000, 7), (6000, 3))
+  with_server(() => {
+    ane = new_clerk()
+    street = ane.street("Goikoa", "Alta")
+    old_door = ane.door_numbered(street, 5000, 5)
+    _ = ane.on("2001-02-03").close(old_door)
+    door = ane.door_numbered(street, distance_cm, number)
+    for day in ["2001-02-02", "null"] {
+      expect outcome(ane.correct(door, day)) == "409 out_of_order"
+    }
+
+    expect days_of(door) == ["{number} 2027-03-01..null"]
+    expect outcome(ane.correct(door, "2001-02-03")) == "200"
+  })
+}
+
+test "a level doorway, the other side and another street are no obstacle to a correction" {
+  with_server(() => {
+    ane = new_clerk()
+    (street, other) = (ane.street("Goikoa", "Alta"), ane.street("Behekoa", "Baja"))
+    _ = (ane.door_numbered(other, 0, 3), ane.door_numbered(other, 100, 9))
+    _ = ane.on("2001-02-03").close(ane.door_numbered(street, 5000, 5))
+    doors = [3, 7].map(number => ane.door_numbered(street, 5000, number))
+    for door in doors + [ane.door(street, "right", 9000)] {
+      expect outcome(ane.correct(door, "null")) == "200"
+    }
+  })
+}
+
 // ## Apartments
 
 fn label_json(floor: Str, door: Str) -> Text {
