@@ -43,7 +43,7 @@
 - A correction's refusals come in this order: 400, 404, another town, `before_name`, `after_last_day`,
   `number_taken` and `out_of_order`.
 - If a street has had a name twice, `before_name` goes by the time in which the doorway was entered. The
-  servers' clocks only decide that if its first address ended on the day when the name came back.
+  servers' clocks only decide that if its first address began and ended on the day when the name came back.
 - A doorway can't be dated back past another that had its plate, even one that opened and closed on one day.
 - Closing an entrance or ending a street may have an empty body. Any other has to be JSON, with no field
   but `effective`.

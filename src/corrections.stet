@@ -4,7 +4,7 @@ import json { Json }
 import server/db { Tx }
 import server/http
 import server/verbs { Verbs }
-import ./access { Address, Bearer, Clerk }
+import ./access { Address, Bearer, Clerk, StreetName }
 import ./days { Day }
 import ./entrances { Entrance }
 import ./register
@@ -25,11 +25,39 @@ fn correct_first_day(clerk: Clerk, edit tx: Tx, id: Int, wanted: Correction) -> 
 
   address = register.first(edit tx, id)
   clerk.check_town(address.town_id)
+  if name_at_entry(edit tx, address).first_day is some(named_on) and is_before(day, named_on) {
+    fail error.conflict("the street didn't have that name yet", "before_name")
+  }
+
   corrected = Address { ..address, first_day: day }
   check_history(edit tx, corrected)
   if day is some(given) { sequence.record_correction(clerk, edit tx, id, given) }
   register.save_first_day(clerk, edit tx, corrected)
   Entrance.at(corrected)
+}
+
+// Since always is before any day.
+fn is_before(first_day: Day?, day: Day) -> Bool { not (first_day is some(first) and first >= day) }
+
+// Returns the name that the street had when the address was entered. It may have had the same one
+// before or since.
+fn name_at_entry(edit tx: Tx, address: Address) -> StreetName {
+  times = tx.all<StreetName>("""
+    select * from {access.street_names()} where street_id = {address.street_id}
+      and name_eu = {address.name.eu} and name_es = {address.name.es}
+    order by id
+    """)
+
+  times.last_where(listed => not came_after(listed, address))
+    else (times.first() else panic("the database lists each address's name"))
+}
+
+// An address's days lie within its name's. So they settle this, unless it began and ended on the
+// very day when the name was taken, and only then do the servers' clocks matter.
+fn came_after(listed: StreetName, address: Address) -> Bool {
+  named_on = listed.first_day else return false
+  is_before(address.first_day, named_on)
+    or (address.last_day == named_on and listed.since > address.since)
 }
 
 // Fails if the address can't have been held on these days.

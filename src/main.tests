@@ -1765,6 +1765,59 @@ test "a level doorway, the other side and another street are no obstacle to a co
   })
 }
 
+test "a doorway isn't dated before the name that it was entered under" {
+  with_server(() => {
+    ane = new_clerk()
+    street = ane.street("Luzea kalea", "Calle Larga")
+    _ = ane.on("1979-09-15").rename(street, "Berria kalea", "Calle Nueva")
+    a = ane.door(street, "left", 1000)
+    before = saved_register()
+    for day in ["1979-09-14", "null"] { expect outcome(ane.correct(a, day)) == "409 before_name" }
+    expect days_of(a) == ["1 2027-03-01..null"] and saved_register() == before
+    expect held_at(ane.correct(a, "1979-09-15"), "") == "1 1979-09-15..null"
+
+    // A half is a new street, even if it keeps the name.
+    half = ane.divide(street, 5000, "Calle Nueva", "Otra").int_at("first.id")
+    expect outcome(ane.correct(ane.door(half, "right", 0), "2027-02-28")) == "409 before_name"
+    expect outcome(ane.correct(a, "1980-01-01")) == "200"
+  })
+}
+
+test "a name that has come back counts from the time in which the doorway was entered" {
+  // Another copy of the server may have a slower clock. That only matters within one day.
+  (left_on, back_on, tick) =
+    each(("1980-01-01", "1990-01-01", -1s), ("1990-01-01", "1990-01-01", 1s))
+  with_server(() => {
+    ane = new_clerk()
+    street = ane.on("1950-01-01").street("Luzea", "Larga")
+    early = ane.on(left_on).door(street, "left", 100)
+    scenarios.move_clock(tick)
+    _ = ane.on(left_on).rename(street, "Berria", "Nueva")
+    _ = ane.on(back_on).rename(street, "Luzea", "Larga")
+    scenarios.move_clock(tick)
+    late = ane.on(back_on).door(street, "left", 200)
+    _ = ane.on(if tick > 0s { back_on } else { "1990-01-02" }).close(late)
+
+    for _ in 0..2 {
+      expect outcome(ane.correct(early, "1949-12-31")) == "409 before_name"
+      for day in ["1950-01-01", left_on] { expect outcome(ane.correct(early, day)) == "200" }
+      expect outcome(ane.correct(late, "1989-12-31")) == "409 before_name"
+      expect outcome(ane.correct(late, back_on)) == "200"
+    }
+  })
+}
+
+test "doorways that an earlier build saved can be corrected" {
+  with_old_data(changed_before_days, () => {
+    ane = add_clerk(1, "ane")
+    expect held_at(ane.correct(2, "1960-01-01"), "") == "1 1960-01-01..2026-01-10"
+    for door in [5, 9] {
+      expect outcome(ane.correct(door, "2026-01-09")) == "409 before_name"
+      expect outcome(ane.correct(door, "2026-01-10")) == "200"
+    }
+  })
+}
+
 // ## Apartments
 
 fn label_json(floor: Str, door: Str) -> Text {
