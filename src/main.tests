@@ -10,7 +10,8 @@ import server/request_search
 import server/scenarios { Reply, TestClient, anonymous, as_user }
 import server/test_db
 import ./model {
-  Kind, Model, Phrase, Pick, Step, Style, Tag, Title, Turns, Wish, Word, day_text, new_length,
+  Kind, Model, Opened, Phrase, Pick, Step, Style, Tag, Title, Turns, Wish, Word, day_text,
+  new_length,
 }
 
 with scenarios
@@ -1900,6 +1901,7 @@ fn TestClerk.send(self, model: Model, step: Step) -> Reply {
       "/entrances/{model.door_to_reopen(pick).id}/reopen",
       destination_json(model, wish),
     )
+    :correct(pick, opened) => @correct(model.door(pick).id, day_text(opened.day))
     :build(title) => @try_street(title.eu(), title.es(), new_length)
     :rename(pick, title) => @rename(model.road(pick).id, title.eu(), title.es())
     :resize(pick, quarters) => {
@@ -2093,13 +2095,24 @@ table Pace | shift: Int | is_dated: Bool {
   undated  | 0          | false
 }
 
-// Pairs of addresses that break rule 7 of NOTES.md, found without the model.
+// Pairs of addresses that break rule 7 of NOTES.md, found without the model. A correction can put
+// a doorway's first address before another doorway's that was entered earlier.
 fn overlaps() -> List<List<Text?>> {
   test_db.rows("""
     select one.id, other.id from address one join address other on one.id < other.id
     where (one.entrance_id = other.entrance_id
         or (one.street_id, one.number, one.suffix) = (other.street_id, other.number, other.suffix))
       and (one.last_day <= other.first_day) is not true
+      and (other.reason = 'added' and other.last_day <= one.first_day) is not true
+    """)
+}
+
+// Pairs of addresses that break rule 6 in some day's list, found without the model.
+fn descents() -> List<List<Text?>> {
+  test_db.rows("""
+    with held as (select *, daterange(first_day, last_day) as days from address)
+    select near.id, far.id from held near join held far using (street_id, side)
+    where near.days && far.days and near.distance_cm < far.distance_cm and near.number > far.number
     """)
 }
 
@@ -2131,12 +2144,12 @@ fn compare_days_with_model(steps: [(Step, Pace)]) -> List<Text> {
 
   for (step, pace) in steps {
     at = (at + pace.shift).floor_mod(calendar.size)
-    has_day = pace.is_dated and step is not :resize(_, _)
+    has_day = pace.is_dated and step is not :resize(_, _) | :correct(_, _)
     outcomes.push(take_step(ane, edit model, step, if has_day { calendar[at] } else { none }))
     expect saved_addresses() == modeled_addresses([model])
+    expect overlaps().is_empty() and descents().is_empty()
   }
 
-  expect overlaps().is_empty()
   expect_same_dated_searches(ane.town, model)
   for road in Set.of(model.names.map(((road, _)) => road)) {
     for day in calendar {
@@ -2155,6 +2168,55 @@ test "the model agrees on each change's day, and on who had an address when" (st
   with_server(() => _ = compare_days_with_model(steps))
 }
 
+type Corrections = List<(Pick, Opened)> where it.size <= 12
+
+// Few generated runs have a past that gets in a correction's way. This one has a reused plate, a
+// street that's numbered from its other end, and a name that has come back.
+fn tangled_past(corrections: [(Pick, Opened)]) -> List<(Step, Pace)> {
+  past: List<(Step, Pace)> = [
+    (:add(Wish { ..wish_for(0, true, 2), plate: (1, 1) }), :later),
+    (:renumber(0, true), :next_day),
+    (:add(wish_for(0, true, 0)), :next_day),
+    (:rename(1, title_of(:vieja, :vieja)), :same_day),
+    (:rename(2, title_of(:mayor, :mayor)), :same_day),
+    (:add(wish_for(2, true, 3)), :same_day),
+  ]
+
+  past + corrections.map(((door, opened)) => (Step.correct(door, opened), Pace.same_day))
+}
+
+test "the model agrees on corrections to a tangled past" (corrections: Corrections, then: Step) {
+  set_time_limit(120s)
+  with_server(
+    () => _ = compare_days_with_model(tangled_past(corrections) + [(then, Pace.next_day)])
+  )
+}
+
+test "the model agrees on each way that a correction can end" {
+  steps = tangled_past([
+    (0, :tomorrow),
+    (0, :in_1995),
+    (2, :in_1996),
+    (2, :in_1970),
+    (1, :in_1988),
+    (2, :in_1988),
+    (0, :in_1996),
+  ])
+
+  with_server(() => {
+    expect compare_days_with_model(steps + [(Step.close(0), Pace.next_day)]).last_items(8) == [
+      "400",
+      "409 before_name",
+      "409 after_last_day",
+      "409 number_taken",
+      "409 out_of_order",
+      "200",
+      "200",
+      "409 out_of_sequence",
+    ]
+  })
+}
+
 // A generated run may have few steps that are accepted.
 fn every_kind_of_step() -> List<Step> {
   [
@@ -2171,6 +2233,7 @@ fn every_kind_of_step() -> List<Step> {
     :rename(0, title_of(:vieja, :alta)),
     :close(3),
     :reopen(0, wish_for(2, true, 1)),
+    :correct(2, :in_1970),
   ]
 }
 

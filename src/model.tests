@@ -123,6 +123,9 @@ pub data Model {
   kept: List<(Int, Tag)> = [],          // the plates that a road has from those that it was made of
   history: List<Entry> = [],
   marks: List<Mark> = [],
+  named_on: Map<Int, Int> = Map(),     // the day when each road took its present name
+  earliest: Map<Int, Int> = Map(),     // that day for each doorway's road, as it was entered
+  corrections: List<(Int, Int)> = [],  // each doorway and day that there has been one for
 }
 
 fn Model.remember(edit self, day: Int) {
@@ -252,11 +255,23 @@ pub data Wish {
 // Whether each part of a join is reversed. There are as many as the town has roads for.
 pub data Turns { first: Bool, second: Bool, more: List<Bool> = [] }
 
+// The days that a doorway may be corrected to.
+pub table Opened | day: Int {
+  always         | always_day
+  in_1970        | 19700101
+  in_1988        | 19880410
+  in_1995        | 19950601
+  in_1996        | 19960101
+  this_morning   | today
+  tomorrow       | today + 1
+}
+
 pub type Step =
   | add(wish: Wish)
   | move(door: Pick, wish: Wish)
   | close(door: Pick)
   | reopen(door: Pick, wish: Wish)
+  | correct(door: Pick, opened: Opened)
   | build(title: Title)
   | rename(road: Pick, title: Title)
   | resize(road: Pick, quarters: Pick)
@@ -289,6 +304,7 @@ data Refused { outcome: Text }
 
 // Returns the outcome that the server owes. `ids` are those that it gave to whatever is new.
 pub fn Model.take_step(edit self, step: Step, ids: [Int], effective: Int? = none) -> Text {
+  if step is :correct(pick, opened) { return @correct(@door(pick).id, opened.day) }
   if (effective else today) > today { return "400" }
   mark = @mark_of(step, ids, effective)
   var next = copy self
@@ -311,8 +327,58 @@ pub fn Model.take_step(edit self, step: Step, ids: [Int], effective: Int? = none
 
   if mark.day != always_day and not is_idle { next.marks.push(mark) }
   next.remember(mark.day)
+  for i, entry in @history {
+    is_ended = entry.is_current() and not next.history[i].is_current()
+    if is_ended and @corrections.any(((id, day)) => id == entry.door.id and day > mark.day) {
+      return "409 out_of_sequence"
+    }
+  }
+
+  if not is_idle {
+    for (road, _) in copy next.names[@names.size..] { next.named_on[road] = mark.day }
+  }
+
+  if step is :add(wish) {
+    next.earliest[ids[0]] = @named_on.get(@road(wish.road).id) else panic("it has a name")
+  }
+
   self = next
   if step is :add(_) | :build(_) | :join(_, _, _) | :divide(_, _, _, _) { "201" } else { "200" }
+}
+
+// It tries the day, and looks at the whole history that would leave.
+fn Model.correct(edit self, id: Int, day: Int) -> Text {
+  if day > today { return "400" }
+  if day < (@earliest.get(id) else panic("it was entered")) { return "409 before_name" }
+
+  var next = copy self
+  at = @history.find_where(entry => entry.door.id == id) else panic("it has an address")
+  next.history[at].first_day = day
+  if next.history.any(entry => entry.last_day < entry.first_day) { return "409 after_last_day" }
+  if next.has_shared_plate() { return "409 number_taken" }
+  if next.has_list_out_of_order() { return "409 out_of_order" }
+
+  next.corrections.push((id, day))
+  self = next
+  "200"
+}
+
+fn Model.has_shared_plate(self) -> Bool {
+  @history.any(one => @history.any(other => {
+    one.door.id != other.door.id
+      and (one.door.road, one.door.tag) == (other.door.road, other.door.tag)
+      and one.first_day < other.last_day
+      and other.first_day < one.last_day
+  }))
+}
+
+fn Model.has_list_out_of_order(self) -> Bool {
+  @history.any(entry => {
+    side = @standing_on(entry.door.road, entry.first_day)
+      .filter(door => door.is_left == entry.door.is_left)
+
+    not side.sorted_by(door => (door.at, door.tag.number)).map(door => door.tag.number).is_sorted()
+  })
 }
 
 fn Model.mark_of(self, step: Step, ids: [Int], effective: Int?) -> Mark {
@@ -323,7 +389,7 @@ fn Model.mark_of(self, step: Step, ids: [Int], effective: Int?) -> Mark {
     :reopen(pick, wish) => ([@road(wish.road).id], [@door_to_reopen(pick).id])
     :build(_) => ([ids[0]], [])
     :rename(pick, _) | :renumber(pick, _) => ([@road(pick).id], [])
-    :resize(_, _) => ([], [])
+    :resize(_, _) | :correct(_, _) => ([], [])
     :join(pick, turns, _) => (@parts(pick, turns).map(((road, _)) => road.id) + ids, [])
     :divide(pick, _, _, _) => (ids + [@road(pick).id], [])
   }
@@ -360,6 +426,7 @@ fn Model.apply(edit self, step: Step, ids: [Int]) {
       refuse_if(@door_to_reopen(pick).is_open, "409 entrance_open")
       @put(@placed(@door_to_reopen(pick).id, wish))
     }
+    :correct(_, _) => panic("a correction changes only the history")
     :build(title) => @add_road(Road { id: ids[0], title, length: new_length })
     :rename(pick, title) => {
       road = @road(pick)
