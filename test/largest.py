@@ -98,6 +98,14 @@ def check():
     ids = [door["id"] for door in doors_on(whole)]
     assert len(ids) == MAX_DOORS
 
+    def correct(day, status=200):
+        return timed("PUT", f"/entrances/{last['id']}/first_day", {"first_day": day}, token, status)
+
+    assert correct("1980-01-01")["is_current"]
+    early = timed("PUT", f"/streets/{whole}/name", {"name": name("Early"), "effective": "1979-12-31"}, token, 409)
+    assert early["code"] == "out_of_sequence"
+    assert correct("1975-01-01") == last
+
     extra = add_street("Extra")
     add_door(extra, 0)
     joining = {"name": name("Too much"), "streets": [{"id": whole}, {"id": extra}]}
@@ -124,6 +132,11 @@ def check():
     assert len(doors_on(whole, on="1974-12-31")) == MAX_DOORS - 1
     dated = search("Renamed", 101, on="1995")
     assert dated["entrance"]["id"] == then[50]["id"] and len(dated["at_other_times"]) == 1
+
+    # A correction is checked against all of that past.
+    assert correct("1969-12-31", 409)["code"] == "before_name"
+    assert correct("1970-01-01")["last_day"] == "1980-01-01"
+    assert len(doors_on(whole, on="1970-01-01")) == MAX_DOORS
 
     # A full street is divided into a plaza, which keeps its name and its plates, and a travesía.
     plaza = {language: text[:191] for language, text in name("Plaza Kept").items()}
