@@ -1,7 +1,7 @@
 // Corrects the day when a doorway opened.
 import error
 import json { Json }
-import server/db { Tx }
+import server/db { Db, Tx }
 import server/http
 import server/verbs { Verbs }
 import ./access { Address, Bearer, Clerk, StreetName }
@@ -18,6 +18,39 @@ pub fn add_routes(edit router: http.Router<Bearer>) {
 data Correction is Json { first_day: Day?? }
 
 fn correct_first_day(clerk: Clerk, edit tx: Tx, id: Int, wanted: Correction) -> Entrance {
+  // All that it saves is the day that was sent, for this doorway's first address.
+  claim never uses Db.write except [sequence.record_correction, register.save_first_day]
+  claim before register.save_first_day(_, _, saved) {
+    wanted.first_day == some(saved.first_day) and any register.first(_, asked) returned found {
+      asked == id and saved == Address { ..found, first_day: saved.first_day }
+    }
+  }
+
+  claim before sequence.record_correction(_, _, entrance_id, counted) {
+    entrance_id == id and wanted.first_day == some(some(counted))
+  }
+
+  claim if succeeds {
+    any register.save_first_day(_, _, saved) returned _ { result == Entrance.at(saved) }
+  }
+
+  // The day isn't in the future, and it's been counted for the entrance.
+  claim before register.save_first_day(_, _, saved) {
+    if saved.first_day is some(first) {
+      first <= days.day_at(clerk.now) and sequence.record_correction returned _
+    }
+  }
+
+  // The address doesn't begin before its name.
+  claim before register.save_first_day(_, _, saved) {
+    any name_at_entry(_, entered) returned listed {
+      entered.id == saved.id
+        and if listed.first_day is some(named_on) {
+          saved.first_day is some(first) and named_on <= first
+        }
+    }
+  }
+
   day = error.check_field("first_day", wanted.first_day, "is needed")
   if day is some(given) and given > days.day_at(clerk.now) {
     fail error.with_field(error.bad_request("can't be after today"), "first_day")
@@ -34,6 +67,13 @@ fn correct_first_day(clerk: Clerk, edit tx: Tx, id: Int, wanted: Correction) -> 
   if day is some(given) { sequence.record_correction(clerk, edit tx, id, given) }
   register.save_first_day(clerk, edit tx, corrected)
   Entrance.at(corrected)
+}
+
+// The address doesn't end before it begins, and no clash with another was found.
+pub spec fn is_possible(address: Address) -> Bool {
+  (if address.first_day is some(first) and address.last_day is some(last) { first <= last })
+    and (any shares_plate(_, asked) returned found { asked == address and not found })
+    and any is_out_of_order(_, asked) returned found { asked == address and not found }
 }
 
 // Since always is before any day.

@@ -59,6 +59,13 @@ claim before streets.end(_, _, street) {
   any sequence.record(_, _, id, _) returned _ { id == street.id.value }
 }
 
+// A first day is only corrected in the clerk's own town, and never to one that can't have been.
+claim never uses register.save_first_day except [corrections.correct_first_day]
+
+claim before register.save_first_day(clerk, _, address) {
+  clerk.serves(address.town_id) and corrections.is_possible(address)
+}
+
 fn add_routes(edit router: http.Router<Bearer>) {
   towns.add_routes(edit router)
   streets.add_routes(edit router)
