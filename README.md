@@ -43,8 +43,7 @@ say when a change was saved.
 **Enter a street's past oldest first, since nothing can be slipped in before a dated change.** One that's
 dated before an earlier change to the same street or entrance gets 409 `out_of_sequence`. The same day is
 fine. A change to an entrance counts for its street, a move for both, and a join or a division for all its
-streets, old and new. A change that's dated today because it had no `effective` counts too, and no day can
-be corrected afterward.
+streets, old and new. A change that's dated today because it had no `effective` counts too.
 
 So begin with the street's oldest name and doorways, and then enter each change under its day.
 
@@ -59,6 +58,32 @@ has the addresses that stood at the end of that day, even if the street has sinc
 
     curl -s '127.0.0.1:8080/towns/1/search?street=alta&number=3&on=1990'
     curl -s '127.0.0.1:8080/streets/2/entrances?on=1990-01-01'
+
+## Correcting the day when a doorway opened
+
+A clerk can replace the `first_day` of a doorway's first address, with a day up to today or with null for
+since always. It may be earlier or later than before, and needn't follow the street's other changes. The
+entrance may be closed, and its street may have ended. Above, the doorway that was 1A really opened in 1978.
+
+    api PUT /entrances/4/first_day '{"first_day": "1978-04-10"}'
+
+The reply is that first address, even if the doorway now has another. These days get 409:
+
+| `code` | The day is |
+|-|-|
+| `before_name` | Before the street took the name that it had when the doorway was entered |
+| `after_last_day` | After that address's `last_day` |
+| `number_taken` | So early that another doorway would have had its plate on that street at the same time |
+| `out_of_order` | So early that the numbers in some day's list would go down along its side |
+
+A change that was `out_of_sequence` before a correction still is. So is one that would end the doorway's
+address before a day that it has been corrected to, even if it's since been corrected again. So if a
+doorway opened after its street was renamed, enter the rename first, and then the doorway.
+
+**No other day can be corrected.** That leaves the day when a street was added, renamed, renumbered,
+joined, divided or ended, and when an entrance was moved, closed or reopened. So every `last_day` is final,
+as is the `first_day` of a name or of a doorway's later addresses. A doorway that was carried through a
+rename, or given another plate by a renumbering, can't be made to open after that day.
 
 ## Numbering
 
@@ -115,7 +140,7 @@ is still something like the address. The list of streets by name has only the ex
 A NAME is `{"eu", "es"}`, and `?` marks what's optional. A list takes `limit`, and the last page's
 `next` as `after`. A write that's sent again with the same `Idempotency-Key` header is done once. An
 error is `{"error", "code"?}`. Each of a clerk's changes also takes `effective?`, except to a street's
-length or an apartment.
+length, an apartment or a first day.
 
 | Who | Route | Body or query |
 |-|-|-|
@@ -135,6 +160,7 @@ length or an apartment.
 | | `POST /streets/:id/divide` | `at_cm`, `first`: NAME, `second`: NAME |
 | | `POST /streets/:id/entrances` | `side`, `distance_cm`, `number?`, `suffix?` |
 | | `POST /entrances/:id/move`, `POST /entrances/:id/reopen` | The same, and `street_id` |
+| | `PUT /entrances/:id/first_day` | `first_day`, a day or null |
 | | `POST /entrances/:id/apartments`, `PUT /apartments/:id` | `staircase?`, `floor`, `door?`, all text |
 | | `POST /streets/:id/end`, `/entrances/:id/close`, `/apartments/:id/close` | |
 
@@ -146,12 +172,13 @@ one stops at the rows that were read, or at those that were handed over to be sa
 | Rule | Proved | Checked at run time | Only tested |
 |-|-|-|-|
 | No two current entrances on a street share a plate | A door that's added, moved or reopened gets a plate that none of the others that were read has. A renumbering gives none twice | The database refuses a shared plate | |
-| A clerk changes only their own town | In every route, a clerk only gives addresses on a street of their town or one that they have just made. The code that ends a street or moves an entrance is only given their town's | The library limits each of a clerk's writes to their town, and foreign keys keep a row from pointing into another | That a token leads to the right clerk and town, that a replaced one saves nothing more, and the refusals in the other routes |
+| A clerk changes only their own town | In every route, a clerk only gives addresses on a street of their town or one that they have just made. The code that ends a street, moves an entrance or saves a corrected day is only given their town's | The library limits each of a clerk's writes to their town, and foreign keys keep a row from pointing into another | That a token leads to the right clerk and town, that a replaced one saves nothing more, and the refusals in the other routes |
 | Adding an entrance never renumbers its neighbors | Adding, moving or reopening one asks to end and save no address but that entrance's | | That those two statements do just what's asked, and that a new entrance's id is new |
 | An address that two doorways held in the period, or ever if none is given, is ambiguous | The search's condition selects each saved address that matches. If two doorways held it then, the reply is `ambiguous`, has no `entrance`, and looks up both as candidates | The database refuses an address under a name that its street hasn't had. The server won't start if a saved name isn't filed under the spelling that it would search by | That the SQL is that condition, fetching each candidate's row and its `matched`, which spellings count as one name, and which days an `on` covers |
-| A doorway keeps its id, and every old address leads to it | A search for a saved address, as it was written in either language, names its doorway, with the same limits as above. If it wasn't held in the period asked for, that may be in `at_other_times`. Reversing a street, putting two end to end or cutting one keeps each doorway once, at the right spot | The database refuses to change or delete a past address, or to leave an open entrance on a street that has ended, past its end or under an old name | That the routes which rename, renumber, join and divide pass on the right doorways |
-| Odd numbers are on the left, and numbers never go down along a side | A street that's in order stays so when a door is added, moved or reopened. A renumbering gives each side 1, 3, 5… or 2, 4, 6… by distance | The database refuses a number on the wrong side or out of order | |
-| A doorway's addresses follow one another, and a plate has one holder at a time | Every route gives an address, closes an entrance or moves it away on a day that's no earlier than the last change that was read for that street, unless it has just made the street. A reopening is no earlier than its closing. Only a doorway that's added to a street with no dated change gets no day | The database refuses an address that ends before it begins or with no last day, and any other change to its days | That a street's last day is saved and read back, that a join's or a division's old streets get its day, and the days of older data |
+| A doorway keeps its id, and every old address leads to it | A search for a saved address, as it was written in either language, names its doorway, with the same limits as above. If it wasn't held in the period asked for, that may be in `at_other_times`. Reversing a street, putting two end to end or cutting one keeps each doorway once, at the right spot | The database refuses to delete a past address, to change one except in a doorway's first day, or to leave an open entrance on a street that has ended, past its end or under an old name | That the routes which rename, renumber, join and divide pass on the right doorways |
+| Odd numbers are on the left, and numbers never go down along a side | A street that's in order stays so when a door is added, moved or reopened. A renumbering gives each side 1, 3, 5… or 2, 4, 6… by distance | The database refuses a number on the wrong side, or a present one that's out of order | That a past day's list is in order, including after a correction |
+| A doorway's addresses follow one another, and a plate has one holder at a time | Every route gives an address, closes an entrance or moves it away on a day that's no earlier than the last change that was read for that street, unless it has just made the street. A reopening is no earlier than its closing. Only a doorway that's added to a street with no dated change is given no day. No address is ended before the corrected day that was read for it. A corrected address doesn't end before it begins, and is only saved if the queries for a shared plate and for numbers out of order found nothing | The database refuses an address that ends before it begins or with no last day, and any change to its days but its ending or a doorway's first day | Those two queries, that a street's last day and a doorway's latest corrected day are saved and read back, that a join's or a division's old streets get its day, and the days of older data |
+| A correction alters one day of one doorway | It only asks to save the day that was sent, for the first address that was read for that entrance, and to count that day for the entrance. The day isn't after today, or before the name that was looked up | The database refuses any other change along with it. A refused request is rolled back | That those statements do just what's asked, which name the doorway was entered under, and that every other day is accepted |
 
 **Also proved:**
 - A door is saved at the spot that was asked for, on the street that was read. If that's in order, the
