@@ -166,44 +166,98 @@ length, an apartment or a first day.
 
 ## What's proved, and what isn't
 
-A proof knows which functions are called and with what, but not what a SQL statement does. So each
-one stops at the rows that were read, or at those that were handed over to be saved.
+Three limits apply to every rule below. What they leave out is only tested.
 
-| Rule | Proved | Checked at run time | Only tested |
-|-|-|-|-|
-| No two current entrances on a street share a plate | A door that's added, moved or reopened gets a plate that none of the others that were read has. A renumbering gives none twice | The database refuses a shared plate | |
-| A clerk changes only their own town | In every route, a clerk only gives addresses on a street of their town or one that they have just made. The code that ends a street, moves an entrance or saves a corrected day is only given their town's | The library limits each of a clerk's writes to their town, and foreign keys keep a row from pointing into another | That a token leads to the right clerk and town, that a replaced one saves nothing more, and the refusals in the other routes |
-| Adding an entrance never renumbers its neighbors | Adding, moving or reopening one asks to end and save no address but that entrance's | | That those two statements do just what's asked, and that a new entrance's id is new |
-| An address that two doorways held in the period, or ever if none is given, is ambiguous | The search's condition selects each saved address that matches. If two doorways held it then, the reply is `ambiguous`, has no `entrance`, and looks up both as candidates | The database refuses an address under a name that its street hasn't had. The server won't start if a saved name isn't filed under the spelling that it would search by | That the SQL is that condition, fetching each candidate's row and its `matched`, which spellings count as one name, and which days an `on` covers |
-| A doorway keeps its id, and every old address leads to it | A search for a saved address, as it was written in either language, names its doorway, with the same limits as above. If it wasn't held in the period asked for, that may be in `at_other_times`. Reversing a street, putting two end to end or cutting one keeps each doorway once, at the right spot | The database refuses to delete a past address, to change one except in a doorway's first day, or to leave an open entrance on a street that has ended, past its end or under an old name | That the routes which rename, renumber, join and divide pass on the right doorways |
-| Odd numbers are on the left, and numbers never go down along a side | A street that's in order stays so when a door is added, moved or reopened. A renumbering gives each side 1, 3, 5… or 2, 4, 6… by distance | The database refuses a number on the wrong side, or a present one that's out of order | That a past day's list is in order, including after a correction |
-| A doorway's addresses follow one another, and a plate has one holder at a time | Every route gives an address, closes an entrance or moves it away on a day that's no earlier than the last change that was read for that street, unless it has just made the street. A reopening is no earlier than its closing. Only a doorway that's added to a street with no dated change is given no day. No address is ended before the corrected day that was read for it. A corrected address doesn't end before it begins, and is only saved if the queries for a shared plate and for numbers out of order found nothing | The database refuses an address that ends before it begins or with no last day, and any change to its days but its ending or a doorway's first day | Those two queries, that a street's last day and a doorway's latest corrected day are saved and read back, that a join's or a division's old streets get its day, and the days of older data |
-| A correction alters one day of one doorway | It only asks to save the day that was sent, for the first address that was read for that entrance, and to count that day for the entrance. The day isn't after today, or before the name that was looked up | The database refuses any other change along with it. A refused request is rolled back | That those statements do just what's asked, which name the doorway was entered under, and that every other day is accepted |
+- **No proof reads SQL.** A proof covers what the code does with the rows that it read, and what it asks
+  to save. It doesn't show that a query finds the right rows, or that a statement saves what was asked.
+- **Whole-street changes are proved as calculations.** It isn't proved that the routes which rename,
+  renumber, join and divide give those calculations the right doorways, or save their results.
+- **The proofs take spellings and days as given.** They don't cover which spellings count as one name,
+  which kind a name has, which days an `on` covers, or which day it is in Madrid.
 
-**Also proved:**
-- A door is saved at the spot that was asked for, on the street that was read. If that's in order, the
-  code that picks its plate gives the clerk's, or else its former one if that fits, or else none of the
-  street's past plates that were read. That code only refuses a full street, a spot past the end, a
-  suffix with no number, or a given plate that doesn't fit.
-- The code that numbers a new door only gives a letter if each whole number between its neighbors has
-  been used.
-- Among the addresses that a search has read, a doorway is `found` exactly when it alone held the one
-  asked for, in the period if there is one. If none did, the candidates are those that have ever had it,
-  or else all that were read. With a period, each other one that has had it is looked up for
-  `at_other_times`.
-- A name matches a search exactly when the rules on adding and leaving out a kind say so, given the
-  town's names that were read. In particular, a present plaza's name, as it was saved, matches no other
-  present street unless that's a plaza or a calle in one language, or has no kind in either. The same
-  goes for each kind but calle. Reading those names, which kind each has, which one is the shorter name
-  (NOTES.md has one exception) and whether two were had at once are only tested.
+### No two current entrances on a street share a plate
+- **Proved:** a doorway that's added, moved or reopened gets a plate that no other on the street has. A
+  renumbering gives no plate twice.
+- **Checked at run time:** the database refuses a shared plate.
 
-The compiler checks that the office's access to every town's rows is only used for towns and clerks,
-and that only closing an entrance ends an address without giving another.
+### A clerk changes only their own town
+- **Proved:** a clerk can only give addresses, move or reopen an entrance, end a street or correct a first
+  day in their own town, or on a street that they have just made. The office's right to write in every town
+  is only used for towns and clerks.
+- **Checked at run time:** the server library limits each of a clerk's writes to their town, and the
+  database keeps a row from pointing into another town.
+- **Only tested:** that a token leads to the right clerk and town, that a replaced one saves nothing more,
+  and the refusals in the other routes.
 
-**Also only tested:** which free number or letter a new doorway gets, which older streets' plates a street
-keeps, the order of level doorways, that two streets can't share a name, the list of streets by name, a
-street's entrances on a past day, that each route uses the `effective` that it was sent and refuses a
-future one, which day it is in Madrid, apartments, and races, retries and crashes. Generated runs of
-changes to streets and entrances are compared with a plain model, src/model.tests, row by row and search
-by search. Short names are all tried against each other, in src/names.tests. Every route, including the
-office's, is also sent generated requests.
+### Adding an entrance never renumbers its neighbors
+- **Proved:** adding, moving or reopening an entrance changes no address but its own.
+- **Only tested:** that a new entrance's id is new.
+
+### An address that two doorways held is ambiguous
+This goes by the period asked for, or by all time if none is given.
+- **Proved:** if two doorways held the address, the reply is `ambiguous`, has no `entrance`, and has both
+  as candidates. A doorway is `found` if it alone held the address, and never otherwise. If none held it,
+  the candidates are those that have had it at other times, or else those that have had something like it.
+- **Proved of names:** a name matches just when the rules on adding and leaving out a kind say so. A search
+  for a present plaza, as its name was saved, doesn't match another street's present name, unless that's a
+  plaza or a calle in one language, or has no kind in either. It can still match a street's old name. The
+  same goes for each kind but calle.
+- **Checked at run time:** the database refuses an address under a name that its street hasn't had. The
+  server won't start if a saved name is filed under a spelling that a search would miss.
+- **Only tested:** each candidate's `matched`, which name counts as the shorter one (NOTES.md has one
+  exception), and whether the town had two names at once.
+
+### A doorway keeps its id, and every old address leads to it
+- **Proved:** a search for a saved address, as it was written in either language, names its doorway. If it
+  wasn't held in the period asked for, the doorway may be in `at_other_times`. Reversing a street, putting
+  two end to end or cutting one keeps each open doorway once, at the right spot. Only closing an entrance
+  ends an address without giving another.
+- **Checked at run time:** the database refuses to delete an address, or to change a past one except in a
+  doorway's first day. It refuses an open entrance that's on an ended street, past its street's end or under
+  an old name.
+
+### Odd numbers are on the left, and numbers never go down along a side
+- **Proved:** if a street's present numbers are in order, they stay so when a doorway is added, moved or
+  reopened. A renumbering gives each side 1, 3, 5… or 2, 4, 6… by distance.
+- **Checked at run time:** the database refuses a number on the wrong side, or a present one that's out
+  of order.
+- **Only tested:** that a past day's list is in order, including after a correction. It goes wrong if a
+  doorway is dated back past a reversed renumbering (see REVIEWS.md).
+
+### A doorway's addresses follow one another, and a plate has one holder at a time
+- **Proved of changes:** no address is given, and no entrance is closed or moved, on a day before its
+  street's last change. A reopening is no earlier than its closing. A new address only lacks a day if it's
+  a new doorway's, on a street with no dated change. No address is ended before a day that its doorway has
+  been corrected to.
+- **Proved of corrections:** a corrected address doesn't end before it begins. It's only saved if the
+  queries for a shared plate and for numbers out of order found nothing.
+- **Checked at run time:** the database refuses an address that ends before it begins, or ends with no last
+  day. The only days that it lets change are a doorway's first, and the last of an address that's ending.
+- **Only tested:** those two queries, that the old streets of a join or a division get its day, and the days
+  of data from before changes had them.
+
+### A correction alters one day of one doorway
+- **Proved:** it changes no address but the entrance's first, and only to the day that was sent. That day
+  isn't after today, or before the street took the name that was looked up for the doorway.
+- **Checked at run time:** the database refuses any other change to that address along with it. A refused
+  request is rolled back.
+- **Only tested:** that this is the name that the doorway was entered under, and that every other day is
+  accepted.
+
+### Placing a doorway
+- **Proved:** a doorway is saved at the spot that was asked for. On a street that's in order, the code that
+  picks its plate gives the clerk's, or else its former one if that fits, or else one that isn't a used
+  plate. That code only refuses a full street, a spot past the end, a suffix with no number, or a clerk's
+  plate that doesn't fit. The code that numbers a new doorway only gives a letter if each whole number
+  between its neighbors has been used.
+- **Only tested:** which free number or letter it gets, that a move or a reopening offers it the right former
+  plate, which older streets' plates count as used, and the order of level doorways.
+
+### Everything else is only tested
+That includes the rule that two streets can't share a name, the list of streets by name, a street's
+entrances on a past day, that each route uses the `effective` that it was sent and refuses a future one,
+apartments, and races, retries and crashes.
+
+Generated runs of changes to streets and entrances are compared with a plain model, src/model.tests, row
+by row and search by search. Short names are all tried against each other, in src/names.tests. Every
+route, including the office's, is also sent generated requests.
