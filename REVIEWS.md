@@ -1,5 +1,77 @@
 # Reviews
 
+## 2027-01-07, at 290f83c
+
+A second review, of what the one below left out. Three bugs were found: two in how names are compared, and a
+small one in numbering. The earlier bug and gaps are still open. These went right:
+
+- **Upgrading.** Three older builds (d1dfcef, 24fc602 and 57171e4) each saved 60 random histories, with the
+  times spread over months or years for the two that had no days. After the upgrade every address and
+  apartment was there, each address led to its doorway on its day, and rules 6 and 7 held.
+- **Losing the database.** Its connections were cut about 3,000 times in 60 runs of random changes.
+  With retries under an `Idempotency-Key`, the data matched a run with no cuts. Five replies
+  were 500s. The three that were read said that the change may have been done.
+- **Twelve clerks at once,** on two copies of the server, sent 5,760 changes to one town. Rules 6 and 7 held,
+  and searches meanwhile always named the right doorway. One key sent eight times at once added one doorway.
+- **A whole region:** 250 towns, 20,000 streets and 500,000 addresses. The upgrade took 11 s, and no request
+  took half a second, including a join of 100 streets and 50 rounds of dividing and rejoining it.
+- Apartments through a closing, a reopening and a division, and names of 200 unusual characters.
+
+In each bug below, every street is 10,000 cm long, and each case starts in a new town.
+
+### Bug: a street whose Basque name begins with the letter C is taken for another street
+
+1. Add C-1 kalea / Calle C-1, with a doorway on the left at 1,000, which is number 1.
+2. Search for "Calle 1" number 1.
+3. Add 1 kalea / Calle 1.
+
+**The right answer:** step 2 is `not_found`, and step 3 succeeds. This C is part of the name, which has its
+own kalea, and the Spanish says so too. With B-1 kalea / Calle B-1, the two streets are told apart. NOTES.md
+only makes a C mean calle "in front of a name".
+
+**What it did:** step 2 was `found`, at Calle C-1 number 1. Step 3 got 409 `name_taken`, so the town can't
+hold both. In the other order, C-1 is refused, and "C-1 kalea" 1 is `found` on Calle 1. The same happens to
+these, and to neither of them with a B:
+
+| The town has | This is `found` there, and refused as a new street |
+|-|-|
+| C kalea (Jundiz) / Calle C (Jundiz) | Jundiz kalea / Calle Jundiz |
+| C plaza / Plaza C | Plaza kalea / Calle de la Plaza |
+
+It outlasts a rename. Rename C-1 to Olmo kalea / Calle Olmo, and then add Calle 1 with a number 1. "Calle 1" 1
+is `ambiguous`, though only one doorway has ever had it.
+
+### Bug: two names with different numbers in them count as one
+
+1. Add 1. sektorea, 12. kalea / Sector 1, Calle 12, with a number 1.
+2. Search for "Sector 11, Calle 2" number 1.
+3. Add 11. sektorea, 2. kalea / Sector 11, Calle 2.
+
+**The right answer:** step 2 is `not_found`, and step 3 succeeds. It's another street in another sector, and
+the names differ in more than case, accents or punctuation.
+
+**What it did:** step 2 was `found`, at Sector 1, Calle 12, and step 3 got 409 `name_taken`. Calle 1-12 and
+Calle 11-2 are confused in the same way.
+
+### Small bug: a new doorway can be numbered ahead of one that it's level with
+
+1. On the left, add A at 3,000 with the number 5, and B at 2,000 with the number 3 and the suffix B.
+2. Add C on the left at 2,000, with no number. It gets 3A.
+3. Renumber the street.
+
+**The right answer:** B 1, C 3, A 5. NOTES.md says of level doorways that "a new one goes after those that
+are there, and a renumbering keeps their order".
+
+**What it did:** C 1, B 3, A 5. The street's list still has B first, so it reads 3, 1, 5.
+
+### For the owner to decide
+
+README.md says that accents and words such as "de la" don't matter. That was tried, and could hurt a user.
+
+1. **Ñ counts as N, though it's a letter of its own in both languages.** In a town with Calle Campana,
+   "Calle Campaña" 1 is `found` there, and that street is refused as `name_taken`. Calle del Caño and Calle
+   El Cano are one name too. It does help those who can't type an ñ.
+
 ## 2027-01-07, at ba9d8e8
 
 One bug was found. The server was run on Postgres, and sent:
