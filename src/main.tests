@@ -482,6 +482,47 @@ test "a street that's called C is found as one called B is" {
   })
 }
 
+// Adds a street, and returns its doorway, which is number 1.
+fn TestClerk.only_door(self, eu: Str, es: Str) -> Int { @door(@street(eu, es), "left", 1000) }
+
+test "a town holds both Calle C-1 and Calle 1, whichever came first, and tells them apart" {
+  is_lettered_first = each(true, false)
+  with_server(() => {
+    ane = new_clerk()
+    earlier = if is_lettered_first { none } else { ane.only_door("1 kalea", "Calle 1") }
+    expect look_up(ane.town, "C-1 kalea", 1) == ("not_found", [])
+    street = ane.street("C-1 kalea", "Calle C-1")
+    lettered = ane.door(street, "left", 1000)
+    if is_lettered_first { expect look_up(ane.town, "Calle 1", 1) == ("not_found", []) }
+    plain = earlier else ane.only_door("1 kalea", "Calle 1")
+
+    for _ in 0..2 {
+      for name in ["Calle 1", "C/ 1"] { expect look_up(ane.town, name, 1) == ("found", [plain]) }
+      for name in ["C-1", "C-1 kalea", "Calle C1", "C/ C-1"] {
+        expect look_up(ane.town, name, 1) == ("found", [lettered])
+      }
+
+      expect outcome(ane.rename(street, "Olmo kalea", "Calle Olmo")) == "200"
+    }
+  })
+}
+
+test "a C that stands alone in front of a name with its own kind is a letter" {
+  with_server(() => {
+    ane = new_clerk()
+    _ = (ane.only_door("C kalea (Jundiz)", "Calle C (Jundiz)"), ane.only_door("C plaza", "Plaza C"))
+    colon = ane.only_door("Kolon kalea", "Calle Colón")
+    for (eu, es) in [("Jundiz kalea", "Calle Jundiz"), ("Plaza kalea", "Calle de la Plaza")] {
+      expect look_up(ane.town, es, 1) == ("not_found", [])
+      expect outcome(ane.try_street(eu, es)) == "201"
+    }
+
+    for name in ["C/ Colón", "C. Colón", "C Colón", "C/ Kolon kalea"] {
+      expect look_up(ane.town, name, 1) == ("found", [colon])
+    }
+  })
+}
+
 test "an address that nobody has had gets candidates, and never an answer" {
   with_server(() => {
     ane = new_clerk()
