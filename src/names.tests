@@ -237,3 +237,37 @@ test "a street may be called by any letter, even one that's an abbreviation" {
     expect letters.filter(other => name.answers_to(alone(asked.replace("_", other)))) == [letter]
   }
 }
+
+// ## A letter or a number that tells two names apart
+
+// Whether a search for one finds the other, whether it's offered it, and whether the two clash.
+fn likeness(one: Str, other: Str) -> (Bool, Bool, Bool) {
+  saved = name_of([copy other])
+  (
+    saved.answers_to(alone(one)),
+    key(one).core == key(other).core,
+    saved.clashes_with(name_of([copy one])),
+  )
+}
+
+// The ways to write a name in which `_` is sure to be a letter, and the name without it.
+fn lettered_forms(title: Str, eu: Str, es: Str) -> List<Text> {
+  var forms: List<Text> = [title, "Calle {title}", "{es} {title}", "{es} _ {title}", "C/ _-{title}"]
+  for hyphen in ["-", "- ", "\u{2010}", "\u{2011}"] { forms.push("_{hyphen}{title}") }
+  for space in [" ", "  ", "\u{a0}"] {
+    forms += ["_{space}{title} {eu}", "«_{space}{eu} ({title})»", "_{space}{title}, {es}"]
+  }
+
+  forms
+}
+
+test "a C that's a letter tells names apart just as a B does" {
+  (eu, es) = each(kind_words)
+  forms = lettered_forms(each("1", "Jundiz", "de la Plaza"), eu, es)
+  for one in forms {
+    for other in forms {
+      expect likeness(one.replace("_", "C"), other.replace("_", "c"))
+        == likeness(one.replace("_", "B"), other.replace("_", "b"))
+    }
+  }
+}
