@@ -60,7 +60,8 @@
   That search matches both it and Travesía de la Plaza Mayor.
 - Whether two names were had at once goes by the order of the town's changes. Only a street that ended
   with no successor is placed by the servers' clocks.
-- A C in front of a name means calle, so "C. Colón" is Calle Colón. Anywhere else it's a letter.
+- A C that isn't a name's first word is always a letter. For one that is, each language's wording is read
+  by itself, any of Unicode's spaces is a space, and a hyphen is -, U+2010 or U+2011, but not a longer dash.
 - "Something like" an address is the same number, with any suffix and at any time, on a street that has
   had the name, leaving aside every word for a kind of street.
 - Letters go in the order that doorways were added, so 3B may stand before 3A. A doorway before number
@@ -80,7 +81,8 @@
   numbered as a new one. It can't move to another town.
 - A street can't be ended while it has an open entrance, or shortened past one.
 - Two current streets of a town can't have the same name, in either language, however it's spelled. A
-  name with no kind counts as each kind, so Mayor can't stand beside Calle Mayor or Plaza Mayor.
+  name with no kind counts as each kind, so Mayor can't stand beside Calle Mayor or Plaza Mayor. But two
+  that only came to share a name through an upgrade both stay, and a rename of either has to give it up.
 - An apartment's label is unique among its entrance's open ones, ignoring case. An old label isn't an old
   address, so it isn't kept or searched. Closing an apartment is final, and it isn't current while its
   entrance is closed.

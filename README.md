@@ -104,6 +104,11 @@ Case, accents, punctuation and words such as "de la" don't matter, and "calle" o
 But "Artekalea" and "Arte kalea" are two names, as are "1º de Mayo" and "1 de Mayo". A search for one
 misses the other, so it can say `found` of an address that another doorway has had in the other spelling.
 
+**A leading C** means calle, as in "C/ Colón", "C. Colón" or "C Colón". But it's a letter if it's the whole
+name, if a hyphen comes right after it ("C-1"), or if only spaces part it from the next word and the name has
+a word for a kind ("C plaza"). That's a guess, and can be wrong both ways. "C 1" and "C. 1 kalea" are taken
+for Calle 1, while "C-Colón" and "C Virgen del Camino" miss their calles. To be sure, write "Calle" in full.
+
 | `status` | Means | The reply has |
 |-|-|-|
 | `found` | Just one doorway has ever had this address | Its present address, as `entrance`. If it's closed, `is_current` is false |

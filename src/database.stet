@@ -300,5 +300,39 @@ pub Migrations is db.Schema {
 
     // The latest day that the doorway's first day has ever been corrected to.
     db.step("add_entrance_day", "alter table entrance add corrected_to date"),
+
+    // A core gains its name's leading C, where that was read as calle and is now a letter. What
+    // Postgres takes for a letter depends on its locale, so this goes by those in the saved core,
+    // and by the capitals of Latin, Greek and Cyrillic.
+    db_rules.drop("street_name_is_settled"),
+    db.step(
+      "refile_lettered_names",
+      """
+        create function refiled(wording text, core text) returns text language plpgsql as $$
+        declare
+          plain text := lower(regexp_replace(normalize(wording, nfd),
+            '[\\u0300-\\u036f\\u1dc0-\\u1dff\\u20d0-\\u20dc\\ufe00-\\ufe0f]', '', 'g') collate "C");
+          letters text := core || '0-9a-zºµÀ-ÖØ-öø-ɏḀ-ỿΑ-ωЀ-ҁҊ-ԯﬀ-ﬆＡ-Ｚ';
+          spaces text := '\\t-\\r \\u0085\\u00a0\\u1680\\u2000-\\u200a\\u2028\\u2029\\u202f\\u205f\\u3000';
+          words text;
+        begin
+          if plain !~ '^[^0-9a-z]*c[^0-9a-z]' then return core; end if;
+          words := trim(regexp_replace(plain, format('[^%s]+', letters), ' ', 'g'));
+          if words ~ '^c( (kalea|kale|calle|cl))*$' then return core; end if;
+          if plain ~ format('^[^%s]*c[-\\u2010\\u2011]', letters)
+            or (plain ~ format('^[^%s]*c[%s]+[%s]', letters, spaces, letters)
+              and words ~ (' (kalea|kale|calle|cl|etorbidea|hiribidea|avenida|avda|av|enparantza'
+                '|plaza|pza|pl|pasealekua|ibilbidea|paseo|bidea|camino|errepidea|carretera|ctra'
+                '|zeharkalea|travesia|aldapa|cuesta|auzoa|barrio|[pb] ?º)( |$)'))
+          then return 'c' || core; end if;
+          return core;
+        end $$;
+        update street_name
+        set core_eu = refiled(name_eu, core_eu), core_es = refiled(name_es, core_es)
+        where (core_eu, core_es) <> (refiled(name_eu, core_eu), refiled(name_es, core_es));
+        drop function refiled
+        """,
+    ).block_rollback(),
+    db_rules.on_update("street_name_stays", "street_name", "false"),
   ]
 }

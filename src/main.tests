@@ -583,10 +583,70 @@ test "names that were saved before abbreviations were refiled are found, and are
     }
 
     with db.Pool = db.new_pool(), db.Db = test_db.of_scene() {
-      expect is_refused_by("street_name_is_settled", () => {
+      expect is_refused_by("street_name_stays", () => {
         _ = db.execute("update street_name set core_eu = 'other'")
       })
     }
+  })
+}
+
+// The steps that had shipped while a leading C was always calle, numbers ran together, every
+// correction was kept and no reversal was.
+const steps_before_mending = 35
+
+fn with_unmended_data(saved: [Sql], scene: fn()) {
+  test_db.run(main, database.Migrations.steps[..steps_before_mending], inserts: saved, scene)
+}
+
+// Makes a street of each row in `old_name`, with a number 1. Both have the row's id.
+const streets_of_old_names: Sql = """
+  insert into town (name_eu, name_es) values ('Eibar', 'Eibar');
+  with made as (insert into street (town_id, name_eu, name_es, length_cm)
+    select 1, eu, es, 10000 from old_name order by id)
+  insert into street_name (town_id, street_id, name_eu, name_es, core_eu, core_es, since)
+  select 1, id, eu, es, core_eu, core_es, now() from old_name order by id;
+  insert into entrance (town_id, created_at) select 1, now() from old_name;
+  insert into address (town_id, entrance_id, street_id, name_eu, name_es, side, distance_cm, number,
+    suffix, reason, since)
+  select 1, id, id, eu, es, 'left', 1000, 1, '', 'added', now() from old_name;
+  drop table old_name
+  """
+
+const old_names_with_c: Sql = """
+  create table old_name (id, eu, es, core_eu, core_es) as values
+    (1, 'C-1 kalea', 'Calle C-1', '1', 'c1'),
+    (2, 'C kalea (Jundiz)', 'Calle C (Jundiz)', 'jundiz', 'cjundiz'),
+    (3, 'C plaza', 'Plaza C', '', 'c'),
+    (4, 'Kolon kalea', 'C Colón', 'kolon', 'colon'),
+    (5, 'C-2 kalea', 'C/ Segunda', '2', 'segunda'),
+    (6, 'C. Bigarren kalea', 'Calle C2', 'bigarren', 'c2'),
+    (7, '«Ç\u{2011}C»', 'c\u{a0}TRAVESÍA Ørsted', 'c', 'ørsted'),
+    (8, 'C-kalea', 'C Ωmega, P.º', 'c', 'ωmega'),
+    (9, 'C - Urki kalea', 'C (Urki) plaza', 'urki', 'urki'),
+    (10, 'ΩC-3', 'C Plazaola', 'ωc3', 'plazaola'),
+    (11, 'C 東 kalea', 'C 🙂 Lezo kalea', '東', 'lezo')
+  """
+
+test "a saved name's leading C is read by the new rule, even if two streets then share a name" {
+  with_unmended_data([old_names_with_c, streets_of_old_names], () => {
+    ane = add_clerk(1, "ane")
+    for (eu, es) in [
+      ("1 kalea", "Calle 1"),
+      ("Jundiz kalea", "Calle Jundiz"),
+      ("Plaza kalea", "Calle de la Plaza"),
+    ] {
+      expect look_up(1, es, 1) == ("not_found", [])
+      door = ane.only_door(eu, es)
+      expect look_up(1, es, 1) == ("found", [door])
+    }
+
+    expect outcome(ane.rename(1, "Olmo kalea", "Calle Olmo")) == "200"
+    for at, name in ["C-1 kalea", "C kalea (Jundiz)", "C plaza", "C/ Colón"] {
+      expect look_up(1, name, 1) == ("found", [at + 1])
+    }
+
+    expect look_up(1, "C-2 kalea", 1) == ("ambiguous", [5, 6])
+    expect [5, 6].map(street => outcome(ane.try_door(street, "right", 0))) == ["201", "201"]
   })
 }
 

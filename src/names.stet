@@ -108,8 +108,9 @@ fn own_kind(words: [Text]) -> Kind? {
 
 // The words that tell one name from another, with each abbreviation in one piece.
 fn telling_words(wording: Str) -> List<Text> {
+  plain = unaccented(wording)
   var words = List<Text>()
-  for word in plain_words(wording) {
+  for word in unicode.split_where(plain, parts_words).filter(piece => not piece.is_empty()) {
     // The dot in P.º doesn't end a word.
     if word == "º" and words.last() is some(start) and kind_named("{start}º") is not none {
       words[words.size - 1].add(word)
@@ -118,12 +119,26 @@ fn telling_words(wording: Str) -> List<Text> {
     }
   }
 
-  // A C is short for calle only in front of a name. In "C kalea" and "Calle C" it is the name.
-  if words.first() == "c" and words[1..].any(word => kind_named(word) != :street) {
+  if words.first() == "c" and not is_letter_c(gap_after_first_word(plain), words[1..]) {
     words[0] = "calle"
   }
 
   words.filter(word => not particles.has(word))
+}
+
+// A leading C is short for calle, except as in "C kalea", "C-1" or "C plaza".
+fn is_letter_c(gap: Str, rest: [Text]) -> Bool {
+  rest.all(word => kind_named(word) == :street)
+    or hyphens.any(hyphen => gap.starts_with(hyphen))
+    or (unicode.trim(gap).is_empty() and rest.any(word => kind_named(word) is not none))
+}
+
+const hyphens: List<Text> = ["-", "\u{2010}", "\u{2011}"]
+
+fn gap_after_first_word(plain: Str) -> Str {
+  from_word = unicode.split_prefix_where(plain, parts_words).1
+  from_gap = unicode.split_prefix_where(from_word, c => not parts_words(c)).1
+  unicode.split_prefix_where(from_gap, parts_words).0
 }
 
 // What's saved beside a street's name, for a query to find it by.
@@ -140,19 +155,13 @@ pub fn Name.cores(self) -> Cores {
   Cores { core_eu: key(@eu).core, core_es: key(@es).core }
 }
 
-// The words in lower case, with no accents or punctuation.
-fn plain_words(wording: Str) -> List<Text> {
-  var plain = ""
-  for c in unicode.nfd(unicode.fold_full(wording)).chars {
-    if unicode.is_letter(c) or c.is_digit() {
-      plain.push_char(c)
-    } else if unicode.category(c) is not :nonspacing_mark {
-      plain.push(' ')
-    }
-  }
-
-  plain.words().map(word => copy word)
+// The wording in lower case, with no accents.
+fn unaccented(wording: Str) -> Text {
+  decomposed = unicode.nfd(unicode.fold_full(wording))
+  unicode.split_where(decomposed, c => unicode.category(c) is :nonspacing_mark).join("")
 }
+
+fn parts_words(c: Char) -> Bool { not (unicode.is_letter(c) or c.is_digit()) }
 
 // People often leave out a street's kind, so "Mayor" could mean "Calle Mayor" or "Plaza Mayor",
 // though neither of those could mean the other, and "Camino Real" could mean "Calle Camino Real".

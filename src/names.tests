@@ -58,6 +58,10 @@ test "a name's core is the one that databases hold" {
     ("Pº 31 de Agosto", "31agosto"),
     ("P.º 1.º de Mayo", "1ºmayo"),
     ("C kalea", "c"),
+    ("C-1", "c1"),
+    ("C 1 kalea", "c1"),
+    ("C 1", "1"),
+    ("C - 1 kalea", "1"),
     ("Iñaki Azkuna-Urreta kalea", "inakiazkunaurreta"),
     ("Plaza kalea", ""),
     ("Geltokiko  kale zaharra", "geltokikozaharra"),
@@ -223,7 +227,11 @@ test "an abbreviation means its kind, however it's punctuated" {
     ("B{mark}º", "Barrio"),
   ] {
     for title in ["Colón", "de la Estación", "Virgen del Camino", "B", "C", "1º de Mayo"] {
-      expect key("{short}{mark}{title}") == key("{kind} {title}")
+      if short == "C" and (mark == "-" or (mark == " " and title == "Virgen del Camino")) {
+        expect key("{short}{mark}{title}").core == "c{key("Calle {title}").core}"
+      } else {
+        expect key("{short}{mark}{title}") == key("{kind} {title}")
+      }
     }
   }
 }
