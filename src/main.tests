@@ -523,6 +523,24 @@ test "a C that stands alone in front of a name with its own kind is a letter" {
   })
 }
 
+test "two numbers in a name stay two" {
+  with_server(() => {
+    ane = new_clerk()
+    _ = ane.only_door("1. sektorea, 12. kalea", "Sector 1, Calle 12")
+    door = ane.only_door("1-12 kalea", "Calle 1-12")
+    for name in ["Sector 11, Calle 2", "Calle 11-2", "Calle 112"] {
+      expect look_up(ane.town, name, 1) == ("not_found", [])
+    }
+
+    for name in ["Calle 1 12", "Calle 1/12"] {
+      expect look_up(ane.town, name, 1) == ("found", [door])
+    }
+
+    expect outcome(ane.try_street("11. sektorea, 2. kalea", "Sector 11, Calle 2")) == "201"
+    expect outcome(ane.try_street("112 kalea", "Calle 112")) == "201"
+  })
+}
+
 test "an address that nobody has had gets candidates, and never an answer" {
   with_server(() => {
     ane = new_clerk()
