@@ -279,3 +279,27 @@ test "a C that's a letter tells names apart just as a B does" {
     }
   }
 }
+
+test "names with the same digits are only alike if they have the same numbers" {
+  form = each("Calle _", "_ kalea", "Sector _", "Travesía de la Plaza _", "_")
+  gap = each(" ", "-", "/", ". ", " de la ", ", Calle ", " plaza ", "\u{2013}", "\u{34f}")
+  cuts = ["1121", "1|121", "11|21", "112|1", "1|1|21", "1|12|1", "11|2|1", "1|1|2|1"]
+  for one in cuts {
+    for other in cuts {
+      asked = form.replace("_", one.replace("|", gap))
+      saved = form.replace("_", other.replace("|", ";{gap}"))
+      expect likeness(asked, saved) == (one == other, one == other, one == other)
+    }
+  }
+}
+
+fn numbers_in(text: Str) -> List<Str> {
+  unicode.split_where(text, c => c is not '0'..='9').filter(digits => not digits.is_empty())
+}
+
+test "each spelling that a name is compared by has just its numbers" (wording: Wording) {
+  own = key(wording)
+  for spelling in [own.core, own.title, own.in_full] {
+    expect numbers_in(spelling) == numbers_in(wording)
+  }
+}
