@@ -109,6 +109,9 @@ name, if a hyphen comes right after it ("C-1"), or if only spaces part it from t
 a word for a kind ("C plaza"). That's a guess, and can be wrong both ways. "C 1" and "C. 1 kalea" are taken
 for Calle 1, while "C-Colón" and "C Virgen del Camino" miss their calles. To be sure, write "Calle" in full.
 
+**Two numbers** in a name stay two, whatever parts them. So "Calle 1/12" is Calle 1-12, and neither Calle 11-2
+nor Calle 112. A number is a run of the digits 0 to 9, so "1.000" is two, and a Roman numeral is just letters.
+
 | `status` | Means | The reply has |
 |-|-|-|
 | `found` | Just one doorway has ever had this address | Its present address, as `entrance`. If it's closed, `is_current` is false |

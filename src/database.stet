@@ -334,5 +334,32 @@ pub Migrations is db.Schema {
         """,
     ).block_rollback(),
     db_rules.on_update("street_name_stays", "street_name", "false"),
+
+    // A core gains a space between two numbers. It has all of its name's digits, in their order.
+    db_rules.drop("street_name_stays"),
+    db.step(
+      "refile_numbered_names",
+      """
+        create function refiled(wording text, core text) returns text language plpgsql as $$
+        declare
+          done text := '';
+          digits text;
+          at int;
+        begin
+          for digits in select (regexp_matches(wording, '[0-9]+', 'g'))[1] loop
+            at := strpos(core, digits);
+            done := done || case when at = 1 and done <> '' then ' ' else left(core, at - 1) end
+              || digits;
+            core := substr(core, at + length(digits));
+          end loop;
+          return done || core;
+        end $$;
+        update street_name
+        set core_eu = refiled(name_eu, core_eu), core_es = refiled(name_es, core_es)
+        where (core_eu, core_es) <> (refiled(name_eu, core_eu), refiled(name_es, core_es));
+        drop function refiled
+        """,
+    ).block_rollback(),
+    db_rules.on_update("street_name_is_unchanged", "street_name", "false"),
   ]
 }

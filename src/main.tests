@@ -523,21 +523,25 @@ test "a C that stands alone in front of a name with its own kind is a letter" {
   })
 }
 
+// The town has Sector 1, Calle 12, and Calle 1-12, which the door is on.
+fn expect_numbers_apart(clerk: TestClerk, door: Int) {
+  for name in ["Sector 11, Calle 2", "Calle 11-2", "Calle 112"] {
+    expect look_up(clerk.town, name, 1) == ("not_found", [])
+  }
+
+  for name in ["Calle 1 12", "Calle 1/12"] {
+    expect look_up(clerk.town, name, 1) == ("found", [door])
+  }
+
+  expect outcome(clerk.try_street("11. sektorea, 2. kalea", "Sector 11, Calle 2")) == "201"
+  expect outcome(clerk.try_street("112 kalea", "Calle 112")) == "201"
+}
+
 test "two numbers in a name stay two" {
   with_server(() => {
     ane = new_clerk()
     _ = ane.only_door("1. sektorea, 12. kalea", "Sector 1, Calle 12")
-    door = ane.only_door("1-12 kalea", "Calle 1-12")
-    for name in ["Sector 11, Calle 2", "Calle 11-2", "Calle 112"] {
-      expect look_up(ane.town, name, 1) == ("not_found", [])
-    }
-
-    for name in ["Calle 1 12", "Calle 1/12"] {
-      expect look_up(ane.town, name, 1) == ("found", [door])
-    }
-
-    expect outcome(ane.try_street("11. sektorea, 2. kalea", "Sector 11, Calle 2")) == "201"
-    expect outcome(ane.try_street("112 kalea", "Calle 112")) == "201"
+    expect_numbers_apart(ane, ane.only_door("1-12 kalea", "Calle 1-12"))
   })
 }
 
@@ -601,7 +605,7 @@ test "names that were saved before abbreviations were refiled are found, and are
     }
 
     with db.Pool = db.new_pool(), db.Db = test_db.of_scene() {
-      expect is_refused_by("street_name_stays", () => {
+      expect is_refused_by("street_name_is_unchanged", () => {
         _ = db.execute("update street_name set core_eu = 'other'")
       })
     }
@@ -666,6 +670,31 @@ test "a saved name's leading C is read by the new rule, even if two streets then
     expect look_up(1, "C-2 kalea", 1) == ("ambiguous", [5, 6])
     expect [5, 6].map(street => outcome(ane.try_door(street, "right", 0))) == ["201", "201"]
   })
+}
+
+const old_names_with_numbers: Sql = """
+  create table old_name (id, eu, es, core_eu, core_es) as values
+    (1, '1. sektorea, 12. kalea', 'Sector 1, Calle 12', '1sektorea12', 'sector112'),
+    (2, '1-12 kalea', 'Calle 1-12', '112', '112'),
+    (3, 'C-1/1 de la 11', 'P.º 1.º 2, 02 B 2', '1111', '1º202b2')
+  """
+
+const old_rename_of_the_third: Sql = """
+  with renamed as (update street set name_eu = 'Olmo', name_es = 'Olmo' where id = 3),
+    closed as (update address set until = now(), last_day = '2027-03-01' where id = 3)
+  insert into street_name (town_id, street_id, name_eu, name_es, core_eu, core_es, since)
+  values (1, 3, 'Olmo', 'Olmo', 'olmo', 'olmo', now())
+  """
+
+test "two numbers stay two in a saved name, past or present" {
+  with_unmended_data(
+    [old_names_with_numbers, streets_of_old_names, old_rename_of_the_third],
+    () => {
+      expect_numbers_apart(add_clerk(1, "ane"), 2)
+      expect look_up(1, "Sector 1, Calle 12", 1) == ("found", [1])
+      expect look_up(1, "Calle C1-1-11", 1) == ("found", [3])
+    },
+  )
 }
 
 // ## Renumbering, joining and dividing

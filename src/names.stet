@@ -80,13 +80,22 @@ pub fn key(wording: Str) -> NameKey {
       in_full.add("<{named.name}>")
       if kind != named { title.add("<{named.name}>") }
     } else {
-      core.add(word)
-      title.add(word)
-      in_full.add(word)
+      run_on(edit core, word)
+      run_on(edit title, word)
+      run_on(edit in_full, word)
     }
   }
 
   NameKey { core, kind, title, in_full, is_kind_in_place: has_kind_in_place(words) }
+}
+
+// Adds the piece with no gap, unless that would make one number of two.
+fn run_on(edit text: Text, piece: Str) {
+  if (text.bytes.last(), piece.bytes.first()) is (some('0'..='9'), some('0'..='9')) {
+    text.push(' ')
+  }
+
+  text.add(piece)
 }
 
 fn has_kind_in_place(words: [Text]) -> Bool {
@@ -158,7 +167,12 @@ pub fn Name.cores(self) -> Cores {
 // The wording in lower case, with no accents.
 fn unaccented(wording: Str) -> Text {
   decomposed = unicode.nfd(unicode.fold_full(wording))
-  unicode.split_where(decomposed, c => unicode.category(c) is :nonspacing_mark).join("")
+  var plain = ""
+  for piece in unicode.split_where(decomposed, c => unicode.category(c) is :nonspacing_mark) {
+    run_on(edit plain, piece)
+  }
+
+  plain
 }
 
 fn parts_words(c: Char) -> Bool { not (unicode.is_letter(c) or c.is_digit()) }

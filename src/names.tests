@@ -62,6 +62,7 @@ test "a name's core is the one that databases hold" {
     ("C 1 kalea", "c1"),
     ("C 1", "1"),
     ("C - 1 kalea", "1"),
+    ("Sector 1, Calle 12", "sector1 12"),
     ("Iñaki Azkuna-Urreta kalea", "inakiazkunaurreta"),
     ("Plaza kalea", ""),
     ("Geltokiko  kale zaharra", "geltokikozaharra"),
