@@ -1813,6 +1813,34 @@ test "no change ends an address before a day that it has been corrected to" {
   })
 }
 
+fn TestClerk.rename_on(self, day: Str, street: Int) -> Text {
+  outcome(@on(day).rename(street, "Berria kalea", "Calle Nueva"))
+}
+
+test "a mistyped correction that's been put right doesn't shut its street's past" {
+  (right_day, earliest) = each(("2004-05-20", "2010-01-01"), ("null", "2000-01-01"))
+  with_server(() => {
+    ane = new_clerk()
+    (street, _, b, _) = ane.undated_mayor()
+    for day in ["2024-05-20", right_day] { expect outcome(ane.correct(b, day)) == "200" }
+    if right_day != "null" {
+      expect ane.rename_on("2000-01-01", street) == "409 out_of_sequence"
+    }
+
+    expect ane.rename_on(earliest, street) == "200"
+  })
+}
+
+test "a correction doesn't take back the day when its doorway was added" {
+  with_server(() => {
+    ane = new_clerk()
+    street = ane.street("Goikoa", "Alta")
+    d = ane.on("2015-03-01").door(street, "left", 1000)
+    expect outcome(ane.correct(d, "1980-01-01")) == "200"
+    expect ane.rename_on("2010-01-01", street) == "409 out_of_sequence"
+  })
+}
+
 test "a correction doesn't date its street, whose other doorways' past can still be entered" {
   with_server(() => {
     ane = new_clerk()
