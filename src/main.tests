@@ -2368,6 +2368,23 @@ test "the model agrees on corrections to a tangled past" (corrections: Correctio
   )
 }
 
+// Every answer comes from these rows, so none can depend on the mistakes.
+test "once mistyped days are put right, nothing that's saved shows them" (mistakes: Corrections) {
+  set_time_limit(120s)
+  with_server(() => {
+    ane = new_clerk()
+    (street, doors) = ane.calle_mayor()
+    all = doors + [ane.door(street, "right", 0)]
+    before = saved_register()
+    for (pick, opened) in mistakes {
+      right_day = day_in(anonymous().get("/entrances/{all[pick]}/addresses"), "items.0.first_day")
+      _ = ane.correct(all[pick], day_text(opened.day))
+      expect outcome(ane.correct(all[pick], right_day)) == "200"
+      expect saved_register() == before
+    }
+  })
+}
+
 test "the model agrees on each way that a correction can end" {
   steps = tangled_past([
     (0, :tomorrow),

@@ -123,9 +123,8 @@ pub data Model {
   kept: List<(Int, Tag)> = [],          // the plates that a road has from those that it was made of
   history: List<Entry> = [],
   marks: List<Mark> = [],
-  named_on: Map<Int, Int> = Map(),     // the day when each road took its present name
-  earliest: Map<Int, Int> = Map(),     // that day for each doorway's road, as it was entered
-  corrections: List<(Int, Int)> = [],  // each doorway and day that there has been one for
+  named_on: Map<Int, Int> = Map(),  // the day when each road took its present name
+  earliest: Map<Int, Int> = Map(),  // that day for each doorway's road, as it was entered
 }
 
 fn Model.remember(edit self, day: Int) {
@@ -327,12 +326,7 @@ pub fn Model.take_step(edit self, step: Step, ids: [Int], effective: Int? = none
 
   if mark.day != always_day and not is_idle { next.marks.push(mark) }
   next.remember(mark.day)
-  for i, entry in @history {
-    is_ended = entry.is_current() and not next.history[i].is_current()
-    if is_ended and @corrections.any(((id, day)) => id == entry.door.id and day > mark.day) {
-      return "409 out_of_sequence"
-    }
-  }
+  if next.history.any(entry => entry.last_day < entry.first_day) { return "409 out_of_sequence" }
 
   if not is_idle {
     for (road, _) in copy next.names[@names.size..] { next.named_on[road] = mark.day }
@@ -358,7 +352,6 @@ fn Model.correct(edit self, id: Int, day: Int) -> Text {
   if next.has_shared_plate() { return "409 number_taken" }
   if next.has_list_out_of_order() { return "409 out_of_order" }
 
-  next.corrections.push((id, day))
   self = next
   "200"
 }
