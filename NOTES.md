@@ -5,10 +5,6 @@
   and such a day gets 409: `after_last_day` if the address had already ended, `number_taken` if another
   doorway had its plate, and `out_of_order` if a past list's numbers would go down. That last one can keep a
   newly noticed doorway from being dated before a renumbering. If rule 6 is only about the present, drop it.
-- **Does a corrected day count as a change to the street?** For now no, so the rest of the street's past can
-  still be entered. It only makes a change `out_of_sequence` if that would end the doorway's address before
-  it. Since what was out of sequence has to stay so, that goes by the latest day that the doorway has ever
-  been corrected to, even a mistyped one. The alternative is to go by its present first day.
 
 ## Rules that must always hold
 1. No two current entrances on a street share a number and suffix.
@@ -40,6 +36,7 @@
 - A bad `effective` is refused first. `out_of_sequence` comes after the refusals of something that's
   missing, in another town, ended, closed or already open, and before those of a name, a place or a plate.
   A join checks its streets in turn. But if it's only due to a corrected day, it comes last.
+- A correction neither dates its street nor takes back the day of any change to it.
 - A correction's refusals come in this order: 400, 404, another town, `before_name`, `after_last_day`,
   `number_taken` and `out_of_order`.
 - If a street has had a name twice, `before_name` goes by the time in which the doorway was entered. The

@@ -27,8 +27,8 @@ Anyone can then search by the old address, which finds entrance 1 at Askatasun k
 
     curl -s '127.0.0.1:8080/towns/1/search?street=mayor&number=1'
 
-Before upgrading from a build whose changes had no days, stop its copies. It won't start again on the
-upgraded database. What it saved counts as sent without `effective`, on the day when it was saved.
+Before upgrading from an older build, stop its copies. It won't start again on the upgraded database. What
+was saved before changes had days counts as sent without `effective`, on the day when it was saved.
 
 ## Days
 
@@ -76,9 +76,9 @@ The reply is that first address, even if the doorway now has another. These days
 | `number_taken` | So early that another doorway would have had its plate on that street at the same time |
 | `out_of_order` | So early that the numbers in some day's list would go down along its side |
 
-A change that was `out_of_sequence` before a correction still is. So is one that would end the doorway's
-address before a day that it has been corrected to, even if it's since been corrected again. So if a
-doorway opened after its street was renamed, enter the rename first, and then the doorway.
+A change gets `out_of_sequence` if it would end the doorway's address before its `first_day`. So if a doorway
+opened after its street was renamed, enter the rename first, and then the doorway. A mistyped day counts for
+nothing once it's been corrected again.
 
 **No other day can be corrected.** That leaves the day when a street was added, renamed, renumbered,
 joined, divided or ended, and when an entrance was moved, closed or reopened. So every `last_day` is final,
@@ -235,8 +235,8 @@ This goes by the period asked for, or by all time if none is given.
 ### A doorway's addresses follow one another, and a plate has one holder at a time
 - **Proved of changes:** no address is given, and no entrance is closed or moved, on a day before its
   street's last change. A reopening is no earlier than its closing. A new address only lacks a day if it's
-  a new doorway's, on a street with no dated change. No address is ended before a day that its doorway has
-  been corrected to.
+  a new doorway's, on a street with no dated change. No address is ended before its first day, even a
+  corrected one.
 - **Proved of corrections:** a corrected address doesn't end before it begins. It's only saved if the
   queries for a shared plate and for numbers out of order found nothing.
 - **Checked at run time:** the database refuses an address that ends before it begins, or ends with no last
@@ -249,8 +249,8 @@ This goes by the period asked for, or by all time if none is given.
   isn't after today, or before the street took the name that was looked up for the doorway.
 - **Checked at run time:** the database refuses any other change to that address along with it. A refused
   request is rolled back.
-- **Only tested:** that this is the name that the doorway was entered under, and that every other day is
-  accepted.
+- **Only tested:** that this is the name that the doorway was entered under, that every other day is
+  accepted, and that a mistyped day leaves no trace once it's put right.
 
 ### Placing a doorway
 - **Proved:** a doorway is saved at the spot that was asked for. On a street that's in order, the code that

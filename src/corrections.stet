@@ -8,7 +8,6 @@ import ./access { Address, Bearer, Clerk, StreetName }
 import ./days { Day }
 import ./entrances { Entrance }
 import ./register
-import ./sequence
 
 pub fn add_routes(edit router: http.Router<Bearer>) {
   router.change("PUT /entrances/:id/first_day", correct_first_day)
@@ -19,26 +18,20 @@ data Correction is Json { first_day: Day?? }
 
 fn correct_first_day(clerk: Clerk, edit tx: Tx, id: Int, wanted: Correction) -> Entrance {
   // All that it saves is the day that was sent, for this doorway's first address.
-  claim never uses Db.write except [sequence.record_correction, register.save_first_day]
+  claim never uses Db.write except [register.save_first_day]
   claim before register.save_first_day(_, _, saved) {
     wanted.first_day == some(saved.first_day) and any register.first(_, asked) returned found {
       asked == id and saved == Address { ..found, first_day: saved.first_day }
     }
   }
 
-  claim before sequence.record_correction(_, _, entrance_id, counted) {
-    entrance_id == id and wanted.first_day == some(some(counted))
-  }
-
   claim if succeeds {
     any register.save_first_day(_, _, saved) returned _ { result == Entrance.at(saved) }
   }
 
-  // The day isn't in the future, and it's been counted for the entrance.
+  // The day isn't in the future.
   claim before register.save_first_day(_, _, saved) {
-    if saved.first_day is some(first) {
-      first <= days.day_at(clerk.now) and sequence.record_correction returned _
-    }
+    if saved.first_day is some(first) { first <= days.day_at(clerk.now) }
   }
 
   // The address doesn't begin before its name.
@@ -64,7 +57,6 @@ fn correct_first_day(clerk: Clerk, edit tx: Tx, id: Int, wanted: Correction) -> 
 
   corrected = Address { ..address, first_day: day }
   check_history(edit tx, corrected)
-  if day is some(given) { sequence.record_correction(clerk, edit tx, id, given) }
   register.save_first_day(clerk, edit tx, corrected)
   Entrance.at(corrected)
 }

@@ -361,5 +361,8 @@ pub Migrations is db.Schema {
         """,
     ).block_rollback(),
     db_rules.on_update("street_name_is_unchanged", "street_name", "false"),
+
+    // A corrected day only counts while it's an address's first day.
+    db.step("drop_entrance_day", "alter table entrance drop corrected_to").block_rollback(),
   ]
 }

@@ -1792,7 +1792,7 @@ test "a correction needs a day up to today in Madrid, and a clerk of the doorway
   })
 }
 
-test "no change ends an address before a day that it has been corrected to" {
+test "no change ends an address before its corrected first day" {
   set_time_limit(120s)
   change = each<Change>(:rename, :renumber, :move_out, :close, :join, :divide)
   with_server(() => {
@@ -1800,16 +1800,16 @@ test "no change ends an address before a day that it has been corrected to" {
     block = ane.block()
     _ = ane.door(block.street, "left", 0)  // so that a renumbering changes the other's plate
 
-    // What was out of sequence stays so, however the day is corrected again.
-    for day in ["2004-05-20", "1960-01-01", "null"] {
+    for day in ["1960-01-01", "2024-05-20", "null", "2004-05-20"] {
       expect outcome(ane.correct(block.door, day)) == "200"
-      before = saved_register()
-      expect outcome(ane.on("2004-05-19").try_change(block, change)) == "409 out_of_sequence"
-      expect saved_register() == before
     }
 
+    before = saved_register()
+    expect outcome(ane.on("2004-05-19").try_change(block, change)) == "409 out_of_sequence"
+    expect saved_register() == before
+
     expect ane.on("2004-05-20").try_change(block, change).status() < 300
-    expect days_of(block.door)[0] == "1 null..2004-05-20"
+    expect days_of(block.door)[0] == "1 2004-05-20..2004-05-20"
   })
 }
 
@@ -1992,6 +1992,24 @@ test "doorways that an earlier build saved can be corrected" {
       expect outcome(ane.correct(door, "2026-01-09")) == "409 before_name"
       expect outcome(ane.correct(door, "2026-01-10")) == "200"
     }
+  })
+}
+
+const old_mayor: Sql = """
+  create table old_name (id, eu, es, core_eu, core_es) as
+    values (1, 'Kale Nagusia', 'Calle Mayor', 'nagusia', 'mayor')
+  """
+
+const old_mistyped_day: Sql = """
+  update entrance set corrected_to = '2024-05-20';
+  update address set first_day = '2004-05-20'
+  """
+
+test "a mistyped correction that an earlier build kept no longer counts" {
+  with_unmended_data([old_mayor, streets_of_old_names, old_mistyped_day], () => {
+    ane = add_clerk(1, "ane")
+    expect ane.rename_on("2000-01-01", 1) == "409 out_of_sequence"
+    expect ane.rename_on("2010-01-01", 1) == "200"
   })
 }
 

@@ -105,14 +105,14 @@ pub fn latest_of_each(edit tx: Tx, entrance_ids: [Int]) -> List<Address> {
 
 // An entrance that's left with no present address is closed.
 pub fn end_addresses(clerk: Clerk, edit tx: Tx, entrance_ids: [Int], day: Day) {
-  // None ends before its corrected first day, which may be later than the street's last change.
+  // None ends before its first day, which a correction can put after the street's last change.
   claim if succeeds {
-    any sequence.last_correction(_, _, ids) returned read_day {
-      ids == entrance_ids and if read_day is some(corrected) { corrected <= day }
+    any sequence.latest_first_day(_, ids) returned read_day {
+      ids == entrance_ids and if read_day is some(began) { began <= day }
     }
   }
 
-  sequence.check_order(sequence.last_correction(clerk, edit tx, entrance_ids), day)
+  sequence.check_order(sequence.latest_first_day(edit tx, entrance_ids), day)
   tx.execute("""
     update {clerk.addresses()} set until = {clerk.now}, last_day = {day}
     where entrance_id = any({entrance_ids}) and until is null

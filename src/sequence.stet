@@ -71,18 +71,10 @@ pub spec fn is_recorded(street_id: Int, day: Day) -> Bool {
   any record(_, _, id, on) returned _ { id == street_id and on == day }
 }
 
-// Counts a corrected first day for its entrance alone. The count never goes back, so a change that
-// was out of sequence stays so.
-pub fn record_correction(clerk: Clerk, edit tx: Tx, entrance_id: Int, day: Day) {
-  tx.must_change("""
-    update {clerk.entrances()} set corrected_to = greatest(corrected_to, {day})
-    where id = {entrance_id}
-    """)
-}
-
-// Returns the latest day that any of these entrances has been corrected to.
-pub fn last_correction(clerk: Clerk, edit tx: Tx, entrance_ids: [Int]) -> Day? {
+// Returns the latest first day of these entrances' present addresses.
+pub fn latest_first_day(edit tx: Tx, entrance_ids: [Int]) -> Day? {
   row.required(tx.one<Changed>("""
-    select max(corrected_to) as changed_on from {clerk.entrances()} where id = any({entrance_ids})
+    select max(first_day) as changed_on from {access.addresses()}
+    where entrance_id = any({entrance_ids}) and until is null
     """)).changed_on
 }
