@@ -1984,6 +1984,34 @@ test "a name that has come back counts from the time in which the doorway was en
   })
 }
 
+// Calle Mayor had A, B and C, and was numbered from its other end in 1995. D and E came after that.
+fn expect_none_dated_past_reversal(clerk: TestClerk, street: Int, doors: [Int]) {
+  [a, b, c, d, e] = doors else panic("there are five")
+  before = saved_register()
+  for day in ["1980-01-01", "1995-05-31", "null"] {
+    for door in [d, e] {
+      expect outcome(clerk.correct(door, day)) == "409 before_reversal"
+    }
+  }
+
+  expect saved_register() == before
+  expect outcome(clerk.correct(d, "1995-06-01")) == "200"
+  expect outcome(clerk.correct(a, "1960-01-01")) == "200"
+  expect standing_on(street, "1990-01-01") == [(a, "1"), (b, "3"), (c, "5")]
+  expect standing_on(street, "1995-06-01") == [(c, "2"), (b, "4"), (d, "4A"), (a, "6")]
+}
+
+test "a doorway isn't dated back past a reversal of its street" {
+  with_server(() => {
+    ane = new_clerk()
+    (street, a, b, c) = ane.undated_mayor()
+    _ = ane.on("1995-06-01").renumber(street, reversed: true)
+    (d, e) = (ane.door(street, "right", 8000), ane.door(street, "left", 500))
+    expect [d, e].map(address_of) == ["Calle Mayor 4A", "Calle Mayor 7"]
+    expect_none_dated_past_reversal(ane, street, [a, b, c, d, e])
+  })
+}
+
 test "doorways that an earlier build saved can be corrected" {
   with_old_data(changed_before_days, () => {
     ane = add_clerk(1, "ane")
