@@ -2370,6 +2370,7 @@ fn compare_days_with_model(steps: [(Step, Pace)]) -> List<Text> {
     outcomes.push(take_step(ane, edit model, step, if has_day { calendar[at] } else { none }))
     expect saved_addresses() == modeled_addresses([model])
     expect overlaps().is_empty() and descents().is_empty()
+    expect not model.has_doorway_across_the_road()
   }
 
   expect_same_dated_searches(ane.town, model)
@@ -2412,6 +2413,23 @@ test "the model agrees on corrections to a tangled past" (corrections: Correctio
   with_server(
     () => _ = compare_days_with_model(tangled_past(corrections) + [(then, Pace.next_day)])
   )
+}
+
+// A road is turned around, gets a doorway that's then corrected, and something else happens.
+data Round { pace: Pace, wish: Wish, opened: Opened, then: Step }
+type Rounds = List<Round> where it.size <= 4
+
+test "the model agrees on a road that has one reversal after another" (rounds: Rounds) {
+  set_time_limit(120s)
+  var steps = List<(Step, Pace)>()
+  for round in rounds {
+    steps.push((:renumber(1, true), round.pace))
+    for step in [Step.add(Wish { ..round.wish, road: 1 }), :correct(0, round.opened), round.then] {
+      steps.push((step, :next_day))
+    }
+  }
+
+  with_server(() => _ = compare_days_with_model(steps))
 }
 
 // Every answer comes from these rows, so none can depend on the mistakes.

@@ -115,6 +115,9 @@ pub fn Entry.is_current(self) -> Bool { @last_day == still_day }
 // A change's day, and the roads and doorways that it counts for.
 pub data Mark { day: Int, roads: List<Int>, doors: List<Int> }
 
+// A renumbering from a road's other end, and the size of the history when it was entered.
+pub data Reversal { road: Int, day: Int, entries_before: Int }
+
 pub data Model {
   roads: List<Road> = [],
   doors: List<Doorway> = [],
@@ -123,6 +126,7 @@ pub data Model {
   kept: List<(Int, Tag)> = [],          // the plates that a road has from those that it was made of
   history: List<Entry> = [],
   marks: List<Mark> = [],
+  reversals: List<Reversal> = [],
   named_on: Map<Int, Int> = Map(),  // the day when each road took its present name
   earliest: Map<Int, Int> = Map(),  // that day for each doorway's road, as it was entered
 }
@@ -332,6 +336,14 @@ pub fn Model.take_step(edit self, step: Step, ids: [Int], effective: Int? = none
     for (road, _) in copy next.names[@names.size..] { next.named_on[road] = mark.day }
   }
 
+  if step is :renumber(pick, true) {
+    next.reversals.push(Reversal {
+      road: @road(pick).id,
+      day: mark.day,
+      entries_before: @history.size,
+    })
+  }
+
   if step is :add(wish) {
     next.earliest[ids[0]] = @named_on.get(@road(wish.road).id) else panic("it has a name")
   }
@@ -372,6 +384,20 @@ fn Model.has_list_out_of_order(self) -> Bool {
 
     not side.sorted_by(door => (door.at, door.tag.number)).map(door => door.tag.number).is_sorted()
   })
+}
+
+// True if some day's list has a doorway that's measured from what was then its road's far end.
+pub fn Model.has_doorway_across_the_road(self) -> Bool {
+  for at, entry in @history {
+    turns = @reversals.filter(turn => turn.road == entry.door.road)
+    as_entered = turns.count(turn => turn.entries_before <= at) % 2
+    for day in [entry.first_day] + turns.map(turn => turn.day) {
+      is_listed = entry.first_day <= day < entry.last_day
+      if is_listed and turns.count(turn => turn.day <= day) % 2 != as_entered { return true }
+    }
+  }
+
+  false
 }
 
 fn Model.mark_of(self, step: Step, ids: [Int], effective: Int?) -> Mark {
