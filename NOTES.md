@@ -1,11 +1,5 @@
 # Notes
 
-## Open questions
-- **May a corrected first day break rule 6 or 7?** The ticket doesn't name them, so for now they outrank it,
-  and such a day gets 409: `after_last_day` if the address had already ended, `number_taken` if another
-  doorway had its plate, and `out_of_order` if a past list's numbers would go down. That last one can keep a
-  newly noticed doorway from being dated before a renumbering. If rule 6 is only about the present, drop it.
-
 ## Rules that must always hold
 1. No two current entrances on a street share a number and suffix.
 2. A clerk changes only their own town.
@@ -14,10 +8,13 @@
    ambiguous.
 5. A doorway keeps its id for good, and every address that it ever had still leads to it, whatever date
    is given.
-6. Odd numbers are on the left and even ones on the right, and they never go down along a side.
+6. Odd numbers are on the left and even ones on the right, and they never go down along a side. That goes
+   for every past day's list too, and no change or correction puts a doorway on the wrong side in one.
 7. A doorway's addresses follow one another in time, and no two doorways hold one plate of a street on the
    same day, except the day when it passes between them.
-8. A correction alters one day of one doorway, and a refused one alters nothing.
+8. A correction alters one day of one doorway, and a refused one alters nothing. Rules 6 and 7 outrank it.
+9. Once a mistyped correction is put right, every answer is as if only the right day had been sent.
+10. Names that differ in a number, or in a C that's a letter, are never taken for one another.
 
 ## Other rules
 - An address is a name and a number that a doorway had together. A street's old name with a number from
@@ -37,8 +34,10 @@
   missing, in another town, ended, closed or already open, and before those of a name, a place or a plate.
   A join checks its streets in turn. But if it's only due to a corrected day, it comes last.
 - A correction neither dates its street nor takes back the day of any change to it.
-- A correction's refusals come in this order: 400, 404, another town, `before_name`, `after_last_day`,
-  `number_taken` and `out_of_order`.
+- A correction's refusals come in this order: 400, 404, another town, `before_name`, `before_reversal`,
+  `after_last_day`, `number_taken` and `out_of_order`.
+- `before_reversal` goes by the street that the doorway was added to. A reversal counts even if the street
+  was empty, or if it undid an earlier one.
 - If a street has had a name twice, `before_name` goes by the time in which the doorway was entered. The
   servers' clocks only decide that if its first address began and ended on the day when the name came back.
 - A doorway can't be dated back past another that had its plate, even one that opened and closed on one day.

@@ -72,6 +72,7 @@ The reply is that first address, even if the doorway now has another. These days
 | `code` | The day is |
 |-|-|
 | `before_name` | Before the street took the name that it had when the doorway was entered |
+| `before_reversal` | Before the last reversed renumbering that the street had before the doorway was entered |
 | `after_last_day` | After that address's `last_day` |
 | `number_taken` | So early that another doorway would have had its plate on that street at the same time |
 | `out_of_order` | So early that the numbers in some day's list would go down along its side |
@@ -79,6 +80,9 @@ The reply is that first address, even if the doorway now has another. These days
 A change gets `out_of_sequence` if it would end the doorway's address before its `first_day`. So if a doorway
 opened after its street was renamed, enter the rename first, and then the doorway. A mistyped day counts for
 nothing once it's been corrected again.
+
+A reversal that an older build saved only counts if the addresses show it, so not if the street was empty. A
+day that such a build let past one stays, with its doorway across the road, until a clerk corrects it again.
 
 **No other day can be corrected.** That leaves the day when a street was added, renamed, renumbered,
 joined, divided or ended, and when an entrance was moved, closed or reopened. So every `last_day` is final,
@@ -226,11 +230,12 @@ This goes by the period asked for, or by all time if none is given.
 
 ### Odd numbers are on the left, and numbers never go down along a side
 - **Proved:** if a street's present numbers are in order, they stay so when a doorway is added, moved or
-  reopened. A renumbering gives each side 1, 3, 5… or 2, 4, 6… by distance.
+  reopened. A renumbering gives each side 1, 3, 5… or 2, 4, 6… by distance. No first day is corrected to
+  before the reversal that's recorded for its doorway.
 - **Checked at run time:** the database refuses a number on the wrong side, or a present one that's out
   of order.
-- **Only tested:** that a past day's list is in order, including after a correction. It goes wrong if a
-  doorway is dated back past a reversed renumbering (see REVIEWS.md).
+- **Only tested:** that a past day's list is in order and has each doorway on its side, including after a
+  correction, and that the right reversal is recorded for each doorway.
 
 ### A doorway's addresses follow one another, and a plate has one holder at a time
 - **Proved of changes:** no address is given, and no entrance is closed or moved, on a day before its

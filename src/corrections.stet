@@ -8,6 +8,7 @@ import ./access { Address, Bearer, Clerk, StreetName }
 import ./days { Day }
 import ./entrances { Entrance }
 import ./register
+import ./sequence
 
 pub fn add_routes(edit router: http.Router<Bearer>) {
   router.change("PUT /entrances/:id/first_day", correct_first_day)
@@ -44,6 +45,16 @@ fn correct_first_day(clerk: Clerk, edit tx: Tx, id: Int, wanted: Correction) -> 
     }
   }
 
+  // Nor does it begin before its street was counted from the end that it's measured from.
+  claim before register.save_first_day(_, _, saved) {
+    any sequence.reversal_at_entry(_, _, asked) returned reversal {
+      asked == id
+        and if reversal is some(reversed_on) {
+          saved.first_day is some(first) and reversed_on <= first
+        }
+    }
+  }
+
   day = error.check_field("first_day", wanted.first_day, "is needed")
   if day is some(given) and given > days.day_at(clerk.now) {
     fail error.with_field(error.bad_request("can't be after today"), "first_day")
@@ -53,6 +64,11 @@ fn correct_first_day(clerk: Clerk, edit tx: Tx, id: Int, wanted: Correction) -> 
   clerk.check_town(address.town_id)
   if name_at_entry(edit tx, address).first_day is some(named_on) and is_before(day, named_on) {
     fail error.conflict("the street didn't have that name yet", "before_name")
+  }
+
+  if sequence.reversal_at_entry(clerk, edit tx, id) is some(reversed_on)
+      and is_before(day, reversed_on) {
+    fail error.conflict("the street has since been numbered from its other end", "before_reversal")
   }
 
   corrected = Address { ..address, first_day: day }

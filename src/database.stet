@@ -364,5 +364,30 @@ pub Migrations is db.Schema {
 
     // A corrected day only counts while it's an address's first day.
     db.step("drop_entrance_day", "alter table entrance drop corrected_to").block_rollback(),
+
+    // The day of a street's latest reversed renumbering. An entrance has the one that its street
+    // had when it was added. An older build wouldn't record them.
+    db.step("add_street_reversal", "alter table street add reversed_on date").block_rollback(),
+    db.step("add_entrance_reversal", "alter table entrance add reversed_on date"),
+
+    // A saved renumbering was reversed if it put a doorway on the other side.
+    db.step(
+      "find_saved_reversals",
+      """
+        with reversal as (
+          select street_id, first_day as day, min(id) as first_id
+          from (select *, lag(side) over (partition by entrance_id order by id) as former_side
+            from address) saved
+          where reason = 'renumbered' and side <> former_side group by street_id, first_day),
+        streets as (
+          update street set reversed_on = latest.day
+          from (select street_id, max(day) as day from reversal group by street_id) latest
+          where latest.street_id = street.id)
+        update entrance set reversed_on = latest.day
+        from (select entrance_id, max(day) as day from address join reversal using (street_id)
+          where reason = 'added' and id > first_id group by entrance_id) latest
+        where latest.entrance_id = entrance.id
+        """,
+    ),
   ]
 }

@@ -205,12 +205,12 @@ spec fn is_placed(door: Door, street: Street, wanted: Placement) -> Bool {
   }
 }
 
-fn new_entrance(clerk: Clerk, edit tx: Tx) -> Int {
-  row.required(
-    tx.execute_one<Int>(
-      "insert into {clerk.entrances()} (created_at) values ({clerk.now}) returning id"
-    )
-  )
+fn new_entrance(clerk: Clerk, edit tx: Tx, street: Street) -> Int {
+  row.required(tx.execute_one<Int>("""
+    insert into {clerk.entrances()} (created_at, reversed_on)
+    values ({clerk.now}, (select street.reversed_on from {clerk.streets()} where street.id = {street.id}))
+    returning id
+    """))
 }
 
 fn add_entrance(clerk: Clerk, edit tx: Tx, id: Int, wanted: Placement) -> Created<Entrance> {
@@ -239,7 +239,7 @@ fn add_entrance(clerk: Clerk, edit tx: Tx, id: Int, wanted: Placement) -> Create
   day = if may_be_older { none } else { dated }
   if not may_be_older { sequence.record(clerk, edit tx, street.id.value, dated) }
 
-  entrance_id = new_entrance(clerk, edit tx)
+  entrance_id = new_entrance(clerk, edit tx, street)
   door = place(edit tx, street, register.doors_on(edit tx, street), entrance_id, wanted)
   register.give_addresses(clerk, edit tx, street, [door], :added, day)
   Created(find(edit tx, entrance_id))

@@ -2012,6 +2012,32 @@ test "a doorway isn't dated back past a reversal of its street" {
   })
 }
 
+test "the reversal that counts is the last on its own street before the doorway was entered" {
+  with_server(() => {
+    ane = new_clerk()
+    (street, other) = (ane.on("1950-01-01").street("Goikoa", "Alta"), ane.street("Behekoa", "Baja"))
+    doors = ["1970-01-01", "1995-06-01"].map(day => {
+      _ = ane.on(day).renumber(street, reversed: true)  // The first finds the street empty.
+      ane.on("1995-06-01").door(street, "left", 1000)
+    })
+
+    _ = ane.on("1995-06-01").renumber(other)
+    outsider = ane.door(other, "left", 1000)
+    _ = ane.relocate("move", outsider, street, "left", 9000)
+    _ = ane.relocate("move", doors[1], other, "right", 0)
+    for (door, day, expected) in [
+      (doors[0], "1949-12-31", "409 before_name"),
+      (doors[0], "1969-12-31", "409 before_reversal"),
+      (doors[0], "1970-01-01", "200"),
+      (doors[1], "1960-01-01", "409 before_reversal"),
+      (doors[1], "1995-05-31", "409 before_reversal"),
+      (outsider, "null", "200"),
+    ] {
+      expect outcome(ane.correct(door, day)) == expected
+    }
+  })
+}
+
 test "doorways that an earlier build saved can be corrected" {
   with_old_data(changed_before_days, () => {
     ane = add_clerk(1, "ane")
@@ -2038,6 +2064,46 @@ test "a mistyped correction that an earlier build kept no longer counts" {
     ane = add_clerk(1, "ane")
     expect ane.rename_on("2000-01-01", 1) == "409 out_of_sequence"
     expect ane.rename_on("2010-01-01", 1) == "200"
+  })
+}
+
+// Doorways 1 to 5 are A to E. A plain renumbering in 1980 changed C's plate, but not its side.
+const old_reversal: Sql = """
+  insert into entrance (town_id, created_at) select 1, now() from generate_series(2, 5);
+  update address set until = now(), last_day = '1995-06-01';
+  with old (entrance, side, distance_cm, number, suffix, reason, first_day, last_day) as (values
+    (3, 'left', 5000, 7, '', 'added', null, '1980-01-01'),
+    (3, 'left', 5000, 5, '', 'renumbered', '1980-01-01', '1995-06-01'),
+    (2, 'left', 3000, 3, '', 'added', '1980-01-01', '1995-06-01'),
+    (3, 'right', 5000, 2, '', 'renumbered', '1995-06-01', null),
+    (2, 'right', 7000, 4, '', 'renumbered', '1995-06-01', null),
+    (1, 'right', 9000, 6, '', 'renumbered', '1995-06-01', null),
+    (4, 'right', 8000, 4, 'A', 'added', '2027-03-01', null),
+    (5, 'left', 500, 9, '', 'added', '2027-03-01', null))
+  insert into address (town_id, entrance_id, street_id, name_eu, name_es, side, distance_cm, number,
+    suffix, reason, since, until, first_day, last_day)
+  select 1, entrance, 1, 'Kale Nagusia', 'Calle Mayor', side, distance_cm, number, suffix, reason,
+    now(), case when last_day is not null then now() end, first_day::date, last_day::date
+  from old;
+  update street set changed_on = '2027-03-01'
+  """
+
+test "a reversal that an earlier build saved counts for the doorways that came after it" {
+  with_unmended_data([old_mayor, streets_of_old_names, old_reversal], () => {
+    ane = add_clerk(1, "ane")
+    expect_none_dated_past_reversal(ane, 1, [1, 2, 3, 4, 5])
+    expect outcome(ane.correct(2, "null")) == "200"
+    expect outcome(ane.correct(ane.door(1, "right", 0), "1995-05-31")) == "409 before_reversal"
+  })
+}
+
+const old_day_past_reversal: Sql =
+  "update address set first_day = '1980-01-01' where entrance_id = 4"
+
+test "a day that an earlier build let past a reversal stays until it's corrected again" {
+  with_unmended_data([old_mayor, streets_of_old_names, old_reversal, old_day_past_reversal], () => {
+    expect days_of(4) == ["4A 1980-01-01..null"]
+    expect_none_dated_past_reversal(add_clerk(1, "ane"), 1, [1, 2, 3, 4, 5])
   })
 }
 
@@ -2460,16 +2526,29 @@ test "the model agrees on each way that a correction can end" {
     (0, :in_1996),
   ])
 
+  // A doorway is added past where a closed one stood, with a lower number.
+  then: List<(Step, Pace)> = [
+    (:close(0), :next_day),
+    (:add(Wish { ..wish_for(1, false, 1), plate: (8, 0) }), :same_day),
+    (:close(0), :undated),
+    (:add(wish_for(1, false, 2)), :undated),
+    (:correct(0, :in_1996), :same_day),
+  ]
+
   with_server(() => {
-    expect compare_days_with_model(steps + [(Step.close(0), Pace.next_day)]).last_items(8) == [
+    expect compare_days_with_model(steps + then).last_items(12) == [
       "400",
       "409 before_name",
       "409 after_last_day",
       "409 number_taken",
-      "409 out_of_order",
+      "409 before_reversal",
       "200",
       "200",
       "409 out_of_sequence",
+      "201",
+      "200",
+      "201",
+      "409 out_of_order",
     ]
   })
 }

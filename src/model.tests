@@ -359,6 +359,11 @@ fn Model.correct(edit self, id: Int, day: Int) -> Text {
 
   var next = copy self
   at = @history.find_where(entry => entry.door.id == id) else panic("it has an address")
+  turns = @reversals.filter(turn => turn.road == @history[at].door.road)
+  if turns.any(turn => turn.entries_before <= at and day < turn.day) {
+    return "409 before_reversal"
+  }
+
   next.history[at].first_day = day
   if next.history.any(entry => entry.last_day < entry.first_day) { return "409 after_last_day" }
   if next.has_shared_plate() { return "409 number_taken" }

@@ -30,6 +30,10 @@ fn renumber(clerk: Clerk, edit tx: Tx, id: Int, wanted: Renumbering) -> Street {
   day = sequence.day_of(clerk, wanted.effective)
   street = streets.find_to_change(clerk, edit tx, id)
   sequence.record(clerk, edit tx, street.id.value, day)
+  if wanted.reversed {
+    sequence.record_reversal(clerk, edit tx, street.id.value, day)
+  }
+
   doors = register.doors_on(edit tx, street)
   before = Set.of(doors)
   after = numbering.renumber(layout_of(street, doors, wanted.reversed).sites)

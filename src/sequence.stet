@@ -78,3 +78,15 @@ pub fn latest_first_day(edit tx: Tx, entrance_ids: [Int]) -> Day? {
     where entrance_id = any({entrance_ids}) and until is null
     """)).changed_on
 }
+
+// From this day, the street's sides and distances are as seen from its other end.
+pub fn record_reversal(clerk: Clerk, edit tx: Tx, street_id: Int, day: Day) {
+  tx.must_change("update {clerk.streets()} set reversed_on = {day} where id = {street_id}")
+}
+
+// Returns the day of the latest reversal that its street had had when the entrance was added.
+pub fn reversal_at_entry(clerk: Clerk, edit tx: Tx, entrance_id: Int) -> Day? {
+  row.required(tx.one<Changed>("""
+    select reversed_on as changed_on from {clerk.entrances()} where id = {entrance_id}
+    """)).changed_on
+}
