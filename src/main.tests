@@ -210,6 +210,17 @@ fn TestClerk.door(self, street: Int, side: Str, distance_cm: Int) -> Int {
   @try_door(street, side, distance_cm).int_at("id")
 }
 
+fn TestClerk.door_numbered(
+  self,
+  street: Int,
+  distance_cm: Int,
+  number: Int,
+  suffix: Str = "",
+) -> Int {
+  body = json.object().put("side", "left").put("distance_cm", distance_cm).put("number", number)
+  @change("POST", "/streets/{street}/entrances", body.put("suffix", suffix).finish()).int_at("id")
+}
+
 fn plate_at(reply: Reply, prefix: Str) -> Text {
   "{reply.int_at("{prefix}number")}{reply.text_at("{prefix}suffix")}"
 }
@@ -1515,6 +1526,41 @@ test "a street's list of entrances can be as it stood at the end of a day" {
   })
 }
 
+test "a new doorway goes after a level one that a clerk gave a letter" {
+  with_server(() => {
+    ane = new_clerk()
+    street = ane.street("Goikoa", "Alta")
+    (a, b) = (ane.door_numbered(street, 3000, 5), ane.door_numbered(street, 2000, 3, "B"))
+    c = ane.door(street, "left", 2000)
+    expect address_of(c) == "Alta 3C"
+    _ = ane.renumber(street)
+    expect standing_in(anonymous().get("/streets/{street}/entrances"))
+      == [(b, "1"), (c, "3"), (a, "5")]
+  })
+}
+
+// Reads a street's list with a limit of 1. `query` is empty, or as in "&on=1990-01-01".
+fn one_by_one(street: Int, query: Str) -> List<(Int, Text)> {
+  var doors = List<(Int, Text)>(), after = ""
+  loop {
+    page = anonymous().get("/streets/{street}/entrances?limit=1&after={after}{query}")
+    doors.append(standing_in(page))
+    after = (json.parse(page.body).at("next").opt_text() else return doors).percent_encode()
+  }
+}
+
+test "level doorways are listed by number" {
+  query = each("", "&on=1990-01-01")
+  with_server(() => {
+    ane = new_clerk()
+    street = ane.street("Goikoa", "Alta")
+    (d, e) = (ane.door_numbered(street, 2000, 3), ane.door_numbered(street, 2000, 1))
+    expect standing_in(anonymous().get("/streets/{street}/entrances?{query}"))
+      == [(e, "1"), (d, "3")]
+    expect one_by_one(street, query) == [(e, "1"), (d, "3")]
+  })
+}
+
 test "a divided street's addresses last until the day of the division" {
   with_server(() => {
     ane = new_clerk()
@@ -1873,11 +1919,6 @@ test "of a correction and an earlier closing that are sent at once, the second i
       "3 2004-05-20..null",
     ) | ("409 after_last_day", "200", "3 null..2001-02-03")
   })
-}
-
-fn TestClerk.door_numbered(self, street: Int, distance_cm: Int, number: Int) -> Int {
-  body = json.object().put("side", "left").put("distance_cm", distance_cm).put("number", number)
-  @change("POST", "/streets/{street}/entrances", body.finish()).int_at("id")
 }
 
 test "a doorway isn't dated back into the time when another had its plate" {
