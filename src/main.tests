@@ -2,6 +2,7 @@
 import error
 import json
 import keys { FakeKeys }
+import random
 import sql
 import tasks
 import server/access_test { Customer }
@@ -217,7 +218,8 @@ fn TestClerk.door_numbered(
   number: Int,
   suffix: Str = "",
 ) -> Int {
-  body = json.object().put("side", "left").put("distance_cm", distance_cm).put("number", number)
+  side = side_name(number % 2 == 1)
+  body = json.object().put("side", side).put("distance_cm", distance_cm).put("number", number)
   @change("POST", "/streets/{street}/entrances", body.put("suffix", suffix).finish()).int_at("id")
 }
 
@@ -1558,6 +1560,23 @@ test "level doorways are listed by number" {
     expect standing_in(anonymous().get("/streets/{street}/entrances?{query}"))
       == [(e, "1"), (d, "3")]
     expect one_by_one(street, query) == [(e, "1"), (d, "3")]
+  })
+}
+
+test "level doorways are listed in the order of their plates, however they came" (seed: u64) {
+  set_time_limit(120s)
+  plates =
+    [1, 2, 9, 10].flat_map(number => ["", "A", "Z", "AA"].map(suffix => (number, copy suffix)))
+  var entered = copy plates, rng = random.new(seed)
+  rng.shuffle(edit entered)
+  with_server(() => {
+    ane = new_clerk()
+    street = ane.street("Goikoa", "Alta")
+    for (number, suffix) in entered { _ = ane.door_numbered(street, 2000, number, suffix) }
+    for query in ["", "&on=1990-01-01"] {
+      expect one_by_one(street, query).map(((_, plate)) => plate)
+        == plates.map(((number, suffix)) => "{number}{suffix}")
+    }
   })
 }
 

@@ -75,6 +75,11 @@ pub fn infill(doors: [Door], past: Set<Plate>, entrance_id: Int, spot: Spot) -> 
   claim not past.has(result.plate)
   claim if is_well_numbered(doors) { is_well_numbered(doors + [result]) }
 
+  // It goes after each door that it's level with, so a list or a renumbering puts it after them.
+  claim every door in doors {
+    if door.spot == spot { comes_before(door.plate, result.plate) }
+  }
+
   // It only gets a letter if each whole number between its neighbors has been used.
   claim every number: Number {
     if result.plate.suffix.rank > 0 and is_between(doors, spot, number) {
@@ -92,6 +97,10 @@ pub fn infill(doors: [Door], past: Set<Plate>, entrance_id: Int, spot: Spot) -> 
   }
 
   Door { entrance_id, spot, plate: Plate { number } }
+}
+
+spec fn comes_before(one: Plate, other: Plate) -> Bool {
+  one.number < other.number or (one.number == other.number and one.suffix.rank < other.suffix.rank)
 }
 
 spec fn is_between(doors: [Door], spot: Spot, number: Number) -> Bool {
