@@ -69,7 +69,7 @@
   street that wasn't made from the old one keeps nothing of it, whatever its name.
 - Only an old street's last name passes its plates on. If Larga is renamed Nueva, and a half of Nueva is
   then called Larga, a new doorway there can get an old Larga address.
-- Doorways may be level. A new one goes after those that are there, and a renumbering keeps their order.
+- Doorways may be level, and a renumbering keeps them in the order of their plates.
 - A join or a division ends the old streets, and makes new ones with new ids, which may keep an old
   name. `successor_ids` leads to them. A doorway right at the cut goes to the second half.
 - A closed entrance keeps its last address, and isn't renamed or renumbered with its street.

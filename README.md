@@ -96,6 +96,8 @@ A doorway has a `side` and a `distance_cm` from its street's start. The left is 
 - **A new doorway** gets the first free number between its neighbors on that side, or else the
   number before it and the next letter, so one between 3 and 5 is 3A. No other doorway changes. For
   one that already has a plate on its wall, the clerk can give the `number` and `suffix`.
+- **Level doorways** are listed by number and then suffix, with or without `on`. A new one that needs a letter
+  gets the first unused one after theirs on that number, so one that's level with 3B is 3C.
 - **A renumbering, a join or a division** counts each side afresh by distance, with no suffixes.
 - **Used plates are skipped** for a new doorway, and for a moved or reopened one that's numbered as new,
   unless the clerk asks for one. A street that a join or a division makes with an old street's name keeps
@@ -262,9 +264,9 @@ This goes by the period asked for, or by all time if none is given.
   picks its plate gives the clerk's, or else its former one if that fits, or else one that isn't a used
   plate. That code only refuses a full street, a spot past the end, a suffix with no number, or a clerk's
   plate that doesn't fit. The code that numbers a new doorway only gives a letter if each whole number
-  between its neighbors has been used.
+  between its neighbors has been used, and its plate comes after those of the doorways level with it.
 - **Only tested:** which free number or letter it gets, that a move or a reopening offers it the right former
-  plate, which older streets' plates count as used, and the order of level doorways.
+  plate, which older streets' plates count as used, and the order of level doorways in a list or a renumbering.
 
 ### Everything else is only tested
 That includes the rule that two streets can't share a name, the list of streets by name, a street's

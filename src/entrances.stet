@@ -2,6 +2,7 @@
 import error
 import format
 import json { Json }
+import sql { Row }
 import server/db { Db, Page, Tx }
 import server/http { Anyone, Created }
 import server/row
@@ -69,12 +70,11 @@ pub fn Entrance.at(address: Address) -> Entrance {
 
 pub fn find(edit tx: Tx, id: Int) -> Entrance { Entrance.at(register.latest(edit tx, id)) }
 
-fn shown(page: Page<Address>) -> Page<Entrance> {
-  Page { items: page.items.map(Entrance.at), next: page.next }
-}
-
 data AsOf { on: Day? = none }
 AsOf is http.Query { null_is_none = false }
+
+// Z comes before AA, so a list is sorted by a suffix's length before its letters.
+data Listed is Row { address: Address, suffix_length: Int }
 
 fn list_entrances(_: Anyone, edit tx: Tx, id: Int, as_of: AsOf, paging: Paging) -> Page<Entrance> {
   street = streets.find(edit tx, id)
@@ -84,24 +84,30 @@ fn list_entrances(_: Anyone, edit tx: Tx, id: Int, as_of: AsOf, paging: Paging) 
     register.current_on(street)
   }
 
-  shown(tx.page<Address>(rows, "distance_cm, entrance_id", paging.page()))
+  listed: sql.Rows<Listed> = "select *, length(suffix) as suffix_length from {rows}"
+  page = tx.page<Listed>(listed, "distance_cm, number, suffix_length, suffix, id", paging.page())
+  Page { items: page.items.map(item => Entrance.at(item.address)), next: page.next }
 }
 
 fn show_entrance(_: Anyone, edit tx: Tx, id: Int) -> Entrance { find(edit tx, id) }
 
 fn list_addresses(_: Anyone, edit tx: Tx, id: Int, paging: Paging) -> Page<Entrance> {
   _ = register.latest(edit tx, id)
-  shown(tx.page<Address>(access.addresses().where("entrance_id = {id}"), "id", paging.page()))
+  page = tx.page<Address>(access.addresses().where("entrance_id = {id}"), "id", paging.page())
+  Page { items: page.items.map(Entrance.at), next: page.next }
 }
 
 type GivenNumber = Int where 1 <= it <= 999_999
+
+// There have to be more after it, for new doorways that are level with this one.
+type GivenSuffix = Suffix where it.rank <= u64(Int.max_value()), "is too long"
 
 // A clerk gives the number only for a doorway that already has one on its wall.
 data Placement is Json {
   side: Side,
   distance_cm: Distance,
   number: GivenNumber? = none,
-  suffix: Suffix = Suffix {},
+  suffix: GivenSuffix = Suffix {},
   effective: Day? = none,
 }
 

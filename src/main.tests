@@ -1541,6 +1541,19 @@ test "a new doorway goes after a level one that a clerk gave a letter" {
   })
 }
 
+test "there's a letter after the last that a clerk can give" {
+  with_server(() => {
+    ane = new_clerk()
+    street = ane.street("Goikoa", "Alta")
+    _ = (ane.door_numbered(street, 3000, 5), ane.door_numbered(street, 2000, 3, "CRPXNLSKVLJFHG"))
+    too_long = `{"side":"left","distance_cm":0,"number":1,"suffix":"CRPXNLSKVLJFHH"}`
+    expect outcome(ane.change("POST", "/streets/{street}/entrances", too_long)) == "400"
+
+    door = ane.door(street, "left", 2000)
+    expect look_up(ane.town, "Alta", 3, "CRPXNLSKVLJFHH") == ("found", [door])
+  })
+}
+
 // Reads a street's list with a limit of 1. `query` is empty, or as in "&on=1990-01-01".
 fn one_by_one(street: Int, query: Str) -> List<(Int, Text)> {
   var doors = List<(Int, Text)>(), after = ""
@@ -2385,7 +2398,7 @@ fn compare_with_model(steps: [Step]) -> List<Text> {
 
   expect rows_out_of_reach() == before
   for road in model.roads {
-    doors = model.doors_on(road.id).sorted_by(door => door.at)
+    doors = model.doors_on(road.id).sorted_by(door => (door.at, door.tag.number, door.tag.letter))
     expect plates_on(road.id) == doors.map(door => "{door.tag.number}{door.tag.suffix()}").join(" ")
   }
 

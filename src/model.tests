@@ -229,7 +229,7 @@ pub fn Model.standing_on(self, road: Int, day: Int) -> List<Doorway> {
     )
     .filter(entry => entry.door.road == road and entry.last_day > day)
     .map(entry => entry.door)
-    .sorted_by(door => door.at)
+    .sorted_by(door => (door.at, door.tag.number, door.tag.letter))
 }
 
 fn Model.doors_that_had(self, test_entry: fn(Entry) -> Bool) -> List<Int> {
@@ -557,8 +557,12 @@ fn Model.new_tag(self, new: Doorway, others: [Doorway]) -> Tag {
 
   var tags = List<Tag>()
   for number in low + 2..high by 2 { tags.push(Tag { number }) }
+  level = others.filter(other => (other.is_left, other.at) == (new.is_left, new.at))
   for letter in 1..=26 {
-    tags.push(Tag { number: if low > 0 { low } else { high }, letter })
+    tag = Tag { number: if low > 0 { low } else { high }, letter }
+    if level.all(door => door.tag.number != tag.number or door.tag.letter < letter) {
+      tags.push(tag)
+    }
   }
 
   used = @used_plates(new.road)

@@ -1,7 +1,7 @@
 // Where doors are along a street, and which numbers they get.
 import json { Json }
 import sql { Row }
-import ./plates { Number, Plate, Suffix }
+import ./plates { Number, Plate, Rank, Suffix }
 
 // Lengths are in centimeters, and this is 1,000 km.
 const max_length = 100_000_000
@@ -68,8 +68,9 @@ fn is_out_of_order(door: Door, spot: Spot, number: Number) -> Bool {
 }
 
 // Numbers a new door, leaving the others as they are. It gets the first whole number that's free
-// between its neighbors, or else a neighbor's number and the first free letter. It gets none of the
-// plates that the street has had in the `past`, since that would make an old address ambiguous.
+// between its neighbors, or else a neighbor's number and the first free letter after any that a
+// level door has on it. It gets none of the plates that the street has had in the `past`, since
+// that would make an old address ambiguous.
 pub fn infill(doors: [Door], past: Set<Plate>, entrance_id: Int, spot: Spot) -> Door {
   claim result.entrance_id == entrance_id and result.spot == spot
   claim not past.has(result.plate)
@@ -93,7 +94,8 @@ pub fn infill(doors: [Door], past: Set<Plate>, entrance_id: Int, spot: Spot) -> 
   var number = if before is some(last) { last + 2 } else { spot.side.first_number }
   while taken.has(Plate { number }) { number += 2 }
   if after is some(next) and number >= next {
-    return Door { entrance_id, spot, plate: first_free_letter(taken, before else next) }
+    last = last_level_plate(doors, spot, before else next)
+    return Door { entrance_id, spot, plate: next_free_letter(taken, last) }
   }
 
   Door { entrance_id, spot, plate: Plate { number } }
@@ -159,12 +161,26 @@ fn neighbors(doors: [Door], spot: Spot) -> (Number?, Number?) {
   (before.map(door => door.plate.number).max(), after.map(door => door.plate.number).min())
 }
 
-fn first_free_letter(taken: Set<Plate>, number: Number) -> Plate {
-  claim result.number == number and not taken.has(result)
+// Returns this number with the last letter that it has on a door at the spot, if any.
+fn last_level_plate(doors: [Door], spot: Spot, number: Number) -> Plate {
+  claim result.number == number
+  claim every door in doors {
+    if door.spot == spot and door.plate.number == number {
+      door.plate.suffix.rank <= result.suffix.rank
+    }
+  }
 
-  var rank = 1
-  while taken.has(Plate { number, suffix: Suffix { rank } }) { rank += 1 }
-  Plate { number, suffix: Suffix { rank } }
+  level = doors.filter(door => door.spot == spot and door.plate.number == number)
+  Plate { number, suffix: Suffix { rank: level.map(door => door.plate.suffix.rank).max() else 0 } }
+}
+
+fn next_free_letter(taken: Set<Plate>, last: Plate) -> Plate {
+  claim result.number == last.number and result.suffix.rank > last.suffix.rank
+  claim not taken.has(result)
+
+  var rank: Rank = last.suffix.rank + 1
+  while taken.has(Plate { ..last, suffix: Suffix { rank } }) { rank += 1 }
+  Plate { ..last, suffix: Suffix { rank } }
 }
 
 // A doorway that's waiting for a number.

@@ -36,6 +36,15 @@ test "a plate that the street once had isn't given out again" {
   expect added([left(50), left(99)], standing, past) == "1B 9"
 }
 
+test "a letter follows only those that level doors have on the same number" {
+  (spot, number, expected) =
+    each((left(20), 3, "3D"), (left(19), 3, "3A"), (left(21), 3, "3A"), (left(20), 1, "3A"))
+
+  lettered = Door { ..door(spot, number), plate: Plate { number, suffix: Suffix { rank: 2 } } }
+  past = [Plate { number: 3, suffix: Suffix { rank: 3 } }]
+  expect added([left(20)], [lettered, door(left(20), 3), door(left(30), 5)], past) == expected
+}
+
 test "a plate that a clerk gives has to suit its side, be free and be in order" {
   standing = [door(left(10), 3), door(left(90), 7)]
   expect misfit(standing, left(50), Plate { number: 5 }) is none

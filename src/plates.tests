@@ -1,5 +1,5 @@
 test "suffixes go on past Z" {
-  shown = [0, 1, 2, 26, 27, 28, 702, 703].map(rank => "{Suffix { rank }}")
+  shown = [0, 1, 2, 26, 27, 28, 702, 703].map(rank => "{Suffix { rank: u64(rank) }}")
   expect shown == ["", "A", "B", "Z", "AA", "AB", "ZZ", "AAA"]
 }
 
