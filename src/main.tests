@@ -558,6 +558,17 @@ test "two numbers in a name stay two" {
   })
 }
 
+test "de la is only something like La Plaza" {
+  with_server(() => {
+    ane = new_clerk()
+    _ = ane.undated_mayor()
+    d = ane.only_door("Plaza", "La Plaza")
+    expect look_up(ane.town, "de la", 1) == ("uncertain", [d])
+    expect streets_named(ane.town, "de la").is_empty()
+    expect look_up(ane.town, "la plaza", 1) == ("found", [d])
+  })
+}
+
 test "an address that nobody has had gets candidates, and never an answer" {
   with_server(() => {
     ane = new_clerk()
