@@ -304,3 +304,16 @@ test "each spelling that a name is compared by has just its numbers" (wording: W
     expect numbers_in(spelling) == numbers_in(wording)
   }
 }
+
+// ## A search that names nothing
+
+test "a search of words such as de and la only matches a name that has no other word" {
+  small: List<Text> = ["de", "del", "el", "la", "las", "los"]
+  words = small + kind_words.flat_map(((eu, es)) => [eu, es]) + ["Urki", "C", "1"]
+  asked = alone("{each(small)} {each("", "la")}")
+  for first in words {
+    for second in words {
+      expect name_of([first, second]).answers_to(asked) == (small.has(first) and small.has(second))
+    }
+  }
+}
