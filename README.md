@@ -146,6 +146,8 @@ is still something like the address. The list of streets by name has only the ex
   at the same time on two streets. So "Plaza Mayor" isn't Travesía de la Plaza Mayor where the two have
   stood side by side, even after one is renamed or ended. Names that only followed one another, through
   a rename, a join or a division, weren't had at the same time.
+- **A search has to name something.** One with only words such as "de la" never matches a name that has any
+  other, so it isn't La Plaza with its kind left out.
 - **The limit:** where the town has never had the shorter name beside the longer, a search takes the
   shorter to mean the longer. If it only has the travesía, "Plaza Mayor" 2 is `found` there.
 

@@ -275,7 +275,8 @@ fn NameKey.is_surely(self, saved: NameKey) -> Bool {
 
 // `translation` is the saved name in its other language.
 fn Sought.could_mean(self, saved: NameKey, translation: NameKey) -> Bool {
-  leaves_out_kind = @key.is_short_for(saved) and not @ruled_out.has(saved.kind)
+  leaves_out_kind =
+    not @key.in_full.is_empty() and @key.is_short_for(saved) and not @ruled_out.has(saved.kind)
   adds_kind = saved.is_short_for(@key) and saved.can_take(@key.kind, translation)
   @key.core == saved.core and (@key.is_same(saved) or leaves_out_kind or adds_kind)
 }
@@ -292,6 +293,7 @@ spec fn is_spelling_of(own: NameKey, translation: NameKey, wanted: Sought) -> Bo
   own.core == asked.core
     and ((own.kind == asked.kind and own.title == asked.title)
       or (asked.in_full == own.title
+        and asked.in_full.size > 0
         and asked.kind is not some(:street)
         and not wanted.ruled_out.has(own.kind))
       or (own.in_full == asked.title
