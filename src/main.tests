@@ -1902,6 +1902,25 @@ test "no change ends an address before its corrected first day" {
   })
 }
 
+test "a division's taken name is refused ahead of a corrected day" {
+  with_server(() => {
+    ane = new_clerk()
+    (street, a, _, _) = ane.undated_mayor()
+    _ = (ane.only_door("Plaza", "La Plaza"), ane.correct(a, "2004-05-20"))
+    before = saved_register()
+    for (second, expected) in [
+      (name_json("Plaza", "La Plaza"), "409 name_taken"),
+      (name_json("Beheko kalea", "Calle Baja"), "409 out_of_sequence"),
+    ] {
+      first = name_json("Goiko kalea", "Calle Alta")
+      body = "\{\"at_cm\":4000,\"first\":{first},\"second\":{second}}"
+      expect outcome(ane.on("1990-01-01").change("POST", "/streets/{street}/divide", body))
+        == expected
+      expect saved_register() == before
+    }
+  })
+}
+
 fn TestClerk.rename_on(self, day: Str, street: Int) -> Text {
   outcome(@on(day).rename(street, "Berria kalea", "Calle Nueva"))
 }
