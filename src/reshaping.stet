@@ -66,6 +66,9 @@ type Parts = List<Part>
 data Joining is Json { name: Name, streets: Parts, effective: Day? = none }
 
 fn join(clerk: Clerk, edit tx: Tx, wanted: Joining) -> Created<Street> {
+  // A name is refused ahead of a corrected day.
+  claim before streets.record_name(_, _, _, _) { not register.end_addresses called }
+
   day = sequence.day_of(clerk, wanted.effective)
   var parts = List<Street>(), whole: Layout? = none
   for part in wanted.streets {
@@ -94,6 +97,9 @@ data Division is Json { at_cm: Length, first: Name, second: Name, effective: Day
 data Halves is Json { first: Street, second: Street }
 
 fn divide(clerk: Clerk, edit tx: Tx, id: Int, wanted: Division) -> Created<Halves> {
+  // A name is refused ahead of a corrected day.
+  claim before streets.record_name(_, _, _, _) { not register.end_addresses called }
+
   day = sequence.day_of(clerk, wanted.effective)
   street = streets.find_to_change(clerk, edit tx, id)
   sequence.record(clerk, edit tx, street.id.value, day)

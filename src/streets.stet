@@ -165,6 +165,9 @@ fn add_street(clerk: Clerk, edit tx: Tx, new: NewStreet) -> Created<Street> {
 data Renaming is Json { name: Name, effective: Day? = none }
 
 fn rename_street(clerk: Clerk, edit tx: Tx, id: Int, new: Renaming) -> Street {
+  // A name is refused ahead of a corrected day.
+  claim before record_name(_, _, _, _) { not register.end_addresses called }
+
   day = sequence.day_of(clerk, new.effective)
   street = find_to_change(clerk, edit tx, id)
   if new.name == street.name {
