@@ -4,7 +4,7 @@ import json { Json }
 import server/db { Tx }
 import server/http { Created }
 import server/verbs { Verbs }
-import ./access { Bearer, Clerk, Reason, Street }
+import ./access { Bearer, Clerk, Street }
 import ./days { Day }
 import ./layouts { Layout }
 import ./names { Name }
@@ -42,20 +42,6 @@ fn renumber(clerk: Clerk, edit tx: Tx, id: Int, wanted: Renumbering) -> Street {
   street
 }
 
-// Makes a new street out of doorways whose old streets have ended.
-fn lay_out(
-  clerk: Clerk,
-  edit tx: Tx,
-  name: Name,
-  layout: Layout,
-  reason: Reason,
-  day: Day,
-) -> Street {
-  street = streets.create(clerk, edit tx, name, layout.length_cm, day)
-  register.give_addresses(clerk, edit tx, street, numbering.renumber(layout.sites), reason, day)
-  street
-}
-
 // `reversed` is for a street that the new one enters at its far end.
 data Part { id: Int, reversed: Bool = false }
 
@@ -80,7 +66,9 @@ fn join(clerk: Clerk, edit tx: Tx, wanted: Joining) -> Created<Street> {
     parts.push(street)
   }
 
-  joined = lay_out(clerk, edit tx, wanted.name, whole else panic("there are parts"), :joined, day)
+  layout = whole else panic("there are parts")
+  joined = streets.create(clerk, edit tx, wanted.name, layout.length_cm, day)
+  register.give_addresses(clerk, edit tx, joined, numbering.renumber(layout.sites), :joined, day)
   for street in parts {
     streets.set_successors(clerk, edit tx, street, [joined.id.value])
   }
@@ -107,8 +95,10 @@ fn divide(clerk: Clerk, edit tx: Tx, id: Int, wanted: Division) -> Created<Halve
     else fail error.conflict("the cut has to be before the street's end", "past_the_end")
 
   streets.end(clerk, edit tx, street)
-  first = lay_out(clerk, edit tx, wanted.first, near, :divided, day)
-  second = lay_out(clerk, edit tx, wanted.second, far, :divided, day)
+  first = streets.create(clerk, edit tx, wanted.first, near.length_cm, day)
+  second = streets.create(clerk, edit tx, wanted.second, far.length_cm, day)
+  register.give_addresses(clerk, edit tx, first, numbering.renumber(near.sites), :divided, day)
+  register.give_addresses(clerk, edit tx, second, numbering.renumber(far.sites), :divided, day)
   streets.set_successors(clerk, edit tx, street, [first.id.value, second.id.value])
   Created(Halves { first, second })
 }
