@@ -234,8 +234,8 @@ This goes by the period asked for, or by all time if none is given.
 
 ### Odd numbers are on the left, and numbers never go down along a side
 - **Proved:** if a street's present numbers are in order, they stay so when a doorway is added, moved or
-  reopened. A renumbering gives each side 1, 3, 5… or 2, 4, 6… by distance. No first day is corrected to
-  before the reversal that's recorded for its doorway.
+  reopened. A renumbering gives each side 1, 3, 5… or 2, 4, 6… by distance. A reversed one is recorded for its
+  street, and no first day is corrected to before the reversal that's recorded for its doorway.
 - **Checked at run time:** the database refuses a number on the wrong side, or a present one that's out
   of order.
 - **Only tested:** that a past day's list is in order and has each doorway on its side, including after a

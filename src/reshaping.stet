@@ -27,18 +27,22 @@ fn layout_of(street: Street, doors: [Door], from_far_end: Bool = false) -> Layou
 data Renumbering is Json { reversed: Bool = false, effective: Day? = none }
 
 fn renumber(clerk: Clerk, edit tx: Tx, id: Int, wanted: Renumbering) -> Street {
+  // A reversal is recorded just when there is one, for its street and on its day.
+  claim if succeeds { wanted.reversed == (sequence.record_reversal returned _) }
+  claim before sequence.record_reversal(_, _, street_id, on) { sequence.is_recorded(street_id, on) }
+
   day = sequence.day_of(clerk, wanted.effective)
   street = streets.find_to_change(clerk, edit tx, id)
   sequence.record(clerk, edit tx, street.id.value, day)
-  if wanted.reversed {
-    sequence.record_reversal(clerk, edit tx, street.id.value, day)
-  }
-
   doors = register.doors_on(edit tx, street)
   before = Set.of(doors)
   after = numbering.renumber(layout_of(street, doors, wanted.reversed).sites)
   changed = after.filter(door => not before.has(door))
   register.give_addresses(clerk, edit tx, street, changed, :renumbered, day)
+  if wanted.reversed {
+    sequence.record_reversal(clerk, edit tx, street.id.value, day)
+  }
+
   street
 }
 
