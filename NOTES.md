@@ -1,5 +1,9 @@
 # Notes
 
+## Open questions
+- **Is a Roman numeral a number?** For now no, since C-1 has to be C1. So "Sector I, Calle II" and "Sector II,
+  Calle I" are still one name. The alternative is to keep apart any two words made of I, V and X.
+
 ## Rules that must always hold
 1. No two current entrances on a street share a number and suffix.
 2. A clerk changes only their own town.

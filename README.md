@@ -79,7 +79,8 @@ The reply is that first address, even if the doorway now has another. These days
 
 A change gets `out_of_sequence` if it would end the doorway's address before its `first_day`. So if a doorway
 opened after its street was renamed, enter the rename first, and then the doorway. A mistyped day counts for
-nothing once it's been corrected again.
+nothing once it's been corrected again. A doorway that's noticed late may stay missing from the lists before
+a rename or a renumbering, since those days can be refused.
 
 A reversal that an older build saved only counts if the addresses show it, so not if the street was empty. A
 day that such a build let past one stays, with its doorway across the road, until a clerk corrects it again.
@@ -109,6 +110,7 @@ A doorway has a `side` and a `distance_cm` from its street's start. The left is 
 Case, accents, punctuation and words such as "de la" don't matter, and "calle" or "kalea" may be left out.
 But "Artekalea" and "Arte kalea" are two names, as are "1º de Mayo" and "1 de Mayo". A search for one
 misses the other, so it can say `found` of an address that another doorway has had in the other spelling.
+Ñ counts as N, since many lists are typed without it, so a town can't hold both Calle Campana and Calle Campaña.
 
 **A leading C** means calle, as in "C/ Colón", "C. Colón" or "C Colón". But it's a letter if it's the whole
 name, if a hyphen comes right after it ("C-1"), or if only spaces part it from the next word and the name has
@@ -271,9 +273,9 @@ This goes by the period asked for, or by all time if none is given.
   plate, which older streets' plates count as used, and the order of level doorways in a list or a renumbering.
 
 ### Everything else is only tested
-That includes the rule that two streets can't share a name, the list of streets by name, a street's
-entrances on a past day, that each route uses the `effective` that it was sent and refuses a future one,
-apartments, and races, retries and crashes.
+That includes the rule that two streets can't share a name, that a number or a letter C tells two names apart,
+the list of streets by name, a street's entrances on a past day, that each route uses the `effective` that it
+was sent and refuses a future one, apartments, upgrades, and races, retries and crashes.
 
 Generated runs of changes to streets and entrances are compared with a plain model, src/model.tests, row
 by row and search by search. Short names are all tried against each other, in src/names.tests. Every

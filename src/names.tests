@@ -24,6 +24,7 @@ test "another name, or another kind of street, isn't found" {
 }
 
 expect key("Iñaki Azkuna") == key("inaki-azkuna")
+expect name_of(["Calle Campana"]).clashes_with(name_of(["Calle Campaña"]))
 expect key("Calle A") != key("Calle C") and key("C/ C") == key("Calle C")
 expect key("Calle 31 de Agosto") != key("Calle 13 de Agosto")
 expect not Name { eu: "Artekalea", es: "1º de Mayo" }.answers_to(alone("Arte kalea"))
