@@ -155,6 +155,19 @@ def check():
     listed = timed("GET", f"/towns/{town}/streets?{query}")["items"]
     assert [street["id"] for street in listed] == [kept, first]
 
+    # The street is made whole and reversed, and its last place is taken by a doorway that's level.
+    call("POST", f"/entrances/{added['id']}/close", {}, token)
+    call("POST", f"/entrances/{last['id']}/close", {}, token)
+    halves = call("GET", f"/streets/{kept}")["successor_ids"]
+    joining = {"name": name("C-1 2 "), "streets": [{"id": half} for half in halves]}
+    again = timed("POST", "/streets/join", joining, token, 201)["id"]
+    timed("POST", f"/streets/{again}/renumber", {"reversed": True}, token)
+    nearest = timed("GET", f"/streets/{again}/entrances")["items"][0]
+    spot = {"side": nearest["side"], "distance_cm": nearest["distance_cm"]}
+    assert timed("POST", f"/streets/{again}/entrances", spot, token, 201)["suffix"] == "A"
+    listed = plates(doors_on(again))
+    assert len(listed) == MAX_DOORS and listed == sorted(listed)
+
 
 servers = []
 try:
