@@ -118,7 +118,8 @@ a word for a kind ("C plaza"). That's a guess, and can be wrong both ways. "C 1"
 for Calle 1, while "C-Colón" and "C Virgen del Camino" miss their calles. To be sure, write "Calle" in full.
 
 **Two numbers** in a name stay two, whatever parts them. So "Calle 1/12" is Calle 1-12, and neither Calle 11-2
-nor Calle 112. A number is a run of the digits 0 to 9, so "1.000" is two, and a Roman numeral is just letters.
+nor Calle 112. A number is a run of the digits 0 to 9, so "1.000" is two. A Roman numeral is just letters, so
+"Sector I, Calle II" is taken for "Sector II, Calle I".
 
 | `status` | Means | The reply has |
 |-|-|-|
