@@ -223,27 +223,32 @@ fn TestClerk.door_numbered(
   @change("POST", "/streets/{street}/entrances", body.put("suffix", suffix).finish()).int_at("id")
 }
 
-fn plate_at(reply: Reply, prefix: Str) -> Text {
-  "{reply.int_at("{prefix}number")}{reply.text_at("{prefix}suffix")}"
+// The object at this path in a reply, to read as if it were a reply of its own.
+fn part_of(reply: Reply, path: Str) -> Reply { Reply { end: reply.end, body: reply.json_at(path) } }
+
+fn items_in(reply: Reply, list: Str = "items") -> List<Reply> {
+  List.filled_by(reply.int_at("{list}.size"), i => part_of(reply, "{list}.{i}"))
 }
+
+// The items on the first page of a public list.
+fn list_at(path: Str) -> List<Reply> { items_in(anonymous().get(path)) }
+
+fn plate_in(address: Reply) -> Text { "{address.int_at("number")}{address.text_at("suffix")}" }
+
+// As in "Calle Mayor 1A".
+fn address_in(address: Reply) -> Text { "{address.text_at("street_name.es")} {plate_in(address)}" }
 
 // The street's plates, in the order that someone walking along it meets them.
 fn plates_on(street: Int) -> Text {
-  list = anonymous().get("/streets/{street}/entrances")
-  List.filled_by(list.int_at("items.size"), i => plate_at(list, "items.{i}.")).join(" ")
+  list_at("/streets/{street}/entrances").map(plate_in).join(" ")
 }
 
-fn address_of(entrance: Int) -> Text {
-  reply = anonymous().get("/entrances/{entrance}")
-  "{reply.text_at("street_name.es")} {plate_at(reply, "")}"
-}
+fn address_of(entrance: Int) -> Text { address_in(anonymous().get("/entrances/{entrance}")) }
+
+fn addresses_of(entrance: Int) -> List<Reply> { list_at("/entrances/{entrance}/addresses") }
 
 fn history_of(entrance: Int) -> List<Text> {
-  list = anonymous().get("/entrances/{entrance}/addresses")
-  List.filled_by(list.int_at("items.size"), i => {
-    name = list.text_at("items.{i}.street_name.es")
-    "{list.text_at("items.{i}.reason")}: {name} {plate_at(list, "items.{i}.")}"
-  })
+  addresses_of(entrance).map(address => "{address.text_at("reason")}: {address_in(address)}")
 }
 
 test "a new entrance is numbered by its side and distance, and its neighbors stay as they are" {
@@ -304,7 +309,7 @@ test "clerks who fill the same gap at once each get a letter of their own" {
     ane = new_clerk()
     (clerks, street) = ([ane, add_clerk(ane.town, "jon")], ane.street("Goikoa", "Alta"))
     _ = (ane.door(street, "left", 100), ane.door(street, "left", 900))
-    given = tasks.map_index(4, i => plate_at(clerks[i % 2].try_door(street, "left", 500), ""))
+    given = tasks.map_index(4, i => plate_in(clerks[i % 2].try_door(street, "left", 500)))
     expect given.sorted() == ["1A", "1B", "1C", "1D"]
   })
 }
@@ -333,12 +338,15 @@ fn verdict_in(reply: Reply) -> (Text, List<Int>) {
 }
 
 fn doorways_in(reply: Reply, list: Str) -> List<Int> {
-  List.filled_by(reply.int_at("{list}.size"), i => reply.int_at("{list}.{i}.entrance.id"))
+  items_in(reply, list).map(candidate => candidate.int_at("entrance.id"))
+}
+
+fn streets_of(town: Int, query: Str = "") -> List<Int> {
+  list_at("/towns/{town}/streets{query}").map(street => street.int_at("id"))
 }
 
 fn streets_named(town: Int, name: Str) -> List<Int> {
-  list = anonymous().get("/towns/{town}/streets?name={name.percent_encode()}")
-  List.filled_by(list.int_at("items.size"), i => list.int_at("items.{i}.id"))
+  streets_of(town, "?name={name.percent_encode()}")
 }
 
 test "an old address in either language finds the present doorway" {
@@ -624,8 +632,7 @@ const names_with_old_cores: Sql = """
 test "names that were saved before abbreviations were refiled are found, and are still final" {
   test_db.run(main, database.Migrations.steps[..17], inserts: [names_with_old_cores], () => {
     for name in ["Paseo Colón", "Barrio Ugarte", "C kalea", "Calle Plaza"] {
-      found = anonymous().get("/towns/1/streets?name={name.percent_encode()}")
-      expect found.int_at("items.size") == if name == "C kalea" { 2 } else { 1 }
+      expect streets_named(1, name).size == if name == "C kalea" { 2 } else { 1 }
     }
 
     with db.Pool = db.new_pool(), db.Db = test_db.of_scene() {
@@ -804,7 +811,7 @@ test "joined streets are numbered as one, and their old addresses still lead to 
     expect look_up(ane.town, "Alta", 1) == ("found", [doors[0]])
 
     expect anonymous().get("/streets/{lower}").int_at("successor_ids.0") == reply.int_at("id")
-    expect anonymous().get("/towns/{ane.town}/streets").int_at("items.size") == 1
+    expect streets_of(ane.town).size == 1
     expect outcome(ane.try_door(lower, "left", 5)) == "409 street_ended"
   })
 }
@@ -921,7 +928,7 @@ test "a join or a division that's refused changes nothing" {
     expect from_office.divide(upper, 500, "Uno", "Dos").status() == 403
 
     expect history_of(door) == ["added: Alta 1"]
-    expect anonymous().get("/towns/{ane.town}/streets").int_at("items.size") == 3
+    expect streets_of(ane.town).size == 3
   })
 }
 
@@ -1199,20 +1206,15 @@ test "names and divisions that an earlier build saved count as new ones do" {
 // A day in a reply, which has to be there even if it's null.
 fn day_in(reply: Reply, path: Str) -> Text { reply.json_at(path).replace(`"`, "") }
 
-// Each of a doorway's plates, with its first and last day, as in "3 null..1995-06-01".
-fn days_of(entrance: Int) -> List<Text> {
-  list = anonymous().get("/entrances/{entrance}/addresses")
-  List.filled_by(list.int_at("items.size"), i => held_at(list, "items.{i}."))
-}
+fn days_of(entrance: Int) -> List<Text> { addresses_of(entrance).map(days_in) }
 
-fn held_at(reply: Reply, prefix: Str) -> Text {
-  (first, last) = (day_in(reply, "{prefix}first_day"), day_in(reply, "{prefix}last_day"))
-  "{plate_at(reply, prefix)} {first}..{last}"
+// An address's plate, with its first and last day, as in "3 null..1995-06-01".
+fn days_in(address: Reply) -> Text {
+  "{plate_in(address)} {day_in(address, "first_day")}..{day_in(address, "last_day")}"
 }
 
 fn name_days_of(street: Int) -> List<Text> {
-  list = anonymous().get("/streets/{street}/names")
-  List.filled_by(list.int_at("items.size"), i => day_in(list, "items.{i}.first_day"))
+  list_at("/streets/{street}/names").map(name => day_in(name, "first_day"))
 }
 
 // A scene begins on 2027-03-01, at 10:00 in Madrid.
@@ -1232,8 +1234,8 @@ test "a change is dated today in Madrid, unless it adds what may be older than t
     expect not anonymous().get("/entrances/{later}").contains("until")
 
     apartment = ane.apartment(later, "1", "A")
-    expect held_at(apartment, "entrance.") == "3 2027-03-02..null"
-    expect held_at(search(ane.town, "Baja", 1), "entrance.") == "1 null..null"
+    expect days_in(part_of(apartment, "entrance")) == "3 2027-03-02..null"
+    expect days_in(part_of(search(ane.town, "Baja", 1), "entrance")) == "1 null..null"
   })
 }
 
@@ -1269,7 +1271,7 @@ test "nothing is slipped in before a later change to the same street or entrance
     expect outcome(ane.on("1995-05-31").close(c)) == "409 out_of_sequence"
     expect anonymous().get("/entrances/{c}").json_at("is_current") == "true"
     expect outcome(ane.on("2027-03-02").close(c)) == "400"
-    expect held_at(ane.on("2001-02-03").close(c), "") == "7 1995-06-01..2001-02-03"
+    expect days_in(ane.on("2001-02-03").close(c)) == "7 1995-06-01..2001-02-03"
 
     alta = ane.street("Goiko kalea", "Calle Alta")
     e = ane.on("1970-01-01").door(alta, "left", 1000)
@@ -1352,8 +1354,7 @@ test "each change counts for the streets that it touches, and for no other" {
       else => [block.street]
     }
 
-    list = anonymous().get("/towns/{ane.town}/streets")
-    for street in List.filled_by(list.int_at("items.size"), i => list.int_at("items.{i}.id")) {
+    for street in streets_of(ane.town) {
       expect outcome(ane.on("1995-05-31").try_door(street, "right", 0))
         == if touched.has(street) { "409 out_of_sequence" } else { "201" }
     }
@@ -1371,7 +1372,7 @@ test "a rename or a move that alters nothing has to be in sequence, and dates no
     }
 
     expect name_days_of(street) == ["0001-01-01"]
-    expect held_at(ane.on("1970-01-01").close(door), "") == "1 1970-01-01..1970-01-01"
+    expect days_in(ane.on("1970-01-01").close(door)) == "1 1970-01-01..1970-01-01"
   })
 }
 
@@ -1425,10 +1426,7 @@ fn look_back(
 }
 
 fn matched_in(reply: Reply, candidate: Str) -> List<Text> {
-  List.filled_by(
-    reply.int_at("{candidate}.matched.size"),
-    i => held_at(reply, "{candidate}.matched.{i}."),
-  )
+  items_in(reply, "{candidate}.matched").map(days_in)
 }
 
 test "a search says which doorway had an address on a day, in a month or in a year" {
@@ -1449,7 +1447,7 @@ test "a search says which doorway had an address on a day, in a month or in a ye
 
     expect look_up(ane.town, "Calle Mayor", 3) == ("ambiguous", [b, d])
     reply = search(ane.town, "Calle Mayor", 3, on: "1900")
-    expect held_at(reply, "entrance.") == "5 1995-06-01..null"
+    expect days_in(part_of(reply, "entrance")) == "5 1995-06-01..null"
     expect matched_in(reply, "at_other_times.0") == ["3 1995-06-01..null"]
   })
 }
@@ -1479,7 +1477,7 @@ test "a candidate only shows the period's addresses, and one from other times sh
     reply = search(ane.town, "Calle Mayor", 3, on: "1995")
     expect verdict_in(reply) == ("ambiguous", [b, d])
     expect matched_in(reply, "candidates.1") == ["3 1995-06-01..2000-01-01"]
-    expect held_at(reply, "candidates.1.entrance.") == "3 2000-01-01..null"
+    expect days_in(part_of(reply, "candidates.1.entrance")) == "3 2000-01-01..null"
     expect matched_in(search(ane.town, "Calle Mayor", 3, on: "1990"), "at_other_times.0")
       == ["3 1995-06-01..2000-01-01", "3 2000-01-01..null"]
 
@@ -1514,10 +1512,7 @@ fn standing_on(street: Int, day: Str) -> List<(Int, Text)> {
 }
 
 fn standing_in(list: Reply) -> List<(Int, Text)> {
-  List.filled_by(
-    list.int_at("items.size"),
-    i => (list.int_at("items.{i}.id"), plate_at(list, "items.{i}.")),
-  )
+  items_in(list).map(address => (address.int_at("id"), plate_in(address)))
 }
 
 test "a street's list of entrances can be as it stood at the end of a day" {
@@ -1794,7 +1789,7 @@ test "searches and lists go by a corrected first day, which can be corrected aga
     scenarios.move_clock(1h)
 
     reply = ane.correct(b, "2004-05-20")
-    expect reply.status() == 200 and held_at(reply, "") == "3 2004-05-20..null"
+    expect reply.status() == 200 and days_in(reply) == "3 2004-05-20..null"
     expect reply.text_at("since") == since and reply.body == anonymous().get("/entrances/{b}").body
     expect look_back(ane.town, "Calle Mayor", 3, "1990") == ("uncertain", [b], [])
     expect look_back(ane.town, "Calle Mayor", 3, "2004") == ("found", [b], [])
@@ -1802,7 +1797,7 @@ test "searches and lists go by a corrected first day, which can be corrected aga
     expect standing_on(street, "2004-05-19") == [(a, "1"), (c, "5")]
     expect standing_on(street, "2004-05-20") == [(a, "1"), (b, "3"), (c, "5")]
 
-    expect held_at(ane.correct(b, "null"), "") == "3 null..null"
+    expect days_in(ane.correct(b, "null")) == "3 null..null"
     expect look_back(ane.town, "Calle Mayor", 3, "1990") == ("found", [b], [])
   })
 }
@@ -1831,15 +1826,15 @@ test "a correction alters only the first address, which can't begin after it end
     (before, others) = (saved_register(), [a, b, c].map(days_of))
     expect outcome(ane.correct(d, "1995-06-02")) == "409 after_last_day"
     expect saved_register() == before
-    expect held_at(ane.correct(d, "1995-06-01"), "") == "1A 1995-06-01..1995-06-01"
+    expect days_in(ane.correct(d, "1995-06-01")) == "1A 1995-06-01..1995-06-01"
 
     reply = ane.correct(d, "1978-04-10")
-    expect held_at(reply, "") == "1A 1978-04-10..1995-06-01"
+    expect days_in(reply) == "1A 1978-04-10..1995-06-01"
     expect reply.json_at("is_current") == "false"
     expect days_of(d) == ["1A 1978-04-10..1995-06-01", "3 1995-06-01..null"]
     expect [a, b, c].map(days_of) == others
     expect look_back(ane.town, "Calle Mayor", 1, "1980", "A") == ("found", [d], [])
-    expect plate_at(search(ane.town, "Calle Mayor", 1, "A", "1980"), "entrance.") == "3"
+    expect plate_in(part_of(search(ane.town, "Calle Mayor", 1, "A", "1980"), "entrance")) == "3"
   })
 }
 
@@ -1851,7 +1846,7 @@ test "a closed doorway on a street that has ended can be corrected, and stays cl
     _ = ane.on("2001-02-03").close(a)
     expect outcome(ane.on("2002-01-01").end(street)) == "200"
 
-    expect held_at(ane.correct(a, "1960-01-01"), "") == "1 1960-01-01..2001-02-03"
+    expect days_in(ane.correct(a, "1960-01-01")) == "1 1960-01-01..2001-02-03"
     expect anonymous().get("/entrances/{a}").json_at("is_current") == "false"
     expect standing_on(street, "1959-12-31").is_empty()
     expect standing_on(street, "1960-01-01") == [(a, "1")]
@@ -1877,7 +1872,7 @@ test "a correction needs a day up to today in Madrid, and a clerk of the doorway
     expect days_of(a) == ["1 null..null"]
 
     scenarios.move_clock(14h)
-    expect held_at(ane.correct(a, "2027-03-02"), "") == "1 2027-03-02..null"
+    expect days_in(ane.correct(a, "2027-03-02")) == "1 2027-03-02..null"
   })
 }
 
@@ -2010,7 +2005,7 @@ test "a plate that two doorways have had for one day can pass between them in ei
     expect outcome(ane.correct(second, "1960-01-01")) == "409 number_taken"
 
     _ = then.close(second)
-    expect held_at(ane.correct(second, "1960-01-01"), "") == "1 1960-01-01..2001-02-03"
+    expect days_in(ane.correct(second, "1960-01-01")) == "1 1960-01-01..2001-02-03"
     expect outcome(ane.correct(first, "1990-01-01")) == "409 number_taken"
   })
 }
@@ -2054,7 +2049,7 @@ test "a doorway isn't dated before the name that it was entered under" {
     before = saved_register()
     for day in ["1979-09-14", "null"] { expect outcome(ane.correct(a, day)) == "409 before_name" }
     expect days_of(a) == ["1 2027-03-01..null"] and saved_register() == before
-    expect held_at(ane.correct(a, "1979-09-15"), "") == "1 1979-09-15..null"
+    expect days_in(ane.correct(a, "1979-09-15")) == "1 1979-09-15..null"
 
     // A half is a new street, even if it keeps the name.
     half = ane.divide(street, 5000, "Calle Nueva", "Otra").int_at("first.id")
@@ -2144,7 +2139,7 @@ test "the reversal that counts is the last on its own street before the doorway 
 test "doorways that an earlier build saved can be corrected" {
   with_old_data(changed_before_days, () => {
     ane = add_clerk(1, "ane")
-    expect held_at(ane.correct(2, "1960-01-01"), "") == "1 1960-01-01..2026-01-10"
+    expect days_in(ane.correct(2, "1960-01-01")) == "1 1960-01-01..2026-01-10"
     for door in [5, 9] {
       expect outcome(ane.correct(door, "2026-01-09")) == "409 before_name"
       expect outcome(ane.correct(door, "2026-01-10")) == "200"
@@ -2610,7 +2605,7 @@ test "once mistyped days are put right, nothing that's saved shows them" (mistak
     all = doors + [ane.door(street, "right", 0)]
     before = saved_register()
     for (pick, opened) in mistakes {
-      right_day = day_in(anonymous().get("/entrances/{all[pick]}/addresses"), "items.0.first_day")
+      right_day = day_in(addresses_of(all[pick])[0], "first_day")
       _ = ane.correct(all[pick], day_text(opened.day))
       expect outcome(ane.correct(all[pick], right_day)) == "200"
       expect saved_register() == before
@@ -2813,7 +2808,7 @@ test "whatever fails, a join happens whole or not at all" {
     doors = [ane.door(upper, "left", 100), ane.door(lower, "left", 100)]
     reply = simulate(() => ane.join([(upper, false), (lower, false)], "Luzea", "Larga"))
 
-    street_count = anonymous().get("/towns/{ane.town}/streets").int_at("items.size")
+    street_count = streets_of(ane.town).size
     if reply.end is :status(201) { expect street_count == 1 }
     expect (street_count, address_of(doors[0]), address_of(doors[1])) is (1, "Larga 1", "Larga 3")
       | (2, "Alta 1", "Baja 1")
