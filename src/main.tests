@@ -784,10 +784,21 @@ fn TestClerk.join(self, parts: [(Int, Bool)], eu: Str, es: Str) -> Reply {
   @change("POST", "/streets/join", "\{\"name\":{name_json(eu, es)},\"streets\":[{list.join(",")}]}")
 }
 
+// Each half's name is in Basque and in Spanish.
+fn TestClerk.divide_into(
+  self,
+  street: Int,
+  at_cm: Int,
+  first: (Str, Str),
+  second: (Str, Str),
+) -> Reply {
+  halves = "\"first\":{name_json(first.0, first.1)},\"second\":{name_json(second.0, second.1)}"
+  @change("POST", "/streets/{street}/divide", "\{\"at_cm\":{at_cm},{halves}}")
+}
+
 // Each half has the same name in both languages.
 fn TestClerk.divide(self, street: Int, at_cm: Int, first: Str, second: Str) -> Reply {
-  halves = "\"first\":{name_json(first, first)},\"second\":{name_json(second, second)}"
-  @change("POST", "/streets/{street}/divide", "\{\"at_cm\":{at_cm},{halves}}")
+  @divide_into(street, at_cm, (first, first), (second, second))
 }
 
 test "joined streets are numbered as one, and their old addresses still lead to the doorways" {
@@ -861,10 +872,8 @@ test "a divided street's halves each count from 1, and a doorway at the cut goes
 fn TestClerk.divide_larga(self) -> (Int, Int, List<Int>) {
   street = @street("Luzea kalea", "Calle Larga")
   doors = [1000, 6000, 8000].map(at => @door(street, "left", at))
-  (first, second) =
-    (name_json("Luzea kalea", "Calle Larga"), name_json("Berria kalea", "Calle Nueva"))
-  body = "\{\"at_cm\":5000,\"first\":{first},\"second\":{second}}"
-  halves = @client.post("/streets/{street}/divide", body)
+  halves =
+    @divide_into(street, 5000, ("Luzea kalea", "Calle Larga"), ("Berria kalea", "Calle Nueva"))
   (halves.int_at("first.id"), halves.int_at("second.id"), doors)
 }
 
@@ -1240,17 +1249,16 @@ test "a change is dated today in Madrid, unless it adds what may be older than t
 }
 
 // A, B and C were 1, 3 and 5. D was added as 1A in 1988, and since 1995 they are 1, 5, 7 and 3.
-fn TestClerk.calle_mayor(self) -> (Int, List<Int>) {
-  street = @street("Kale Nagusia", "Calle Mayor")
-  var doors = [1000, 3000, 5000].map(at => @door(street, "left", at))
-  doors.push(@on("1988-04-10").door(street, "left", 2000))
+fn TestClerk.renumbered_mayor(self) -> (Int, List<Int>) {
+  (street, a, b, c) = @undated_mayor()
+  d = @on("1988-04-10").door(street, "left", 2000)
   expect outcome(@on("1995-06-01").renumber(street)) == "200"
-  (street, doors)
+  (street, [a, b, c, d])
 }
 
 test "a change is entered under its own day, and its times still say when it was saved" {
   with_server(() => {
-    doors = new_clerk().calle_mayor().1
+    doors = new_clerk().renumbered_mayor().1
     expect doors.map(days_of) == [
       ["1 null..null"],
       ["3 null..1995-06-01", "5 1995-06-01..null"],
@@ -1266,7 +1274,7 @@ test "a change is entered under its own day, and its times still say when it was
 test "nothing is slipped in before a later change to the same street or entrance" {
   with_server(() => {
     ane = new_clerk()
-    (mayor, doors) = ane.calle_mayor()
+    (mayor, doors) = ane.renumbered_mayor()
     c = doors[2]
     expect outcome(ane.on("1995-05-31").close(c)) == "409 out_of_sequence"
     expect anonymous().get("/entrances/{c}").json_at("is_current") == "true"
@@ -1432,7 +1440,7 @@ fn matched_in(reply: Reply, candidate: Str) -> List<Text> {
 test "a search says which doorway had an address on a day, in a month or in a year" {
   with_server(() => {
     ane = new_clerk()
-    [_, b, _, d] = ane.calle_mayor().1 else panic("there are four")
+    [_, b, _, d] = ane.renumbered_mayor().1 else panic("there are four")
     for on in ["1900", "1995-05-31"] {
       expect look_back(ane.town, "Calle Mayor", 3, on) == ("found", [b], [d])
     }
@@ -1455,7 +1463,7 @@ test "a search says which doorway had an address on a day, in a month or in a ye
 test "an address that nobody held then gets the candidates of a search with no date" {
   with_server(() => {
     ane = new_clerk()
-    [a, _, c, d] = ane.calle_mayor().1 else panic("there are four")
+    [a, _, c, d] = ane.renumbered_mayor().1 else panic("there are four")
     expect look_back(ane.town, "Nagusia", 1, "1990", "A") == ("found", [d], [])
     expect look_back(ane.town, "Nagusia", 1, "1987", "A") == ("uncertain", [d], [])
     expect look_back(ane.town, "Nagusia", 7, "1990") == ("uncertain", [c], [])
@@ -1470,7 +1478,7 @@ test "an address that nobody held then gets the candidates of a search with no d
 test "a candidate only shows the period's addresses, and one from other times shows them all" {
   with_server(() => {
     ane = new_clerk()
-    (street, doors) = ane.calle_mayor()
+    (street, doors) = ane.renumbered_mayor()
     (b, d) = (doors[1], doors[3])
     _ = ane.on("2000-01-01").relocate("move", d, street, "left", 2100)
 
@@ -1517,7 +1525,7 @@ fn standing_in(list: Reply) -> List<(Int, Text)> {
 
 test "a street's list of entrances can be as it stood at the end of a day" {
   with_server(() => {
-    (street, doors) = new_clerk().calle_mayor()
+    (street, doors) = new_clerk().renumbered_mayor()
     [a, b, c, d] = doors else panic("there are four")
     expect standing_on(street, "1980-01-01") == [(a, "1"), (b, "3"), (c, "5")]
     expect standing_on(street, "1995-05-31") == [(a, "1"), (d, "1A"), (b, "3"), (c, "5")]
@@ -1604,10 +1612,8 @@ test "a divided street's addresses last until the day of the division" {
     ane = new_clerk()
     street = ane.street("Luzea kalea", "Calle Larga")
     doors = [1000, 6000, 8000].map(at => ane.door(street, "left", at))
-    (first, second) =
-      (name_json("Berria kalea", "Calle Nueva"), name_json("Luzea kalea", "Calle Larga"))
-    body = "\{\"at_cm\":5000,\"first\":{first},\"second\":{second}}"
-    halves = ane.on("2005-03-01").change("POST", "/streets/{street}/divide", body)
+    halves = ane.on("2005-03-01")
+      .divide_into(street, 5000, ("Berria kalea", "Calle Nueva"), ("Luzea kalea", "Calle Larga"))
 
     expect look_back(ane.town, "Calle Larga", 1, "2004") == ("found", [doors[0]], [doors[1]])
     expect look_back(ane.town, "Calle Larga", 1, "2006") == ("found", [doors[1]], [doors[0]])
@@ -1822,7 +1828,7 @@ test "a doorway that's noticed late can be dated before its street's other chang
 test "a correction alters only the first address, which can't begin after it ended" {
   with_server(() => {
     ane = new_clerk()
-    [a, b, c, d] = ane.calle_mayor().1 else panic("there are four")
+    [a, b, c, d] = ane.renumbered_mayor().1 else panic("there are four")
     (before, others) = (saved_register(), [a, b, c].map(days_of))
     expect outcome(ane.correct(d, "1995-06-02")) == "409 after_last_day"
     expect saved_register() == before
@@ -1904,13 +1910,11 @@ test "a division's taken name is refused ahead of a corrected day" {
     _ = (ane.only_door("Plaza", "La Plaza"), ane.correct(a, "2004-05-20"))
     before = saved_register()
     for (second, expected) in [
-      (name_json("Plaza", "La Plaza"), "409 name_taken"),
-      (name_json("Beheko kalea", "Calle Baja"), "409 out_of_sequence"),
+      (("Plaza", "La Plaza"), "409 name_taken"),
+      (("Beheko kalea", "Calle Baja"), "409 out_of_sequence"),
     ] {
-      first = name_json("Goiko kalea", "Calle Alta")
-      body = "\{\"at_cm\":4000,\"first\":{first},\"second\":{second}}"
-      expect outcome(ane.on("1990-01-01").change("POST", "/streets/{street}/divide", body))
-        == expected
+      reply = ane.on("1990-01-01").divide_into(street, 4000, ("Goiko kalea", "Calle Alta"), second)
+      expect outcome(reply) == expected
       expect saved_register() == before
     }
   })
@@ -2255,8 +2259,6 @@ test "two open apartments behind an entrance can't share a label" {
 
 // ## Against a plain model
 
-fn title_json(title: Title) -> Text { name_json(title.eu(), title.es()) }
-
 fn wish_json(model: Model, wish: Wish) -> Text {
   at = model.road(wish.road).quarters(wish.quarters)
   spot = "\"side\":\"{side_name(wish.is_left)}\",\"distance_cm\":{at}"
@@ -2301,12 +2303,8 @@ fn TestClerk.send(self, model: Model, step: Step) -> Reply {
     }
     :divide(pick, quarters, first, second) => {
       road = model.road(pick)
-      halves = "\"first\":{title_json(first)},\"second\":{title_json(second)}"
-      @change(
-        "POST",
-        "/streets/{road.id}/divide",
-        "\{\"at_cm\":{road.quarters(quarters)},{halves}}",
-      )
+      at_cm = road.quarters(quarters)
+      @divide_into(road.id, at_cm, (first.eu(), first.es()), (second.eu(), second.es()))
     }
   }
 }
@@ -2325,15 +2323,22 @@ fn take_step(clerk: TestClerk, edit model: Model, step: Step, day: Int? = none) 
   outcome(reply)
 }
 
+fn take_steps(clerk: TestClerk, edit model: Model, steps: [Step]) {
+  for step in steps { _ = take_step(clerk, edit model, step) }
+}
+
+// Runs a query that has one column, which is never null.
+fn saved_texts(query: Sql) -> List<Text> {
+  test_db.rows(query).map(row => copy (row[0] else panic("a row is never null")))
+}
+
 // Every address that's saved, past or present and in any town.
 fn saved_addresses() -> List<Text> {
-  rows = test_db.rows("""
+  saved_texts("""
     select concat_ws('|', entrance_id, street_id, name_eu, name_es, side, distance_cm, number,
       suffix, (until is null)::text, coalesce(first_day::text, 'null'), coalesce(last_day::text, 'null'))
     from address order by entrance_id, id
     """)
-
-  rows.map(row => copy (row[0] else panic("a row is never null")))
 }
 
 fn modeled_addresses(models: [Model]) -> List<Text> {
@@ -2379,20 +2384,29 @@ fn title_of(eu_word: Word, es_word: Word, style: Style = :street) -> Title {
 
 fn wish_for(road: Pick, is_left: Bool, quarters: Pick) -> Wish { Wish { road, is_left, quarters } }
 
-fn opening() -> List<Step> {
-  [
-    :build(title_of(:alta, :baja)),
-    :build(title_of(:mayor, :mayor)),
-    :build(title_of(:baja, :nueva, :square)),
-    :add(wish_for(0, true, 1)),
-    :add(wish_for(0, true, 4)),
-    :add(wish_for(1, true, 0)),
-    :add(wish_for(1, false, 2)),
-    :add(wish_for(0, true, 2)),
-    :add(wish_for(2, true, 0)),
-    :close(1),
-  ]
-}
+const build_baja: Step = :build(title_of(:alta, :baja))
+const add_baja_1: Step = :add(wish_for(0, true, 1))
+const add_baja_3: Step = :add(wish_for(0, true, 4))
+const add_baja_1a: Step = :add(wish_for(0, true, 2))
+
+// Roads 0, 1 and 2 are Calle de la baja, Calle de la mayor and Plaza de la nueva.
+const opening_roads: List<Step> = [
+  build_baja,
+  :build(title_of(:mayor, :mayor)),
+  :build(title_of(:baja, :nueva, :square)),
+]
+
+const opening_doors: List<Step> = [
+  add_baja_1,
+  add_baja_3,
+  :add(wish_for(1, true, 0)),
+  :add(wish_for(1, false, 2)),
+  add_baja_1a,
+  :add(wish_for(2, true, 0)),
+]
+
+// A pick counts back from the newest doorway, so this has to follow opening_doors.
+const close_baja_1a: Step = :close(1)
 
 // What the first town's clerk may not change.
 fn rows_out_of_reach() -> List<List<Text?>> {
@@ -2407,8 +2421,8 @@ fn rows_out_of_reach() -> List<List<Text?>> {
 fn compare_with_model(steps: [Step]) -> List<Text> {
   (ane, jon) = (new_clerk(), new_clerk("jon"))
   var model = Model {}, abroad = Model {}, outcomes = List<Text>()
-  for step in opening()[..4] { _ = take_step(jon, edit abroad, step) }
-  for step in opening() { _ = take_step(ane, edit model, step) }
+  take_steps(jon, edit abroad, opening_roads + [add_baja_1])
+  take_steps(ane, edit model, opening_roads + opening_doors + [close_baja_1a])
 
   before = rows_out_of_reach()
   for step in steps {
@@ -2525,8 +2539,8 @@ fn expect_same_dated_searches(town: Int, model: Model) {
 fn compare_days_with_model(steps: [(Step, Pace)]) -> List<Text> {
   ane = new_clerk()
   var model = Model {}, outcomes = List<Text>(), at = 0
-  for step in opening()[..9] { _ = take_step(ane, edit model, step) }
-  _ = take_step(ane, edit model, opening()[9], calendar[1])
+  take_steps(ane, edit model, opening_roads + opening_doors)
+  _ = take_step(ane, edit model, close_baja_1a, calendar[1])
 
   for (step, pace) in steps {
     at = (at + pace.shift).floor_mod(calendar.size)
@@ -2601,7 +2615,7 @@ test "once mistyped days are put right, nothing that's saved shows them" (mistak
   set_time_limit(120s)
   with_server(() => {
     ane = new_clerk()
-    (street, doors) = ane.calle_mayor()
+    (street, doors) = ane.renumbered_mayor()
     all = doors + [ane.door(street, "right", 0)]
     before = saved_register()
     for (pick, opened) in mistakes {
@@ -2729,9 +2743,7 @@ test "two clerks who change one street at once leave it as if they had taken tur
     ane = new_clerk()
     clerks = [ane, add_clerk(ane.town, "jon")]
     var model = Model {}
-    for step in [opening()[0], opening()[3], opening()[4], opening()[7], :close(2)] {
-      _ = take_step(ane, edit model, step)
-    }
+    take_steps(ane, edit model, [build_baja, add_baja_1, add_baja_3, add_baja_1a, :close(2)])
 
     steps = [one, other]
     replies = simulate(only: [], () => tasks.map_index(2, i => clerks[i].send(model, steps[i])))
@@ -2747,12 +2759,11 @@ test "two clerks who change one street at once leave it as if they had taken tur
   })
 }
 
+// The same, with every street and entrance.
 fn saved_register() -> List<Text> {
-  rows = test_db.rows("""
+  saved_addresses() + saved_texts("""
     select street::text from street union all select entrance::text from entrance order by 1
     """)
-
-  saved_addresses() + rows.map(row => copy (row[0] else panic("a row is never null")))
 }
 
 test "once the office has ended a clerk's access, none of their changes under way is saved" {
@@ -2769,7 +2780,7 @@ test "once the office has ended a clerk's access, none of their changes under wa
   with_server(() => {
     ane = new_clerk()
     var model = Model {}
-    for step in [opening()[0], opening()[3]] { _ = take_step(ane, edit model, step) }
+    take_steps(ane, edit model, [build_baja, add_baja_1])
 
     sender = TestClerk { ..ane, client: ane.client.with_slow_body(body_time) }
     seen = simulate(only: [], () => tasks.map_index(steps.size + 1, i => {
@@ -2953,12 +2964,21 @@ test "the database refuses a past address that no search would read" {
   })
 }
 
-fn set_up_town(name: Str) -> Customer {
+// The town has two streets, each with a doorway. A join made the second.
+fn clerk_of_small_town(name: Str) -> TestClerk {
   clerk = new_clerk(name)
   roads = List.filled_by(3, i => clerk.street("{name} {i} kalea", "Calle {name} {i}"))
   _ = (clerk.door(roads[0], "left", 100), clerk.door(roads[1], "right", 100))
   _ = clerk.join([(roads[1], false), (roads[2], false)], "{name} luzea", "{name} larga")
-  Customer { people: [clerk.client] }
+  clerk
+}
+
+fn set_up_town(name: Str) -> Customer { Customer { people: [clerk_of_small_town(name).client] } }
+
+// Uses those of the office's routes that setting up a town doesn't.
+fn send_office_changes(town: Int, name: Str) {
+  _ = office().put("/towns/{town}", named("{name} herria", "Villa de {name}"))
+  _ = office().delete("/clerks/{add_clerk(town, "{name} gone").id}")
 }
 
 // Sends each route a request that works, and leaves something for each to work on again.
@@ -2989,8 +3009,7 @@ fn set_up_busy_town(name: Str) -> Customer {
   _ = clerk.renumber(roads[0])
   _ = clerk.correct(doors[0], "2027-03-01")
   _ = search(clerk.town, "{name} 0", 1)
-  _ = office().put("/towns/{clerk.town}", named("{name} herria", "Villa de {name}"))
-  _ = office().delete("/clerks/{add_clerk(clerk.town, "{name} gone").id}")
+  send_office_changes(clerk.town, name)
   _ = clerk.join([(roads[1], false), (roads[2], false)], "{name} luzea", "{name} larga")
   _ = clerk.divide(roads[3], 500, "{name} uno", "{name} dos")
   _ = clerk.end(roads[4])
@@ -3041,12 +3060,8 @@ test "no run of requests gets a 500 or breaks one of the database's rules" (seed
 }
 
 fn set_up_office(name: Str) -> Customer {
-  clerk = new_clerk(name)
-  roads = List.filled_by(3, i => clerk.street("{name} {i} kalea", "Calle {name} {i}"))
-  _ = clerk.door(roads[0], "left", 100)
-  _ = clerk.join([(roads[1], false), (roads[2], false)], "{name} luzea", "{name} larga")
-  _ = office().put("/towns/{clerk.town}", named("{name} herria", "Villa de {name}"))
-  _ = office().delete("/clerks/{add_clerk(clerk.town, "{name} gone").id}")
+  clerk = clerk_of_small_town(name)
+  send_office_changes(clerk.town, name)
   Customer { people: [office(), clerk.client] }
 }
 
