@@ -1,38 +1,29 @@
 // These tests run the real server beside an empty database, on a simulated network and clock.
-import error
 import json
-import keys { FakeKeys }
 import random
 import sql
 import tasks
 import server/access_test { Customer }
 import server/db { Schema }
 import server/request_search
-import server/scenarios { Reply, TestClient, anonymous, as_user }
+import server/scenarios { Reply, anonymous }
 import server/test_db
 import ./model {
-  Kind, Model, Opened, Phrase, Pick, Step, Style, Tag, Title, Turns, Wish, Word, day_text,
-  new_length,
+  Model, Opened, Phrase, Pick, Step, Style, Tag, Title, Turns, Wish, Word, day_text, new_length,
+}
+import ./scenes/helpers/clerks {
+  TestClerk, add_clerk, add_town, label_json, name_json, named, new_clerk, office, side_name,
+}
+import ./scenes/helpers/replies {
+  address_of, addresses_of, day_in, days_in, days_of, history_of, look_back, look_up, matched_in,
+  name_days_of, outcome, part_of, plate_in, plates_on, search, standing_in, standing_on,
+  streets_named, streets_of, verdict_in,
+}
+import ./scenes/helpers/saved_rows {
+  is_refused_by, rows_out_of_reach, saved_addresses, saved_register,
 }
 
-with scenarios
-
-const office_token: Str = "the office's token for tests"
-
-// The test database accepts any client, so its password is empty.
-with Keys, KeyChecks =
-  FakeKeys.with_keys([("DATABASE_URL", "".bytes), ("ADMIN_TOKEN", office_token.bytes)])
-
-fn with_server(scene: fn()) { test_db.run(main, database.Migrations.steps, scene) }
-
-fn with_token(name: Str, token: Str) -> TestClient {
-  as_user(name).with_header("authorization", "Bearer {token}")
-}
-
-fn office() -> TestClient { with_token("office", office_token) }
-
-fn name_json(eu: Str, es: Str) -> Text { json.object().put("eu", eu).put("es", es).finish() }
-fn named(eu: Str, es: Str) -> Text { "\{\"name\":{name_json(eu, es)}}" }
+with main
 
 test "the office adds a town, which needs a name in both languages" {
   with_server(() => {
@@ -42,26 +33,6 @@ test "the office adds a town, which needs a name in both languages" {
     expect office().post("/towns", `{"name":{"eu":"Donostia"}}`).status() == 400
     expect anonymous().post("/towns", named("Bilbo", "Bilbao")).status() == 401
   })
-}
-
-fn add_town(name: Str) -> Int { office().post("/towns", named(name, name)).int_at("id") }
-
-data TestClerk { id: Int, town: Int, client: TestClient, effective: Text? = none }
-
-// The same clerk, entering changes under this day.
-fn TestClerk.on(self, day: Str) -> TestClerk { TestClerk { ..self, effective: day } }
-
-// Sends a change, whose body is a JSON object or empty.
-fn TestClerk.change(self, method: Str, path: Str, body: Str = "") -> Reply {
-  day = @effective else return @client.call(method, path, body)
-  rest = if body.is_empty() { "}" } else { ",{body[1..]}" }
-  @client.call(method, path, "\{\"effective\":{json.quote(day)}{rest}")
-}
-
-fn add_clerk(town: Int, name: Str) -> TestClerk {
-  id = office().post("/towns/{town}/clerks", json.object().put("name", name).finish()).int_at("id")
-  token = office().post("/clerks/{id}/token", "").text_at("token")
-  TestClerk { id, town, client: with_token(name, token) }
 }
 
 test "anyone lists the towns, and only the office changes them" {
@@ -97,26 +68,6 @@ test "only the office appoints clerks, and a new token or a removal ends the las
 }
 
 // ## Streets
-
-fn new_clerk(name: Str = "ane") -> TestClerk { add_clerk(add_town("Town of {name}"), name) }
-
-// The status, and the error's code if there is one, as in "409 name_taken".
-fn outcome(reply: Reply) -> Text {
-  if not reply.body.contains(`"code":`) { return "{reply.status()}" }
-  "{reply.status()} {reply.text_at("code")}"
-}
-
-fn TestClerk.try_street(self, eu: Str, es: Str, length_cm: Int = 10_000) -> Reply {
-  @change("POST", "/streets", "\{\"name\":{name_json(eu, es)},\"length_cm\":{length_cm}}")
-}
-
-fn TestClerk.street(self, eu: Str, es: Str, length_cm: Int = 10_000) -> Int {
-  @try_street(eu, es, length_cm).int_at("id")
-}
-
-fn TestClerk.rename(self, street: Int, eu: Str, es: Str) -> Reply {
-  @change("PUT", "/streets/{street}/name", named(eu, es))
-}
 
 test "a renamed street keeps its id, and is found by its old name" {
   with_server(() => {
@@ -202,55 +153,6 @@ test "a change that's still being sent when its token is replaced isn't saved" {
 
 // ## Entrances
 
-fn TestClerk.try_door(self, street: Int, side: Str, distance_cm: Int) -> Reply {
-  body = json.object().put("side", side).put("distance_cm", distance_cm).finish()
-  @change("POST", "/streets/{street}/entrances", body)
-}
-
-fn TestClerk.door(self, street: Int, side: Str, distance_cm: Int) -> Int {
-  @try_door(street, side, distance_cm).int_at("id")
-}
-
-fn TestClerk.door_numbered(
-  self,
-  street: Int,
-  distance_cm: Int,
-  number: Int,
-  suffix: Str = "",
-) -> Int {
-  side = side_name(number % 2 == 1)
-  body = json.object().put("side", side).put("distance_cm", distance_cm).put("number", number)
-  @change("POST", "/streets/{street}/entrances", body.put("suffix", suffix).finish()).int_at("id")
-}
-
-// The object at this path in a reply, to read as if it were a reply of its own.
-fn part_of(reply: Reply, path: Str) -> Reply { Reply { end: reply.end, body: reply.json_at(path) } }
-
-fn items_in(reply: Reply, list: Str = "items") -> List<Reply> {
-  List.filled_by(reply.int_at("{list}.size"), i => part_of(reply, "{list}.{i}"))
-}
-
-// The items on the first page of a public list.
-fn list_at(path: Str) -> List<Reply> { items_in(anonymous().get(path)) }
-
-fn plate_in(address: Reply) -> Text { "{address.int_at("number")}{address.text_at("suffix")}" }
-
-// As in "Calle Mayor 1A".
-fn address_in(address: Reply) -> Text { "{address.text_at("street_name.es")} {plate_in(address)}" }
-
-// The street's plates, in the order that someone walking along it meets them.
-fn plates_on(street: Int) -> Text {
-  list_at("/streets/{street}/entrances").map(plate_in).join(" ")
-}
-
-fn address_of(entrance: Int) -> Text { address_in(anonymous().get("/entrances/{entrance}")) }
-
-fn addresses_of(entrance: Int) -> List<Reply> { list_at("/entrances/{entrance}/addresses") }
-
-fn history_of(entrance: Int) -> List<Text> {
-  addresses_of(entrance).map(address => "{address.text_at("reason")}: {address_in(address)}")
-}
-
 test "a new entrance is numbered by its side and distance, and its neighbors stay as they are" {
   with_server(() => {
     ane = new_clerk()
@@ -315,39 +217,6 @@ test "clerks who fill the same gap at once each get a letter of their own" {
 }
 
 // ## Searching
-
-fn search(town: Int, street: Str, number: Int, suffix: Str = "", on: Str? = none) -> Reply {
-  var query = "street={street.percent_encode()}&number={number}&suffix={suffix}"
-  if on is some(period) { query.add("&on={period.percent_encode()}") }
-  anonymous().get("/towns/{town}/search?{query}")
-}
-
-// A search's status, and the entrances that it names.
-fn look_up(town: Int, street: Str, number: Int, suffix: Str = "") -> (Text, List<Int>) {
-  reply = search(town, street, number, suffix)
-  expect not reply.contains("at_other_times")
-  verdict_in(reply)
-}
-
-fn verdict_in(reply: Reply) -> (Text, List<Int>) {
-  status = reply.text_at("status")
-  if status == "found" { return (status, [reply.int_at("entrance.id")]) }
-
-  expect json.parse(reply.body).at("entrance").at("id").as_int() is none
-  (status, doorways_in(reply, "candidates"))
-}
-
-fn doorways_in(reply: Reply, list: Str) -> List<Int> {
-  items_in(reply, list).map(candidate => candidate.int_at("entrance.id"))
-}
-
-fn streets_of(town: Int, query: Str = "") -> List<Int> {
-  list_at("/towns/{town}/streets{query}").map(street => street.int_at("id"))
-}
-
-fn streets_named(town: Int, name: Str) -> List<Int> {
-  streets_of(town, "?name={name.percent_encode()}")
-}
 
 test "an old address in either language finds the present doorway" {
   with_server(() => {
@@ -503,9 +372,6 @@ test "a street that's called C is found as one called B is" {
   })
 }
 
-// Adds a street, and returns its doorway, which is number 1.
-fn TestClerk.only_door(self, eu: Str, es: Str) -> Int { @door(@street(eu, es), "left", 1000) }
-
 test "a town holds both Calle C-1 and Calle 1, whichever came first, and tells them apart" {
   is_lettered_first = each(true, false)
   with_server(() => {
@@ -630,7 +496,7 @@ const names_with_old_cores: Sql = """
 
 // The server only starts if each saved core is the one that it works out.
 test "names that were saved before abbreviations were refiled are found, and are still final" {
-  test_db.run(main, database.Migrations.steps[..17], inserts: [names_with_old_cores], () => {
+  with_server_on(database.Migrations.steps[..17], [names_with_old_cores], () => {
     for name in ["Paseo Colón", "Barrio Ugarte", "C kalea", "Calle Plaza"] {
       expect streets_named(1, name).size == if name == "C kalea" { 2 } else { 1 }
     }
@@ -648,7 +514,7 @@ test "names that were saved before abbreviations were refiled are found, and are
 const steps_before_mending = 35
 
 fn with_unmended_data(saved: [Sql], scene: fn()) {
-  test_db.run(main, database.Migrations.steps[..steps_before_mending], inserts: saved, scene)
+  with_server_on(database.Migrations.steps[..steps_before_mending], saved, scene)
 }
 
 // Makes a street of each row in `old_name`, with a number 1. Both have the row's id.
@@ -730,10 +596,6 @@ test "two numbers stay two in a saved name, past or present" {
 
 // ## Renumbering, joining and dividing
 
-fn TestClerk.renumber(self, street: Int, reversed: Bool = false) -> Reply {
-  @change("POST", "/streets/{street}/renumber", json.object().put("reversed", reversed).finish())
-}
-
 test "a renumbering clears the suffixes, and a number that has moved is ambiguous" {
   with_server(() => {
     ane = new_clerk()
@@ -776,29 +638,6 @@ test "an old name goes with the numbers of its own time" {
     expect look_up(ane.town, "Alta", 1) == ("found", [far])
     expect look_up(ane.town, "Baja", 1) == ("ambiguous", [far, near])
   })
-}
-
-fn TestClerk.join(self, parts: [(Int, Bool)], eu: Str, es: Str) -> Reply {
-  list =
-    parts.map(((id, reversed)) => json.object().put("id", id).put("reversed", reversed).finish())
-  @change("POST", "/streets/join", "\{\"name\":{name_json(eu, es)},\"streets\":[{list.join(",")}]}")
-}
-
-// Each half's name is in Basque and in Spanish.
-fn TestClerk.divide_into(
-  self,
-  street: Int,
-  at_cm: Int,
-  first: (Str, Str),
-  second: (Str, Str),
-) -> Reply {
-  halves = "\"first\":{name_json(first.0, first.1)},\"second\":{name_json(second.0, second.1)}"
-  @change("POST", "/streets/{street}/divide", "\{\"at_cm\":{at_cm},{halves}}")
-}
-
-// Each half has the same name in both languages.
-fn TestClerk.divide(self, street: Int, at_cm: Int, first: Str, second: Str) -> Reply {
-  @divide_into(street, at_cm, (first, first), (second, second))
 }
 
 test "joined streets are numbered as one, and their old addresses still lead to the doorways" {
@@ -957,8 +796,6 @@ test "an entrance that's added during a division is either carried over or refus
 
 // ## Names that a town has had at once, or one after the other
 
-fn TestClerk.end(self, street: Int) -> Reply { @change("POST", "/streets/{street}/end") }
-
 type Leaving = rename | join | first_half | second_half | end
 
 // Takes a street's name out of use. What's left of the street is called `next`.
@@ -1021,21 +858,6 @@ test "two names stay apart once both are gone, on later streets too, but only in
 }
 
 // ## Corrections and closures
-
-// `action` is "move" or "reopen".
-fn TestClerk.relocate(
-  self,
-  action: Str,
-  door: Int,
-  street: Int,
-  side: Str,
-  distance_cm: Int,
-) -> Reply {
-  body = json.object().put("street_id", street).put("side", side).put("distance_cm", distance_cm)
-  @change("POST", "/entrances/{door}/{action}", body.finish())
-}
-
-fn TestClerk.close(self, door: Int) -> Reply { @change("POST", "/entrances/{door}/close") }
 
 test "a moved entrance keeps its plate while that fits, and its neighbors keep theirs" {
   with_server(() => {
@@ -1202,7 +1024,7 @@ const earlier_register: Sql = """
   """
 
 test "names and divisions that an earlier build saved count as new ones do" {
-  test_db.run(main, database.Migrations.steps[..20], inserts: [earlier_register], () => {
+  with_server_on(database.Migrations.steps[..20], [earlier_register], () => {
     expect streets_named(1, "Plaza Mayor") == [1]
     expect address_of(add_clerk(1, "ane").door(4, "left", 500)) == "Larga 5"
     expect look_up(1, "Larga", 3) == ("found", [2])
@@ -1211,20 +1033,6 @@ test "names and divisions that an earlier build saved count as new ones do" {
 }
 
 // ## Days
-
-// A day in a reply, which has to be there even if it's null.
-fn day_in(reply: Reply, path: Str) -> Text { reply.json_at(path).replace(`"`, "") }
-
-fn days_of(entrance: Int) -> List<Text> { addresses_of(entrance).map(days_in) }
-
-// An address's plate, with its first and last day, as in "3 null..1995-06-01".
-fn days_in(address: Reply) -> Text {
-  "{plate_in(address)} {day_in(address, "first_day")}..{day_in(address, "last_day")}"
-}
-
-fn name_days_of(street: Int) -> List<Text> {
-  list_at("/streets/{street}/names").map(name => day_in(name, "first_day"))
-}
 
 // A scene begins on 2027-03-01, at 10:00 in Madrid.
 test "a change is dated today in Madrid, unless it adds what may be older than the register" {
@@ -1420,23 +1228,6 @@ test "of two clerks who date one street's changes at once, the earlier day is ne
   })
 }
 
-// A search's status, the entrances that it names, and those that had the address at other times.
-fn look_back(
-  town: Int,
-  street: Str,
-  number: Int,
-  on: Str,
-  suffix: Str = "",
-) -> (Text, List<Int>, List<Int>) {
-  reply = search(town, street, number, suffix, on)
-  (status, named) = verdict_in(reply)
-  (status, named, doorways_in(reply, "at_other_times"))
-}
-
-fn matched_in(reply: Reply, candidate: Str) -> List<Text> {
-  items_in(reply, "{candidate}.matched").map(days_in)
-}
-
 test "a search says which doorway had an address on a day, in a month or in a year" {
   with_server(() => {
     ane = new_clerk()
@@ -1512,15 +1303,6 @@ test "a name that has passed to another street leads to the doorway of its time"
       expect look_back(ane.town, "Calle Larga", 1, "1975") == ("ambiguous", [a, b], [])
     }
   })
-}
-
-// The doorways that stood on a street at the end of a day, with their plates then.
-fn standing_on(street: Int, day: Str) -> List<(Int, Text)> {
-  standing_in(anonymous().get("/streets/{street}/entrances?on={day}"))
-}
-
-fn standing_in(list: Reply) -> List<(Int, Text)> {
-  items_in(list).map(address => (address.int_at("id"), plate_in(address)))
 }
 
 test "a street's list of entrances can be as it stood at the end of a day" {
@@ -1668,7 +1450,7 @@ const renumbered_before_days: Sql = """
   """
 
 fn with_old_data(saved: Sql, scene: fn()) {
-  test_db.run(main, database.Migrations.steps[..steps_before_days], inserts: [saved], scene)
+  with_server_on(database.Migrations.steps[..steps_before_days], [saved], scene)
 }
 
 test "a renumbering that an earlier build saved has the day when it was saved" {
@@ -1773,12 +1555,6 @@ test "old addresses follow one another, even if the servers' clocks disagreed on
 }
 
 // ## Correcting a first day
-
-// `day` may be "null".
-fn TestClerk.correct(self, door: Int, day: Str) -> Reply {
-  value = if day == "null" { copy day } else { json.quote(day) }
-  @client.put("/entrances/{door}/first_day", "\{\"first_day\":{value}}")
-}
 
 // A, B and C are 1, 3 and 5, and nothing has a day.
 fn TestClerk.undated_mayor(self) -> (Int, Int, Int, Int) {
@@ -2211,14 +1987,6 @@ test "a day that an earlier build let past a reversal stays until it's corrected
 
 // ## Apartments
 
-fn label_json(floor: Str, door: Str) -> Text {
-  json.object().put("floor", floor).put("door", door).finish()
-}
-
-fn TestClerk.apartment(self, entrance: Int, floor: Str, door: Str) -> Reply {
-  @client.post("/entrances/{entrance}/apartments", label_json(floor, door))
-}
-
 test "an apartment keeps its id, and follows its entrance" {
   with_server(() => {
     ane = new_clerk()
@@ -2268,10 +2036,6 @@ fn wish_json(model: Model, wish: Wish) -> Text {
 
 fn destination_json(model: Model, wish: Wish) -> Text {
   "\{\"street_id\":{model.road(wish.road).id},{wish_json(model, wish)}}"
-}
-
-fn side_name(is_left: Bool) -> Str {
-  if is_left { "left" } else { "right" }
 }
 
 fn TestClerk.send(self, model: Model, step: Step) -> Reply {
@@ -2325,20 +2089,6 @@ fn take_step(clerk: TestClerk, edit model: Model, step: Step, day: Int? = none) 
 
 fn take_steps(clerk: TestClerk, edit model: Model, steps: [Step]) {
   for step in steps { _ = take_step(clerk, edit model, step) }
-}
-
-// Runs a query that has one column, which is never null.
-fn saved_texts(query: Sql) -> List<Text> {
-  test_db.rows(query).map(row => copy (row[0] else panic("a row is never null")))
-}
-
-// Every address that's saved, past or present and in any town.
-fn saved_addresses() -> List<Text> {
-  saved_texts("""
-    select concat_ws('|', entrance_id, street_id, name_eu, name_es, side, distance_cm, number,
-      suffix, (until is null)::text, coalesce(first_day::text, 'null'), coalesce(last_day::text, 'null'))
-    from address order by entrance_id, id
-    """)
 }
 
 fn modeled_addresses(models: [Model]) -> List<Text> {
@@ -2407,14 +2157,6 @@ const opening_doors: List<Step> = [
 
 // A pick counts back from the newest doorway, so this has to follow opening_doors.
 const close_baja_1a: Step = :close(1)
-
-// What the first town's clerk may not change.
-fn rows_out_of_reach() -> List<List<Text?>> {
-  test_db.rows("""
-    select town::text from town union all select clerk::text from clerk
-    union all select street::text from street where town_id <> 1 order by 1
-    """)
-}
 
 // Returns the steps' outcomes. A second town has the same names, and its clerk tries each step
 // first.
@@ -2759,13 +2501,6 @@ test "two clerks who change one street at once leave it as if they had taken tur
   })
 }
 
-// The same, with every street and entrance.
-fn saved_register() -> List<Text> {
-  saved_addresses() + saved_texts("""
-    select street::text from street union all select entrance::text from entrance order by 1
-    """)
-}
-
 test "once the office has ended a clerk's access, none of their changes under way is saved" {
   set_time_limit(120s)
   (method, ending) = each(("POST", "/token"), ("DELETE", ""))
@@ -2835,11 +2570,6 @@ fn add_address(entrance: Int, side: Str, number: Int, distance_cm: Int = 900) {
       number, suffix, reason, since)
     values (1, {entrance}, 1, 'Goikoa', 'Alta', {side}, {distance_cm}, {number}, '', 'moved', now())
     """)
-}
-
-fn is_refused_by(rule: Str, write: fn() fails error.Error) -> Bool {
-  write() catch e { return "{e.detail()}".contains(rule) }
-  false
 }
 
 test "the database refuses a shared plate or a rewritten history, whoever writes it" {
