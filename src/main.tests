@@ -4,7 +4,7 @@ import random
 import sql
 import tasks
 import server/access_test { Customer }
-import server/db { Schema }
+import server/db
 import server/request_search
 import server/scenarios { Reply, anonymous }
 import server/test_db
@@ -13,6 +13,10 @@ import ./model {
 }
 import ./scenes/helpers/clerks {
   TestClerk, add_clerk, add_town, label_json, name_json, named, new_clerk, office, side_name,
+}
+import ./scenes/helpers/examples {
+  Change, expect_none_dated_past_reversal, expect_numbers_apart, new_block, renumbered_mayor,
+  undated_mayor,
 }
 import ./scenes/helpers/replies {
   address_of, addresses_of, day_in, days_in, days_of, history_of, look_back, look_up, matched_in,
@@ -410,20 +414,6 @@ test "a C that stands alone in front of a name with its own kind is a letter" {
   })
 }
 
-// The town has Sector 1, Calle 12, and Calle 1-12, which the door is on.
-fn expect_numbers_apart(clerk: TestClerk, door: Int) {
-  for name in ["Sector 11, Calle 2", "Calle 11-2", "Calle 112"] {
-    expect look_up(clerk.town, name, 1) == ("not_found", [])
-  }
-
-  for name in ["Calle 1 12", "Calle 1/12"] {
-    expect look_up(clerk.town, name, 1) == ("found", [door])
-  }
-
-  expect outcome(clerk.try_street("11. sektorea, 2. kalea", "Sector 11, Calle 2")) == "201"
-  expect outcome(clerk.try_street("112 kalea", "Calle 112")) == "201"
-}
-
 test "two numbers in a name stay two" {
   with_server(() => {
     ane = new_clerk()
@@ -435,7 +425,7 @@ test "two numbers in a name stay two" {
 test "de la is only something like La Plaza" {
   with_server(() => {
     ane = new_clerk()
-    _ = ane.undated_mayor()
+    _ = undated_mayor(ane)
     d = ane.only_door("Plaza", "La Plaza")
     expect look_up(ane.town, "de la", 1) == ("uncertain", [d])
     expect streets_named(ane.town, "de la").is_empty()
@@ -477,121 +467,6 @@ test "the server won't start if a saved name's core isn't the one that it would 
     scenarios.start([])
     expect since.exit_codes() == [1] and since.was_logged("street_name 2 has cores from another")
   })
-}
-
-const names_with_old_cores: Sql = """
-  insert into town (name_eu, name_es) values ('Eibar', 'Eibar');
-  with old (eu, es, core_eu, core_es) as (values
-    ('C kalea', 'Calle C', '', 'c'),
-    ('Plaza kalea', 'C/ de la Plaza', '', ''),
-    ('Hirugarrena', 'c', 'hirugarrena', ''),
-    ('Kolon pasealekua', 'P.º de Colón', 'kolon', 'pºcolon'),
-    ('Ugarte, b. º', 'Ctra. B.º 1.º de Mayo', 'ugartebº', 'bº1ºmayo'),
-    ('P.ºÁlava', 'Dep.º Viejo', 'pºalava', 'depºviejo')),
-  made as (insert into street (town_id, name_eu, name_es, length_cm)
-    select 1, eu, es, 1000 from old returning id, name_eu)
-  insert into street_name (town_id, street_id, name_eu, name_es, core_eu, core_es, since)
-  select 1, id, eu, es, core_eu, core_es, now() from old join made on name_eu = eu
-  """
-
-// The server only starts if each saved core is the one that it works out.
-test "names that were saved before abbreviations were refiled are found, and are still final" {
-  with_server_on(database.Migrations.steps[..17], [names_with_old_cores], () => {
-    for name in ["Paseo Colón", "Barrio Ugarte", "C kalea", "Calle Plaza"] {
-      expect streets_named(1, name).size == if name == "C kalea" { 2 } else { 1 }
-    }
-
-    with db.Pool = db.new_pool(), db.Db = test_db.of_scene() {
-      expect is_refused_by("street_name_is_unchanged", () => {
-        _ = db.execute("update street_name set core_eu = 'other'")
-      })
-    }
-  })
-}
-
-// The steps that had shipped while a leading C was always calle, numbers ran together, every
-// correction was kept and no reversal was.
-const steps_before_mending = 35
-
-fn with_unmended_data(saved: [Sql], scene: fn()) {
-  with_server_on(database.Migrations.steps[..steps_before_mending], saved, scene)
-}
-
-// Makes a street of each row in `old_name`, with a number 1. Both have the row's id.
-const streets_of_old_names: Sql = """
-  insert into town (name_eu, name_es) values ('Eibar', 'Eibar');
-  with made as (insert into street (town_id, name_eu, name_es, length_cm)
-    select 1, eu, es, 10000 from old_name order by id)
-  insert into street_name (town_id, street_id, name_eu, name_es, core_eu, core_es, since)
-  select 1, id, eu, es, core_eu, core_es, now() from old_name order by id;
-  insert into entrance (town_id, created_at) select 1, now() from old_name;
-  insert into address (town_id, entrance_id, street_id, name_eu, name_es, side, distance_cm, number,
-    suffix, reason, since)
-  select 1, id, id, eu, es, 'left', 1000, 1, '', 'added', now() from old_name;
-  drop table old_name
-  """
-
-const old_names_with_c: Sql = """
-  create table old_name (id, eu, es, core_eu, core_es) as values
-    (1, 'C-1 kalea', 'Calle C-1', '1', 'c1'),
-    (2, 'C kalea (Jundiz)', 'Calle C (Jundiz)', 'jundiz', 'cjundiz'),
-    (3, 'C plaza', 'Plaza C', '', 'c'),
-    (4, 'Kolon kalea', 'C Colón', 'kolon', 'colon'),
-    (5, 'C-2 kalea', 'C/ Segunda', '2', 'segunda'),
-    (6, 'C. Bigarren kalea', 'Calle C2', 'bigarren', 'c2'),
-    (7, '«Ç\u{2011}C»', 'c\u{a0}TRAVESÍA Ørsted', 'c', 'ørsted'),
-    (8, 'C-kalea', 'C Ωmega, P.º', 'c', 'ωmega'),
-    (9, 'C - Urki kalea', 'C (Urki) plaza', 'urki', 'urki'),
-    (10, 'ΩC-3', 'C Plazaola', 'ωc3', 'plazaola'),
-    (11, 'C 東 kalea', 'C 🙂 Lezo kalea', '東', 'lezo')
-  """
-
-test "a saved name's leading C is read by the new rule, even if two streets then share a name" {
-  with_unmended_data([old_names_with_c, streets_of_old_names], () => {
-    ane = add_clerk(1, "ane")
-    for (eu, es) in [
-      ("1 kalea", "Calle 1"),
-      ("Jundiz kalea", "Calle Jundiz"),
-      ("Plaza kalea", "Calle de la Plaza"),
-    ] {
-      expect look_up(1, es, 1) == ("not_found", [])
-      door = ane.only_door(eu, es)
-      expect look_up(1, es, 1) == ("found", [door])
-    }
-
-    expect outcome(ane.rename(1, "Olmo kalea", "Calle Olmo")) == "200"
-    for at, name in ["C-1 kalea", "C kalea (Jundiz)", "C plaza", "C/ Colón"] {
-      expect look_up(1, name, 1) == ("found", [at + 1])
-    }
-
-    expect look_up(1, "C-2 kalea", 1) == ("ambiguous", [5, 6])
-    expect [5, 6].map(street => outcome(ane.try_door(street, "right", 0))) == ["201", "201"]
-  })
-}
-
-const old_names_with_numbers: Sql = """
-  create table old_name (id, eu, es, core_eu, core_es) as values
-    (1, '1. sektorea, 12. kalea', 'Sector 1, Calle 12', '1sektorea12', 'sector112'),
-    (2, '1-12 kalea', 'Calle 1-12', '112', '112'),
-    (3, 'C-1/1 de la 11', 'P.º 1.º 2, 02 B 2', '1111', '1º202b2')
-  """
-
-const old_rename_of_the_third: Sql = """
-  with renamed as (update street set name_eu = 'Olmo', name_es = 'Olmo' where id = 3),
-    closed as (update address set until = now(), last_day = '2027-03-01' where id = 3)
-  insert into street_name (town_id, street_id, name_eu, name_es, core_eu, core_es, since)
-  values (1, 3, 'Olmo', 'Olmo', 'olmo', 'olmo', now())
-  """
-
-test "two numbers stay two in a saved name, past or present" {
-  with_unmended_data(
-    [old_names_with_numbers, streets_of_old_names, old_rename_of_the_third],
-    () => {
-      expect_numbers_apart(add_clerk(1, "ane"), 2)
-      expect look_up(1, "Sector 1, Calle 12", 1) == ("found", [1])
-      expect look_up(1, "Calle C1-1-11", 1) == ("found", [3])
-    },
-  )
 }
 
 // ## Renumbering, joining and dividing
@@ -999,39 +874,6 @@ test "halves that each keep a name in one language both skip its plates, and so 
   })
 }
 
-// The plaza stood beside its travesía until it was renamed. Larga had 1 and 3, and was divided.
-const earlier_register: Sql = """
-  insert into town (name_eu, name_es) values ('Eibar', 'Eibar');
-  with old (name, ended_at, successor_ids) as (values
-    ('Plaza Foru', null, array[]::bigint[]), ('Travesía Plaza Mayor', null, array[]::bigint[]),
-    ('Larga', now(), array[4, 5]), ('Larga', null, array[]::bigint[]),
-    ('Nueva', null, array[]::bigint[])),
-  made as (insert into street (town_id, name_eu, name_es, length_cm, ended_at, successor_ids)
-    select 1, name, name, 1000, ended_at, successor_ids from old),
-  listed (street, name, core) as (values
-    (1, 'Plaza Mayor', 'mayor'), (2, 'Travesía Plaza Mayor', 'mayor'), (1, 'Plaza Foru', 'foru'),
-    (3, 'Larga', 'larga'), (4, 'Larga', 'larga'), (5, 'Nueva', 'nueva'))
-  insert into street_name (town_id, street_id, name_eu, name_es, core_eu, core_es, since)
-  select 1, street, name, name, core, core, now() from listed;
-  insert into entrance (town_id, created_at) values (1, now()), (1, now());
-  with old (entrance, street, name, distance_cm, number, reason, until) as (values
-    (1, 3, 'Larga', 100, 1, 'added', now()), (2, 3, 'Larga', 1000, 3, 'added', now()),
-    (1, 4, 'Larga', 100, 1, 'divided', null), (2, 5, 'Nueva', 0, 1, 'divided', null))
-  insert into address (town_id, entrance_id, street_id, name_eu, name_es, side, distance_cm, number,
-    suffix, reason, since, until)
-  select 1, entrance, street, name, name, 'left', distance_cm, number, '', reason, now(), until
-  from old
-  """
-
-test "names and divisions that an earlier build saved count as new ones do" {
-  with_server_on(database.Migrations.steps[..20], [earlier_register], () => {
-    expect streets_named(1, "Plaza Mayor") == [1]
-    expect address_of(add_clerk(1, "ane").door(4, "left", 500)) == "Larga 5"
-    expect look_up(1, "Larga", 3) == ("found", [2])
-    expect history_of(2) == ["added: Larga 3", "divided: Nueva 1"]
-  })
-}
-
 // ## Days
 
 // A scene begins on 2027-03-01, at 10:00 in Madrid.
@@ -1056,17 +898,9 @@ test "a change is dated today in Madrid, unless it adds what may be older than t
   })
 }
 
-// A, B and C were 1, 3 and 5. D was added as 1A in 1988, and since 1995 they are 1, 5, 7 and 3.
-fn TestClerk.renumbered_mayor(self) -> (Int, List<Int>) {
-  (street, a, b, c) = @undated_mayor()
-  d = @on("1988-04-10").door(street, "left", 2000)
-  expect outcome(@on("1995-06-01").renumber(street)) == "200"
-  (street, [a, b, c, d])
-}
-
 test "a change is entered under its own day, and its times still say when it was saved" {
   with_server(() => {
-    doors = new_clerk().renumbered_mayor().1
+    doors = renumbered_mayor(new_clerk()).1
     expect doors.map(days_of) == [
       ["1 null..null"],
       ["3 null..1995-06-01", "5 1995-06-01..null"],
@@ -1082,7 +916,7 @@ test "a change is entered under its own day, and its times still say when it was
 test "nothing is slipped in before a later change to the same street or entrance" {
   with_server(() => {
     ane = new_clerk()
-    (mayor, doors) = ane.renumbered_mayor()
+    (mayor, doors) = renumbered_mayor(ane)
     c = doors[2]
     expect outcome(ane.on("1995-05-31").close(c)) == "409 out_of_sequence"
     expect anonymous().get("/entrances/{c}").json_at("is_current") == "true"
@@ -1105,54 +939,24 @@ test "nothing is slipped in before a later change to the same street or entrance
   })
 }
 
-type Change = rename | renumber | add | move_in | move_out | close | reopen | join | divide | end
-
-// A street, with an entrance on it, and another street with an open entrance and a closed one.
-data Block { street: Int, door: Int, other: Int, outsider: Int, closed: Int }
-
-fn TestClerk.block(self) -> Block {
-  (street, other) = (@street("Goikoa", "Alta"), @street("Behekoa", "Baja"))
-  [door, outsider, closed] =
-    [street, other, other].map(on => @door(on, "left", 100)) else panic("there are three")
-
-  _ = @on("1900-01-01").close(closed)
-  Block { street, door, other, outsider, closed }
-}
-
-fn TestClerk.try_change(self, block: Block, change: Change) -> Reply {
-  street = block.street
-  match change {
-    :rename => @rename(street, "Luzea", "Larga")
-    :renumber => @renumber(street)
-    :add => @try_door(street, "right", 0)
-    :move_in => @relocate("move", block.outsider, street, "right", 0)
-    :move_out => @relocate("move", block.door, block.other, "right", 0)
-    :close => @close(block.door)
-    :reopen => @relocate("reopen", block.closed, street, "right", 0)
-    :join => @join([(block.other, false), (street, false)], "Luzea", "Larga")
-    :divide => @divide(street, 500, "Luzea", "Larga")
-    :end => @end(street)
-  }
-}
-
 test "each change is refused on a day that's bad, after today or before its street's last" {
   set_time_limit(120s)
   change = each(Change.all)
   with_server(() => {
     ane = new_clerk()
-    block = ane.block()
+    block = new_block(ane)
     if change == :end { _ = ane.on("1900-01-01").close(block.door) }
     _ = ane.on("1995-06-01").renumber(block.street)
 
     before = saved_register()
     for day in ["2027-03-02", "1999-02-29", "0000-01-01", "1999-06", "1999-6-1", "19990601", ""] {
-      expect outcome(ane.on(day).try_change(block, change)) == "400"
+      expect outcome(block.try_change(ane.on(day), change)) == "400"
       expect outcome(ane.on(day).try_street("Berria", "Nueva")) == "400"
     }
 
-    expect outcome(ane.on("1995-05-31").try_change(block, change)) == "409 out_of_sequence"
+    expect outcome(block.try_change(ane.on("1995-05-31"), change)) == "409 out_of_sequence"
     expect saved_register() == before
-    expect ane.on("1995-06-01").try_change(block, change).status() < 300
+    expect block.try_change(ane.on("1995-06-01"), change).status() < 300
   })
 }
 
@@ -1161,8 +965,8 @@ test "each change counts for the streets that it touches, and for no other" {
   change = each(Change.all.filter(one => one != :end))
   with_server(() => {
     ane = new_clerk()
-    block = ane.block()
-    reply = ane.on("1995-06-01").try_change(block, change)
+    block = new_block(ane)
+    reply = block.try_change(ane.on("1995-06-01"), change)
     touched: List<Int> = match change {
       :move_in | :move_out => [block.street, block.other]
       :join => [reply.int_at("id")]
@@ -1231,7 +1035,7 @@ test "of two clerks who date one street's changes at once, the earlier day is ne
 test "a search says which doorway had an address on a day, in a month or in a year" {
   with_server(() => {
     ane = new_clerk()
-    [_, b, _, d] = ane.renumbered_mayor().1 else panic("there are four")
+    [_, b, _, d] = renumbered_mayor(ane).1 else panic("there are four")
     for on in ["1900", "1995-05-31"] {
       expect look_back(ane.town, "Calle Mayor", 3, on) == ("found", [b], [d])
     }
@@ -1254,7 +1058,7 @@ test "a search says which doorway had an address on a day, in a month or in a ye
 test "an address that nobody held then gets the candidates of a search with no date" {
   with_server(() => {
     ane = new_clerk()
-    [a, _, c, d] = ane.renumbered_mayor().1 else panic("there are four")
+    [a, _, c, d] = renumbered_mayor(ane).1 else panic("there are four")
     expect look_back(ane.town, "Nagusia", 1, "1990", "A") == ("found", [d], [])
     expect look_back(ane.town, "Nagusia", 1, "1987", "A") == ("uncertain", [d], [])
     expect look_back(ane.town, "Nagusia", 7, "1990") == ("uncertain", [c], [])
@@ -1269,7 +1073,7 @@ test "an address that nobody held then gets the candidates of a search with no d
 test "a candidate only shows the period's addresses, and one from other times shows them all" {
   with_server(() => {
     ane = new_clerk()
-    (street, doors) = ane.renumbered_mayor()
+    (street, doors) = renumbered_mayor(ane)
     (b, d) = (doors[1], doors[3])
     _ = ane.on("2000-01-01").relocate("move", d, street, "left", 2100)
 
@@ -1307,7 +1111,7 @@ test "a name that has passed to another street leads to the doorway of its time"
 
 test "a street's list of entrances can be as it stood at the end of a day" {
   with_server(() => {
-    (street, doors) = new_clerk().renumbered_mayor()
+    (street, doors) = renumbered_mayor(new_clerk())
     [a, b, c, d] = doors else panic("there are four")
     expect standing_on(street, "1980-01-01") == [(a, "1"), (b, "3"), (c, "5")]
     expect standing_on(street, "1995-05-31") == [(a, "1"), (d, "1A"), (b, "3"), (c, "5")]
@@ -1422,151 +1226,12 @@ test "names and used plates go by the order of entry, whatever the days" {
   })
 }
 
-// The steps that had shipped before changes had days.
-const steps_before_days = 21
-
-// Doorways 1 to 3 are A, B and C, 4 is D, which was added between the first two, and 5 is E.
-const renumbered_before_days: Sql = """
-  insert into town (name_eu, name_es) values ('Eibar', 'Eibar');
-  with made as (insert into street (town_id, name_eu, name_es, length_cm)
-    values (1, 'Kale Nagusia', 'Calle Mayor', 10000))
-  insert into street_name (town_id, street_id, name_eu, name_es, core_eu, core_es, since)
-  values (1, 1, 'Kale Nagusia', 'Calle Mayor', 'nagusia', 'mayor', '2026-05-01 10:00Z');
-  insert into entrance (town_id, created_at) select 1, now() from generate_series(1, 5);
-  with old (entrance, distance_cm, number, suffix, reason, since, until) as (values
-    (1, 1000, 1, '', 'added', '2026-05-01 10:01Z', null),
-    (2, 3000, 3, '', 'added', '2026-05-01 10:02Z', '2026-06-30 22:30Z'),
-    (3, 5000, 5, '', 'added', '2026-05-01 10:03Z', '2026-06-30 22:30Z'),
-    (4, 2000, 1, 'A', 'added', '2026-06-02 10:00Z', '2026-06-30 22:30Z'),
-    (4, 2000, 3, '', 'renumbered', '2026-06-30 22:30Z', null),
-    (2, 3000, 5, '', 'renumbered', '2026-06-30 22:30Z', null),
-    (3, 5000, 7, '', 'renumbered', '2026-06-30 22:30Z', null),
-    (5, 9000, 9, '', 'added', '2026-08-05 12:00Z', null))
-  insert into address (town_id, entrance_id, street_id, name_eu, name_es, side, distance_cm, number,
-    suffix, reason, since, until)
-  select 1, entrance, 1, 'Kale Nagusia', 'Calle Mayor', 'left', distance_cm, number, suffix, reason,
-    since::timestamptz, until::timestamptz
-  from old
-  """
-
-fn with_old_data(saved: Sql, scene: fn()) {
-  with_server_on(database.Migrations.steps[..steps_before_days], [saved], scene)
-}
-
-test "a renumbering that an earlier build saved has the day when it was saved" {
-  with_old_data(renumbered_before_days, () => {
-    expect [1, 2, 3, 4, 5].map(days_of) == [
-      ["1 null..null"],
-      ["3 null..2026-07-01", "5 2026-07-01..null"],
-      ["5 null..2026-07-01", "7 2026-07-01..null"],
-      ["1A null..2026-07-01", "3 2026-07-01..null"],
-      ["9 2026-08-05..null"],
-    ]
-
-    expect name_days_of(1) == ["null"]
-    for on in ["2000", "2026-06-30"] {
-      expect look_back(1, "Calle Mayor", 3, on) == ("found", [2], [4])
-    }
-
-    expect look_back(1, "Calle Mayor", 3, "2026-07-01") == ("ambiguous", [2, 4], [])
-    ane = add_clerk(1, "ane")
-    expect outcome(ane.on("2026-08-04").rename(1, "Goikoa", "Alta")) == "409 out_of_sequence"
-    expect outcome(ane.on("2026-08-05").rename(1, "Goikoa", "Alta")) == "200"
-  })
-}
-
-// Each time is a day of January. Street 1 was renamed and back while empty, 2 had a doorway closed,
-// 3 had one move to 4, and 5 was divided into 6 and 7. Nothing dated happened to 8.
-const changed_before_days: Sql = """
-  insert into town (name_eu, name_es) values ('Eibar', 'Eibar');
-  with made as (insert into street (town_id, name_eu, name_es, length_cm, ended_at, successor_ids)
-    select 1, id, id, 1000, case when id = 5 then '2026-01-10 12:00Z'::timestamptz end,
-      case when id = 5 then array[6, 7] else array[]::int[] end
-    from generate_series(1, 8) id),
-  listed (street, name, day) as (values
-    (1, 1, 1), (2, 2, 1), (3, 3, 1), (4, 4, 1), (5, 5, 1), (8, 8, 1), (1, 9, 9), (1, 1, 10),
-    (6, 6, 10), (7, 7, 10))
-  insert into street_name (town_id, street_id, name_eu, name_es, core_eu, core_es, since)
-  select 1, street, name, name, name, name, make_timestamptz(2026, 1, day, 12, 0, 0, 'UTC')
-  from listed;
-  insert into entrance (town_id, created_at) select 1, now() from generate_series(1, 10);
-  with old (entrance, street, number, reason, since, until) as (values
-    (1, 2, 1, 'added', 2, 10), (2, 3, 1, 'added', 2, 10), (3, 2, 3, 'added', 3, null),
-    (4, 4, 1, 'added', 3, null), (2, 4, 3, 'moved', 10, null), (5, 1, 1, 'added', 20, null),
-    (6, 2, 5, 'added', 20, null), (7, 3, 3, 'added', 20, null), (8, 4, 5, 'added', 20, null),
-    (9, 6, 1, 'added', 20, null), (10, 8, 1, 'added', 20, null))
-  insert into address (town_id, entrance_id, street_id, name_eu, name_es, side, distance_cm, number,
-    suffix, reason, since, until)
-  select 1, entrance, street, street, street, 'left', number, number, '', reason,
-    make_timestamptz(2026, 1, since, 12, 0, 0, 'UTC'), make_timestamptz(2026, 1, until, 12, 0, 0, 'UTC')
-  from old
-  """
-
-test "a doorway that an earlier build added has a day if any kind of change had dated its street" {
-  with_old_data(changed_before_days, () => {
-    expect days_of(1) == ["1 null..2026-01-10"]
-    expect days_of(2) == ["1 null..2026-01-10", "3 2026-01-10..null"]
-    for (doors, day) in [([3, 4, 10][..], "null"), ([5, 6, 7, 8, 9][..], "2026-01-20")] {
-      for door in doors {
-        expect day_in(anonymous().get("/entrances/{door}"), "first_day") == day
-      }
-    }
-
-    expect name_days_of(1) == ["null", "2026-01-09", "2026-01-10"]
-    expect name_days_of(5) == ["null"] and name_days_of(7) == ["2026-01-10"]
-
-    ane = add_clerk(1, "ane")
-    expect outcome(ane.on("2026-01-09").try_door(7, "left", 0)) == "409 out_of_sequence"
-    expect outcome(ane.on("2026-01-10").try_door(7, "left", 0)) == "201"
-    expect days_of(ane.door(8, "right", 0)) == ["2 null..null"]
-  })
-}
-
-// Midnight in Madrid is at 23:00 UTC. A slow clock put doorway 1's move on the day before its
-// reopening, and gave doorway 3 its plate on the day before doorway 2 gave that up.
-const saved_by_unequal_clocks: Sql = """
-  insert into town (name_eu, name_es) values ('Eibar', 'Eibar');
-  with made as (insert into street (town_id, name_eu, name_es, length_cm)
-    values (1, 'Alta', 'Alta', 10000))
-  insert into street_name (town_id, street_id, name_eu, name_es, core_eu, core_es, since)
-  values (1, 1, 'Alta', 'Alta', 'alta', 'alta', '2026-01-01 10:00Z');
-  insert into entrance (town_id, created_at) select 1, now() from generate_series(1, 3);
-  with old (entrance, number, reason, since, until) as (values
-    (1, 1, 'added', '2026-01-01 10:00:00Z', '2026-01-05 10:00:00Z'),
-    (2, 3, 'added', '2026-01-01 10:00:00Z', '2026-01-09 23:00:03Z'),
-    (1, 1, 'reopened', '2026-01-09 23:00:01Z', '2026-01-09 22:59:58Z'),
-    (1, 5, 'moved', '2026-01-09 22:59:58Z', null),
-    (3, 3, 'added', '2026-01-09 22:59:59Z', null))
-  insert into address (town_id, entrance_id, street_id, name_eu, name_es, side, distance_cm, number,
-    suffix, reason, since, until)
-  select 1, entrance, 1, 'Alta', 'Alta', 'left', number, number, '', reason, since::timestamptz,
-    until::timestamptz
-  from old
-  """
-
-test "old addresses follow one another, even if the servers' clocks disagreed on the day" {
-  with_old_data(saved_by_unequal_clocks, () => {
-    expect [1, 2, 3].map(days_of) == [
-      ["1 null..2026-01-05", "1 2026-01-10..2026-01-10", "5 2026-01-10..null"],
-      ["3 null..2026-01-09"],
-      ["3 2026-01-09..null"],
-    ]
-  })
-}
-
 // ## Correcting a first day
-
-// A, B and C are 1, 3 and 5, and nothing has a day.
-fn TestClerk.undated_mayor(self) -> (Int, Int, Int, Int) {
-  street = @street("Kale Nagusia", "Calle Mayor")
-  [a, b, c] = [1000, 3000, 5000].map(at => @door(street, "left", at)) else panic("there are three")
-  (street, a, b, c)
-}
 
 test "searches and lists go by a corrected first day, which can be corrected again" {
   with_server(() => {
     ane = new_clerk()
-    (street, a, b, c) = ane.undated_mayor()
+    (street, a, b, c) = undated_mayor(ane)
     since = anonymous().get("/entrances/{b}").text_at("since")
     scenarios.move_clock(1h)
 
@@ -1587,7 +1252,7 @@ test "searches and lists go by a corrected first day, which can be corrected aga
 test "a doorway that's noticed late can be dated before its street's other changes" {
   with_server(() => {
     ane = new_clerk()
-    (street, a, b, c) = ane.undated_mayor()
+    (street, a, b, c) = undated_mayor(ane)
     _ = ane.on("2001-02-03").close(c)
     d = ane.door(street, "left", 2000)
     expect days_of(d) == ["1A 2027-03-01..null"]
@@ -1604,7 +1269,7 @@ test "a doorway that's noticed late can be dated before its street's other chang
 test "a correction alters only the first address, which can't begin after it ended" {
   with_server(() => {
     ane = new_clerk()
-    [a, b, c, d] = ane.renumbered_mayor().1 else panic("there are four")
+    [a, b, c, d] = renumbered_mayor(ane).1 else panic("there are four")
     (before, others) = (saved_register(), [a, b, c].map(days_of))
     expect outcome(ane.correct(d, "1995-06-02")) == "409 after_last_day"
     expect saved_register() == before
@@ -1663,7 +1328,7 @@ test "no change ends an address before its corrected first day" {
   change = each<Change>(:rename, :renumber, :move_out, :close, :join, :divide)
   with_server(() => {
     ane = new_clerk()
-    block = ane.block()
+    block = new_block(ane)
     _ = ane.door(block.street, "left", 0)  // so that a renumbering changes the other's plate
 
     for day in ["1960-01-01", "2024-05-20", "null", "2004-05-20"] {
@@ -1671,10 +1336,10 @@ test "no change ends an address before its corrected first day" {
     }
 
     before = saved_register()
-    expect outcome(ane.on("2004-05-19").try_change(block, change)) == "409 out_of_sequence"
+    expect outcome(block.try_change(ane.on("2004-05-19"), change)) == "409 out_of_sequence"
     expect saved_register() == before
 
-    expect ane.on("2004-05-20").try_change(block, change).status() < 300
+    expect block.try_change(ane.on("2004-05-20"), change).status() < 300
     expect days_of(block.door)[0] == "1 2004-05-20..2004-05-20"
   })
 }
@@ -1682,7 +1347,7 @@ test "no change ends an address before its corrected first day" {
 test "a division's taken name is refused ahead of a corrected day" {
   with_server(() => {
     ane = new_clerk()
-    (street, a, _, _) = ane.undated_mayor()
+    (street, a, _, _) = undated_mayor(ane)
     _ = (ane.only_door("Plaza", "La Plaza"), ane.correct(a, "2004-05-20"))
     before = saved_register()
     for (second, expected) in [
@@ -1696,15 +1361,11 @@ test "a division's taken name is refused ahead of a corrected day" {
   })
 }
 
-fn TestClerk.rename_on(self, day: Str, street: Int) -> Text {
-  outcome(@on(day).rename(street, "Berria kalea", "Calle Nueva"))
-}
-
 test "a mistyped correction that's been put right doesn't shut its street's past" {
   (right_day, earliest) = each(("2004-05-20", "2010-01-01"), ("null", "2000-01-01"))
   with_server(() => {
     ane = new_clerk()
-    (street, _, b, _) = ane.undated_mayor()
+    (street, _, b, _) = undated_mayor(ane)
     for day in ["2024-05-20", right_day] { expect outcome(ane.correct(b, day)) == "200" }
     if right_day != "null" {
       expect ane.rename_on("2000-01-01", street) == "409 out_of_sequence"
@@ -1727,7 +1388,7 @@ test "a correction doesn't take back the day when its doorway was added" {
 test "a correction doesn't date its street, whose other doorways' past can still be entered" {
   with_server(() => {
     ane = new_clerk()
-    (street, a, b, c) = ane.undated_mayor()
+    (street, a, b, c) = undated_mayor(ane)
     _ = ane.correct(b, "2004-05-20")
     expect days_of(ane.door(street, "right", 0)) == ["2 null..null"]
 
@@ -1745,7 +1406,7 @@ test "a correction doesn't date its street, whose other doorways' past can still
 test "of a correction and an earlier closing that are sent at once, the second is refused" {
   with_server(() => {
     ane = new_clerk()
-    (jon, b) = (add_clerk(ane.town, "jon"), ane.undated_mayor().2)
+    (jon, b) = (add_clerk(ane.town, "jon"), undated_mayor(ane).2)
     outcomes = simulate(only: [], () => tasks.map_index(2, i => {
       outcome(if i == 0 { ane.correct(b, "2004-05-20") } else { jon.on("2001-02-03").close(b) })
     }))
@@ -1761,7 +1422,7 @@ test "of a correction and an earlier closing that are sent at once, the second i
 test "a doorway isn't dated back into the time when another had its plate" {
   with_server(() => {
     ane = new_clerk()
-    (street, _, b, _) = ane.undated_mayor()
+    (street, _, b, _) = undated_mayor(ane)
     _ = ane.on("2001-02-03").close(b)
     d = ane.door_numbered(street, 3500, 3)
     before = saved_register()
@@ -1862,27 +1523,10 @@ test "a name that has come back counts from the time in which the doorway was en
   })
 }
 
-// Calle Mayor had A, B and C, and was numbered from its other end in 1995. D and E came after that.
-fn expect_none_dated_past_reversal(clerk: TestClerk, street: Int, doors: [Int]) {
-  [a, b, c, d, e] = doors else panic("there are five")
-  before = saved_register()
-  for day in ["1980-01-01", "1995-05-31", "null"] {
-    for door in [d, e] {
-      expect outcome(clerk.correct(door, day)) == "409 before_reversal"
-    }
-  }
-
-  expect saved_register() == before
-  expect outcome(clerk.correct(d, "1995-06-01")) == "200"
-  expect outcome(clerk.correct(a, "1960-01-01")) == "200"
-  expect standing_on(street, "1990-01-01") == [(a, "1"), (b, "3"), (c, "5")]
-  expect standing_on(street, "1995-06-01") == [(c, "2"), (b, "4"), (d, "4A"), (a, "6")]
-}
-
 test "a doorway isn't dated back past a reversal of its street" {
   with_server(() => {
     ane = new_clerk()
-    (street, a, b, c) = ane.undated_mayor()
+    (street, a, b, c) = undated_mayor(ane)
     _ = ane.on("1995-06-01").renumber(street, reversed: true)
     (d, e) = (ane.door(street, "right", 8000), ane.door(street, "left", 500))
     expect [d, e].map(address_of) == ["Calle Mayor 4A", "Calle Mayor 7"]
@@ -1913,75 +1557,6 @@ test "the reversal that counts is the last on its own street before the doorway 
     ] {
       expect outcome(ane.correct(door, day)) == expected
     }
-  })
-}
-
-test "doorways that an earlier build saved can be corrected" {
-  with_old_data(changed_before_days, () => {
-    ane = add_clerk(1, "ane")
-    expect days_in(ane.correct(2, "1960-01-01")) == "1 1960-01-01..2026-01-10"
-    for door in [5, 9] {
-      expect outcome(ane.correct(door, "2026-01-09")) == "409 before_name"
-      expect outcome(ane.correct(door, "2026-01-10")) == "200"
-    }
-  })
-}
-
-const old_mayor: Sql = """
-  create table old_name (id, eu, es, core_eu, core_es) as
-    values (1, 'Kale Nagusia', 'Calle Mayor', 'nagusia', 'mayor')
-  """
-
-const old_mistyped_day: Sql = """
-  update entrance set corrected_to = '2024-05-20';
-  update address set first_day = '2004-05-20'
-  """
-
-test "a mistyped correction that an earlier build kept no longer counts" {
-  with_unmended_data([old_mayor, streets_of_old_names, old_mistyped_day], () => {
-    ane = add_clerk(1, "ane")
-    expect ane.rename_on("2000-01-01", 1) == "409 out_of_sequence"
-    expect ane.rename_on("2010-01-01", 1) == "200"
-  })
-}
-
-// Doorways 1 to 5 are A to E. A plain renumbering in 1980 changed C's plate, but not its side.
-const old_reversal: Sql = """
-  insert into entrance (town_id, created_at) select 1, now() from generate_series(2, 5);
-  update address set until = now(), last_day = '1995-06-01';
-  with old (entrance, side, distance_cm, number, suffix, reason, first_day, last_day) as (values
-    (3, 'left', 5000, 7, '', 'added', null, '1980-01-01'),
-    (3, 'left', 5000, 5, '', 'renumbered', '1980-01-01', '1995-06-01'),
-    (2, 'left', 3000, 3, '', 'added', '1980-01-01', '1995-06-01'),
-    (3, 'right', 5000, 2, '', 'renumbered', '1995-06-01', null),
-    (2, 'right', 7000, 4, '', 'renumbered', '1995-06-01', null),
-    (1, 'right', 9000, 6, '', 'renumbered', '1995-06-01', null),
-    (4, 'right', 8000, 4, 'A', 'added', '2027-03-01', null),
-    (5, 'left', 500, 9, '', 'added', '2027-03-01', null))
-  insert into address (town_id, entrance_id, street_id, name_eu, name_es, side, distance_cm, number,
-    suffix, reason, since, until, first_day, last_day)
-  select 1, entrance, 1, 'Kale Nagusia', 'Calle Mayor', side, distance_cm, number, suffix, reason,
-    now(), case when last_day is not null then now() end, first_day::date, last_day::date
-  from old;
-  update street set changed_on = '2027-03-01'
-  """
-
-test "a reversal that an earlier build saved counts for the doorways that came after it" {
-  with_unmended_data([old_mayor, streets_of_old_names, old_reversal], () => {
-    ane = add_clerk(1, "ane")
-    expect_none_dated_past_reversal(ane, 1, [1, 2, 3, 4, 5])
-    expect outcome(ane.correct(2, "null")) == "200"
-    expect outcome(ane.correct(ane.door(1, "right", 0), "1995-05-31")) == "409 before_reversal"
-  })
-}
-
-const old_day_past_reversal: Sql =
-  "update address set first_day = '1980-01-01' where entrance_id = 4"
-
-test "a day that an earlier build let past a reversal stays until it's corrected again" {
-  with_unmended_data([old_mayor, streets_of_old_names, old_reversal, old_day_past_reversal], () => {
-    expect days_of(4) == ["4A 1980-01-01..null"]
-    expect_none_dated_past_reversal(add_clerk(1, "ane"), 1, [1, 2, 3, 4, 5])
   })
 }
 
@@ -2357,7 +1932,7 @@ test "once mistyped days are put right, nothing that's saved shows them" (mistak
   set_time_limit(120s)
   with_server(() => {
     ane = new_clerk()
-    (street, doors) = ane.renumbered_mayor()
+    (street, doors) = renumbered_mayor(ane)
     all = doors + [ane.door(street, "right", 0)]
     before = saved_register()
     for (pick, opened) in mistakes {

@@ -2,6 +2,7 @@
 import json
 import server/scenarios { Reply, TestClient, as_user }
 import /src/main { office_token }
+import ./replies { outcome }
 
 // ## The office
 
@@ -50,6 +51,11 @@ pub fn TestClerk.street(self, eu: Str, es: Str, length_cm: Int = 10_000) -> Int 
 
 pub fn TestClerk.rename(self, street: Int, eu: Str, es: Str) -> Reply {
   @change("PUT", "/streets/{street}/name", named(eu, es))
+}
+
+// Returns the outcome of renaming the street to Calle Nueva on this day.
+pub fn TestClerk.rename_on(self, day: Str, street: Int) -> Text {
+  outcome(@on(day).rename(street, "Berria kalea", "Calle Nueva"))
 }
 
 pub fn TestClerk.renumber(self, street: Int, reversed: Bool = false) -> Reply {
