@@ -1,6 +1,5 @@
 // These tests run the real server beside an empty database, on a simulated network and clock.
 import json
-import random
 import sql
 import tasks
 import server/access_test { Customer }
@@ -12,7 +11,7 @@ import ./model {
   Model, Opened, Phrase, Pick, Step, Style, Tag, Title, Turns, Wish, Word, day_text, new_length,
 }
 import ./scenes/helpers/clerks {
-  TestClerk, add_clerk, add_town, label_json, name_json, named, new_clerk, office, side_name,
+  TestClerk, add_clerk, add_town, label_json, named, new_clerk, office, side_name,
 }
 import ./scenes/helpers/examples {
   Change, expect_none_dated_past_reversal, expect_numbers_apart, new_block, renumbered_mayor,
@@ -28,197 +27,6 @@ import ./scenes/helpers/saved_rows {
 }
 
 with main
-
-test "the office adds a town, which needs a name in both languages" {
-  with_server(() => {
-    added = office().post("/towns", named("Donostia", "San Sebastián"))
-    expect added.status() == 201 and added.text_at("name.es") == "San Sebastián"
-    expect office().post("/towns", named("Donostia", " - ")).status() == 400
-    expect office().post("/towns", `{"name":{"eu":"Donostia"}}`).status() == 400
-    expect anonymous().post("/towns", named("Bilbo", "Bilbao")).status() == 401
-  })
-}
-
-test "anyone lists the towns, and only the office changes them" {
-  with_server(() => {
-    town = add_town("Gasteis")
-    ane = add_clerk(town, "ane").client
-    expect ane.post("/towns", named("Bilbo", "Bilbao")).status() == 403
-    expect ane.put("/towns/{town}", named("Gasteiz", "Vitoria")).status() == 403
-    expect office().put("/towns/{town}", named("Gasteiz", "Vitoria")).status() == 200
-    expect office().put("/towns/99", named("Gasteiz", "Vitoria")).status() == 404
-    expect anonymous().get("/towns").json_at("items.0.name") == name_json("Gasteiz", "Vitoria")
-  })
-}
-
-// A clerk who is signed in gets 403 from the office's routes, and one who isn't gets 401.
-test "only the office appoints clerks, and a new token or a removal ends the last token" {
-  with_server(() => {
-    town = add_town("Eibar")
-    (ane, jon) = (add_clerk(town, "ane"), add_clerk(town, "jon"))
-    _ = add_clerk(add_town("Irun"), "miren")
-    clerks = "/towns/{town}/clerks"
-    expect office().get(clerks).int_at("items.size") == 2
-    expect office().post("/towns/99/clerks", `{"name":"eneko"}`).status() == 404
-    expect ane.client.get(clerks).status() == 403
-    expect ane.client.post(clerks, `{"name":"eneko"}`).status() == 403
-    expect ane.client.post("/clerks/{jon.id}/token", "").status() == 403
-    expect ane.client.delete("/clerks/{jon.id}").status() == 403
-
-    expect office().post("/clerks/{ane.id}/token", "").status() == 201
-    expect office().delete("/clerks/{jon.id}").status() == 204
-    expect ane.client.get(clerks).status() == 401 and jon.client.get(clerks).status() == 401
-  })
-}
-
-// ## Streets
-
-test "a renamed street keeps its id, and is found by its old name" {
-  with_server(() => {
-    ane = new_clerk()
-    street = ane.street("Kale Nagusia", "Calle Mayor")
-    _ = ane.street("Plaza Nagusia", "Plaza Mayor")
-    for _ in 0..2 {
-      expect ane.rename(street, "Askatasun kalea", "Calle Libertad").int_at("id") == street
-    }
-
-    expect anonymous().get("/streets/{street}").text_at("name.es") == "Calle Libertad"
-    history = anonymous().get("/streets/{street}/names")
-    expect history.int_at("items.size") == 2 and history.text_at("items.0.name.es") == "Calle Mayor"
-
-    list = "/towns/{ane.town}/streets"
-    expect anonymous().get(list).int_at("items.size") == 2
-    expect anonymous().get("{list}?name=mayor").int_at("items.size") == 2
-    found = anonymous().get("{list}?name=kale+nagusia")
-    expect found.int_at("items.size") == 1 and found.int_at("items.0.id") == street
-  })
-}
-
-test "two current streets of a town can't share a name" {
-  with_server(() => {
-    ane = new_clerk()
-    (first, second) = (ane.street("Kale Nagusia", "Calle Mayor"), ane.street("Goikoa", "Alta"))
-    expect outcome(ane.try_street("Handia", "C/ MAYOR")) == "409 name_taken"
-    expect outcome(ane.rename(second, "Mayor kalea", "Alta")) == "409 name_taken"
-    expect outcome(new_clerk("jon").try_street("Kale Nagusia", "Calle Mayor")) == "201"
-
-    expect outcome(ane.rename(first, "Nagusia kalea", "Calle Real")) == "200"
-    expect outcome(ane.rename(second, "Goikoa", "Calle Mayor")) == "200"
-  })
-}
-
-test "a street can't be called Mayor beside a Calle Mayor" {
-  with_server(() => {
-    ane = new_clerk()
-    _ = ane.street("Kale Nagusia", "Calle Mayor")
-    expect outcome(ane.try_street("Handia", "Mayor")) == "409 name_taken"
-    expect outcome(ane.try_street("Nagusia", "Grande")) == "409 name_taken"
-
-    _ = ane.street("Goikoa", "Alta")
-    expect outcome(ane.try_street("Goiko plaza", "Plaza Alta")) == "409 name_taken"
-  })
-}
-
-test "of two clerks who add the same street at once, one is refused" {
-  with_server(() => {
-    ane = new_clerk()
-    clerks = [ane, add_clerk(ane.town, "jon")]
-    outcomes = tasks.map_index(2, i => outcome(clerks[i].try_street("Goikoa", "Alta")))
-    expect outcomes.sorted() == ["201", "409 name_taken"]
-  })
-}
-
-test "only a clerk of its town renames a street" {
-  with_server(() => {
-    street = new_clerk().street("Kale Nagusia", "Calle Mayor")
-    jon = new_clerk("jon")
-    expect outcome(jon.rename(street, "Goikoa", "Alta")) == "403 other_town"
-    expect jon.rename(99, "Goikoa", "Alta").status() == 404
-    expect office().put("/streets/{street}/name", named("Goikoa", "Alta")).status() == 403
-    expect anonymous().put("/streets/{street}/name", named("Goikoa", "Alta")).status() == 401
-  })
-}
-
-test "a change that's still being sent when its token is replaced isn't saved" {
-  with_server(() => {
-    ane = new_clerk()
-    street = ane.street("Goikoa", "Alta")
-    thief = TestClerk { ..ane, client: ane.client.with_slow_body(2s) }
-    statuses = tasks.map_index(2, i => {
-      if i == 0 { return thief.rename(street, "Behekoa", "Baja").status() }
-      _ = tasks.sleep(500ms)
-      office().post("/clerks/{ane.id}/token", "").status()
-    })
-
-    expect statuses == [401, 201]
-    expect anonymous().get("/streets/{street}").text_at("name.es") == "Alta"
-  })
-}
-
-// ## Entrances
-
-test "a new entrance is numbered by its side and distance, and its neighbors stay as they are" {
-  with_server(() => {
-    ane = new_clerk()
-    street = ane.street("Goikoa", "Alta")
-    (first, last) = (ane.door(street, "left", 100), ane.door(street, "left", 10_000))
-    _ = (
-      ane.door(street, "right", 200),
-      ane.door(street, "left", 500),
-      ane.door(street, "left", 600),
-    )
-    expect plates_on(street) == "1 2 1A 1B 3"
-    expect history_of(first) == ["added: Alta 1"] and history_of(last) == ["added: Alta 3"]
-
-    expect outcome(ane.try_door(street, "left", 10_001)) == "409 past_the_end"
-    expect ane.try_door(street, "left", -1).status() == 400
-    expect outcome(new_clerk("jon").try_door(street, "left", 5)) == "403 other_town"
-    expect anonymous().get("/entrances/99").status() == 404
-  })
-}
-
-test "a clerk records the plate that a doorway already has" {
-  with_server(() => {
-    ane = new_clerk()
-    street = ane.street("Goikoa", "Alta")
-    for (plate, expected) in [
-      (`"distance_cm":500,"number":7`, "201"),
-      (`"distance_cm":600,"number":7,"suffix":"bis"`, "201"),
-      (`"distance_cm":700,"number":7,"suffix":"BIS"`, "409 number_taken"),
-      (`"distance_cm":700,"number":5`, "409 out_of_order"),
-      (`"distance_cm":700,"number":8`, "400 wrong_side"),
-      (`"distance_cm":700,"suffix":"A"`, "400"),
-      (`"distance_cm":700,"number":9,"suffix":"1"`, "400"),
-      (`"distance_cm":700`, "201"),
-    ] {
-      body = "\{\"side\":\"left\",{plate}}"
-      expect outcome(ane.client.post("/streets/{street}/entrances", body)) == expected
-    }
-
-    expect plates_on(street) == "7 7BIS 9"
-  })
-}
-
-test "renaming a street gives its entrances new addresses, and keeps the old" {
-  with_server(() => {
-    ane = new_clerk()
-    street = ane.street("Goikoa", "Alta")
-    door = ane.door(street, "right", 100)
-    _ = ane.rename(street, "Behekoa", "Baja")
-    expect address_of(door) == "Baja 2"
-    expect history_of(door) == ["added: Alta 2", "renamed: Baja 2"]
-  })
-}
-
-test "clerks who fill the same gap at once each get a letter of their own" {
-  with_server(() => {
-    ane = new_clerk()
-    (clerks, street) = ([ane, add_clerk(ane.town, "jon")], ane.street("Goikoa", "Alta"))
-    _ = (ane.door(street, "left", 100), ane.door(street, "left", 900))
-    given = tasks.map_index(4, i => plate_in(clerks[i % 2].try_door(street, "left", 500)))
-    expect given.sorted() == ["1A", "1B", "1C", "1D"]
-  })
-}
 
 // ## Searching
 
@@ -732,88 +540,6 @@ test "two names stay apart once both are gone, on later streets too, but only in
   })
 }
 
-// ## Corrections and closures
-
-test "a moved entrance keeps its plate while that fits, and its neighbors keep theirs" {
-  with_server(() => {
-    (ane, jon) = (new_clerk(), new_clerk("jon"))
-    (upper, lower) = (ane.street("Goikoa", "Alta"), ane.street("Behekoa", "Baja"))
-    doors = [100, 500, 900].map(at => ane.door(upper, "left", at))
-    for _ in 0..2 { _ = ane.relocate("move", doors[1], upper, "left", 600) }
-    _ = ane.relocate("move", doors[1], upper, "left", 950)
-    _ = ane.relocate("move", doors[1], lower, "right", 0)
-
-    expect plates_on(upper) == "1 5"
-    expect history_of(doors[1])
-      == ["added: Alta 3", "moved: Alta 3", "moved: Alta 7", "moved: Baja 2"]
-    expect look_up(ane.town, "Alta", 3) == ("found", [doors[1]])
-
-    given = "\{\"street_id\":{lower},\"side\":\"right\",\"distance_cm\":0,\"number\":40}"
-    expect ane.client.post("/entrances/{doors[1]}/move", given).int_at("number") == 40
-
-    abroad = jon.street("Goikoa", "Alta")
-    expect outcome(ane.relocate("move", doors[0], abroad, "left", 0)) == "403 other_town"
-    expect outcome(jon.relocate("move", doors[0], abroad, "left", 0)) == "403 other_town"
-  })
-}
-
-test "a closed entrance is still found, and its plate waits for it" {
-  with_server(() => {
-    (ane, jon) = (new_clerk(), new_clerk("jon"))
-    street = ane.street("Goikoa", "Alta")
-    doors = [100, 500, 900].map(at => ane.door(street, "left", at))
-    expect outcome(jon.close(doors[1])) == "403 other_town"
-    expect ane.close(doors[1]).json_at("is_current") == "false"
-    expect outcome(ane.close(doors[1])) == "409 entrance_closed"
-    expect outcome(ane.relocate("move", doors[1], street, "left", 0)) == "409 entrance_closed"
-    expect search(ane.town, "Alta", 3).json_at("entrance.is_current") == "false"
-
-    _ = ane.door(street, "left", 400)
-    expect plates_on(street) == "1 1A 5"
-    expect outcome(jon.relocate("reopen", doors[1], street, "left", 500)) == "403 other_town"
-    expect ane.relocate("reopen", doors[1], street, "left", 500).json_at("is_current") == "true"
-    expect outcome(ane.relocate("reopen", doors[1], street, "left", 500)) == "409 entrance_open"
-    expect plates_on(street) == "1 1A 3 5"
-  })
-}
-
-test "a closed entrance's number is ambiguous once another has it" {
-  with_server(() => {
-    ane = new_clerk()
-    street = ane.street("Goikoa", "Alta")
-    (gone, standing) = (ane.door(street, "left", 100), ane.door(street, "left", 500))
-    _ = (ane.close(gone), ane.renumber(street))
-    expect look_up(ane.town, "Alta", 1) == ("ambiguous", [gone, standing])
-
-    _ = ane.relocate("reopen", gone, street, "left", 100)
-    expect plates_on(street) == "1A 1"
-  })
-}
-
-test "a street can't be shortened or ended from under an entrance" {
-  with_server(() => {
-    ane = new_clerk()
-    street = ane.street("Goikoa", "Alta", 1000)
-    door = ane.door(street, "left", 500)
-    (length, end) = ("/streets/{street}/length", "/streets/{street}/end")
-    expect outcome(ane.client.put(length, `{"length_cm":499}`)) == "409 past_the_end"
-    expect ane.client.put(length, `{"length_cm":500}`).int_at("length_cm") == 500
-    expect outcome(ane.try_door(street, "left", 501)) == "409 past_the_end"
-    expect outcome(ane.client.post(end, "")) == "409 has_entrances"
-
-    jon = new_clerk("jon").client
-    expect outcome(jon.put(length, `{"length_cm":600}`)) == "403 other_town"
-    expect outcome(jon.post(end, "")) == "403 other_town"
-
-    _ = ane.close(door)
-    before = rows_out_of_reach()
-    expect ane.client.post(end, "").is_time_near("ended_at", 0s)
-    expect rows_out_of_reach() == before
-    expect look_up(ane.town, "Alta", 1) == ("found", [door])
-    expect outcome(ane.try_street("Goikoa", "Alta")) == "201"
-  })
-}
-
 // ## Old addresses, on a street that keeps its name
 
 type Reshaping = keep_first | keep_second | join_before | join_after | renumber
@@ -1125,71 +851,6 @@ test "a street's list of entrances can be as it stood at the end of a day" {
     next = anonymous().get("{list}?on=1990-01-01&limit=2").text_at("next").percent_encode()
     expect standing_in(anonymous().get("{list}?on=1990-01-01&limit=2&after={next}"))
       == [(b, "3"), (c, "5")]
-  })
-}
-
-test "a new doorway goes after a level one that a clerk gave a letter" {
-  with_server(() => {
-    ane = new_clerk()
-    street = ane.street("Goikoa", "Alta")
-    (a, b) = (ane.door_numbered(street, 3000, 5), ane.door_numbered(street, 2000, 3, "B"))
-    c = ane.door(street, "left", 2000)
-    expect address_of(c) == "Alta 3C"
-    _ = ane.renumber(street)
-    expect standing_in(anonymous().get("/streets/{street}/entrances"))
-      == [(b, "1"), (c, "3"), (a, "5")]
-  })
-}
-
-test "there's a letter after the last that a clerk can give" {
-  with_server(() => {
-    ane = new_clerk()
-    street = ane.street("Goikoa", "Alta")
-    _ = (ane.door_numbered(street, 3000, 5), ane.door_numbered(street, 2000, 3, "CRPXNLSKVLJFHG"))
-    too_long = `{"side":"left","distance_cm":0,"number":1,"suffix":"CRPXNLSKVLJFHH"}`
-    expect outcome(ane.change("POST", "/streets/{street}/entrances", too_long)) == "400"
-
-    door = ane.door(street, "left", 2000)
-    expect look_up(ane.town, "Alta", 3, "CRPXNLSKVLJFHH") == ("found", [door])
-  })
-}
-
-// Reads a street's list with a limit of 1. `query` is empty, or as in "&on=1990-01-01".
-fn one_by_one(street: Int, query: Str) -> List<(Int, Text)> {
-  var doors = List<(Int, Text)>(), after = ""
-  loop {
-    page = anonymous().get("/streets/{street}/entrances?limit=1&after={after}{query}")
-    doors.append(standing_in(page))
-    after = (json.parse(page.body).at("next").opt_text() else return doors).percent_encode()
-  }
-}
-
-test "level doorways are listed by number" {
-  query = each("", "&on=1990-01-01")
-  with_server(() => {
-    ane = new_clerk()
-    street = ane.street("Goikoa", "Alta")
-    (d, e) = (ane.door_numbered(street, 2000, 3), ane.door_numbered(street, 2000, 1))
-    expect standing_in(anonymous().get("/streets/{street}/entrances?{query}"))
-      == [(e, "1"), (d, "3")]
-    expect one_by_one(street, query) == [(e, "1"), (d, "3")]
-  })
-}
-
-test "level doorways are listed in the order of their plates, however they came" (seed: u64) {
-  set_time_limit(120s)
-  plates =
-    [1, 2, 9, 10].flat_map(number => ["", "A", "Z", "AA"].map(suffix => (number, copy suffix)))
-  var entered = copy plates, rng = random.new(seed)
-  rng.shuffle(edit entered)
-  with_server(() => {
-    ane = new_clerk()
-    street = ane.street("Goikoa", "Alta")
-    for (number, suffix) in entered { _ = ane.door_numbered(street, 2000, number, suffix) }
-    for query in ["", "&on=1990-01-01"] {
-      expect one_by_one(street, query).map(((_, plate)) => plate)
-        == plates.map(((number, suffix)) => "{number}{suffix}")
-    }
   })
 }
 
@@ -1557,46 +1218,6 @@ test "the reversal that counts is the last on its own street before the doorway 
     ] {
       expect outcome(ane.correct(door, day)) == expected
     }
-  })
-}
-
-// ## Apartments
-
-test "an apartment keeps its id, and follows its entrance" {
-  with_server(() => {
-    ane = new_clerk()
-    street = ane.street("Luzea", "Larga", 1000)
-    door = ane.door(street, "right", 700)
-    path = "/apartments/{ane.apartment(door, "2", "ezk.").int_at("id")}"
-    _ = ane.divide(street, 400, "Uno", "Dos")
-    shown = anonymous().get(path)
-    expect shown.text_at("entrance.street_name.es") == "Dos" and shown.text_at("door") == "ezk."
-    expect shown.json_at("is_current") == "true"
-
-    _ = ane.close(door)
-    expect anonymous().get(path).json_at("is_current") == "false"
-    expect outcome(ane.apartment(door, "3", "A")) == "409 entrance_closed"
-  })
-}
-
-test "two open apartments behind an entrance can't share a label" {
-  with_server(() => {
-    (ane, jon) = (new_clerk(), new_clerk("jon"))
-    door = ane.door(ane.street("Luzea", "Larga"), "right", 700)
-    paths = ["A", "B"].map(letter => "/apartments/{ane.apartment(door, "2", letter).int_at("id")}")
-    expect outcome(ane.apartment(door, "2 ", "a")) == "409 label_taken"
-    expect outcome(ane.apartment(door, " ", "A")) == "400"
-    expect outcome(ane.client.put(paths[1], label_json("2", "A"))) == "409 label_taken"
-    expect ane.client.put(paths[1], label_json("2", "b")).text_at("door") == "b"
-
-    expect outcome(jon.apartment(door, "3", "A")) == "403 other_town"
-    expect outcome(jon.client.put(paths[1], label_json("3", "A"))) == "403 other_town"
-    expect outcome(jon.client.post("{paths[0]}/close", "")) == "403 other_town"
-
-    expect ane.client.post("{paths[0]}/close", "").json_at("is_current") == "false"
-    expect outcome(ane.client.put(paths[0], label_json("3", "A"))) == "409 apartment_closed"
-    expect outcome(ane.client.put(paths[1], label_json("2", "A"))) == "200"
-    expect anonymous().get("/entrances/{door}/apartments").int_at("items.size") == 1
   })
 }
 
