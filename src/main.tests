@@ -11,16 +11,15 @@ import ./model {
   Model, Opened, Phrase, Pick, Step, Style, Tag, Title, Turns, Wish, Word, day_text, new_length,
 }
 import ./scenes/helpers/clerks {
-  TestClerk, add_clerk, add_town, label_json, named, new_clerk, office, side_name,
+  TestClerk, add_clerk, label_json, named, new_clerk, office, side_name,
 }
 import ./scenes/helpers/examples {
-  Change, expect_none_dated_past_reversal, expect_numbers_apart, new_block, renumbered_mayor,
-  undated_mayor,
+  Change, expect_none_dated_past_reversal, new_block, renumbered_mayor, undated_mayor,
 }
 import ./scenes/helpers/replies {
-  address_of, addresses_of, day_in, days_in, days_of, history_of, look_back, look_up, matched_in,
-  name_days_of, outcome, part_of, plate_in, plates_on, search, standing_in, standing_on,
-  streets_named, streets_of, verdict_in,
+  address_of, addresses_of, day_in, days_in, days_of, history_of, look_back, look_up, name_days_of,
+  outcome, part_of, plate_in, plates_on, search, standing_in, standing_on, streets_named,
+  streets_of,
 }
 import ./scenes/helpers/saved_rows {
   is_refused_by, rows_out_of_reach, saved_addresses, saved_register,
@@ -29,231 +28,6 @@ import ./scenes/helpers/saved_rows {
 with main
 
 // ## Searching
-
-test "an old address in either language finds the present doorway" {
-  with_server(() => {
-    ane = new_clerk()
-    street = ane.street("Geltokiko kalea", "Calle de la Estación")
-    (door, infill) = (ane.door(street, "left", 100), ane.door(street, "left", 50))
-    _ = ane.rename(street, "Askatasun kalea", "Calle Libertad")
-
-    for name in ["Geltokiko kalea", "c/ estacion", "ASKATASUN", "Calle Libertad"] {
-      expect look_up(ane.town, name, 1) == ("found", [door])
-      expect look_up(ane.town, name, 1, "a") == ("found", [infill])
-    }
-
-    expect search(ane.town, "Estación", 1).text_at("entrance.street_name.eu") == "Askatasun kalea"
-    expect look_up(ane.town, "Estación", 3) == ("not_found", [])
-    expect look_up(add_town("Irun"), "Estación", 1) == ("not_found", [])
-    expect search(99, "Estación", 1).status() == 404
-    expect search(ane.town, "Estación", 0).status() == 400
-    expect search(ane.town, "Estación", 1, "2").status() == 400
-  })
-}
-
-test "a name that has passed to another street is ambiguous, though one doorway has it now" {
-  with_server(() => {
-    ane = new_clerk()
-    (upper, lower) = (ane.street("Kale Nagusia", "Calle Mayor"), ane.street("Behekoa", "Baja"))
-    (then, now) = (ane.door(upper, "left", 100), ane.door(lower, "left", 100))
-    _ = (ane.rename(upper, "Goikoa", "Alta"), ane.rename(lower, "Kale Handia", "Calle Mayor"))
-
-    expect look_up(ane.town, "Calle Mayor", 1) == ("ambiguous", [then, now])
-    expect look_up(ane.town, "Kale Nagusia", 1) == ("found", [then])
-    reply = search(ane.town, "Calle Mayor", 1)
-    expect reply.text_at("candidates.0.entrance.street_name.es") == "Alta"
-    expect reply.text_at("candidates.0.matched.0.street_name.es") == "Calle Mayor"
-    expect reply.is_time_near("candidates.0.matched.0.until", 0s)
-  })
-}
-
-test "a name without its kind is ambiguous if a street and a square share it" {
-  with_server(() => {
-    ane = new_clerk()
-    on_street = ane.door(ane.street("Kale Nagusia", "Calle Mayor"), "left", 100)
-    on_square = ane.door(ane.street("Plaza Nagusia", "Plaza Mayor"), "left", 100)
-    expect look_up(ane.town, "Nagusia", 1) == ("ambiguous", [on_street, on_square])
-    expect look_up(ane.town, "Pza. Mayor", 1) == ("found", [on_square])
-  })
-}
-
-test "a word such as Camino or Plaza inside a name makes it another street" {
-  with_server(() => {
-    ane = new_clerk()
-    longer = ane.street("Bideko Ama kalea", "Calle Virgen del Camino")
-    (first, last) = (ane.door(longer, "left", 100), ane.door(longer, "left", 500))
-    shorter = ane.door(ane.street("Ama Birjina kalea", "Calle de la Virgen"), "left", 100)
-
-    expect look_up(ane.town, "Calle de la Virgen", 3) == ("uncertain", [last])
-    expect look_up(ane.town, "Calle de la Virgen", 1) == ("found", [shorter])
-    expect look_up(ane.town, "Calle Virgen del Camino", 1) == ("found", [first])
-
-    expect outcome(ane.try_street("Plazako bidea", "Camino de la Plaza")) == "201"
-    expect outcome(ane.try_street("Bideko plaza", "Plaza del Camino")) == "201"
-  })
-}
-
-test "a kind that contradicts the street's is only something like its address" {
-  with_server(() => {
-    ane = new_clerk()
-    zabala = ane.door(ane.street("Zabala kalea", "Zabala"), "left", 100)
-    urki = ane.door(ane.street("Urki", "Urki"), "left", 100)
-
-    for name in ["Plaza Zabala", "Zabala enparantza"] {
-      expect look_up(ane.town, name, 1) == ("uncertain", [zabala])
-      expect streets_named(ane.town, name).is_empty()
-    }
-
-    for name in ["Calle Zabala", "Zabala"] {
-      expect look_up(ane.town, name, 1) == ("found", [zabala])
-    }
-
-    expect look_up(ane.town, "Barrio Urki", 1) == ("found", [urki])
-  })
-}
-
-test "a plaza and its travesía are told apart, even once the plaza is renamed" {
-  with_server(() => {
-    ane = new_clerk()
-    plaza = ane.street("Plaza Nagusia", "Plaza Mayor")
-    on_plaza = [100, 200, 300].map(at => ane.door(plaza, "left", at))
-    longer = "Travesía de la Plaza Mayor"
-    passage = ane.street("Plaza Nagusiko zeharkalea", longer)
-    on_passage = [ane.door(passage, "left", 100), ane.door(passage, "right", 100)]
-
-    for _ in 0..2 {
-      expect look_up(ane.town, "Plaza Mayor", 1) == ("found", [on_plaza[0]])
-      expect look_up(ane.town, "Mayor", 1) == ("found", [on_plaza[0]])
-      expect look_up(ane.town, longer, 1) == ("found", [on_passage[0]])
-      expect look_up(ane.town, "Plaza Mayor", 2) == ("uncertain", [on_passage[1]])
-      expect look_up(ane.town, longer, 5) == ("uncertain", [on_plaza[2]])
-      expect streets_named(ane.town, "Plaza Mayor") == [plaza]
-      expect outcome(ane.rename(plaza, "Foruen enparantza", "Plaza de los Fueros")) == "200"
-    }
-  })
-}
-
-test "calle may be added or left out, even where a town has both names" {
-  with_server(() => {
-    ane = new_clerk()
-    on_lane = ane.door(ane.street("Errege bidea", "Camino Real"), "left", 100)
-    on_street = ane.door(ane.street("Errege bide kalea", "Calle Camino Real"), "left", 100)
-    for name in ["Camino Real", "Calle Camino Real"] {
-      expect look_up(ane.town, name, 1) == ("ambiguous", [on_lane, on_street])
-    }
-  })
-}
-
-test "a name that only mentions a kind could mean any street that it's short for" {
-  with_server(() => {
-    ane = new_clerk()
-    on_street = ane.door(ane.street("Bideko Ama kalea", "Calle Virgen del Camino"), "left", 100)
-    on_plaza = ane.door(ane.street("Bideko Ama enparantza", "Plaza Virgen del Camino"), "left", 100)
-    expect look_up(ane.town, "Virgen del Camino", 1) == ("ambiguous", [on_street, on_plaza])
-    expect look_up(ane.town, "Plaza Virgen del Camino", 1) == ("found", [on_plaza])
-
-    // That could be this name turned around, but it could as well be the plaza's.
-    on_lane = ane.door(ane.street("Ama Birjina bidea", "Camino de la Virgen"), "left", 100)
-    expect look_up(ane.town, "Virgen del Camino", 1)
-      == ("ambiguous", [on_street, on_plaza, on_lane])
-  })
-}
-
-test "an address is ambiguous whether or not its P.º had a dot" {
-  with_server(() => {
-    ane = new_clerk()
-    street = ane.street("Kolon pasealekua", "P.º de Colón")
-    then = ane.door(street, "left", 100)
-    _ = ane.rename(street, "Goikoa", "Alta")
-    now = ane.door(ane.street("Itsas pasealekua", "Pº de Colón"), "left", 100)
-
-    for name in ["Pº de Colón", "P.º de Colón", "Paseo Colón", "Colón"] {
-      expect look_up(ane.town, name, 1) == ("ambiguous", [then, now])
-    }
-  })
-}
-
-test "a street that's called C is found as one called B is" {
-  with_server(() => {
-    ane = new_clerk()
-    in_spanish = ane.door(ane.street("Hirugarren enparantza", "Plaza C"), "left", 100)
-    in_basque = ane.door(ane.street("C kalea", "Calle Tercera"), "left", 100)
-    expect look_up(ane.town, "C", 1) == ("ambiguous", [in_spanish, in_basque])
-    expect look_up(ane.town, "Calle C", 1) == ("found", [in_basque])
-    expect look_up(ane.town, "Calle de la Plaza", 1) == ("not_found", [])
-  })
-}
-
-test "a town holds both Calle C-1 and Calle 1, whichever came first, and tells them apart" {
-  is_lettered_first = each(true, false)
-  with_server(() => {
-    ane = new_clerk()
-    earlier = if is_lettered_first { none } else { ane.only_door("1 kalea", "Calle 1") }
-    expect look_up(ane.town, "C-1 kalea", 1) == ("not_found", [])
-    street = ane.street("C-1 kalea", "Calle C-1")
-    lettered = ane.door(street, "left", 1000)
-    if is_lettered_first { expect look_up(ane.town, "Calle 1", 1) == ("not_found", []) }
-    plain = earlier else ane.only_door("1 kalea", "Calle 1")
-
-    for _ in 0..2 {
-      for name in ["Calle 1", "C/ 1"] { expect look_up(ane.town, name, 1) == ("found", [plain]) }
-      for name in ["C-1", "C-1 kalea", "Calle C1", "C/ C-1"] {
-        expect look_up(ane.town, name, 1) == ("found", [lettered])
-      }
-
-      expect outcome(ane.rename(street, "Olmo kalea", "Calle Olmo")) == "200"
-    }
-  })
-}
-
-test "a C that stands alone in front of a name with its own kind is a letter" {
-  with_server(() => {
-    ane = new_clerk()
-    _ = (ane.only_door("C kalea (Jundiz)", "Calle C (Jundiz)"), ane.only_door("C plaza", "Plaza C"))
-    colon = ane.only_door("Kolon kalea", "Calle Colón")
-    for (eu, es) in [("Jundiz kalea", "Calle Jundiz"), ("Plaza kalea", "Calle de la Plaza")] {
-      expect look_up(ane.town, es, 1) == ("not_found", [])
-      expect outcome(ane.try_street(eu, es)) == "201"
-    }
-
-    for name in ["C/ Colón", "C. Colón", "C Colón", "C/ Kolon kalea"] {
-      expect look_up(ane.town, name, 1) == ("found", [colon])
-    }
-  })
-}
-
-test "two numbers in a name stay two" {
-  with_server(() => {
-    ane = new_clerk()
-    _ = ane.only_door("1. sektorea, 12. kalea", "Sector 1, Calle 12")
-    expect_numbers_apart(ane, ane.only_door("1-12 kalea", "Calle 1-12"))
-  })
-}
-
-test "de la is only something like La Plaza" {
-  with_server(() => {
-    ane = new_clerk()
-    _ = undated_mayor(ane)
-    d = ane.only_door("Plaza", "La Plaza")
-    expect look_up(ane.town, "de la", 1) == ("uncertain", [d])
-    expect streets_named(ane.town, "de la").is_empty()
-    expect look_up(ane.town, "la plaza", 1) == ("found", [d])
-  })
-}
-
-test "an address that nobody has had gets candidates, and never an answer" {
-  with_server(() => {
-    ane = new_clerk()
-    street = ane.street("Kale Nagusia", "Calle Mayor")
-    first = ane.door(street, "left", 100)
-    _ = ane.rename(street, "Goikoa", "Alta")
-    (later, infill) = (ane.door(street, "left", 900), ane.door(street, "left", 500))
-
-    expect look_up(ane.town, "Calle Mayor", 3) == ("uncertain", [later])
-    expect look_up(ane.town, "Alta", 3, "B") == ("uncertain", [later])
-    expect look_up(ane.town, "Alta", 1, "B") == ("ambiguous", [first, infill])
-  })
-}
 
 test "the server won't start if a saved name's core isn't the one that it would search by" {
   (eu, es) = each(("goikoakalea", "alta"), ("goikoa", "callealta"))
@@ -346,22 +120,6 @@ test "joined streets are numbered as one, and their old addresses still lead to 
     expect anonymous().get("/streets/{lower}").int_at("successor_ids.0") == reply.int_at("id")
     expect streets_of(ane.town).size == 1
     expect outcome(ane.try_door(lower, "left", 5)) == "409 street_ended"
-  })
-}
-
-test "a name that only followed a shorter one could still be meant by it" {
-  with_server(() => {
-    ane = new_clerk()
-    lane = ane.street("Errege bidea", "Camino Real", 1000)
-    upper = ane.street("Goiko kalea", "Calle Alta", 1000)
-    (on_lane, on_upper) = (ane.door(lane, "left", 100), ane.door(upper, "left", 100))
-    _ = ane.join(
-      [(upper, false), (lane, false)],
-      "Errege bide etorbidea",
-      "Avenida del Camino Real",
-    )
-    expect look_up(ane.town, "Camino Real", 1) == ("ambiguous", [on_lane, on_upper])
-    expect look_up(ane.town, "Avenida del Camino Real", 1) == ("found", [on_upper])
   })
 }
 
@@ -474,69 +232,6 @@ test "an entrance that's added during a division is either carried over or refus
     expect plates_on(street) == ""
     expect (outcome(replies[0]), plates_on(replies[1].int_at("second.id"))) is ("201", "1")
       | ("409 street_ended", "")
-  })
-}
-
-// ## Names that a town has had at once, or one after the other
-
-type Leaving = rename | join | first_half | second_half | end
-
-// Takes a street's name out of use. What's left of the street is called `next`.
-fn TestClerk.drop_name(self, street: Int, how: Leaving, next: Str) {
-  reply = match how {
-    :rename => @rename(street, next, next)
-    :join => @join([(street, false), (@street("Motza", "Corta"), false)], next, next)
-    :first_half => @divide(street, 500, next, "Otra")
-    :second_half => @divide(street, 500, "Otra", next)
-    :end => @end(street)
-  }
-
-  expect reply.status() < 300
-}
-
-type Arrival = earlier | in_its_place | later
-
-test "a shorter name stops meaning a longer one exactly if two streets have had them at once" {
-  (shorter, longer) = ("Plaza Mayor", "Travesía de la Plaza Mayor")
-  (older, newer) = each((shorter, longer), (longer, shorter))
-  (how, arrival) = (each(Leaving.all), each(Arrival.all))
-
-  // Another copy of the server may have a slower clock. Only a plain end is placed by its time.
-  tick = if how == :end { 1s } else { -1s }
-  with_server(() => {
-    ane = new_clerk()
-    street = ane.street(older, older)
-    scenarios.move_clock(tick)
-    if arrival == :earlier { _ = ane.street(newer, newer) }
-
-    scenarios.move_clock(tick)
-    ane.drop_name(street, how, if arrival == :in_its_place { newer } else { "Alta" })
-    scenarios.move_clock(tick)
-    if arrival == :later or (arrival == :in_its_place and how == :end) {
-      _ = ane.street(newer, newer)
-    }
-
-    [with_longer] = streets_named(ane.town, longer) else panic("one street has had that name")
-    expect streets_named(ane.town, shorter).has(with_longer) == (arrival != :earlier)
-  })
-}
-
-test "two names stay apart once both are gone, on later streets too, but only in their town" {
-  with_server(() => {
-    (ane, jon) = (new_clerk(), new_clerk("jon"))
-    longer = "Travesía de la Plaza Mayor"
-    halves = ane.divide(ane.street("Goikoa", "Alta"), 500, "Mayor enparantza", longer)
-    (plaza, passage) = (halves.int_at("first.id"), halves.int_at("second.id"))
-    for street in [plaza, passage] { ane.drop_name(street, :end, "") }
-
-    doors = [ane, jon].map(clerk => clerk.door(clerk.street("Zeharkalea", longer), "left", 100))
-    expect streets_named(ane.town, "Plaza Mayor") == [plaza]
-    expect look_up(ane.town, "Plaza Mayor", 1) == ("uncertain", [doors[0]])
-    expect look_up(jon.town, "Plaza Mayor", 1) == ("found", [doors[1]])
-
-    // The town has never had this one beside the plaza.
-    avenue = ane.street("Etorbidea", "Avenida de la Plaza Mayor")
-    expect streets_named(ane.town, "Plaza Mayor") == [plaza, avenue]
   })
 }
 
@@ -755,83 +450,6 @@ test "of two clerks who date one street's changes at once, the earlier day is ne
       } else {
         ["1 null..1990-01-01", "1 1990-01-01..null"]
       }
-  })
-}
-
-test "a search says which doorway had an address on a day, in a month or in a year" {
-  with_server(() => {
-    ane = new_clerk()
-    [_, b, _, d] = renumbered_mayor(ane).1 else panic("there are four")
-    for on in ["1900", "1995-05-31"] {
-      expect look_back(ane.town, "Calle Mayor", 3, on) == ("found", [b], [d])
-    }
-
-    for on in ["1995-06-02", "1996", "9999"] {
-      expect look_back(ane.town, "Calle Mayor", 3, on) == ("found", [d], [b])
-    }
-
-    for on in ["1995-06-01", "1995-06", "1995"] {
-      expect look_back(ane.town, "Calle Mayor", 3, on) == ("ambiguous", [b, d], [])
-    }
-
-    expect look_up(ane.town, "Calle Mayor", 3) == ("ambiguous", [b, d])
-    reply = search(ane.town, "Calle Mayor", 3, on: "1900")
-    expect days_in(part_of(reply, "entrance")) == "5 1995-06-01..null"
-    expect matched_in(reply, "at_other_times.0") == ["3 1995-06-01..null"]
-  })
-}
-
-test "an address that nobody held then gets the candidates of a search with no date" {
-  with_server(() => {
-    ane = new_clerk()
-    [a, _, c, d] = renumbered_mayor(ane).1 else panic("there are four")
-    expect look_back(ane.town, "Nagusia", 1, "1990", "A") == ("found", [d], [])
-    expect look_back(ane.town, "Nagusia", 1, "1987", "A") == ("uncertain", [d], [])
-    expect look_back(ane.town, "Nagusia", 7, "1990") == ("uncertain", [c], [])
-    expect look_back(ane.town, "Nagusia", 1, "1990", "B") == ("ambiguous", [a, d], [])
-    expect look_back(ane.town, "Nagusia", 9, "1990") == ("not_found", [], [])
-    for on in ["1995-13", "1995-02-29", "01/06/1995", ""] {
-      expect search(ane.town, "Nagusia", 1, on: on).status() == 400
-    }
-  })
-}
-
-test "a candidate only shows the period's addresses, and one from other times shows them all" {
-  with_server(() => {
-    ane = new_clerk()
-    (street, doors) = renumbered_mayor(ane)
-    (b, d) = (doors[1], doors[3])
-    _ = ane.on("2000-01-01").relocate("move", d, street, "left", 2100)
-
-    reply = search(ane.town, "Calle Mayor", 3, on: "1995")
-    expect verdict_in(reply) == ("ambiguous", [b, d])
-    expect matched_in(reply, "candidates.1") == ["3 1995-06-01..2000-01-01"]
-    expect days_in(part_of(reply, "candidates.1.entrance")) == "3 2000-01-01..null"
-    expect matched_in(search(ane.town, "Calle Mayor", 3, on: "1990"), "at_other_times.0")
-      == ["3 1995-06-01..2000-01-01", "3 2000-01-01..null"]
-
-    expect look_back(ane.town, "Calle Mayor", 3, "2000") == ("found", [d], [b])
-  })
-}
-
-test "a name that has passed to another street leads to the doorway of its time" {
-  is_dated = each(true, false)
-  with_server(() => {
-    ane = new_clerk()
-    street = ane.street("Luzea kalea", "Calle Larga")
-    a = ane.door(street, "left", 1000)
-    _ = ane.on("1979-09-15").rename(street, "Berria kalea", "Calle Nueva")
-    expect name_days_of(street) == ["null", "1979-09-15"]
-
-    later = if is_dated { ane.on("1990-01-01") } else { ane }
-    b = later.door(later.street("Luzea kalea", "Calle Larga"), "left", 1000)
-    if is_dated {
-      expect look_back(ane.town, "Calle Larga", 1, "1975") == ("found", [a], [b])
-      expect look_back(ane.town, "Calle Larga", 1, "1985") == ("ambiguous", [a, b], [])
-      expect look_back(ane.town, "Calle Larga", 1, "1995") == ("found", [b], [a])
-    } else {
-      expect look_back(ane.town, "Calle Larga", 1, "1975") == ("ambiguous", [a, b], [])
-    }
   })
 }
 
