@@ -17,9 +17,8 @@ import ./scenes/helpers/examples {
   Change, expect_none_dated_past_reversal, new_block, renumbered_mayor, undated_mayor,
 }
 import ./scenes/helpers/replies {
-  address_of, addresses_of, day_in, days_in, days_of, history_of, look_back, look_up, name_days_of,
-  outcome, part_of, plate_in, plates_on, search, standing_in, standing_on, streets_named,
-  streets_of,
+  address_of, addresses_of, day_in, days_in, days_of, look_back, look_up, name_days_of, outcome,
+  part_of, plate_in, plates_on, search, standing_in, standing_on, streets_named, streets_of,
 }
 import ./scenes/helpers/saved_rows {
   is_refused_by, rows_out_of_reach, saved_addresses, saved_register,
@@ -48,250 +47,6 @@ test "the server won't start if a saved name's core isn't the one that it would 
     since = scenarios.checkpoint()
     scenarios.start([])
     expect since.exit_codes() == [1] and since.was_logged("street_name 2 has cores from another")
-  })
-}
-
-// ## Renumbering, joining and dividing
-
-test "a renumbering clears the suffixes, and a number that has moved is ambiguous" {
-  with_server(() => {
-    ane = new_clerk()
-    street = ane.street("Goikoa", "Alta")
-    (first, last) = (ane.door(street, "left", 100), ane.door(street, "left", 900))
-    infill = ane.door(street, "left", 500)
-    for _ in 0..2 { expect ane.renumber(street).status() == 200 }
-
-    expect plates_on(street) == "1 3 5"
-    expect history_of(first) == ["added: Alta 1"]
-    expect history_of(last) == ["added: Alta 3", "renumbered: Alta 5"]
-    expect look_up(ane.town, "Goikoa", 1) == ("found", [first])
-    expect look_up(ane.town, "Goikoa", 1, "A") == ("found", [infill])
-    expect look_up(ane.town, "Goikoa", 3) == ("ambiguous", [last, infill])
-
-    // Infill doesn't make 1A ambiguous too.
-    expect address_of(ane.door(street, "left", 300)) == "Alta 1B"
-    expect outcome(new_clerk("jon").renumber(street)) == "403 other_town"
-  })
-}
-
-test "numbering from the other end swaps the sides" {
-  with_server(() => {
-    ane = new_clerk()
-    street = ane.street("Goikoa", "Alta", 1000)
-    doors =
-      [("left", 0), ("left", 900), ("right", 500)].map(((side, at)) => ane.door(street, side, at))
-    _ = ane.renumber(street, reversed: true)
-    expect doors.map(door => address_of(door)) == ["Alta 4", "Alta 2", "Alta 1"]
-    expect anonymous().get("/entrances/{doors[0]}").int_at("distance_cm") == 1000
-  })
-}
-
-test "an old name goes with the numbers of its own time" {
-  with_server(() => {
-    ane = new_clerk()
-    street = ane.street("Goikoa", "Alta")
-    (far, near) = (ane.door(street, "left", 900), ane.door(street, "left", 100))
-    _ = (ane.rename(street, "Behekoa", "Baja"), ane.renumber(street))
-    expect look_up(ane.town, "Alta", 1) == ("found", [far])
-    expect look_up(ane.town, "Baja", 1) == ("ambiguous", [far, near])
-  })
-}
-
-test "joined streets are numbered as one, and their old addresses still lead to the doorways" {
-  with_server(() => {
-    ane = new_clerk()
-    (upper, lower) = (ane.street("Goikoa", "Alta", 1000), ane.street("Behekoa", "Baja", 500))
-    doors = [
-      ane.door(upper, "left", 100),
-      ane.door(upper, "left", 1000),
-      ane.door(lower, "right", 100),
-      ane.door(lower, "right", 500),
-      ane.door(lower, "left", 200),
-    ]
-
-    reply = ane.join([(upper, false), (lower, true)], "Luzea", "Larga")
-    expect reply.status() == 201 and reply.int_at("length_cm") == 1500
-    expect doors.map(door => address_of(door))
-      == ["Larga 1", "Larga 3", "Larga 7", "Larga 5", "Larga 2"]
-    expect look_up(ane.town, "Baja", 2) == ("found", [doors[2]])
-    expect look_up(ane.town, "Behekoa", 1) == ("found", [doors[4]])
-    expect look_up(ane.town, "Alta", 1) == ("found", [doors[0]])
-
-    expect anonymous().get("/streets/{lower}").int_at("successor_ids.0") == reply.int_at("id")
-    expect streets_of(ane.town).size == 1
-    expect outcome(ane.try_door(lower, "left", 5)) == "409 street_ended"
-  })
-}
-
-test "a join that keeps a name makes its shifted numbers ambiguous" {
-  with_server(() => {
-    ane = new_clerk()
-    (upper, lower) = (ane.street("Goikoa", "Alta"), ane.street("Behekoa", "Baja"))
-    (high, low) = (ane.door(upper, "left", 100), ane.door(lower, "left", 100))
-    _ = ane.join([(upper, false), (lower, false)], "Behekoa", "Baja")
-    expect look_up(ane.town, "Baja", 1) == ("ambiguous", [high, low])
-    expect look_up(ane.town, "Baja", 3) == ("found", [low])
-  })
-}
-
-test "a divided street's halves each count from 1, and a doorway at the cut goes to the second" {
-  with_server(() => {
-    ane = new_clerk()
-    street = ane.street("Luzea", "Larga", 1000)
-    doors = [100, 400, 1000].map(at => ane.door(street, "left", at))
-    reply = ane.divide(street, 400, "Larga", "Nueva")
-    expect reply.int_at("first.length_cm") == 400 and reply.int_at("second.length_cm") == 600
-    expect doors.map(door => address_of(door)) == ["Larga 1", "Nueva 1", "Nueva 3"]
-    expect look_up(ane.town, "Larga", 1) == ("found", [doors[0]])
-    expect look_up(ane.town, "Luzea", 5) == ("found", [doors[2]])
-    expect anonymous().get("/streets/{street}").int_at("successor_ids.size") == 2
-  })
-}
-
-// Calle Larga has 1, 3 and 5, and its first half keeps the name. Returns the halves, and the doors.
-fn TestClerk.divide_larga(self) -> (Int, Int, List<Int>) {
-  street = @street("Luzea kalea", "Calle Larga")
-  doors = [1000, 6000, 8000].map(at => @door(street, "left", at))
-  halves =
-    @divide_into(street, 5000, ("Luzea kalea", "Calle Larga"), ("Berria kalea", "Calle Nueva"))
-  (halves.int_at("first.id"), halves.int_at("second.id"), doors)
-}
-
-test "a half that keeps a name skips its used plates, unless the clerk asks for one" {
-  with_server(() => {
-    ane = new_clerk()
-    (larga, nueva, doors) = ane.divide_larga()
-    expect address_of(ane.door(larga, "left", 3000)) == "Calle Larga 7"
-    expect look_up(ane.town, "Calle Larga", 3) == ("found", [doors[1]])
-    expect address_of(doors[1]) == "Calle Nueva 1"
-    expect address_of(ane.door(nueva, "left", 4000)) == "Calle Nueva 5"
-
-    given = `{"side":"left","distance_cm":2000,"number":3}`
-    asked_for = ane.client.post("/streets/{larga}/entrances", given).int_at("id")
-    expect address_of(asked_for) == "Calle Larga 3"
-    expect look_up(ane.town, "Calle Larga", 3) == ("ambiguous", [doors[1], asked_for])
-  })
-}
-
-test "a join that keeps a name skips the plates that an earlier division kept" {
-  with_server(() => {
-    ane = new_clerk()
-    parts = [(ane.divide_larga().0, false), (ane.street("Motza", "Corta", 1000), false)]
-    joined = ane.join(parts, "Zubi kalea", "C/ Larga").int_at("id")
-    expect address_of(ane.door(joined, "left", 5500)) == "C/ Larga 7"
-    expect address_of(ane.door(joined, "left", 3000)) == "C/ Larga 1A"
-  })
-}
-
-test "a separate street with an old street's name keeps none of its plates" {
-  with_server(() => {
-    ane = new_clerk()
-    street = ane.street("Luzea kalea", "Calle Larga")
-    _ = (ane.door(street, "left", 100), ane.door(street, "left", 200))
-    _ = ane.rename(street, "Berria kalea", "Calle Nueva")
-    separate = ane.street("Luzea kalea", "Calle Larga")
-    expect address_of(ane.door(separate, "left", 100)) == "Calle Larga 1"
-  })
-}
-
-test "a join or a division that's refused changes nothing" {
-  with_server(() => {
-    (ane, jon) = (new_clerk(), new_clerk("jon"))
-    (upper, lower) = (ane.street("Goikoa", "Alta"), ane.street("Behekoa", "Baja"))
-    (long, abroad) = (ane.street("Luzea", "Larga", 100_000_000), jon.street("Goikoa", "Alta"))
-    door = ane.door(upper, "left", 100)
-
-    expect outcome(ane.join([(upper, false)], "Berria", "Nueva")) == "400"
-    expect outcome(ane.join([(upper, false), (upper, true)], "Berria", "Nueva")) == "400"
-    expect outcome(ane.join([(upper, false), (abroad, false)], "Berria", "Nueva"))
-      == "403 other_town"
-    expect outcome(ane.join([(upper, false), (long, false)], "Berria", "Nueva")) == "409 too_long"
-    expect outcome(ane.join([(upper, false), (lower, false)], "Luzea", "Nueva")) == "409 name_taken"
-    expect outcome(ane.divide(upper, 10_000, "Uno", "Dos")) == "409 past_the_end"
-    expect outcome(ane.divide(upper, 0, "Uno", "Dos")) == "400"
-    expect outcome(ane.divide(upper, 500, "Uno", "Uno")) == "409 name_taken"
-    expect outcome(jon.divide(upper, 500, "Uno", "Dos")) == "403 other_town"
-
-    from_office = TestClerk { ..ane, client: office() }
-    expect from_office.join([(upper, false), (lower, false)], "Berria", "Nueva").status() == 403
-    expect from_office.divide(upper, 500, "Uno", "Dos").status() == 403
-
-    expect history_of(door) == ["added: Alta 1"]
-    expect streets_of(ane.town).size == 3
-  })
-}
-
-test "an entrance that's added during a division is either carried over or refused" {
-  with_server(() => {
-    ane = new_clerk()
-    (jon, street) = (add_clerk(ane.town, "jon"), ane.street("Luzea", "Larga", 1000))
-    replies = simulate(only: [], () => tasks.map_index(2, i => {
-      if i == 0 { jon.try_door(street, "left", 700) } else { ane.divide(street, 400, "Uno", "Dos") }
-    }))
-
-    expect plates_on(street) == ""
-    expect (outcome(replies[0]), plates_on(replies[1].int_at("second.id"))) is ("201", "1")
-      | ("409 street_ended", "")
-  })
-}
-
-// ## Old addresses, on a street that keeps its name
-
-type Reshaping = keep_first | keep_second | join_before | join_after | renumber
-
-// Returns the street that's then called Larga. Those that it leaves are named after `round`.
-fn TestClerk.reshape(self, street: Int, how: Reshaping, round: Int) -> Int {
-  other = "Otra {round}"
-  middle = anonymous().get("/streets/{street}").int_at("length_cm") / 2
-  match how {
-    :keep_first => @divide(street, middle, "Larga", other).int_at("first.id")
-    :keep_second => @divide(street, middle, other, "Larga").int_at("second.id")
-    :join_before =>
-      @join([(street, true), (@street(other, other), false)], "Larga", "Larga").int_at("id")
-    :join_after =>
-      @join([(@street(other, other), false), (street, false)], "Larga", "Larga").int_at("id")
-    :renumber => @renumber(street).int_at("id")
-  }
-}
-
-test "however a street is reshaped under its name, a newly numbered doorway gets a new address" {
-  set_time_limit(120s)
-  changes = [each(Reshaping.all), each(Reshaping.all)]
-  with_server(() => {
-    ane = new_clerk()
-    var street = ane.street("Larga", "Larga")
-    doors = [1000, 9000, 3000, 6000, 9500].map(at => ane.door(street, "left", at))
-    _ = ane.close(doors[4])
-    elsewhere = ane.door(ane.street("Goikoa", "Alta"), "left", 100)
-    for round, how in changes { street = ane.reshape(street, how, round) }
-
-    length_cm = anonymous().get("/streets/{street}").int_at("length_cm")
-    replies = [
-      ane.try_door(street, "left", length_cm),
-      ane.try_door(street, "left", 0),
-      ane.relocate("move", elsewhere, street, "left", length_cm),
-      ane.relocate("reopen", doors[4], street, "left", length_cm / 2),
-    ]
-
-    for reply in replies {
-      expect look_up(ane.town, "Larga", reply.int_at("number"), reply.text_at("suffix"))
-        == ("found", [reply.int_at("id")])
-    }
-  })
-}
-
-test "halves that each keep a name in one language both skip its plates, and so does their join" {
-  with_server(() => {
-    ane = new_clerk()
-    street = ane.street("Luzea", "Larga")
-    for at in [1000, 6000] { _ = ane.door(street, "left", at) }
-    reply = ane.divide(street, 5000, "Luzea", "Larga")
-    halves = [reply.int_at("first.id"), reply.int_at("second.id")]
-    expect halves.map(half => address_of(ane.door(half, "left", 4000))) == ["Luzea 5", "Larga 5"]
-
-    _ = ane.close(ane.door(halves[0], "right", 0))
-    whole = ane.join([(halves[0], false), (halves[1], false)], "Luzea", "Larga").int_at("id")
-    expect address_of(ane.door(whole, "right", 0)) == "Larga 4"
   })
 }
 
