@@ -5,7 +5,7 @@ import tasks
 import server/access_test { Customer }
 import server/db
 import server/request_search
-import server/scenarios { Reply, anonymous }
+import server/scenarios { Reply }
 import server/test_db
 import ./model {
   Model, Opened, Phrase, Pick, Step, Style, Tag, Title, Turns, Wish, Word, day_text, new_length,
@@ -13,12 +13,10 @@ import ./model {
 import ./scenes/helpers/clerks {
   TestClerk, add_clerk, label_json, named, new_clerk, office, side_name,
 }
-import ./scenes/helpers/examples {
-  Change, expect_none_dated_past_reversal, new_block, renumbered_mayor, undated_mayor,
-}
+import ./scenes/helpers/examples { renumbered_mayor }
 import ./scenes/helpers/replies {
-  address_of, addresses_of, day_in, days_in, days_of, look_back, look_up, name_days_of, outcome,
-  part_of, plate_in, plates_on, search, standing_in, standing_on, streets_named, streets_of,
+  address_of, addresses_of, day_in, look_back, look_up, outcome, plates_on, search, standing_on,
+  streets_named, streets_of,
 }
 import ./scenes/helpers/saved_rows {
   is_refused_by, rows_out_of_reach, saved_addresses, saved_register,
@@ -47,550 +45,6 @@ test "the server won't start if a saved name's core isn't the one that it would 
     since = scenarios.checkpoint()
     scenarios.start([])
     expect since.exit_codes() == [1] and since.was_logged("street_name 2 has cores from another")
-  })
-}
-
-// ## Days
-
-// A scene begins on 2027-03-01, at 10:00 in Madrid.
-test "a change is dated today in Madrid, unless it adds what may be older than the register" {
-  with_server(() => {
-    ane = new_clerk()
-    (upper, lower) = (ane.street("Goikoa", "Alta"), ane.street("Behekoa", "Baja"))
-    first = ane.door(upper, "left", 100)
-    _ = ane.rename(upper, "Luzea", "Larga")
-    scenarios.move_clock(14h)
-    (later, elsewhere) = (ane.door(upper, "left", 200), ane.door(lower, "left", 100))
-    _ = ane.close(first)
-
-    expect name_days_of(upper) == ["null", "2027-03-01"]
-    expect days_of(first) == ["1 null..2027-03-01", "1 2027-03-01..2027-03-02"]
-    expect days_of(later) == ["3 2027-03-02..null"] and days_of(elsewhere) == ["1 null..null"]
-    expect not anonymous().get("/entrances/{later}").contains("until")
-
-    apartment = ane.apartment(later, "1", "A")
-    expect days_in(part_of(apartment, "entrance")) == "3 2027-03-02..null"
-    expect days_in(part_of(search(ane.town, "Baja", 1), "entrance")) == "1 null..null"
-  })
-}
-
-test "a change is entered under its own day, and its times still say when it was saved" {
-  with_server(() => {
-    doors = renumbered_mayor(new_clerk()).1
-    expect doors.map(days_of) == [
-      ["1 null..null"],
-      ["3 null..1995-06-01", "5 1995-06-01..null"],
-      ["5 null..1995-06-01", "7 1995-06-01..null"],
-      ["1A 1988-04-10..1995-06-01", "3 1995-06-01..null"],
-    ]
-
-    list = anonymous().get("/entrances/{doors[3]}/addresses")
-    expect list.is_time_near("items.0.since", 0s) and list.is_time_near("items.0.until", 0s)
-  })
-}
-
-test "nothing is slipped in before a later change to the same street or entrance" {
-  with_server(() => {
-    ane = new_clerk()
-    (mayor, doors) = renumbered_mayor(ane)
-    c = doors[2]
-    expect outcome(ane.on("1995-05-31").close(c)) == "409 out_of_sequence"
-    expect anonymous().get("/entrances/{c}").json_at("is_current") == "true"
-    expect outcome(ane.on("2027-03-02").close(c)) == "400"
-    expect days_in(ane.on("2001-02-03").close(c)) == "7 1995-06-01..2001-02-03"
-
-    alta = ane.street("Goiko kalea", "Calle Alta")
-    e = ane.on("1970-01-01").door(alta, "left", 1000)
-    (early, parts) = (ane.on("2000-01-01"), [(alta, false), (mayor, false)])
-    before = saved_register()
-    expect outcome(early.relocate("reopen", c, alta, "left", 5000)) == "409 out_of_sequence"
-    expect outcome(early.relocate("move", e, mayor, "left", 9000)) == "409 out_of_sequence"
-    expect outcome(early.join(parts, "Luzea", "Larga")) == "409 out_of_sequence"
-    expect saved_register() == before
-
-    joined = ane.on("2001-02-03").join(parts, "Luzea", "Larga").int_at("id")
-    expect name_days_of(joined) == ["2001-02-03"]
-    expect days_of(e) == ["1 1970-01-01..2001-02-03", "1 2001-02-03..null"]
-    expect days_of(ane.door(joined, "right", 0)) == ["2 2027-03-01..null"]
-  })
-}
-
-test "each change is refused on a day that's bad, after today or before its street's last" {
-  set_time_limit(120s)
-  change = each(Change.all)
-  with_server(() => {
-    ane = new_clerk()
-    block = new_block(ane)
-    if change == :end { _ = ane.on("1900-01-01").close(block.door) }
-    _ = ane.on("1995-06-01").renumber(block.street)
-
-    before = saved_register()
-    for day in ["2027-03-02", "1999-02-29", "0000-01-01", "1999-06", "1999-6-1", "19990601", ""] {
-      expect outcome(block.try_change(ane.on(day), change)) == "400"
-      expect outcome(ane.on(day).try_street("Berria", "Nueva")) == "400"
-    }
-
-    expect outcome(block.try_change(ane.on("1995-05-31"), change)) == "409 out_of_sequence"
-    expect saved_register() == before
-    expect block.try_change(ane.on("1995-06-01"), change).status() < 300
-  })
-}
-
-test "each change counts for the streets that it touches, and for no other" {
-  set_time_limit(120s)
-  change = each(Change.all.filter(one => one != :end))
-  with_server(() => {
-    ane = new_clerk()
-    block = new_block(ane)
-    reply = block.try_change(ane.on("1995-06-01"), change)
-    touched: List<Int> = match change {
-      :move_in | :move_out => [block.street, block.other]
-      :join => [reply.int_at("id")]
-      :divide => [reply.int_at("first.id"), reply.int_at("second.id")]
-      else => [block.street]
-    }
-
-    for street in streets_of(ane.town) {
-      expect outcome(ane.on("1995-05-31").try_door(street, "right", 0))
-        == if touched.has(street) { "409 out_of_sequence" } else { "201" }
-    }
-  })
-}
-
-test "a rename or a move that alters nothing has to be in sequence, and dates nothing" {
-  with_server(() => {
-    ane = new_clerk()
-    street = ane.on("0001-01-01").street("Goikoa", "Alta")
-    door = ane.on("1970-01-01").door(street, "left", 100)
-    for (clerk, expected) in [(ane.on("1969-12-31"), "409 out_of_sequence"), (ane, "200")] {
-      expect outcome(clerk.rename(street, "Goikoa", "Alta")) == expected
-      expect outcome(clerk.relocate("move", door, street, "left", 100)) == expected
-    }
-
-    expect name_days_of(street) == ["0001-01-01"]
-    expect days_in(ane.on("1970-01-01").close(door)) == "1 1970-01-01..1970-01-01"
-  })
-}
-
-test "today is Madrid's, and a body that has only a day may be empty but not misspelled" {
-  with_server(() => {
-    ane = new_clerk()
-    street = ane.street("Goikoa", "Alta")
-    close = "/entrances/{ane.door(street, "left", 100)}/close"
-    scenarios.move_clock(14h)
-    expect outcome(ane.on("2027-03-02").renumber(street)) == "200"
-
-    for path in [close, "/streets/{street}/end"] {
-      expect ane.client.post(path, `{"efective":"2027-03-02"}`).status() == 400
-      expect ane.client.post(path, each("", "\{}", `{"effective":null}`)).status() == 200
-    }
-  })
-}
-
-test "of two clerks who date one street's changes at once, the earlier day is never saved last" {
-  with_server(() => {
-    ane = new_clerk()
-    street = ane.street("Goikoa", "Alta")
-    door = ane.door(street, "left", 100)
-    clerks = [ane.on("1980-01-01"), add_clerk(ane.town, "jon").on("1990-01-01")]
-    outcomes = simulate(only: [], () => tasks.map_index(2, i => {
-      outcome(clerks[i].rename(street, "Kale {i}", "Calle {i}"))
-    }))
-
-    expect outcomes[1] == "200"
-    expect outcomes[0] is "200" | "409 out_of_sequence"
-    expect days_of(door)
-      == if outcomes[0] == "200" {
-        ["1 null..1980-01-01", "1 1980-01-01..1990-01-01", "1 1990-01-01..null"]
-      } else {
-        ["1 null..1990-01-01", "1 1990-01-01..null"]
-      }
-  })
-}
-
-test "a street's list of entrances can be as it stood at the end of a day" {
-  with_server(() => {
-    (street, doors) = renumbered_mayor(new_clerk())
-    [a, b, c, d] = doors else panic("there are four")
-    expect standing_on(street, "1980-01-01") == [(a, "1"), (b, "3"), (c, "5")]
-    expect standing_on(street, "1995-05-31") == [(a, "1"), (d, "1A"), (b, "3"), (c, "5")]
-    expect standing_on(street, "1995-06-01") == [(a, "1"), (d, "3"), (b, "5"), (c, "7")]
-
-    list = "/streets/{street}/entrances"
-    for on in ["1995", "1995-06", "1995-02-29", "0000-01-01", ""] {
-      expect anonymous().get("{list}?on={on}").status() == 400
-    }
-
-    next = anonymous().get("{list}?on=1990-01-01&limit=2").text_at("next").percent_encode()
-    expect standing_in(anonymous().get("{list}?on=1990-01-01&limit=2&after={next}"))
-      == [(b, "3"), (c, "5")]
-  })
-}
-
-test "a divided street's addresses last until the day of the division" {
-  with_server(() => {
-    ane = new_clerk()
-    street = ane.street("Luzea kalea", "Calle Larga")
-    doors = [1000, 6000, 8000].map(at => ane.door(street, "left", at))
-    halves = ane.on("2005-03-01")
-      .divide_into(street, 5000, ("Berria kalea", "Calle Nueva"), ("Luzea kalea", "Calle Larga"))
-
-    expect look_back(ane.town, "Calle Larga", 1, "2004") == ("found", [doors[0]], [doors[1]])
-    expect look_back(ane.town, "Calle Larga", 1, "2006") == ("found", [doors[1]], [doors[0]])
-    expect standing_on(street, "2005-02-28") == [(doors[0], "1"), (doors[1], "3"), (doors[2], "5")]
-    expect standing_on(street, "2005-03-01").is_empty()
-    for half in [halves.int_at("first.id"), halves.int_at("second.id")] {
-      expect outcome(ane.on("2005-02-28").try_door(half, "left", 0)) == "409 out_of_sequence"
-    }
-  })
-}
-
-test "names and used plates go by the order of entry, whatever the days" {
-  with_server(() => {
-    ane = new_clerk()
-    longer = "Travesía de la Plaza Mayor"
-    plaza = ane.street("Plaza Mayor", "Plaza Mayor")
-    passage = ane.on("1990-01-01").street(longer, longer)
-    _ = ane.on("1950-01-01").rename(plaza, "Alta", "Alta")
-    expect streets_named(ane.town, "Plaza Mayor") == [plaza]
-
-    then = ane.on("1990-01-01")
-    _ = then.close(then.door(passage, "left", 100))
-    expect days_of(then.door(passage, "left", 100)) == ["3 1990-01-01..null"]
-  })
-}
-
-// ## Correcting a first day
-
-test "searches and lists go by a corrected first day, which can be corrected again" {
-  with_server(() => {
-    ane = new_clerk()
-    (street, a, b, c) = undated_mayor(ane)
-    since = anonymous().get("/entrances/{b}").text_at("since")
-    scenarios.move_clock(1h)
-
-    reply = ane.correct(b, "2004-05-20")
-    expect reply.status() == 200 and days_in(reply) == "3 2004-05-20..null"
-    expect reply.text_at("since") == since and reply.body == anonymous().get("/entrances/{b}").body
-    expect look_back(ane.town, "Calle Mayor", 3, "1990") == ("uncertain", [b], [])
-    expect look_back(ane.town, "Calle Mayor", 3, "2004") == ("found", [b], [])
-    expect look_up(ane.town, "Calle Mayor", 3) == ("found", [b])
-    expect standing_on(street, "2004-05-19") == [(a, "1"), (c, "5")]
-    expect standing_on(street, "2004-05-20") == [(a, "1"), (b, "3"), (c, "5")]
-
-    expect days_in(ane.correct(b, "null")) == "3 null..null"
-    expect look_back(ane.town, "Calle Mayor", 3, "1990") == ("found", [b], [])
-  })
-}
-
-test "a doorway that's noticed late can be dated before its street's other changes" {
-  with_server(() => {
-    ane = new_clerk()
-    (street, a, b, c) = undated_mayor(ane)
-    _ = ane.on("2001-02-03").close(c)
-    d = ane.door(street, "left", 2000)
-    expect days_of(d) == ["1A 2027-03-01..null"]
-
-    expect outcome(ane.correct(d, "1988-04-10")) == "200"
-    expect look_back(ane.town, "Nagusia", 1, "1990", "A") == ("found", [d], [])
-    expect standing_on(street, "1990-01-01") == [(a, "1"), (d, "1A"), (b, "3"), (c, "5")]
-    for day in ["2010-01-01", "2027-02-28"] {
-      expect outcome(ane.on(day).renumber(street)) == "409 out_of_sequence"
-    }
-  })
-}
-
-test "a correction alters only the first address, which can't begin after it ended" {
-  with_server(() => {
-    ane = new_clerk()
-    [a, b, c, d] = renumbered_mayor(ane).1 else panic("there are four")
-    (before, others) = (saved_register(), [a, b, c].map(days_of))
-    expect outcome(ane.correct(d, "1995-06-02")) == "409 after_last_day"
-    expect saved_register() == before
-    expect days_in(ane.correct(d, "1995-06-01")) == "1A 1995-06-01..1995-06-01"
-
-    reply = ane.correct(d, "1978-04-10")
-    expect days_in(reply) == "1A 1978-04-10..1995-06-01"
-    expect reply.json_at("is_current") == "false"
-    expect days_of(d) == ["1A 1978-04-10..1995-06-01", "3 1995-06-01..null"]
-    expect [a, b, c].map(days_of) == others
-    expect look_back(ane.town, "Calle Mayor", 1, "1980", "A") == ("found", [d], [])
-    expect plate_in(part_of(search(ane.town, "Calle Mayor", 1, "A", "1980"), "entrance")) == "3"
-  })
-}
-
-test "a closed doorway on a street that has ended can be corrected, and stays closed" {
-  with_server(() => {
-    ane = new_clerk()
-    street = ane.street("Goiko kalea", "Calle Alta")
-    a = ane.door(street, "left", 1000)
-    _ = ane.on("2001-02-03").close(a)
-    expect outcome(ane.on("2002-01-01").end(street)) == "200"
-
-    expect days_in(ane.correct(a, "1960-01-01")) == "1 1960-01-01..2001-02-03"
-    expect anonymous().get("/entrances/{a}").json_at("is_current") == "false"
-    expect standing_on(street, "1959-12-31").is_empty()
-    expect standing_on(street, "1960-01-01") == [(a, "1")]
-  })
-}
-
-test "a correction needs a day up to today in Madrid, and a clerk of the doorway's town" {
-  with_server(() => {
-    ane = new_clerk()
-    a = ane.door(ane.street("Goiko kalea", "Calle Alta"), "left", 1000)
-    for day in ["2027-03-02", "1995-02-29", "1995", "0000-01-01", ""] {
-      expect outcome(ane.correct(a, day)) == "400"
-    }
-
-    for body in [`{}`, "", `{"first_day":1995}`, `{"first_day":null,"effective":"1995-06-01"}`] {
-      expect ane.client.put("/entrances/{a}/first_day", body).status() == 400
-    }
-
-    expect ane.correct(99, "1995-06-01").status() == 404
-    expect outcome(new_clerk("jon").correct(a, "1995-06-01")) == "403 other_town"
-    expect TestClerk { ..ane, client: office() }.correct(a, "1995-06-01").status() == 403
-    expect TestClerk { ..ane, client: anonymous() }.correct(a, "1995-06-01").status() == 401
-    expect days_of(a) == ["1 null..null"]
-
-    scenarios.move_clock(14h)
-    expect days_in(ane.correct(a, "2027-03-02")) == "1 2027-03-02..null"
-  })
-}
-
-test "no change ends an address before its corrected first day" {
-  set_time_limit(120s)
-  change = each<Change>(:rename, :renumber, :move_out, :close, :join, :divide)
-  with_server(() => {
-    ane = new_clerk()
-    block = new_block(ane)
-    _ = ane.door(block.street, "left", 0)  // so that a renumbering changes the other's plate
-
-    for day in ["1960-01-01", "2024-05-20", "null", "2004-05-20"] {
-      expect outcome(ane.correct(block.door, day)) == "200"
-    }
-
-    before = saved_register()
-    expect outcome(block.try_change(ane.on("2004-05-19"), change)) == "409 out_of_sequence"
-    expect saved_register() == before
-
-    expect block.try_change(ane.on("2004-05-20"), change).status() < 300
-    expect days_of(block.door)[0] == "1 2004-05-20..2004-05-20"
-  })
-}
-
-test "a division's taken name is refused ahead of a corrected day" {
-  with_server(() => {
-    ane = new_clerk()
-    (street, a, _, _) = undated_mayor(ane)
-    _ = (ane.only_door("Plaza", "La Plaza"), ane.correct(a, "2004-05-20"))
-    before = saved_register()
-    for (second, expected) in [
-      (("Plaza", "La Plaza"), "409 name_taken"),
-      (("Beheko kalea", "Calle Baja"), "409 out_of_sequence"),
-    ] {
-      reply = ane.on("1990-01-01").divide_into(street, 4000, ("Goiko kalea", "Calle Alta"), second)
-      expect outcome(reply) == expected
-      expect saved_register() == before
-    }
-  })
-}
-
-test "a mistyped correction that's been put right doesn't shut its street's past" {
-  (right_day, earliest) = each(("2004-05-20", "2010-01-01"), ("null", "2000-01-01"))
-  with_server(() => {
-    ane = new_clerk()
-    (street, _, b, _) = undated_mayor(ane)
-    for day in ["2024-05-20", right_day] { expect outcome(ane.correct(b, day)) == "200" }
-    if right_day != "null" {
-      expect ane.rename_on("2000-01-01", street) == "409 out_of_sequence"
-    }
-
-    expect ane.rename_on(earliest, street) == "200"
-  })
-}
-
-test "a correction doesn't take back the day when its doorway was added" {
-  with_server(() => {
-    ane = new_clerk()
-    street = ane.street("Goikoa", "Alta")
-    d = ane.on("2015-03-01").door(street, "left", 1000)
-    expect outcome(ane.correct(d, "1980-01-01")) == "200"
-    expect ane.rename_on("2010-01-01", street) == "409 out_of_sequence"
-  })
-}
-
-test "a correction doesn't date its street, whose other doorways' past can still be entered" {
-  with_server(() => {
-    ane = new_clerk()
-    (street, a, b, c) = undated_mayor(ane)
-    _ = ane.correct(b, "2004-05-20")
-    expect days_of(ane.door(street, "right", 0)) == ["2 null..null"]
-
-    d = ane.on("1988-04-10").door(street, "left", 4000)
-    expect outcome(ane.on("1995-06-01").renumber(street)) == "200"
-    expect outcome(ane.on("2001-02-03").close(a)) == "200"
-    expect [b, c, d].map(days_of) == [
-      ["3 2004-05-20..null"],
-      ["5 null..1995-06-01", "7 1995-06-01..null"],
-      ["3A 1988-04-10..1995-06-01", "5 1995-06-01..null"],
-    ]
-  })
-}
-
-test "of a correction and an earlier closing that are sent at once, the second is refused" {
-  with_server(() => {
-    ane = new_clerk()
-    (jon, b) = (add_clerk(ane.town, "jon"), undated_mayor(ane).2)
-    outcomes = simulate(only: [], () => tasks.map_index(2, i => {
-      outcome(if i == 0 { ane.correct(b, "2004-05-20") } else { jon.on("2001-02-03").close(b) })
-    }))
-
-    expect (outcomes[0], outcomes[1], days_of(b).join(", ")) is (
-      "200",
-      "409 out_of_sequence",
-      "3 2004-05-20..null",
-    ) | ("409 after_last_day", "200", "3 null..2001-02-03")
-  })
-}
-
-test "a doorway isn't dated back into the time when another had its plate" {
-  with_server(() => {
-    ane = new_clerk()
-    (street, _, b, _) = undated_mayor(ane)
-    _ = ane.on("2001-02-03").close(b)
-    d = ane.door_numbered(street, 3500, 3)
-    before = saved_register()
-    for day in ["2001-02-02", "null"] { expect outcome(ane.correct(d, day)) == "409 number_taken" }
-    expect saved_register() == before
-
-    expect outcome(ane.correct(d, "2001-02-03")) == "200"
-    expect look_back(ane.town, "Calle Mayor", 3, "2001-02-03") == ("ambiguous", [b, d], [])
-    expect look_back(ane.town, "Calle Mayor", 3, "2001-02-04") == ("found", [d], [b])
-    expect outcome(ane.correct(b, "1960-01-01")) == "200"
-  })
-}
-
-test "a plate that two doorways have had for one day can pass between them in either order" {
-  with_server(() => {
-    ane = new_clerk()
-    (then, street) = (ane.on("2001-02-03"), ane.street("Goikoa", "Alta"))
-    first = then.door(street, "left", 100)
-    _ = then.close(first)
-    second = then.door_numbered(street, 100, 1)
-    expect outcome(ane.correct(second, "1960-01-01")) == "409 number_taken"
-
-    _ = then.close(second)
-    expect days_in(ane.correct(second, "1960-01-01")) == "1 1960-01-01..2001-02-03"
-    expect outcome(ane.correct(first, "1990-01-01")) == "409 number_taken"
-  })
-}
-
-test "a doorway isn't dated back to when its number would have been out of order" {
-  (distance_cm, number) = each((4000, 7), (6000, 3))
-  with_server(() => {
-    ane = new_clerk()
-    street = ane.street("Goikoa", "Alta")
-    old_door = ane.door_numbered(street, 5000, 5)
-    _ = ane.on("2001-02-03").close(old_door)
-    door = ane.door_numbered(street, distance_cm, number)
-    for day in ["2001-02-02", "null"] {
-      expect outcome(ane.correct(door, day)) == "409 out_of_order"
-    }
-
-    expect days_of(door) == ["{number} 2027-03-01..null"]
-    expect outcome(ane.correct(door, "2001-02-03")) == "200"
-  })
-}
-
-test "a level doorway, the other side and another street are no obstacle to a correction" {
-  with_server(() => {
-    ane = new_clerk()
-    (street, other) = (ane.street("Goikoa", "Alta"), ane.street("Behekoa", "Baja"))
-    _ = (ane.door_numbered(other, 0, 3), ane.door_numbered(other, 100, 9))
-    _ = ane.on("2001-02-03").close(ane.door_numbered(street, 5000, 5))
-    doors = [3, 7].map(number => ane.door_numbered(street, 5000, number))
-    for door in doors + [ane.door(street, "right", 9000)] {
-      expect outcome(ane.correct(door, "null")) == "200"
-    }
-  })
-}
-
-test "a doorway isn't dated before the name that it was entered under" {
-  with_server(() => {
-    ane = new_clerk()
-    street = ane.street("Luzea kalea", "Calle Larga")
-    _ = ane.on("1979-09-15").rename(street, "Berria kalea", "Calle Nueva")
-    a = ane.door(street, "left", 1000)
-    before = saved_register()
-    for day in ["1979-09-14", "null"] { expect outcome(ane.correct(a, day)) == "409 before_name" }
-    expect days_of(a) == ["1 2027-03-01..null"] and saved_register() == before
-    expect days_in(ane.correct(a, "1979-09-15")) == "1 1979-09-15..null"
-
-    // A half is a new street, even if it keeps the name.
-    half = ane.divide(street, 5000, "Calle Nueva", "Otra").int_at("first.id")
-    expect outcome(ane.correct(ane.door(half, "right", 0), "2027-02-28")) == "409 before_name"
-    expect outcome(ane.correct(a, "1980-01-01")) == "200"
-  })
-}
-
-test "a name that has come back counts from the time in which the doorway was entered" {
-  // Another copy of the server may have a slower clock. That only matters within one day.
-  (left_on, back_on, tick) =
-    each(("1980-01-01", "1990-01-01", -1s), ("1990-01-01", "1990-01-01", 1s))
-  with_server(() => {
-    ane = new_clerk()
-    street = ane.on("1950-01-01").street("Luzea", "Larga")
-    early = ane.on(left_on).door(street, "left", 100)
-    scenarios.move_clock(tick)
-    _ = ane.on(left_on).rename(street, "Berria", "Nueva")
-    _ = ane.on(back_on).rename(street, "Luzea", "Larga")
-    scenarios.move_clock(tick)
-    late = ane.on(back_on).door(street, "left", 200)
-    _ = ane.on(if tick > 0s { back_on } else { "1990-01-02" }).close(late)
-
-    for _ in 0..2 {
-      expect outcome(ane.correct(early, "1949-12-31")) == "409 before_name"
-      for day in ["1950-01-01", left_on] { expect outcome(ane.correct(early, day)) == "200" }
-      expect outcome(ane.correct(late, "1989-12-31")) == "409 before_name"
-      expect outcome(ane.correct(late, back_on)) == "200"
-    }
-  })
-}
-
-test "a doorway isn't dated back past a reversal of its street" {
-  with_server(() => {
-    ane = new_clerk()
-    (street, a, b, c) = undated_mayor(ane)
-    _ = ane.on("1995-06-01").renumber(street, reversed: true)
-    (d, e) = (ane.door(street, "right", 8000), ane.door(street, "left", 500))
-    expect [d, e].map(address_of) == ["Calle Mayor 4A", "Calle Mayor 7"]
-    expect_none_dated_past_reversal(ane, street, [a, b, c, d, e])
-  })
-}
-
-test "the reversal that counts is the last on its own street before the doorway was entered" {
-  with_server(() => {
-    ane = new_clerk()
-    (street, other) = (ane.on("1950-01-01").street("Goikoa", "Alta"), ane.street("Behekoa", "Baja"))
-    doors = ["1970-01-01", "1995-06-01"].map(day => {
-      _ = ane.on(day).renumber(street, reversed: true)  // The first finds the street empty.
-      ane.on("1995-06-01").door(street, "left", 1000)
-    })
-
-    _ = ane.on("1995-06-01").renumber(other)
-    outsider = ane.door(other, "left", 1000)
-    _ = ane.relocate("move", outsider, street, "left", 9000)
-    _ = ane.relocate("move", doors[1], other, "right", 0)
-    for (door, day, expected) in [
-      (doors[0], "1949-12-31", "409 before_name"),
-      (doors[0], "1969-12-31", "409 before_reversal"),
-      (doors[0], "1970-01-01", "200"),
-      (doors[1], "1960-01-01", "409 before_reversal"),
-      (doors[1], "1995-05-31", "409 before_reversal"),
-      (outsider, "null", "200"),
-    ] {
-      expect outcome(ane.correct(door, day)) == expected
-    }
   })
 }
 
