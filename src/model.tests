@@ -1,5 +1,5 @@
-// A slow, plain register for one town, which main.tests compares the server with. It's written from
-// SPEC.md, README.md and NOTES.md, and calls none of the server's code.
+// A slow, plain register for one town, which scenes/against_model.tests compares the server with.
+// It's written from SPEC.md, README.md and NOTES.md, and calls none of the server's code.
 
 // ## Names
 

@@ -2,12 +2,14 @@
 import tasks
 import server/scenarios { anonymous }
 import /src/main { with_server }
+import /src/model { Opened, Pick, day_text }
 import ./helpers/clerks { TestClerk, add_clerk, new_clerk, office }
 import ./helpers/examples {
   Change, expect_none_dated_past_reversal, new_block, renumbered_mayor, undated_mayor,
 }
 import ./helpers/replies {
-  address_of, days_in, days_of, look_back, look_up, outcome, part_of, plate_in, search, standing_on,
+  address_of, addresses_of, day_in, days_in, days_of, look_back, look_up, outcome, part_of,
+  plate_in, search, standing_on,
 }
 import ./helpers/saved_rows { saved_register }
 
@@ -161,6 +163,25 @@ test "a mistyped correction that's been put right doesn't shut its street's past
     }
 
     expect ane.rename_on(earliest, street) == "200"
+  })
+}
+
+type Mistakes = List<(Pick, Opened)> where it.size <= 12
+
+// Every answer comes from these rows, so none can depend on the mistakes.
+test "once mistyped days are put right, nothing that's saved shows them" (mistakes: Mistakes) {
+  set_time_limit(120s)
+  with_server(() => {
+    ane = new_clerk()
+    (street, doors) = renumbered_mayor(ane)
+    all = doors + [ane.door(street, "right", 0)]
+    before = saved_register()
+    for (pick, opened) in mistakes {
+      right_day = day_in(addresses_of(all[pick])[0], "first_day")
+      _ = ane.correct(all[pick], day_text(opened.day))
+      expect outcome(ane.correct(all[pick], right_day)) == "200"
+      expect saved_register() == before
+    }
   })
 }
 

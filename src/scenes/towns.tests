@@ -2,7 +2,10 @@
 import tasks
 import server/scenarios { anonymous }
 import /src/main { with_server }
+import /src/model { Model, Step }
 import ./helpers/clerks { TestClerk, add_clerk, add_town, name_json, named, new_clerk, office }
+import ./helpers/saved_rows { saved_register }
+import ./helpers/steps { add_baja_1, build_baja, send_step, take_steps, title_of, wish_for }
 
 with main
 
@@ -61,5 +64,37 @@ test "a change that's still being sent when its token is replaced isn't saved" {
 
     expect statuses == [401, 201]
     expect anonymous().get("/streets/{street}").text_at("name.es") == "Alta"
+  })
+}
+
+test "once the office has ended a clerk's access, none of their changes under way is saved" {
+  set_time_limit(120s)
+  (method, ending) = each(("POST", "/token"), ("DELETE", ""))
+  body_time = each(0s, 2s)
+  steps: List<Step> = [
+    :add(wish_for(0, true, 3)),
+    :build(title_of(:larga, :vieja)),
+    :rename(0, title_of(:nueva, :alta)),
+    :renumber(0, true),
+  ]
+
+  with_server(() => {
+    ane = new_clerk()
+    var model = Model {}
+    take_steps(ane, edit model, [build_baja, add_baja_1])
+
+    sender = TestClerk { ..ane, client: ane.client.with_slow_body(body_time) }
+    seen = simulate(only: [], () => tasks.map_index(steps.size + 1, i => {
+      if i < steps.size {
+        expect send_step(sender, model, steps[i]).status() is 200 | 201 | 401
+        return []
+      }
+
+      _ = tasks.sleep(body_time / 4)
+      expect office().call(method, "/clerks/{ane.id}{ending}", "").status() < 300
+      saved_register()
+    }))
+
+    expect seen[steps.size] == saved_register()
   })
 }
