@@ -166,6 +166,33 @@ test "a rename or a move that alters nothing has to be in sequence, and dates no
   })
 }
 
+test "an end is refused for its day, its town, its sequence and its entrances, in that order" {
+  with_server(() => {
+    (ane, jon) = (new_clerk(), new_clerk("jon"))
+    street = ane.street("Kale Nagusia", "Calle Mayor")
+    _ = ane.on("1995-06-01").door(street, "left", 1000)
+    for (clerk, id) in [(ane, street), (ane, 99), (jon, street)] {
+      expect outcome(clerk.on("9999-01-01").end(id)) == "400"
+    }
+
+    expect outcome(jon.on("1990-01-01").end(street)) == "403 other_town"
+    expect outcome(ane.on("1990-01-01").end(street)) == "409 out_of_sequence"
+    expect outcome(ane.on("2000-01-01").end(street)) == "409 has_entrances"
+  })
+}
+
+test "setting a street's length takes no day, and doesn't date the street" {
+  with_server(() => {
+    ane = new_clerk()
+    (then, street) = (ane.on("1995-06-01"), ane.street("Kale Nagusia", "Calle Mayor"))
+    _ = then.door(street, "left", 1000)
+    (path, body) = ("/streets/{street}/length", `{"length_cm":20000}`)
+    expect outcome(then.change("PUT", path, body)) == "400 unknown_name"
+    expect outcome(ane.change("PUT", path, body)) == "200"
+    expect days_of(then.door(street, "left", 15_000)) == ["3 1995-06-01..null"]
+  })
+}
+
 test "of two clerks who date one street's changes at once, the earlier day is never saved last" {
   with_server(() => {
     ane = new_clerk()

@@ -55,6 +55,20 @@ test "a clerk records the plate that a doorway already has" {
   })
 }
 
+test "a clerk gives a number up to 999,999, and the numbering goes on past that" {
+  with_server(() => {
+    ane = new_clerk()
+    street = ane.street("Kale Nagusia", "Calle Mayor")
+    too_high = `{"side":"left","distance_cm":1000,"number":1000001}`
+    expect outcome(ane.change("POST", "/streets/{street}/entrances", too_high)) == "400"
+    expect address_of(ane.door_numbered(street, 1000, 999_999)) == "Calle Mayor 999999"
+
+    next = ane.door(street, "left", 2000)
+    expect address_of(next) == "Calle Mayor 1000001"
+    expect look_up(ane.town, "Mayor", 1_000_001) == ("found", [next])
+  })
+}
+
 test "clerks who fill the same gap at once each get a letter of their own" {
   with_server(() => {
     ane = new_clerk()

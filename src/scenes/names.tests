@@ -164,6 +164,18 @@ test "two numbers in a name stay two" {
   })
 }
 
+test "a Roman numeral is just letters" {
+  with_server(() => {
+    ane = new_clerk()
+    a = ane.only_door("I. sektorea, II. kalea", "Sector I, Calle II")
+    expect look_up(ane.town, "Sector II, Calle I", 1) == ("found", [a])
+    expect outcome(ane.try_street("II. sektorea, I. kalea", "Sector II, Calle I"))
+      == "409 name_taken"
+    expect outcome(ane.try_street("Karlos I.a kalea", "Calle Carlos I")) == "201"
+    expect outcome(ane.try_street("Karlos II.a kalea", "Calle Carlos II")) == "201"
+  })
+}
+
 // ## Names that a town has had at once, or one after the other
 
 test "a plaza and its travesía are told apart, even once the plaza is renamed" {

@@ -8,6 +8,15 @@ import ./helpers/saved_rows { rows_out_of_reach }
 
 with main
 
+test "a name has at most 200 characters" {
+  with_server(() => {
+    ane = new_clerk()
+    _ = ane.street("Kale Nagusia", "Calle Mayor")
+    expect outcome(ane.try_street("a".repeat(201), "Calle Larga")) == "400"
+    expect outcome(ane.try_street("a".repeat(200), "Calle Larga")) == "201"
+  })
+}
+
 test "a renamed street keeps its id, and is found by its old name" {
   with_server(() => {
     ane = new_clerk()

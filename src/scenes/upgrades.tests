@@ -295,6 +295,22 @@ test "a saved name's leading C is read by the new rule, even if two streets then
   })
 }
 
+const old_names_that_become_one: Sql = """
+  create table old_name (id, eu, es, core_eu, core_es) as values
+    (1, 'C-2 kalea', 'Calle Segunda', '2', 'segunda'),
+    (2, 'Bigarren kalea', 'Calle C2', 'bigarren', 'c2')
+  """
+
+test "a street that came to share a name has to give it up in a rename, and it stays ambiguous" {
+  saved = [old_names_that_become_one, streets_of_old_names]
+  with_data_from(:before_letters_and_reversals, saved, () => {
+    ane = add_clerk(1, "ane")
+    expect outcome(ane.rename(1, "C-2 kalea", "Calle Dos")) == "409 name_taken"
+    expect outcome(ane.rename(1, "Bi kalea", "Calle Dos")) == "200"
+    expect look_up(1, "Calle C2", 1) == ("ambiguous", [1, 2])
+  })
+}
+
 const old_names_with_numbers: Sql = """
   create table old_name (id, eu, es, core_eu, core_es) as values
     (1, '1. sektorea, 12. kalea', 'Sector 1, Calle 12', '1sektorea12', 'sector112'),

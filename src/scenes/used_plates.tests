@@ -52,6 +52,20 @@ test "a separate street with an old street's name keeps none of its plates" {
   })
 }
 
+test "only an old street's last name passes its plates on" {
+  with_server(() => {
+    ane = new_clerk()
+    street = ane.street("Luzea kalea", "Calle Larga")
+    a = ane.door(street, "left", 1000)
+    _ = ane.rename(street, "Berria kalea", "Calle Nueva")
+    halves =
+      ane.divide_into(street, 5000, ("Berria kalea", "Calle Nueva"), ("Luzea kalea", "Calle Larga"))
+    b = ane.door(halves.int_at("second.id"), "left", 1000)
+    expect address_of(b) == "Calle Larga 1"
+    expect look_up(ane.town, "Calle Larga", 1) == ("ambiguous", [a, b])
+  })
+}
+
 type Reshaping = keep_first | keep_second | join_before | join_after | renumber
 
 // Returns the street that's then called Larga. Those that it leaves are named after `round`.

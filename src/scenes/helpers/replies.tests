@@ -18,7 +18,7 @@ fn items_in(reply: Reply, list: Str = "items") -> List<Reply> {
 }
 
 // The items on the first page of a public list.
-fn list_at(path: Str) -> List<Reply> { items_in(anonymous().get(path)) }
+pub fn list_at(path: Str) -> List<Reply> { items_in(anonymous().get(path)) }
 
 // A day in a reply, which has to be there even if it's null.
 pub fn day_in(reply: Reply, path: Str) -> Text { reply.json_at(path).replace(`"`, "") }
@@ -28,7 +28,9 @@ pub fn day_in(reply: Reply, path: Str) -> Text { reply.json_at(path).replace(`"`
 pub fn plate_in(address: Reply) -> Text { "{address.int_at("number")}{address.text_at("suffix")}" }
 
 // As in "Calle Mayor 1A".
-fn address_in(address: Reply) -> Text { "{address.text_at("street_name.es")} {plate_in(address)}" }
+pub fn address_in(address: Reply) -> Text {
+  "{address.text_at("street_name.es")} {plate_in(address)}"
+}
 
 // An address's plate, with its first and last day, as in "3 null..1995-06-01".
 pub fn days_in(address: Reply) -> Text {
