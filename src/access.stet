@@ -3,7 +3,6 @@
 // read the register, but a table of it can only be written through a Clerk.
 
 import error
-import json { Json }
 import keys
 import sql { Row }
 import server/auth
@@ -13,9 +12,7 @@ import server/owned
 import server/row_ids { Id }
 import server/tables
 import server/verbs
-import ./days { Day }
-import ./names { Cores, Name }
-import ./numbering { Door, Length }
+import ./records { Address, ApartmentRow, Street, StreetName, TownRow }
 
 // ## Callers
 
@@ -121,9 +118,6 @@ pub Towns is row_ids.Table {
   fn column() -> row_ids.Column { Towns.whole().ids_in("id") }
 }
 
-pub data TownRow is Json, Row { id: Id<Towns>, name: Name }
-pub TownRow is row_ids.Searchable { skip name }
-
 pub fn towns() -> sql.Rows<TownRow> { Towns.whole().any_owner_read<TownRow>("true") }
 
 pub fn towns_for_office(office: Staff<Bearer>) -> sql.Writable<Towns, sql.Everyone> {
@@ -166,17 +160,6 @@ pub Streets is row_ids.Table {
   fn column() -> row_ids.Column { Streets.whole().ids_in("id") }
 }
 
-pub data Street is Json, Row {
-  id: Id<Streets>,
-  town_id: Int,
-  name: Name,
-  length_cm: Length,
-  ended_at: Moment?,
-  successor_ids: List<Int>,  // the streets that it was joined or divided into
-}
-
-pub Street is row_ids.Searchable { skip name }
-
 pub fn streets() -> sql.Rows<Street> { Streets.whole().any_owner_read<Street>("true") }
 pub fn Clerk.streets(self) -> sql.Writable<Streets> { Streets.writable(@town) }
 
@@ -187,16 +170,6 @@ StreetNames is tables.OfTenant {
   Tenant = Town
   name = "street_name"
   tenant_column = "town_id"
-}
-
-pub data StreetName is Row {
-  id: Int,
-  town_id: Int,
-  street_id: Int,
-  name: Name,
-  cores: Cores,
-  since: Moment,
-  first_day: Day?,
 }
 
 pub fn street_names() -> sql.Rows<StreetName> {
@@ -231,26 +204,6 @@ Addresses is tables.OfTenant {
   tenant_column = "town_id"
 }
 
-// What gave a doorway an address.
-pub type Reason = added | renamed | renumbered | joined | divided | moved | reopened
-pub Reason is Json
-pub Reason is Row
-
-// An address that a doorway has or had. `since` and `until` say when the changes that gave and
-// ended it were saved, and the days say when they took effect. It's held on both of those days.
-pub data Address is Row {
-  id: Int,
-  town_id: Int,
-  street_id: Int,
-  name: Name,
-  door: Door,
-  reason: Reason,
-  since: Moment,
-  until: Moment?,
-  first_day: Day?,  // none if it's been held since always
-  last_day: Day?,   // none if it's still held
-}
-
 pub fn addresses() -> sql.Rows<Address> { Addresses.whole().any_owner_read<Address>("true") }
 pub fn Clerk.addresses(self) -> sql.Writable<Addresses> { Addresses.writable(@town) }
 
@@ -268,15 +221,6 @@ Apartments is tables.OfTenant {
 pub Apartments is row_ids.Table {
   Key = Int
   fn column() -> row_ids.Column { Apartments.whole().ids_in("id") }
-}
-
-pub data ApartmentRow is Row {
-  id: Id<Apartments>,
-  entrance_id: Int,
-  staircase: Text,
-  floor: Text,
-  door: Text,
-  closed_at: Moment?,
 }
 
 pub fn apartments() -> sql.Rows<ApartmentRow> {

@@ -7,8 +7,9 @@ import server/http { Anyone, Created }
 import server/row
 import server/row_ids { Id }
 import server/verbs { Verbs }
-import ./access { ApartmentRow, Apartments, Bearer, Clerk }
+import ./access { Apartments, Bearer, Clerk }
 import ./entrances { Entrance }
+import ./records { ApartmentRow }
 import ./towns { Paging }
 
 pub fn add_routes(edit router: http.Router<Bearer>) {

@@ -4,9 +4,10 @@ import json { Json }
 import server/db { Db, Tx }
 import server/http
 import server/verbs { Verbs }
-import ./access { Address, Bearer, Clerk, StreetName }
+import ./access { Bearer, Clerk }
 import ./days { Day }
 import ./entrances { Entrance }
+import ./records { Address, StreetName }
 import ./register
 import ./sequence
 

@@ -8,11 +8,12 @@ import server/http { Anyone, Created }
 import server/row
 import server/row_ids { Id }
 import server/verbs { Verbs }
-import ./access { Address, Bearer, Clerk, Entrances, Reason, Street }
+import ./access { Bearer, Clerk, Entrances }
 import ./days { Day }
 import ./names { Name }
 import ./numbering { Distance, Door, Side, Spot }
 import ./plates { Plate, Suffix }
+import ./records { Address, Reason, Street }
 import ./register
 import ./sequence { Dated }
 import ./streets
@@ -45,8 +46,6 @@ pub data Entrance is Json {
   last_day: Day??,
   is_current: Bool,
 }
-
-pub Entrance is row_ids.Searchable { skip street_name }
 
 pub fn Entrance.at(address: Address) -> Entrance {
   door = address.door

@@ -1,8 +1,8 @@
 // Decides which doorways an address, old or new, could mean.
-import ./access { Address }
 import ./days { Period }
 import ./names { Sought }
 import ./plates { Plate }
+import ./records { Address }
 
 pub data Asked { street: Sought, plate: Plate, period: Period? = none }
 

@@ -2,6 +2,7 @@
 import json { Json }
 import sql { Row }
 import unicode
+import server/row_ids
 
 pub type Wording = Text
   where it.char_count() <= 200 and it.chars.any(c => unicode.is_letter(c) or c.is_digit()),
@@ -14,6 +15,9 @@ pub Name is Row {
   eu as "name_eu"
   es as "name_es"
 }
+
+// In a reply, a name is part of the town, street or entrance around it, which has the id.
+pub Name is row_ids.Searchable { skip eu, es }
 
 // What a name says that a street is, in either language.
 type Kind = street | avenue | square | promenade | lane | road | passage | slope | quarter

@@ -3,11 +3,12 @@ import error
 import sql { Row }
 import server/db { Db, Tx }
 import server/row
-import ./access { Address, Addresses, Clerk, Reason, Street }
+import ./access { Addresses, Clerk }
 import ./days { Day }
 import ./names { Name }
 import ./numbering { Door }
 import ./plates { Plate }
+import ./records { Address, Reason, Street }
 import ./sequence
 
 // A street is changed as a whole, in one request, so its size has a limit.

@@ -4,11 +4,12 @@ import json { Json }
 import server/db { Tx }
 import server/http { Created }
 import server/verbs { Verbs }
-import ./access { Bearer, Clerk, Street }
+import ./access { Bearer, Clerk }
 import ./days { Day }
 import ./layouts { Layout }
 import ./names { Name }
 import ./numbering { Door, Length }
+import ./records { Street }
 import ./register
 import ./sequence
 import ./streets

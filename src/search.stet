@@ -3,12 +3,13 @@ import json { Json }
 import server/db { Tx }
 import server/http { Anyone }
 import server/verbs { Verbs }
-import ./access { Address, Bearer, StreetName }
+import ./access { Bearer }
 import ./days { Period }
 import ./entrances { Entrance }
 import ./lookup { Asked, Verdict }
 import ./names { Cores, Wording }
 import ./plates { Number, Plate, Suffix }
+import ./records { Address, StreetName }
 import ./register
 import ./streets
 import ./towns

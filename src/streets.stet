@@ -6,10 +6,11 @@ import server/db { Page, Tx }
 import server/http { Anyone, Created }
 import server/row
 import server/verbs { Verbs }
-import ./access { Bearer, Clerk, Street, StreetName }
+import ./access { Bearer, Clerk }
 import ./days { Day }
 import ./names { Cores, Name, Sought, Tenure, Wording }
 import ./numbering { Length }
+import ./records { Street, StreetName }
 import ./register
 import ./sequence { Dated }
 import ./towns { Paging }

@@ -9,8 +9,9 @@ import server/owned
 import server/row
 import server/row_ids { Id }
 import server/verbs { Verbs }
-import ./access { Bearer, Clerks, TownRow }
+import ./access { Bearer, Clerks }
 import ./names { Named, Wording }
+import ./records { TownRow }
 
 pub fn add_routes(edit router: http.Router<Bearer>) {
   router.read("GET /towns", list_towns)
