@@ -1,6 +1,6 @@
 // Decides which doorways an address, old or new, could mean.
 import ./days { Period }
-import ./names { Sought }
+import ./matching { Sought }
 import ./plates { Plate }
 import ./records { Address }
 
@@ -17,14 +17,14 @@ pub type Verdict =
 fn is_meant(address: Address, asked: Asked) -> Bool {
   claim result == is_exactly(address, asked)
 
-  address.door.plate == asked.plate and address.name.answers_to(asked.street)
+  address.door.plate == asked.plate and asked.street.matches(address.name)
 }
 
 // The same, for claims, which would otherwise share any slip in it.
 pub spec fn is_exactly(address: Address, asked: Asked) -> Bool {
   address.door.plate.number == asked.plate.number
     and address.door.plate.suffix.rank == asked.plate.suffix.rank
-    and names.is_called(address.name, asked.street)
+    and matching.is_called(address.name, asked.street)
 }
 
 fn is_in_period(address: Address, asked: Asked) -> Bool {

@@ -1,7 +1,9 @@
+// Which names a search matches, and which clash. spelling.tests has the keys by themselves.
+
 const station = Name { eu: "Geltokiko kalea", es: "Calle de la Estación" }
 
-// A search in a town that has never had two such names side by side.
-fn alone(wording: Str) -> Sought { sought(key(wording), []) }
+// Whether a search finds it, in a town that has never had two such names side by side.
+fn Name.answers_to(self, wording: Str) -> Bool { matching.sought(key(wording), []).matches(self) }
 
 test "a name is found in either language, however it's spelled" {
   asked = each(
@@ -15,22 +17,19 @@ test "a name is found in either language, however it's spelled" {
     "Estación, calle de la",
     "Calle Estación kalea",
   )
-  expect station.answers_to(alone(asked))
+  expect station.answers_to(asked)
 }
 
 test "another name, or another kind of street, isn't found" {
   asked = each("Plaza de la Estación", "Geltokiko etorbidea", "Estación Vieja", "Esta", "Calle", "")
-  expect not station.answers_to(alone(asked))
+  expect not station.answers_to(asked)
 }
 
-expect key("Iñaki Azkuna") == key("inaki-azkuna")
 expect name_of(["Calle Campana"]).clashes_with(name_of(["Calle Campaña"]))
-expect key("Calle A") != key("Calle C") and key("C/ C") == key("Calle C")
-expect key("Calle 31 de Agosto") != key("Calle 13 de Agosto")
-expect not Name { eu: "Artekalea", es: "1º de Mayo" }.answers_to(alone("Arte kalea"))
-expect not Name { eu: "Artekalea", es: "1º de Mayo" }.answers_to(alone("1 de Mayo"))
-expect Name { eu: "Plaza kalea", es: "Calle de la Plaza" }.answers_to(alone("Plaza"))
-expect Name { eu: "Zabala", es: "Zabala" }.answers_to(alone("Calle Zabala"))
+expect not Name { eu: "Artekalea", es: "1º de Mayo" }.answers_to("Arte kalea")
+expect not Name { eu: "Artekalea", es: "1º de Mayo" }.answers_to("1 de Mayo")
+expect Name { eu: "Plaza kalea", es: "Calle de la Plaza" }.answers_to("Plaza")
+expect Name { eu: "Zabala", es: "Zabala" }.answers_to("Calle Zabala")
 
 test "a name that mentions two kinds is found wherever its own is written" {
   name = Name { eu: "Santiago bidea kalea", es: "Calle Virgen del Camino" }
@@ -40,48 +39,19 @@ test "a name that mentions two kinds is found wherever its own is written" {
     "Virgen del Camino, calle",
     "Virgen del Camino kalea",
   )
-  expect name.answers_to(alone(asked))
+  expect name.answers_to(asked)
 }
 
-expect not Name { eu: "Zeharkalea", es: "Travesía de la Calle Mayor" }.answers_to(
-  alone("Calle Mayor")
-)
+expect not Name { eu: "Zeharkalea", es: "Travesía de la Calle Mayor" }.answers_to("Calle Mayor")
 
 expect station.clashes_with(Name { eu: "Tren kalea", es: "calle estacion" })
 expect station.clashes_with(Name { eu: "Estacion kalea", es: "Calle del Tren" })
 expect not station.clashes_with(Name { eu: "Geltokiko plaza", es: "Plaza de la Estación" })
 
-// If one of these has to change, so do the saved ones, in a migration.
-test "a name's core is the one that databases hold" {
-  (wording, core) = each(
-    ("Calle de la Estación", "estacion"),
-    ("C/ C. Colón", "ccolon"),
-    ("Pº 31 de Agosto", "31agosto"),
-    ("P.º 1.º de Mayo", "1ºmayo"),
-    ("C kalea", "c"),
-    ("C-1", "c1"),
-    ("C 1 kalea", "c1"),
-    ("C 1", "1"),
-    ("C - 1 kalea", "1"),
-    ("Sector 1, Calle 12", "sector1 12"),
-    ("Iñaki Azkuna-Urreta kalea", "inakiazkunaurreta"),
-    ("Plaza kalea", ""),
-    ("Geltokiko  kale zaharra", "geltokikozaharra"),
-    ("Sta. M.ª y San José, 2ª", "stamªysanjose2ª"),
-    ("O'Donnell l·l", "odonnellll"),
-    ("ÁÉÍÓÚÜÑÇ àèìòù âêîôû A\u{301}", "aeiouuncaeiouaeioua"),
-    ("Straße Œ Ø ﬁ Ω", "strasseœøfiω"),
-    ("abcdefghijklmnopqrstuvwxyz 0123456789", "abcdefghijklmnopqrstuvwxyz0123456789"),
-    ("a!\"#$%&'()*+,-./:;<=>?@[\\]^_`\{|}~\t\u{a0}de\u{2013}la\u{2019}b", "ab"),
-  )
-
-  expect key(wording).core == core
-}
-
 expect station.cores() == Cores { core_eu: "geltokiko", core_es: "estacion" }
 
 test "every name is found by its own wording" (name: Name) {
-  expect name.answers_to(alone(name.eu)) and name.answers_to(alone(name.es))
+  expect name.answers_to(name.eu) and name.answers_to(name.es)
 }
 
 // ## Every short name against every other
@@ -131,7 +101,7 @@ test "a name written in full means no other street, unless it leaves out a kind 
   all = samples(each(false, true))
   for own in all {
     name = name_of(own.in_full())
-    answered = all.filter(asked => name.answers_to(alone(asked.text())))
+    answered = all.filter(asked => name.answers_to(asked.text()))
     meant = all.filter(asked => {
       own == asked or asked.is_short_for(own) or (own.is_short_for(asked) and asked.is_street())
     })
@@ -143,9 +113,9 @@ test "a name written in full means no other street, unless it leaves out a kind 
 test "a name without its kind could still mean its street, unless that leaves a calle or a kalea" {
   for own in samples(each(false, true)) {
     if own.words.has("Calle") or own.words.has("kalea") { continue }
-    expect name_of(own.in_full()).answers_to(alone(own.words.join(" ")))
+    expect name_of(own.in_full()).answers_to(own.words.join(" "))
     has_no_kind = own.words.all(word => word is "Urki" | "Lezo")
-    expect name_of(own.words).answers_to(alone(own.text())) == (own.is_street() or has_no_kind)
+    expect name_of(own.words).answers_to(own.text()) == (own.is_street() or has_no_kind)
   }
 }
 
@@ -155,7 +125,7 @@ test "two names clash exactly when one's search finds the other, unless they hav
   bare: List<Name> = [name_of(["Urki"]), name_of(["Lezo"]), name_of(["Urki", "Lezo"])]
   for own in bare {
     others = bare + all.map(other => name_of(other.in_full()))
-    found = others.filter(other => other.answers_to(alone(own.es)))
+    found = others.filter(other => other.answers_to(own.es))
     expect others.filter(other => other.clashes_with(own)) == found
     expect others.filter(other => own.clashes_with(other)) == found
   }
@@ -197,7 +167,7 @@ test "a street isn't taken for a kind that it's not, whichever language gives it
       Name { eu: translation, es: own }
     }
 
-    answered = all.filter(added => name.answers_to(alone(with_kind(title, added, false))))
+    answered = all.filter(added => name.answers_to(with_kind(title, added, false)))
 
     // Plaza de la Plaza Zabala is just a spelling of Plaza Zabala.
     expect answered
@@ -208,35 +178,10 @@ test "a street isn't taken for a kind that it's not, whichever language gives it
 test "a name with no kind in either language answers to each" {
   name = Name { eu: "Urki", es: "Zabala" }
   asked = with_kind(each("Urki", "Zabala"), each(0..kind_words.size), each(false, true))
-  expect name.answers_to(alone(asked))
+  expect name.answers_to(asked)
 }
 
-// ## Every abbreviation, with any punctuation
-
-test "an abbreviation means its kind, however it's punctuated" {
-  mark = each(" ", ".", ". ", "/", "-")
-  for (short, kind) in [
-    ("C", "Calle"),
-    ("Cl", "Calle"),
-    ("Av", "Avenida"),
-    ("Avda", "Avenida"),
-    ("Pl", "Plaza"),
-    ("Pza", "Plaza"),
-    ("Ctra", "Carretera"),
-    ("Pº", "Paseo"),
-    ("P{mark}º", "Paseo"),
-    ("Bº", "Barrio"),
-    ("B{mark}º", "Barrio"),
-  ] {
-    for title in ["Colón", "de la Estación", "Virgen del Camino", "B", "C", "1º de Mayo"] {
-      if short == "C" and (mark == "-" or (mark == " " and title == "Virgen del Camino")) {
-        expect key("{short}{mark}{title}").core == "c{key("Calle {title}").core}"
-      } else {
-        expect key("{short}{mark}{title}") == key("{kind} {title}")
-      }
-    }
-  }
-}
+// ## A letter or a number that tells two names apart
 
 test "a street may be called by any letter, even one that's an abbreviation" {
   letters = "ABCDEFGHIJKLMNOPQRSTUVWXYZ".chars.map(letter => "{letter}")
@@ -244,20 +189,14 @@ test "a street may be called by any letter, even one that's an abbreviation" {
   (written, asked) = (each(forms), each(forms))
   for letter in letters {
     name = name_of([written.replace("_", letter)])
-    expect letters.filter(other => name.answers_to(alone(asked.replace("_", other)))) == [letter]
+    expect letters.filter(other => name.answers_to(asked.replace("_", other))) == [letter]
   }
 }
-
-// ## A letter or a number that tells two names apart
 
 // Whether a search for one finds the other, whether it's offered it, and whether the two clash.
 fn likeness(one: Str, other: Str) -> (Bool, Bool, Bool) {
   saved = name_of([copy other])
-  (
-    saved.answers_to(alone(one)),
-    key(one).core == key(other).core,
-    saved.clashes_with(name_of([copy one])),
-  )
+  (saved.answers_to(one), key(one).core == key(other).core, saved.clashes_with(name_of([copy one])))
 }
 
 // The ways to write a name in which `_` is sure to be a letter, and the name without it.
@@ -295,23 +234,12 @@ test "names with the same digits are only alike if they have the same numbers" {
   }
 }
 
-fn numbers_in(text: Str) -> List<Str> {
-  unicode.split_where(text, c => c is not '0'..='9').filter(digits => not digits.is_empty())
-}
-
-test "each spelling that a name is compared by has just its numbers" (wording: Wording) {
-  own = key(wording)
-  for spelling in [own.core, own.title, own.in_full] {
-    expect numbers_in(spelling) == numbers_in(wording)
-  }
-}
-
 // ## A search that names nothing
 
 test "a search of words such as de and la only matches a name that has no other word" {
   small: List<Text> = ["de", "del", "el", "la", "las", "los"]
   words = small + kind_words.flat_map(((eu, es)) => [eu, es]) + ["Urki", "C", "1"]
-  asked = alone("{each(small)} {each("", "la")}")
+  asked = "{each(small)} {each("", "la")}"
   for first in words {
     for second in words {
       expect name_of([first, second]).answers_to(asked) == (small.has(first) and small.has(second))

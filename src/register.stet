@@ -62,7 +62,7 @@ fn lineage(edit tx: Tx, street: Street) -> List<Int> {
     if sources.is_empty() { continue }
     made_as = first_name(edit tx, heir)
     for source in sources {
-      if source.name.clashes_with(made_as) and not ids.has(source.id.value) {
+      if made_as.keeps(source.name) and not ids.has(source.id.value) {
         ids.push(source.id.value)
         unread.push(source.id.value)
       }

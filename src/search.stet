@@ -11,6 +11,7 @@ import ./names { Cores, Wording }
 import ./plates { Number, Plate, Suffix }
 import ./records { Address, StreetName }
 import ./register
+import ./spelling
 import ./streets
 import ./towns
 
@@ -41,7 +42,7 @@ fn search(_: Anyone, edit tx: Tx, id: Int, question: Question) -> Answer {
       and (any streets.sought_in(_, in_town, wording) returned street {
         in_town == id and wording == question.street and identical(wanted.street, street)
       })
-      and identical(wanted.street.key, names.key(question.street))
+      and identical(wanted.street.key, spelling.key(question.street))
       and wanted.plate.number == question.number
       and wanted.plate.suffix == question.suffix
       and wanted.period == question.on
@@ -167,8 +168,8 @@ pub proof fn old_address_leads_to_its_doorway(
 ) {
   require address.name.cores() returns _, is_listed(address, address.name.cores(), listed)
   require asked.plate == address.door.plate
-  require identical(asked.street.key, names.key(address.name.eu))
-    or identical(asked.street.key, names.key(address.name.es))
+  require identical(asked.street.key, spelling.key(address.name.eu))
+    or identical(asked.street.key, spelling.key(address.name.es))
 
   require if is_selected(address, listed, address.town_id, asked) { similar.has(address) }
   claim if lookup.resolve(similar, asked) returns (verdict, matches) {

@@ -8,11 +8,14 @@ import server/row
 import server/verbs { Verbs }
 import ./access { Bearer, Clerk }
 import ./days { Day }
-import ./names { Cores, Name, Sought, Tenure, Wording }
+import ./matching { Sought }
+import ./names { Cores, Name, Wording }
 import ./numbering { Length }
 import ./records { Street, StreetName }
 import ./register
 import ./sequence { Dated }
+import ./spelling
+import ./tenures { Tenure }
 import ./towns { Paging }
 
 pub fn add_routes(edit router: http.Router<Bearer>) {
@@ -42,8 +45,8 @@ pub fn names_like(town_id: Int, core: Str) -> sql.Rows<StreetName> {
 
 // Reads a name as it's meant in this town, given the others that the town has had.
 pub fn sought_in(edit tx: Tx, town_id: Int, wording: Str) -> Sought {
-  asked = names.key(wording)
-  if not asked.depends_on_town() { return names.sought(asked, []) }
+  asked = spelling.key(wording)
+  if not matching.depends_on_town(asked) { return matching.sought(asked, []) }
 
   history = tx.all<Tenure>("""
     select listed.id, listed.street_id, listed.name_eu, listed.name_es, listed.since,
@@ -55,7 +58,7 @@ pub fn sought_in(edit tx: Tx, town_id: Int, wording: Str) -> Sought {
     where street.id in (select street_id from {names_like(town_id, asked.core)})
     """)
 
-  names.sought(asked, history)
+  matching.sought(asked, history)
 }
 
 pub fn create(clerk: Clerk, edit tx: Tx, name: Name, length_cm: Length, day: Day?) -> Street {
@@ -134,7 +137,7 @@ fn list_streets(
   if filter.name is some(wording) {
     asked = sought_in(edit tx, id, wording)
     ids = tx.all<StreetName>("select * from {names_like(id, asked.key.core)}")
-      .filter(listed => listed.name.answers_to(asked))
+      .filter(listed => asked.matches(listed.name))
       .map(listed => listed.street_id)
 
     rows = rows.where("id = any({ids})")

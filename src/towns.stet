@@ -10,7 +10,7 @@ import server/row
 import server/row_ids { Id }
 import server/verbs { Verbs }
 import ./access { Bearer, Clerks }
-import ./names { Named, Wording }
+import ./names { Name, Wording }
 import ./records { TownRow }
 
 pub fn add_routes(edit router: http.Router<Bearer>) {
@@ -33,6 +33,8 @@ pub fn find(edit tx: Tx, id: Int) -> TownRow { error.found(tx.find<TownRow>(acce
 fn list_towns(_: Anyone, paging: Paging) -> Page<TownRow> {
   db.page<TownRow>(access.towns(), "id", paging.page())
 }
+
+data Named is Json { name: Name }
 
 fn add_town(office: Staff<Bearer>, edit tx: Tx, new: Named) -> Created<TownRow> {
   Created(row.required(tx.execute_one<TownRow>("""
