@@ -9,6 +9,7 @@ import ./days { Day }
 import ./entrances { Entrance }
 import ./records { Address, StreetName }
 import ./register
+import ./reversals
 import ./sequence
 
 pub fn add_routes(edit router: http.Router<Bearer>) {
@@ -48,7 +49,7 @@ fn correct_first_day(clerk: Clerk, edit tx: Tx, id: Int, wanted: Correction) -> 
 
   // Nor does it begin before its street was counted from the end that it's measured from.
   claim before register.save_first_day(_, _, saved) {
-    any sequence.reversal_at_entry(_, _, asked) returned reversal {
+    any reversals.at_entry(_, _, asked) returned reversal {
       asked == id
         and if reversal is some(reversed_on) {
           saved.first_day is some(first) and reversed_on <= first
@@ -57,18 +58,14 @@ fn correct_first_day(clerk: Clerk, edit tx: Tx, id: Int, wanted: Correction) -> 
   }
 
   day = error.check_field("first_day", wanted.first_day, "is needed")
-  if day is some(given) and given > days.day_at(clerk.now) {
-    fail error.with_field(error.bad_request("can't be after today"), "first_day")
-  }
-
+  sequence.check_not_future(clerk, day, "first_day")
   address = register.first(edit tx, id)
   clerk.check_town(address.town_id)
   if name_at_entry(edit tx, address).first_day is some(named_on) and is_before(day, named_on) {
     fail error.conflict("the street didn't have that name yet", "before_name")
   }
 
-  if sequence.reversal_at_entry(clerk, edit tx, id) is some(reversed_on)
-      and is_before(day, reversed_on) {
+  if reversals.at_entry(clerk, edit tx, id) is some(reversed_on) and is_before(day, reversed_on) {
     fail error.conflict("the street has since been numbered from its other end", "before_reversal")
   }
 

@@ -210,6 +210,8 @@ spec fn is_placed(door: Door, street: Street, wanted: Placement) -> Bool {
   }
 }
 
+// A street only keeps its latest reversal. So the entrance takes a copy of that day now, which
+// later reversals leave alone, and reversals.at_entry reads it when the first day is corrected.
 fn new_entrance(clerk: Clerk, edit tx: Tx, street: Street) -> Int {
   row.required(tx.execute_one<Int>("""
     insert into {clerk.entrances()} (created_at, reversed_on)
@@ -235,15 +237,9 @@ fn add_entrance(clerk: Clerk, edit tx: Tx, id: Int, wanted: Placement) -> Create
 
   claim if succeeds { register.give_addresses returned _ }
 
-  dated = sequence.day_of(clerk, wanted.effective)
+  sequence.check_not_future(clerk, wanted.effective, "effective")
   street = streets.find_to_change(clerk, edit tx, id)
-
-  // Until its street has a dated change, a doorway may be older than the register.
-  may_be_older =
-    wanted.effective is none and sequence.last_change(clerk, edit tx, street.id.value) is none
-  day = if may_be_older { none } else { dated }
-  if not may_be_older { sequence.record(clerk, edit tx, street.id.value, dated) }
-
+  day = sequence.record_addition(clerk, edit tx, street.id.value, wanted.effective)
   entrance_id = new_entrance(clerk, edit tx, street)
   door = place(edit tx, street, register.doors_on(edit tx, street), entrance_id, wanted)
   register.give_addresses(clerk, edit tx, street, [door], :added, day)
@@ -319,7 +315,7 @@ fn relocate(
   day: Day,
 ) -> Entrance {
   // No other doorway's address changes.
-  claim never uses Db.write except [sequence.record, register.give_addresses]
+  claim never uses Db.write except [sequence.Pending.record, register.give_addresses]
   claim before register.give_addresses(_, _, on, doors, _, _) {
     (any streets.find_to_change(_, _, asked) returned found {
       asked == to.street_id and found == on
@@ -350,14 +346,14 @@ fn relocate(
     sequence.record(clerk, edit tx, last.street_id, day)
   }
 
-  sequence.check_order(sequence.last_change(clerk, edit tx, street.id.value), day)
+  change = sequence.propose(clerk, edit tx, street.id.value, day)
   others = register.doors_on(edit tx, street).filter(door => door.entrance_id != id)
   door =
     place(edit tx, street, others, id, wanted, if is_same_street { last.door.plate } else { none })
 
   is_unchanged = last.until is none and is_same_street and door == last.door
   if not is_unchanged {
-    sequence.record(clerk, edit tx, street.id.value, day)
+    change.record(clerk, edit tx)
     register.give_addresses(clerk, edit tx, street, [door], reason, day)
   }
 

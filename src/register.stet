@@ -120,6 +120,11 @@ pub fn end_addresses(clerk: Clerk, edit tx: Tx, entrance_ids: [Int], day: Day) {
     """)
 }
 
+// Ending an address is what checks a change against corrected first days, and refuses it as
+// `out_of_sequence`. That refusal has to come after `name_taken`. So a change that names a street
+// claims that this is still false whenever it calls streets.record_name.
+pub spec fn has_checked_corrected_days() -> Bool { end_addresses called }
+
 pub fn save_first_day(clerk: Clerk, edit tx: Tx, address: Address) {
   tx.must_change(
     "update {clerk.addresses()} set first_day = {address.first_day} where id = {address.id}"

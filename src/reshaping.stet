@@ -11,6 +11,7 @@ import ./names { Name }
 import ./numbering { Door, Length }
 import ./records { Street }
 import ./register
+import ./reversals
 import ./sequence
 import ./streets
 
@@ -29,8 +30,8 @@ data Renumbering is Json { reversed: Bool = false, effective: Day? = none }
 
 fn renumber(clerk: Clerk, edit tx: Tx, id: Int, wanted: Renumbering) -> Street {
   // A reversal is recorded just when there is one, for its street and on its day.
-  claim if succeeds { wanted.reversed == (sequence.record_reversal returned _) }
-  claim before sequence.record_reversal(_, _, street_id, on) { sequence.is_recorded(street_id, on) }
+  claim if succeeds { wanted.reversed == (reversals.record returned _) }
+  claim before reversals.record(_, _, street_id, on) { sequence.is_recorded(street_id, on) }
 
   day = sequence.day_of(clerk, wanted.effective)
   street = streets.find_to_change(clerk, edit tx, id)
@@ -40,9 +41,7 @@ fn renumber(clerk: Clerk, edit tx: Tx, id: Int, wanted: Renumbering) -> Street {
   after = numbering.renumber(layout_of(street, doors, wanted.reversed).sites)
   changed = after.filter(door => not before.has(door))
   register.give_addresses(clerk, edit tx, street, changed, :renumbered, day)
-  if wanted.reversed {
-    sequence.record_reversal(clerk, edit tx, street.id.value, day)
-  }
+  if wanted.reversed { reversals.record(clerk, edit tx, street.id.value, day) }
 
   street
 }
@@ -57,8 +56,7 @@ type Parts = List<Part>
 data Joining is Json { name: Name, streets: Parts, effective: Day? = none }
 
 fn join(clerk: Clerk, edit tx: Tx, wanted: Joining) -> Created<Street> {
-  // A name is refused ahead of a corrected day.
-  claim before streets.record_name(_, _, _, _) { not register.end_addresses called }
+  claim before streets.record_name(_, _, _, _) { not register.has_checked_corrected_days() }
 
   day = sequence.day_of(clerk, wanted.effective)
   var parts = List<Street>(), whole: Layout? = none
@@ -90,8 +88,7 @@ data Division is Json { at_cm: Length, first: Name, second: Name, effective: Day
 data Halves is Json { first: Street, second: Street }
 
 fn divide(clerk: Clerk, edit tx: Tx, id: Int, wanted: Division) -> Created<Halves> {
-  // A name is refused ahead of a corrected day.
-  claim before streets.record_name(_, _, _, _) { not register.end_addresses called }
+  claim before streets.record_name(_, _, _, _) { not register.has_checked_corrected_days() }
 
   day = sequence.day_of(clerk, wanted.effective)
   street = streets.find_to_change(clerk, edit tx, id)

@@ -1,12 +1,20 @@
 // Gives each change its day, and keeps a street's changes in the order of their days.
 import error
 import json { Json }
-import sql { Row }
 import server/db { Tx }
 import server/http
 import server/row
 import ./access { Clerk }
 import ./days { Day }
+
+// ## A change's day
+
+// `field` is where the request gave the day.
+pub fn check_not_future(clerk: Clerk, day: Day?, field: Literal) {
+  if day is some(given) and given > days.day_at(clerk.now) {
+    fail error.with_field(error.bad_request("can't be after today"), field)
+  }
+}
 
 // Returns the day that a change was given, or else today.
 pub fn day_of(clerk: Clerk, effective: Day?) -> Day {
@@ -16,13 +24,8 @@ pub fn day_of(clerk: Clerk, effective: Day?) -> Day {
     succeeds and result == days.day_at(clerk.now)
   }
 
-  today = days.day_at(clerk.now)
-  day = effective else today
-  if day > today {
-    fail error.with_field(error.bad_request("can't be after today"), "effective")
-  }
-
-  day
+  check_not_future(clerk, effective, "effective")
+  effective else days.day_at(clerk.now)
 }
 
 // The body of a change that takes nothing else.
@@ -33,6 +36,8 @@ pub fn day_in(clerk: Clerk, body: http.Body, dated: http.Later<Dated>) -> Day {
   day_of(clerk, if body.bytes.trim().is_empty() { none } else { dated.read().effective })
 }
 
+// ## Keeping changes in order
+
 // Fails if a change on this day would come before one that was entered earlier.
 pub fn check_order(earlier: Day?, day: Day) {
   claim succeeds == if earlier is some(last) { last <= day }
@@ -42,51 +47,67 @@ pub fn check_order(earlier: Day?, day: Day) {
   }
 }
 
-data Changed is Row { changed_on: Day? }
-
 // Returns the day of the street's latest change, or none if it has no dated one.
 pub fn last_change(clerk: Clerk, edit tx: Tx, street_id: Int) -> Day? {
-  row.required(
-    tx.one<Changed>("select changed_on from {clerk.streets()} where id = {street_id}")
-  ).changed_on
+  row.required(tx.one<Day?>("select changed_on from {clerk.streets()} where id = {street_id}"))
 }
 
-// Counts a change for the street, or fails if it's out of sequence there.
-pub fn record(clerk: Clerk, edit tx: Tx, street_id: Int, day: Day) {
+// A change that's in sequence on its street, but doesn't count there yet. One that turns out to
+// alter nothing is dropped, and any other is recorded.
+pub check Pending { street_id: Int, day: Day, is_new_day: Bool }
+
+// Fails if a change on this day is out of sequence on the street.
+pub fn propose(clerk: Clerk, edit tx: Tx, street_id: Int, day: Day) -> Pending {
   claim if succeeds {
-    any last_change(_, _, id) returned read_day {
-      id == street_id and if read_day is some(last) { last <= day }
-    }
+    result.street_id == street_id and result.day == day and is_in_sequence(street_id, day)
   }
 
   earlier = last_change(clerk, edit tx, street_id)
   check_order(earlier, day)
-  if earlier != day {
-    tx.must_change("update {clerk.streets()} set changed_on = {day} where id = {street_id}")
+  Pending { street_id, day, is_new_day: earlier != day }
+}
+
+pub fn Pending.record(self, clerk: Clerk, edit tx: Tx) {
+  if @is_new_day {
+    tx.must_change("update {clerk.streets()} set changed_on = {@day} where id = {@street_id}")
   }
 }
 
-// The street has had a change counted for it on this day.
+// Does both at once, for a change that always counts.
+pub fn record(clerk: Clerk, edit tx: Tx, street_id: Int, day: Day) {
+  claim if succeeds { is_recorded(street_id, day) }
+
+  propose(clerk, edit tx, street_id, day).record(clerk, edit tx)
+}
+
+// Records the adding of a doorway, and returns its first day. Until its street has a dated change,
+// one that's given no day may be older than the register, so it has none and dates nothing.
+pub fn record_addition(clerk: Clerk, edit tx: Tx, street_id: Int, effective: Day?) -> Day? {
+  if effective is none and last_change(clerk, edit tx, street_id) is none { return none }
+
+  day = day_of(clerk, effective)
+  record(clerk, edit tx, street_id, day)
+  day
+}
+
+spec fn is_in_sequence(street_id: Int, day: Day) -> Bool {
+  any last_change(_, _, id) returned read_day {
+    id == street_id and if read_day is some(last) { last <= day }
+  }
+}
+
+// A change on this day was in sequence on the street, and has been counted for it.
 pub spec fn is_recorded(street_id: Int, day: Day) -> Bool {
-  any record(_, _, id, on) returned _ { id == street_id and on == day }
+  is_in_sequence(street_id, day)
+    and any Pending.record(change, _, _) returned _ {
+      change.street_id == street_id and change.day == day
+    }
 }
 
 // Returns the latest first day of these entrances' present addresses.
 pub fn latest_first_day(edit tx: Tx, entrance_ids: [Int]) -> Day? {
-  row.required(tx.one<Changed>("""
-    select max(first_day) as changed_on from {access.addresses()}
+  row.required(tx.one<Day?>("""
+    select max(first_day) from {access.addresses()}
     where entrance_id = any({entrance_ids}) and until is null
-    """)).changed_on
-}
-
-// From this day, the street's sides and distances are as seen from its other end.
-pub fn record_reversal(clerk: Clerk, edit tx: Tx, street_id: Int, day: Day) {
-  tx.must_change("update {clerk.streets()} set reversed_on = {day} where id = {street_id}")
-}
-
-// Returns the day of the latest reversal that its street had had when the entrance was added.
-pub fn reversal_at_entry(clerk: Clerk, edit tx: Tx, entrance_id: Int) -> Day? {
-  row.required(tx.one<Changed>("""
-    select reversed_on as changed_on from {clerk.entrances()} where id = {entrance_id}
-    """)).changed_on
+    """))
 }

@@ -161,25 +161,22 @@ fn list_names(_: Anyone, edit tx: Tx, id: Int, paging: Paging) -> Page<PastName>
 data NewStreet is Json { name: Name, length_cm: Length, effective: Day? = none }
 
 fn add_street(clerk: Clerk, edit tx: Tx, new: NewStreet) -> Created<Street> {
-  // A street that's given no day may be older than the register.
-  day = if new.effective is none { none } else { sequence.day_of(clerk, new.effective) }
-  Created(create(clerk, edit tx, new.name, new.length_cm, day))
+  // A street that's given no day may be older than the register, so it isn't dated today.
+  sequence.check_not_future(clerk, new.effective, "effective")
+  Created(create(clerk, edit tx, new.name, new.length_cm, new.effective))
 }
 
 data Renaming is Json { name: Name, effective: Day? = none }
 
 fn rename_street(clerk: Clerk, edit tx: Tx, id: Int, new: Renaming) -> Street {
-  // A name is refused ahead of a corrected day.
-  claim before record_name(_, _, _, _) { not register.end_addresses called }
+  claim before record_name(_, _, _, _) { not register.has_checked_corrected_days() }
 
   day = sequence.day_of(clerk, new.effective)
   street = find_to_change(clerk, edit tx, id)
-  if new.name == street.name {
-    sequence.check_order(sequence.last_change(clerk, edit tx, street.id.value), day)
-    return street
-  }
+  change = sequence.propose(clerk, edit tx, street.id.value, day)
+  if new.name == street.name { return street }
 
-  sequence.record(clerk, edit tx, street.id.value, day)
+  change.record(clerk, edit tx)
   renamed = Street { ..street, name: new.name }
   tx.save(clerk.streets(), street, renamed)
   record_name(clerk, edit tx, renamed, day)
