@@ -2,7 +2,6 @@
 import error
 import format
 import json { Json }
-import sql { Row }
 import server/db { Db, Page, Tx }
 import server/http { Anyone, Created }
 import server/row
@@ -63,17 +62,18 @@ pub fn Entrance.at(address: Address) -> Entrance {
     until: address.until,
     first_day: some(address.first_day),
     last_day: some(address.last_day),
-    is_current: address.until is none,
+    is_current: address.is_current(),
   }
+}
+
+fn as_entrances(page: Page<Address>) -> Page<Entrance> {
+  Page { items: page.items.map(Entrance.at), next: page.next }
 }
 
 pub fn find(edit tx: Tx, id: Int) -> Entrance { Entrance.at(register.latest(edit tx, id)) }
 
 data AsOf { on: Day? = none }
 AsOf is http.Query { null_is_none = false }
-
-// Z comes before AA, so a list is sorted by a suffix's length before its letters.
-data Listed is Row { address: Address, suffix_length: Int }
 
 fn list_entrances(_: Anyone, edit tx: Tx, id: Int, as_of: AsOf, paging: Paging) -> Page<Entrance> {
   street = streets.find(edit tx, id)
@@ -83,17 +83,16 @@ fn list_entrances(_: Anyone, edit tx: Tx, id: Int, as_of: AsOf, paging: Paging) 
     register.current_on(street)
   }
 
-  listed: sql.Rows<Listed> = "select *, length(suffix) as suffix_length from {rows}"
-  page = tx.page<Listed>(listed, "distance_cm, number, suffix_length, suffix, id", paging.page())
-  Page { items: page.items.map(item => Entrance.at(item.address)), next: page.next }
+  as_entrances(register.page_along_street(edit tx, rows, paging.page()))
 }
 
 fn show_entrance(_: Anyone, edit tx: Tx, id: Int) -> Entrance { find(edit tx, id) }
 
 fn list_addresses(_: Anyone, edit tx: Tx, id: Int, paging: Paging) -> Page<Entrance> {
   _ = register.latest(edit tx, id)
-  page = tx.page<Address>(access.addresses().where("entrance_id = {id}"), "id", paging.page())
-  Page { items: page.items.map(Entrance.at), next: page.next }
+  as_entrances(
+    tx.page<Address>(access.addresses().where("entrance_id = {id}"), "id", paging.page())
+  )
 }
 
 type GivenNumber = Int where 1 <= it <= 999_999
@@ -250,7 +249,7 @@ fn add_entrance(clerk: Clerk, edit tx: Tx, id: Int, wanted: Placement) -> Create
 pub fn find_to_change(clerk: Clerk, edit tx: Tx, id: Int) -> Address {
   address = register.latest(edit tx, id)
   clerk.check_town(address.town_id)
-  if address.until is not none {
+  if not address.is_current() {
     fail error.conflict("that entrance is closed", "entrance_closed")
   }
 
@@ -298,7 +297,7 @@ fn reopen_entrance(clerk: Clerk, edit tx: Tx, id: Int, to: Destination) -> Entra
   day = sequence.day_of(clerk, to.placement.value.effective)
   last = register.latest(edit tx, id)
   clerk.check_town(last.town_id)
-  if last.until is none {
+  if last.is_current() {
     fail error.conflict("that entrance is open", "entrance_open")
   }
 
@@ -340,7 +339,7 @@ fn relocate(
   is_same_street = last.street_id == to.street_id
 
   // A move counts for both streets. A closed entrance has already left its last one.
-  if last.until is not none {
+  if not last.is_current() {
     sequence.check_order(last.last_day, day)
   } else if not is_same_street {
     sequence.record(clerk, edit tx, last.street_id, day)
@@ -351,7 +350,7 @@ fn relocate(
   door =
     place(edit tx, street, others, id, wanted, if is_same_street { last.door.plate } else { none })
 
-  is_unchanged = last.until is none and is_same_street and door == last.door
+  is_unchanged = last.is_current() and is_same_street and door == last.door
   if not is_unchanged {
     change.record(clerk, edit tx)
     register.give_addresses(clerk, edit tx, street, [door], reason, day)

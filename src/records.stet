@@ -49,6 +49,9 @@ pub data Address is Row {
   last_day: Day?,   // none if it's still held
 }
 
+// An entrance is open while its latest address is current, and closed once that has ended.
+pub fn Address.is_current(self) -> Bool { @until is none }
+
 pub data ApartmentRow is Row {
   id: Id<Apartments>,
   entrance_id: Int,

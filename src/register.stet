@@ -1,7 +1,7 @@
 // Reads and writes doorways' addresses. Every change to one goes through here, and keeps the old.
 import error
 import sql { Row }
-import server/db { Db, Tx }
+import server/db { Db, Page, Tx }
 import server/row
 import ./access { Addresses, Clerk }
 import ./days { Day }
@@ -20,8 +20,11 @@ pub fn check_room(door_count: Int) {
   }
 }
 
+// The rows that Address.is_current is true of.
+pub fn current() -> sql.Rows<Address> { access.addresses().where("until is null") }
+
 pub fn current_on(street: Street) -> sql.Rows<Address> {
-  access.addresses().where("street_id = {street.id} and until is null")
+  current().where("street_id = {street.id}")
 }
 
 // The street's addresses at the end of a day, so not those whose last day it was.
@@ -32,12 +35,30 @@ pub fn standing_on(street: Street, day: Day) -> sql.Rows<Address> {
     """)
 }
 
+// The order of plates is `number, suffix_length, suffix`, since Z comes before AA. A page's order
+// has to be written out, so both queries below spell it.
+data Sortable is Row { address: Address, suffix_length: Int }
+
+fn sortable(rows: sql.Rows<Address>) -> sql.Rows<Sortable> {
+  "select *, length(suffix) as suffix_length from {rows}"
+}
+
 // Returns the street's open entrances, in the order of their plates.
 pub fn doors_on(edit tx: Tx, street: Street) -> List<Door> {
   tx.all<Door>("""
-    select entrance_id, side, distance_cm, number, suffix from {current_on(street)}
-    order by number, length(suffix), suffix
+    select entrance_id, side, distance_cm, number, suffix from {sortable(current_on(street))}
+    order by number, suffix_length, suffix
     """)
+}
+
+// Pages one street's addresses by distance, with level ones in the order of their plates.
+pub fn page_along_street(
+  edit tx: Tx,
+  rows: sql.Rows<Address>,
+  wanted: db.PageRequest,
+) -> Page<Address> {
+  page = tx.page<Sortable>(sortable(rows), "distance_cm, number, suffix_length, suffix, id", wanted)
+  Page { items: page.items.map(item => item.address), next: page.next }
 }
 
 // Returns the street's used plates, including those that it keeps from older streets.

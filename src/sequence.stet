@@ -6,6 +6,7 @@ import server/http
 import server/row
 import ./access { Clerk }
 import ./days { Day }
+import ./register
 
 // ## A change's day
 
@@ -107,7 +108,6 @@ pub spec fn is_recorded(street_id: Int, day: Day) -> Bool {
 // Returns the latest first day of these entrances' present addresses.
 pub fn latest_first_day(edit tx: Tx, entrance_ids: [Int]) -> Day? {
   row.required(tx.one<Day?>("""
-    select max(first_day) from {access.addresses()}
-    where entrance_id = any({entrance_ids}) and until is null
+    select max(first_day) from {register.current()} where entrance_id = any({entrance_ids})
     """))
 }
