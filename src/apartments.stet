@@ -93,7 +93,7 @@ fn free_key(
 }
 
 fn add_apartment(clerk: Clerk, edit tx: Tx, id: Int, label: Label) -> Created<Apartment> {
-  entrance = Entrance.at(entrances.find_to_change(clerk, edit tx, id))
+  entrance = Entrance.at(entrances.find_open(clerk, edit tx, id))
   key = free_key(clerk, edit tx, id, label)
   stored = row.required(tx.execute_one<ApartmentRow>("""
     insert into {clerk.apartments()} (entrance_id, staircase, floor, door, label_key)

@@ -14,6 +14,7 @@ import ./access { Bearer, Role }
 import ./apartments
 import ./corrections
 import ./database
+import ./entrance_changes
 import ./entrances
 import ./register
 import ./reshaping
@@ -32,7 +33,10 @@ claim never uses access.Clerk.addresses except [
   register.save_first_day,
 ]
 
-claim never uses register.end_addresses except [register.give_addresses, entrances.close_entrance]
+claim never uses register.end_addresses except [
+  register.give_addresses,
+  entrance_changes.close_entrance,
+]
 
 // A clerk only gives addresses on a street of their own town, or on one that they have just made.
 claim before register.give_addresses(clerk, _, street, _, _, _) {
@@ -40,7 +44,6 @@ claim before register.give_addresses(clerk, _, street, _, _, _) {
 }
 
 claim before streets.end(clerk, _, street) { clerk.serves(street.town_id) }
-claim before entrances.relocate(clerk, _, last, _, _, _) { clerk.serves(last.town_id) }
 
 // An address is only given in sequence on its street, or on the day when that's made. It only has
 // no day if it's a new doorway's, on a street with no dated change.
@@ -70,6 +73,7 @@ fn add_routes(edit router: http.Router<Bearer>) {
   towns.add_routes(edit router)
   streets.add_routes(edit router)
   entrances.add_routes(edit router)
+  entrance_changes.add_routes(edit router)
   corrections.add_routes(edit router)
   apartments.add_routes(edit router)
   reshaping.add_routes(edit router)
