@@ -14,5 +14,5 @@ limits src/main.stet
   only src/main may use db.all_read_committed
   nobody may use other opt-outs
 
-  // Every change to an address goes through one module, which keeps the old one.
+  // Every change to an address goes through one module.
   only src/register may use src/access.Clerk.addresses

@@ -1,4 +1,7 @@
-// The tables, and the rules that the database keeps whichever route or program writes to them.
+// The migrations, oldest first. To see the tables and rules that they come to, read schema.sql.
+//
+// A migration that has to break a rule drops it, and a later one brings it back under a new name.
+// So a rule below is only in force if no `db_rules.drop` names it.
 import server/db
 import server/db_rules
 import server/idempotency_sql
@@ -63,7 +66,6 @@ pub Migrations is db.Schema {
     db_rules.on_update("street_name_is_final", "street_name", "false"),
     db_rules.on_delete("street_name_is_kept", "street_name", "false"),
 
-    // A change never overwrites an address. It sets the old row's `until`, and adds a new row.
     db.step(
       "create_address",
       """
@@ -298,7 +300,7 @@ pub Migrations is db.Schema {
     ),
     db_rules.drop("address_can_only_end"),
 
-    // The latest day that the doorway's first day has ever been corrected to.
+    // drop_entrance_day, below, undoes this.
     db.step("add_entrance_day", "alter table entrance add corrected_to date"),
 
     // A core gains its name's leading C, where that was read as calle and is now a letter. What

@@ -1,5 +1,5 @@
 // An address register for the towns of a Basque region. Any number of copies can share the
-// database. database.stet has the tables, and access.stet says who may do what. NOTES.md lists the
+// database. schema.sql has the tables, and access.stet says who may do what. NOTES.md lists the
 // rules that must always hold, and README.md says what checks each of them.
 
 import cores

@@ -1,4 +1,4 @@
-// The register's rows, as the code reads them.
+// The register's rows, as the code reads them. schema.sql has their tables.
 import json { Json }
 import sql { Row }
 import server/row_ids { Id }

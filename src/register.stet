@@ -1,4 +1,5 @@
-// Reads and writes doorways' addresses. Every change to one goes through here, and keeps the old.
+// Reads and writes doorways' addresses. Every change to one goes through here. A new address is
+// a new row, and the old one is ended and kept. Only a corrected first day is overwritten.
 import error
 import sql { Row }
 import server/db { Db, Page, Tx }
@@ -146,6 +147,7 @@ pub fn end_addresses(clerk: Clerk, edit tx: Tx, entrance_ids: [Int], day: Day) {
 // claims that this is still false whenever it calls streets.record_name.
 pub spec fn has_checked_corrected_days() -> Bool { end_addresses called }
 
+// The day that it replaces isn't kept, so a mistyped one leaves no trace.
 pub fn save_first_day(clerk: Clerk, edit tx: Tx, address: Address) {
   tx.must_change(
     "update {clerk.addresses()} set first_day = {address.first_day} where id = {address.id}"

@@ -1,14 +1,67 @@
 // The rules that the database keeps whoever writes to it, and the server's check of what's saved.
 import sql
-import server/db
+import server/db { Schema }
 import server/scenarios
 import server/test_db
-import /src/main { with_server }
+import /src/database
+import /src/main { with_server, with_server_on }
 import ./helpers/clerks { new_clerk }
 import ./helpers/replies { look_up }
-import ./helpers/saved_rows { is_refused_by }
+import ./helpers/saved_rows { is_refused_by, saved_texts }
 
 with main
+
+// ## schema.sql
+
+const described: Sql = embed "../schema.sql"
+
+// Moves every table to another schema, so that the server starts on what seems an empty database.
+const set_tables_aside: Sql = """
+  create schema described;
+  do $$ declare name text; begin
+    for name in select tablename from pg_tables where schemaname = 'public' and tablename !~ '^st_'
+    loop execute format('alter table %I set schema described', name); end loop;
+  end $$
+  """
+
+// Each column, constraint and index of the register's tables, after its schema's name.
+const catalog: Sql = """
+  with part (schema_name, table_name, definition) as (
+    select table_schema::text, table_name::text,
+      concat_ws(' ', column_name, udt_name, is_nullable, column_default)
+    from information_schema.columns
+    union all select relnamespace::regnamespace::text, relname::text,
+      concat_ws(' ', conname, pg_get_constraintdef(pg_constraint.oid))
+    from pg_constraint join pg_class on pg_class.oid = conrelid where contype <> 't'
+    union all select schemaname::text, tablename::text, indexdef from pg_indexes)
+  select concat_ws(' ', schema_name, table_name, replace(definition, schema_name || '.', ''))
+  from part where table_name !~ '^(st_|acted_once$)' order by 1
+  """
+
+fn definitions_in(schema: Str) -> List<Text> {
+  saved_texts(catalog).filter_map(line => copy line.strip_prefix("{schema} "))
+}
+
+test "schema.sql has the tables that the migrations make" {
+  with_server_on([], [described, set_tables_aside], () => {
+    expect definitions_in("described") == definitions_in("public")
+    expect definitions_in("public").has("address until timestamptz YES")
+  })
+}
+
+test "schema.sql names just the rules that are in force" {
+  rules = described.with_placeholders()
+    .lines()
+    .filter_map(line => copy (try line.strip_prefix("-- Rule ")).cut(':').0)
+  with_server(() => {
+    expect rules.sorted() == saved_texts("""
+      select distinct substring(tgname from '^st_rule_(.*)_[0-9]+$') from pg_trigger
+      where not tgisinternal order by 1
+      """)
+  })
+}
+
+// ## Bad writes
 
 // What a route with a bug might send. Entrances 1 and 2 are numbers 1 and 3 of street 1, and
 // entrance 3 is closed.

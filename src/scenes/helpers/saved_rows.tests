@@ -4,7 +4,7 @@ import sql
 import server/test_db
 
 // Runs a query that has one column, which is never null.
-fn saved_texts(query: Sql) -> List<Text> {
+pub fn saved_texts(query: Sql) -> List<Text> {
   test_db.rows(query).map(row => copy (row[0] else panic("a row is never null")))
 }
 
