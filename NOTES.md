@@ -1,7 +1,5 @@
 # Notes
 
-README.md explains the terms that are used here, and gives the rules that aren't.
-
 ## Rules that must always hold
 1. No two current entrances on a street share a number and suffix.
 2. A clerk changes only their own town.
@@ -43,7 +41,6 @@ README.md explains the terms that are used here, and gives the rules that aren't
   by itself, any of Unicode's spaces is a space, and a hyphen is -, U+2010 or U+2011, but not a longer dash.
 
 ### Plates
-- Left and right are as seen walking from the street's start.
 - A plate that a clerk gives has to suit its side, be free, and keep the numbers in order. A moved or
   reopened entrance keeps its plate if that still does so on the same street, and is otherwise numbered as new.
 - Letters go in the order that doorways were added, so 3B may stand before 3A. A doorway before number
